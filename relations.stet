@@ -2,6 +2,11 @@
 
 pub module
 
+part tables
+
+import bitset { BitSet }
+import ./core/algebra { Algebra }
+
 // What is known about a pair of things: exactly one of these basic relations holds from the first
 // to the second. A smaller set says more, and an empty one can't be true.
 pub type Relation<B: Key + Copy + Owned + Shown> { members: Set<B> }
@@ -50,4 +55,57 @@ pub fn Relation.without(self, other: Relation<B>) -> Relation<B> {
   claim every basic: B { result.has(basic) == (@has(basic) and not other.has(basic)) }
 
   Relation { members: @members.difference(other.members) }
+}
+
+// A family of basic relations, and how they reverse and chain.
+pub type Scheme<B: Key + Copy + Owned + Shown> { basics: Set<B>, algebra: Algebra }
+  claim @basics.size == @algebra.size
+
+// A scheme was given a basic relation that it doesn't have, such as a misspelled name.
+pub data UnknownBasic<B: Key + Copy + Owned + Shown> { basic: B }
+
+UnknownBasic<B> is Shown {
+  fn text(self) -> Text { "the scheme has no relation called {@basic}" }
+}
+
+// Returns what is known about a pair when nothing is: every basic relation is possible.
+pub fn Scheme.anything(self) -> Relation<B> { Relation { members: @basics } }
+
+// Returns the relation of a thing to itself.
+pub fn Scheme.identity(self) -> B { @basics.key_at(@algebra.identity) }
+
+// Returns what is known if the relation doesn't hold.
+pub fn Scheme.complement(self, relation: Relation<B>) -> Relation<B> fails UnknownBasic<B> {
+  @named(@numbered(relation).complement(@algebra.size))
+}
+
+// Given the relation from A to B, returns the one from B to A.
+pub fn Scheme.reverse(self, relation: Relation<B>) -> Relation<B> fails UnknownBasic<B> {
+  @named(@algebra.reverse(@numbered(relation)))
+}
+
+// Given the relations from A to B and from B to C, returns what follows about A to C.
+pub fn Scheme.chain(self, first: Relation<B>, second: Relation<B>) -> Relation<B>
+    fails UnknownBasic<B> {
+  @named(@algebra.chain(@numbered(first), @numbered(second)))
+}
+
+// Skipping an unknown name would rule out whatever the caller meant by it, so this fails instead.
+fn Scheme.numbered(self, relation: Relation<B>) -> BitSet fails UnknownBasic<B> {
+  var numbers = BitSet.new()
+  for basic in relation.members {
+    numbers.add(@basics.position(basic) else fail UnknownBasic { basic })
+  }
+
+  numbers
+}
+
+// The result lists its relations in the scheme's order.
+fn Scheme.named(self, numbers: BitSet) -> Relation<B> {
+  var members = Set<B>()
+  for number in 0..@basics.size {
+    if numbers.has(number) { members.add(@basics.key_at(number)) }
+  }
+
+  Relation { members }
 }

@@ -1,0 +1,64 @@
+// Reversing and chaining, for basic relations that are numbered from 0. Every scheme comes down to
+// one of these, whatever it calls its relations.
+
+import bitset { BitSet }
+
+pub type Algebra {
+  pub readonly size: Size,
+  pub readonly identity: Size,
+  pub readonly reverses: List<Size>,
+  rows: List<List<BitSet>>,
+}
+  claim @identity < @size and @reverses.size == @size and is_pairing(@reverses)
+  claim is_square(@rows, @size)
+
+// Each relation has a reverse, whose own reverse is that relation.
+pub spec fn is_pairing(reverses: [Size]) -> Bool {
+  every basic, reverse in reverses { reverse < reverses.size and reverses[reverse] == basic }
+}
+
+pub spec fn is_square(cells: [List<BitSet>], size: Int) -> Bool {
+  cells.size == size and every row in cells { row.size == size }
+}
+
+// rows[first][second] has the relations that are possible from A to C, given `first` from A to B
+// and `second` from B to C.
+pub fn Algebra.new(
+  identity: Size,
+  take reverses: List<Size>,
+  take rows: List<List<BitSet>>,
+) -> Algebra {
+  proved require identity < reverses.size and is_pairing(reverses)
+  proved require is_square(rows, reverses.size)
+
+  Algebra { size: reverses.size, identity, reverses, rows }
+}
+
+pub fn Algebra.allows(self, first: Size, second: Size, third: Size) -> Bool {
+  require first < @size, second < @size
+
+  @rows[first][second].has(third)
+}
+
+pub fn Algebra.reverse(self, set: BitSet) -> BitSet {
+  claim every basic in 0..@size { result.has(basic) == set.has(@reverses[basic]) }
+
+  var reversed = BitSet.new()
+  for basic, reverse in @reverses {
+    if set.has(reverse) { reversed.add(basic) }
+  }
+
+  reversed
+}
+
+pub fn Algebra.chain(self, firsts: BitSet, seconds: BitSet) -> BitSet {
+  var thirds = BitSet.new()
+  for first, row in @rows {
+    if not firsts.has(first) { continue }
+    for second, cell in row {
+      if seconds.has(second) { thirds.add_all(cell) }
+    }
+  }
+
+  thirds
+}
