@@ -5,7 +5,8 @@ pub module
 part tables
 
 import bitset { BitSet }
-import ./core/algebra { Algebra }
+import ./core/algebra { Algebra, is_pairing, is_square }
+import ./core/laws
 
 // What is known about a pair of things: exactly one of these basic relations holds from the first
 // to the second. A smaller set says more, and an empty one can't be true.
@@ -60,6 +61,7 @@ pub fn Relation.without(self, other: Relation<B>) -> Relation<B> {
 // A family of basic relations, and how they reverse and chain.
 pub type Scheme<B: Key + Copy + Owned + Shown> { basics: Set<B>, algebra: Algebra }
   claim @basics.size == @algebra.size
+  claim laws.is_lawful(@algebra)
 
 // A scheme was given a basic relation that it doesn't have, such as a misspelled name.
 pub data UnknownBasic<B: Key + Copy + Owned + Shown> { basic: B }

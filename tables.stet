@@ -23,6 +23,11 @@ pub type Flaw<B: Key + Copy + Owned + Shown> =
   | two_reverses(B)
   | no_row(B, B)
   | two_rows(B, B)
+  // The row for these two has the identity in it, but doesn't give just the other relation.
+  | wrong_identity(B, B)
+  // The table allows the first (first, second, third), but not the other, which describes the same
+  // three things in another order.
+  | one_sided((B, B, B), (B, B, B))
 
 Flaw<B> is Shown {
   fn text(self) -> Text {
@@ -32,6 +37,10 @@ Flaw<B> is Shown {
       :two_reverses(basic) => "{basic} has two different reverses"
       :no_row(first, second) => "there's no row for {first} then {second}"
       :two_rows(first, second) => "there are two different rows for {first} then {second}"
+      :wrong_identity(first, second) =>
+        "the row for {first} then {second} is wrong, since the identity changes nothing"
+      :one_sided((a, b, c), (d, e, f)) =>
+        "{a} then {b} allows {c}, so {d} then {e} has to allow {f}"
     }
   }
 }
@@ -41,8 +50,9 @@ pub fn Scheme.from_table(table: Table<B>) -> Scheme<B> fails Flaw<B> {
   basics = Set.of(table.basics)
   identity = listed(basics, table.identity)
   reverses = read_reverses(basics, identity, table.reverses)
-  rows = read_rows(basics, identity, table.rows)
-  Scheme { basics, algebra: Algebra.new(identity, reverses, rows) }
+  algebra = Algebra.new(identity, reverses, read_rows(basics, identity, table.rows))
+  if laws.find_breach(algebra) is some(breach) { fail flaw_for(basics.keys(), breach) }
+  Scheme { basics, algebra }
 }
 
 // Returns the scheme's table, with nothing left out.
@@ -60,6 +70,14 @@ pub fn Scheme.table(self) -> Table<B> {
   Table { basics, identity: @identity(), reverses, rows }
 }
 
+fn flaw_for<B: Key + Copy + Owned + Shown>(basics: [B], breach: laws.Breach) -> Flaw<B> {
+  match breach {
+    :wrong_identity(first, second) => :wrong_identity(basics[first], basics[second])
+    :one_sided((a, b, c), (d, e, f)) =>
+      :one_sided((basics[a], basics[b], basics[c]), (basics[d], basics[e], basics[f]))
+  }
+}
+
 fn listed<B: Key + Copy + Owned + Shown>(basics: Set<B>, basic: B) -> Size fails Flaw<B> {
   basics.position(basic) else fail :not_listed(basic)
 }
@@ -69,9 +87,15 @@ fn read_reverses<B: Key + Copy + Owned + Shown>(
   identity: Size,
   pairs: [(B, B)],
 ) -> List<Size> fails Flaw<B> {
+  claim if succeeds { result.size == basics.size and is_pairing(result) }
+
   var reverses: List<Size?> = List.filled(basics.size, none)
   reverses[identity] = identity
   for (one, other) in pairs {
+    invariant every basic, reverse in reverses {
+      if reverse is some(known) { known < reverses.size and reverses[known] == basic }
+    }
+
     a = listed(basics, one)
     b = listed(basics, other)
     if reverses[a] is some(known) and known != b { fail :two_reverses(one) }
@@ -82,6 +106,8 @@ fn read_reverses<B: Key + Copy + Owned + Shown>(
 
   var complete = List<Size>()
   for basic, reverse in reverses {
+    invariant complete.size == basic and every at, known in complete { reverses[at] == known }
+
     complete.push(reverse else fail :no_reverse(basics.key_at(basic)))
   }
 
@@ -93,6 +119,8 @@ fn read_rows<B: Key + Copy + Owned + Shown>(
   identity: Size,
   rows: [(B, B, List<B>)],
 ) -> List<List<BitSet>> fails Flaw<B> {
+  claim if succeeds { is_square(result, basics.size) }
+
   var given = Map<(Size, Size), Set<Size>>()
   for (first, second, thirds) in rows {
     key = (listed(basics, first), listed(basics, second))

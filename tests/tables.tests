@@ -85,3 +85,39 @@ test "each pair of relations needs exactly one row" {
   expect refusal(with_row("older", "older", ["twin"]))
     == "there are two different rows for older then older"
 }
+
+test "the identity has to change nothing" {
+  expect refusal(with_row("twin", "older", ["twin", "older"]))
+    == "the row for twin then older is wrong, since the identity changes nothing"
+  expect refusal(with_row("older", "twin", []))
+    == "the row for older then twin is wrong, since the identity changes nothing"
+}
+
+test "a row that disagrees with another is refused, and both are named" {
+  var table = ages()
+  table.rows[1] = ("younger", "older", ["younger", "older"])
+  expect refusal(table)
+    == "twin then younger allows younger, so younger then older has to allow twin"
+}
+
+test "any one entry that's added to the table, or taken from it, is caught" {
+  var table = Scheme.from_table(ages()).table()
+  edit thirds = table.rows[each(0..9)].2
+  basic: Text = each("younger", "twin", "older")
+  if thirds.find(basic) is some(at) { _ = thirds.remove(at) } else { thirds.push(basic) }
+  expect refusal(table) != "accepted"
+}
+
+// Positions on a dial, where a relation is the number of steps from one to the other.
+test "a scheme may have more relations than a machine word has bits" {
+  steps = List.filled_by(100, step => Int(step))
+  dial = Scheme.from_table(Table {
+    basics: steps,
+    identity: 0,
+    reverses: steps.map(step => (step, (100 - step) % 100)),
+    rows: steps.flat_map(a => steps.map(b => (a, b, [(a + b) % 100].list()))),
+  })
+
+  expect dial.chain(Relation.of([1, 70]), Relation.of([29, 64])) == Relation.of([30, 34, 65, 99])
+  expect dial.reverse(Relation.of([1, 70])) == Relation.of([99, 30])
+}
