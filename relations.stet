@@ -78,24 +78,78 @@ pub fn Scheme.identity(self) -> B { @basics.key_at(@algebra.identity) }
 
 // Returns what is known if the relation doesn't hold.
 pub fn Scheme.complement(self, relation: Relation<B>) -> Relation<B> fails UnknownBasic<B> {
+  claim succeeds == @knows(relation)
+  claim if succeeds {
+    every basic: B {
+      result.has(basic) == (@basics.has(basic) and not relation.has(basic))
+    }
+  }
+
   @named(@numbered(relation).complement(@algebra.size))
 }
 
 // Given the relation from A to B, returns the one from B to A.
 pub fn Scheme.reverse(self, relation: Relation<B>) -> Relation<B> fails UnknownBasic<B> {
+  claim succeeds == @knows(relation)
+  claim if succeeds {
+    every basic: B {
+      result.has(basic) == (@basics.has(basic) and relation.has(@reverse_of(basic)))
+    }
+  }
+
   @named(@algebra.reverse(@numbered(relation)))
 }
 
 // Given the relations from A to B and from B to C, returns what follows about A to C.
 pub fn Scheme.chain(self, first: Relation<B>, second: Relation<B>) -> Relation<B>
     fails UnknownBasic<B> {
+  claim succeeds == (@knows(first) and @knows(second))
+  claim if succeeds {
+    every c: B {
+      result.has(c) == any a in first.members {
+        any b in second.members { @allows(a, b, c) }
+      }
+    }
+  }
+
   @named(@algebra.chain(@numbered(first), @numbered(second)))
+}
+
+// Whether the table's row for `first` then `second` has `third`.
+internal fn Scheme.allows(self, first: B, second: B, third: B) -> Bool {
+  a = @basics.position(first) else return false
+  b = @basics.position(second) else return false
+  c = @basics.position(third) else return false
+  @algebra.allows(a, b, c)
+}
+
+// Whether all of a relation's members belong to this scheme.
+pub spec fn Scheme.knows(self, relation: Relation<B>) -> Bool {
+  every basic in relation.members { @basics.has(basic) }
+}
+
+pub spec fn Scheme.reverse_of(self, basic: B) -> B {
+  number = @basics.position(basic) else return basic
+  @basics.key_at(@algebra.reverses[number])
 }
 
 // Skipping an unknown name would rule out whatever the caller meant by it, so this fails instead.
 fn Scheme.numbered(self, relation: Relation<B>) -> BitSet fails UnknownBasic<B> {
+  claim succeeds == @knows(relation)
+  claim if succeeds {
+    every number: Int {
+      result.has(number) == (0 <= number < @basics.size and relation.has(@basics.key_at(number)))
+    }
+  }
+
   var numbers = BitSet.new()
   for basic in relation.members {
+    invariant every number: Int {
+      if numbers.has(number) {
+        0 <= number < @basics.size and relation.has(@basics.key_at(number))
+      }
+    }
+
     numbers.add(@basics.position(basic) else fail UnknownBasic { basic })
   }
 
@@ -104,6 +158,10 @@ fn Scheme.numbered(self, relation: Relation<B>) -> BitSet fails UnknownBasic<B> 
 
 // The result lists its relations in the scheme's order.
 fn Scheme.named(self, numbers: BitSet) -> Relation<B> {
+  claim every basic: B {
+    result.has(basic) == (@basics.position(basic) is some(number) and numbers.has(number))
+  }
+
   var members = Set<B>()
   for number in 0..@basics.size {
     if numbers.has(number) { members.add(@basics.key_at(number)) }

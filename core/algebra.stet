@@ -52,6 +52,14 @@ pub fn Algebra.reverse(self, set: BitSet) -> BitSet {
 }
 
 pub fn Algebra.chain(self, firsts: BitSet, seconds: BitSet) -> BitSet {
+  claim every third: Size {
+    result.has(third) == any first in 0..@size {
+      any second in 0..@size {
+        firsts.has(first) and seconds.has(second) and @allows(first, second, third)
+      }
+    }
+  }
+
   var thirds = BitSet.new()
   for first, row in @rows {
     if not firsts.has(first) { continue }

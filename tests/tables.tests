@@ -121,3 +121,9 @@ test "a scheme may have more relations than a machine word has bits" {
   expect dial.chain(Relation.of([1, 70]), Relation.of([29, 64])) == Relation.of([30, 34, 65, 99])
   expect dial.reverse(Relation.of([1, 70])) == Relation.of([99, 30])
 }
+
+test "reversing twice changes nothing" (picks: List<u8>) {
+  scheme = Scheme.from_table(ages())
+  relation = names(picks.map(pick => ages().basics[Int(pick) % 3]))
+  expect scheme.reverse(scheme.reverse(relation)) == relation
+}
