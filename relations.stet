@@ -2,7 +2,7 @@
 
 pub module
 
-part tables
+part tables, samples
 
 import bitset { BitSet }
 import ./core/algebra { Algebra, is_pairing, is_square }

@@ -28,6 +28,10 @@ pub type Flaw<B: Key + Copy + Owned + Shown> =
   // The table allows the first (first, second, third), but not the other, which describes the same
   // three things in another order.
   | one_sided((B, B, B), (B, B, B))
+  // The rest come only from deriving a table.
+  | no_samples
+  | never_seen(B)
+  | two_identities(B, B)
 
 Flaw<B> is Shown {
   fn text(self) -> Text {
@@ -41,6 +45,9 @@ Flaw<B> is Shown {
         "the row for {first} then {second} is wrong, since the identity changes nothing"
       :one_sided((a, b, c), (d, e, f)) =>
         "{a} then {b} allows {c}, so {d} then {e} has to allow {f}"
+      :no_samples => "there are no samples"
+      :never_seen(basic) => "no two samples have the relation {basic}"
+      :two_identities(one, other) => "one sample is {one} to itself, but another is {other}"
     }
   }
 }

@@ -1,0 +1,36 @@
+// Makes a scheme from real things.
+
+part of relations
+
+// Derives a scheme by relating every three samples, where `relate(a, b)` is the relation from a to
+// b. The table allows only what the samples show, so they have to show every way that three things
+// can be arranged. With too few, chaining would rule out relations that are possible.
+pub fn Scheme.derive<B: Key + Copy + Owned + Shown, Thing>(
+  basics: [B],
+  samples: [Thing],
+  relate: fn(Thing, Thing) -> B,
+) -> Scheme<B> fails Flaw<B> {
+  if samples.is_empty() { fail :no_samples }
+  between = samples.map(a => samples.map(b => relate(a, b)))
+  identity = between[0][0]
+  var reverses = Set<(B, B)>(), seen = Map<(B, B), Set<B>>()
+  for a, from_a in between {
+    if from_a[a] != identity { fail :two_identities(identity, from_a[a]) }
+    for b, from_b in between {
+      reverses.add((from_a[b], from_b[a]))
+      for c in 0..samples.size {
+        seen.get_or_insert((from_a[b], from_b[c]), Set()).add(from_a[c])
+      }
+    }
+  }
+
+  var rows = List<(B, B, List<B>)>()
+  for first in basics {
+    if not seen.has((identity, first)) { fail :never_seen(first) }
+    for second in basics {
+      rows.push((first, second, seen.get((first, second))?.keys() else []))
+    }
+  }
+
+  Scheme.from_table(Table { basics, identity, reverses: reverses.keys(), rows })
+}
