@@ -134,6 +134,10 @@ pub spec fn Scheme.reverse_of(self, basic: B) -> B {
 }
 
 // Skipping an unknown name would rule out whatever the caller meant by it, so this fails instead.
+fn Scheme.number(self, basic: B) -> Size fails UnknownBasic<B> {
+  @basics.position(basic) else fail UnknownBasic { basic }
+}
+
 fn Scheme.numbered(self, relation: Relation<B>) -> BitSet fails UnknownBasic<B> {
   claim succeeds == @knows(relation)
   claim if succeeds {
@@ -150,7 +154,7 @@ fn Scheme.numbered(self, relation: Relation<B>) -> BitSet fails UnknownBasic<B> 
       }
     }
 
-    numbers.add(@basics.position(basic) else fail UnknownBasic { basic })
+    numbers.add(@number(basic))
   }
 
   numbers

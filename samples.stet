@@ -1,4 +1,4 @@
-// Makes a scheme from real things.
+// Makes a scheme from real things, or tries one on them.
 
 part of relations
 
@@ -33,4 +33,43 @@ pub fn Scheme.derive<B: Key + Copy + Owned + Shown, Thing>(
   }
 
   Scheme.from_table(Table { basics, identity, reverses: reverses.keys(), rows })
+}
+
+// Samples that a scheme gets wrong, by their positions in the list.
+pub type Counterexample = identity(Size) | reverse(Size, Size) | chain(Size, Size, Size)
+
+Counterexample is Shown {
+  fn text(self) -> Text {
+    match self {
+      :identity(a) => "the relation of sample {a} to itself isn't the identity"
+      :reverse(a, b) => "the relation of sample {b} to {a} isn't the reverse of {a} to {b}"
+      :chain(a, b, c) => "chaining through sample {b} rules out the relation of {a} to {c}"
+    }
+  }
+}
+
+// Looks for real things that the scheme gets wrong. A table can agree with itself and still not
+// describe the things that it's meant for, and only samples can show that.
+pub fn Scheme.find_counterexample<B: Key + Copy + Owned + Shown, Thing>(
+  self,
+  samples: [Thing],
+  relate: fn(Thing, Thing) -> B,
+) -> Counterexample? fails UnknownBasic<B> {
+  between = samples.map(a => samples.map(b => @number(relate(a, b))))
+  for a, from_a in between {
+    if from_a[a] != @algebra.identity { return :identity(a) }
+    for b in 0..a {
+      if from_a[b] != @algebra.reverses[between[b][a]] { return :reverse(b, a) }
+    }
+  }
+
+  for a, from_a in between {
+    for b, from_b in between {
+      for c in 0..samples.size {
+        if not @algebra.allows(from_a[b], from_b[c], from_a[c]) { return :chain(a, b, c) }
+      }
+    }
+  }
+
+  none
 }

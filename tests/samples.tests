@@ -1,4 +1,4 @@
-import relations { Relation, Scheme }
+import relations { Relation, Scheme, UnknownBasic }
 
 type Throw = rock | paper | scissors
 type Result = wins | draws | loses
@@ -43,4 +43,22 @@ test "samples that don't make a scheme are refused" {
   // Being within one step isn't an identity, since two such steps can add up to a win.
   expect refusal(Result.all, [0, 1, 2], (a, b) => compare((a - b) / 2, 0))
     == "the row for draws then wins is wrong, since the identity changes nothing"
+}
+
+test "samples show where a scheme that agrees with itself is wrong" {
+  ranking = Scheme.derive(Result.all, [0, 1, 2], compare)
+  expect ranking.find_counterexample([5, -1, 5, 9], compare) is none
+  expect ranking.find_counterexample(Throw.all, play) == :chain(0, 1, 2)
+  expect ranking.find_counterexample([0, 1], (a, b) => compare(a, b).at_best_a_draw())
+    == :reverse(0, 1)
+  expect ranking.find_counterexample([0, 0, 1], (a, b) => compare(a * 2, b)) == :identity(2)
+}
+
+fn Result.at_best_a_draw(self) -> Result {
+  if self == :wins { :draws } else { self }
+}
+
+test "a sample's relation has to be one of the scheme's" {
+  only_draws = Scheme.derive([Result.draws], [0], compare)
+  expect only_draws.find_counterexample([0, 1], compare) fails UnknownBasic { basic: :loses }
 }
