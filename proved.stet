@@ -1,10 +1,68 @@
-// The laws that span several calls. This file is only here for its proofs.
+// The laws that span several calls. This file is only here for its proofs. Each law is a function
+// that makes the real calls, and returns whether the law held.
 
+import ./compass { Place }
+import ./points
+import ./proofs/tables
 import ./relations { Relation, Scheme }
+import ./spans { Span }
 
 // Reversing twice changes nothing, in any scheme that a table could give.
-pub proof fn reversing_twice_changes_nothing(scheme: Scheme<Text>, relation: Relation<Text>) {
-  require scheme.knows(relation)
+pub fn reverses_back(scheme: Scheme<Text>, relation: Relation<Text>) -> Bool {
+  claim if scheme.knows(relation) { succeeds and result }
 
-  claim scheme.reverse(scheme.reverse(relation)) == relation
+  scheme.reverse(scheme.reverse(relation)) == relation
+}
+
+// Whatever is truly known about a to b and about b to c, reversing the first keeps the real
+// relation of b to a, and chaining them keeps that of a to c.
+pub fn points_are_kept(
+  a: Int,
+  b: Int,
+  c: Int,
+  ab: Relation<points.Basic>,
+  bc: Relation<points.Basic>,
+) -> Bool {
+  require ab.has(points.relate(a, b)), bc.has(points.relate(b, c))
+
+  claim succeeds and result
+
+  proof tables.points_fit(a, b, c)
+  proof tables.points_fit(b, a, c)
+  points.scheme.reverse(ab).has(points.relate(b, a))
+    and points.scheme.chain(ab, bc).has(points.relate(a, c))
+}
+
+pub fn spans_are_kept(
+  a: Span,
+  b: Span,
+  c: Span,
+  ab: Relation<spans.Basic>,
+  bc: Relation<spans.Basic>,
+) -> Bool {
+  require ab.has(spans.relate(a, b)), bc.has(spans.relate(b, c))
+
+  claim succeeds and result
+
+  proof tables.spans_fit(a, b, c)
+  proof tables.spans_fit(b, a, c)
+  spans.scheme.reverse(ab).has(spans.relate(b, a))
+    and spans.scheme.chain(ab, bc).has(spans.relate(a, c))
+}
+
+pub fn places_are_kept(
+  a: Place,
+  b: Place,
+  c: Place,
+  ab: Relation<compass.Basic>,
+  bc: Relation<compass.Basic>,
+) -> Bool {
+  require ab.has(compass.relate(a, b)), bc.has(compass.relate(b, c))
+
+  claim succeeds and result
+
+  proof tables.places_fit(a, b, c)
+  proof tables.places_fit(b, a, c)
+  compass.scheme.reverse(ab).has(compass.relate(b, a))
+    and compass.scheme.chain(ab, bc).has(compass.relate(a, c))
 }

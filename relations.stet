@@ -104,15 +104,40 @@ pub fn Scheme.reverse(self, relation: Relation<B>) -> Relation<B> fails UnknownB
 pub fn Scheme.chain(self, first: Relation<B>, second: Relation<B>) -> Relation<B>
     fails UnknownBasic<B> {
   claim succeeds == (@knows(first) and @knows(second))
+
+  // Nothing that the table allows is ruled out, and nothing else is let in.
   claim if succeeds {
-    every c: B {
-      result.has(c) == any a in first.members {
+    every a in first.members {
+      every b in second.members {
+        every c: B {
+          if @allows(a, b, c) { result.has(c) }
+        }
+      }
+    }
+  }
+
+  claim if succeeds {
+    every c in result.members {
+      any a in first.members {
         any b in second.members { @allows(a, b, c) }
       }
     }
   }
 
-  @named(@algebra.chain(@numbered(first), @numbered(second)))
+  firsts = @numbered(first)
+  seconds = @numbered(second)
+  thirds = @algebra.chain(firsts, seconds)
+  prove every a in first.members { @basics.position(a) is some(at) and firsts.has(at) }
+  prove every b in second.members { @basics.position(b) is some(at) and seconds.has(at) }
+  prove every a in 0..@basics.size {
+    every b in 0..@basics.size {
+      every c in 0..@basics.size {
+        @allows(@basics.key_at(a), @basics.key_at(b), @basics.key_at(c)) == @algebra.allows(a, b, c)
+      }
+    }
+  }
+
+  @named(thirds)
 }
 
 // Whether the table's row for `first` then `second` has `third`.
@@ -128,7 +153,7 @@ pub spec fn Scheme.knows(self, relation: Relation<B>) -> Bool {
   every basic in relation.members { @basics.has(basic) }
 }
 
-pub spec fn Scheme.reverse_of(self, basic: B) -> B {
+internal fn Scheme.reverse_of(self, basic: B) -> B {
   number = @basics.position(basic) else return basic
   @basics.key_at(@algebra.reverses[number])
 }

@@ -52,10 +52,22 @@ pub fn Algebra.reverse(self, set: BitSet) -> BitSet {
 }
 
 pub fn Algebra.chain(self, firsts: BitSet, seconds: BitSet) -> BitSet {
+  claim every first in 0..@size {
+    every second in 0..@size {
+      every third: Size {
+        if firsts.has(first) and seconds.has(second) and @allows(first, second, third) {
+          result.has(third)
+        }
+      }
+    }
+  }
+
   claim every third: Size {
-    result.has(third) == any first in 0..@size {
-      any second in 0..@size {
-        firsts.has(first) and seconds.has(second) and @allows(first, second, third)
+    if result.has(third) {
+      any first in 0..@size {
+        any second in 0..@size {
+          firsts.has(first) and seconds.has(second) and @allows(first, second, third)
+        }
       }
     }
   }
