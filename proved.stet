@@ -3,7 +3,9 @@
 
 import ./compass { Place }
 import ./points
+import ./proofs/shapes
 import ./proofs/tables
+import ./regions { Region }
 import ./relations { Relation, Scheme }
 import ./spans { Span }
 
@@ -65,4 +67,21 @@ pub fn places_are_kept(
   proof tables.places_fit(b, a, c)
   compass.scheme.reverse(ab).has(compass.relate(b, a))
     and compass.scheme.chain(ab, bc).has(compass.relate(a, c))
+}
+
+pub fn regions_are_kept(
+  a: Region,
+  b: Region,
+  c: Region,
+  ab: Relation<regions.Basic>,
+  bc: Relation<regions.Basic>,
+) -> Bool {
+  require ab.has(regions.relate(a, b)), bc.has(regions.relate(b, c))
+
+  claim succeeds and result
+
+  proof shapes.regions_fit(a, b, c)
+  proof shapes.regions_fit(b, a, c)
+  regions.scheme.reverse(ab).has(regions.relate(b, a))
+    and regions.scheme.chain(ab, bc).has(regions.relate(a, c))
 }

@@ -104,6 +104,13 @@ pub data Region { tiles: Set<Tile> } where not tiles.is_empty()
 
 // Returns the relation from a to b.
 pub fn relate(a: Region, b: Region) -> Basic {
+  claim (result is :inside_at_edge | :inside | :equal) == is_part(a, b)
+  claim (result is :contains_at_edge | :contains | :equal) == is_part(b, a)
+  claim (result == :inside) == (is_clear_inside(a, b) and not is_part(b, a))
+  claim (result == :contains) == (is_clear_inside(b, a) and not is_part(a, b))
+  claim (result is :apart | :touches) == not shares_tile(a, b)
+  claim (result == :apart) == not is_adjacent(a, b)
+
   if b.tiles.has_all(a.tiles) {
     if a.tiles.has_all(b.tiles) {
       :equal
@@ -124,21 +131,50 @@ pub fn relate(a: Region, b: Region) -> Basic {
 }
 
 fn surrounds(outer: Region, inner: Region) -> Bool {
+  claim result == is_clear_inside(inner, outer)
+
   inner.tiles.all(tile => neighborhood(tile).all(near => outer.tiles.has(near)))
 }
 
 fn reaches(a: Region, b: Region) -> Bool {
+  claim result == is_adjacent(a, b)
+
   a.tiles.any(tile => neighborhood(tile).any(near => b.tiles.has(near)))
 }
 
 // Returns the tile and those that share an edge or a corner with it. The grid ends where Int does.
 fn neighborhood(tile: Tile) -> List<Tile> {
-  var tiles = List<Tile>()
-  for column in tile.column.saturating_sub(1)..=tile.column.saturating_add(1) {
-    for row in tile.row.saturating_sub(1)..=tile.row.saturating_add(1) {
-      tiles.push(Tile { column, row })
+  claim every other: Tile { result.has(other) == is_near(tile, other) }
+
+  columns = [tile.column.saturating_sub(1), tile.column, tile.column.saturating_add(1)]
+  rows = [tile.row.saturating_sub(1), tile.row, tile.row.saturating_add(1)]
+  List.filled_by(9, at => Tile { column: columns[at / 3], row: rows[at % 3] })
+}
+
+// The claims above are written in terms of these definitions.
+
+spec fn is_near(a: Tile, b: Tile) -> Bool {
+  -1 <= a.column - b.column <= 1 and -1 <= a.row - b.row <= 1
+}
+
+pub spec fn is_part(a: Region, b: Region) -> Bool {
+  every tile in a.tiles { b.tiles.has(tile) }
+}
+
+pub spec fn shares_tile(a: Region, b: Region) -> Bool {
+  any tile in a.tiles { b.tiles.has(tile) }
+}
+
+pub spec fn is_adjacent(a: Region, b: Region) -> Bool {
+  any tile in a.tiles {
+    any other in b.tiles { is_near(tile, other) }
+  }
+}
+
+pub spec fn is_clear_inside(a: Region, b: Region) -> Bool {
+  every tile in a.tiles {
+    every other: Tile {
+      if is_near(tile, other) { b.tiles.has(other) }
     }
   }
-
-  tiles
 }

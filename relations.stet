@@ -117,27 +117,33 @@ pub fn Scheme.chain(self, first: Relation<B>, second: Relation<B>) -> Relation<B
   }
 
   claim if succeeds {
-    every c in result.members {
-      any a in first.members {
-        any b in second.members { @allows(a, b, c) }
-      }
-    }
+    every c in result.members { @can_lead_to(first, second, c) }
   }
 
   firsts = @numbered(first)
   seconds = @numbered(second)
-  thirds = @algebra.chain(firsts, seconds)
   prove every a in first.members { @basics.position(a) is some(at) and firsts.has(at) }
   prove every b in second.members { @basics.position(b) is some(at) and seconds.has(at) }
   prove every a in 0..@basics.size {
     every b in 0..@basics.size {
       every c in 0..@basics.size {
-        @allows(@basics.key_at(a), @basics.key_at(b), @basics.key_at(c)) == @algebra.allows(a, b, c)
+        if firsts.has(a) and seconds.has(b) and @algebra.allows(a, b, c) {
+          @can_lead_to(first, second, @basics.key_at(c))
+        }
       }
     }
+  } by {
+    prove @allows(@basics.key_at(a), @basics.key_at(b), @basics.key_at(c))
   }
 
-  @named(thirds)
+  @named(@algebra.chain(firsts, seconds))
+}
+
+pub spec fn Scheme.can_lead_to(self, first: Relation<B>, second: Relation<B>, c: B) -> Bool {
+  opaque
+  any a in first.members {
+    any b in second.members { @allows(a, b, c) }
+  }
 }
 
 // Whether the table's row for `first` then `second` has `third`.
