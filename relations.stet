@@ -59,7 +59,10 @@ pub fn Relation.without(self, other: Relation<B>) -> Relation<B> {
 }
 
 // A family of basic relations, and how they reverse and chain.
-pub type Scheme<B: Key + Copy + Owned + Shown> { basics: Set<B>, algebra: Algebra }
+pub type Scheme<B: Key + Copy + Owned + Shown> {
+  internal readonly basics: Set<B>,
+  internal readonly algebra: Algebra,
+}
   claim @basics.size == @algebra.size
   claim laws.is_lawful(@algebra)
 
@@ -165,11 +168,11 @@ internal fn Scheme.reverse_of(self, basic: B) -> B {
 }
 
 // Skipping an unknown name would rule out whatever the caller meant by it, so this fails instead.
-fn Scheme.number(self, basic: B) -> Size fails UnknownBasic<B> {
+internal fn Scheme.number(self, basic: B) -> Size fails UnknownBasic<B> {
   @basics.position(basic) else fail UnknownBasic { basic }
 }
 
-fn Scheme.numbered(self, relation: Relation<B>) -> BitSet fails UnknownBasic<B> {
+internal fn Scheme.numbered(self, relation: Relation<B>) -> BitSet fails UnknownBasic<B> {
   claim succeeds == @knows(relation)
   claim if succeeds {
     every number: Int {
@@ -192,7 +195,7 @@ fn Scheme.numbered(self, relation: Relation<B>) -> BitSet fails UnknownBasic<B> 
 }
 
 // The result lists its relations in the scheme's order.
-fn Scheme.named(self, numbers: BitSet) -> Relation<B> {
+internal fn Scheme.named(self, numbers: BitSet) -> Relation<B> {
   claim every basic: B {
     result.has(basic) == (@basics.position(basic) is some(number) and numbers.has(number))
   }

@@ -1,0 +1,83 @@
+// Tightens facts about numbered things, by chaining through every third thing until nothing more
+// can be ruled out. This is known as path consistency.
+
+import bitset { BitSet }
+import ./algebra { Algebra }
+
+pub data Fact { from: Size, relation: BitSet, to: Size }
+
+// The relations to and from a third thing, as they stood when they were chained.
+pub data Route { first: BitSet, via: Size, second: BitSet }
+
+pub type Reason = same_thing | fact(Size) | chain(Route)
+
+// The removal of some relations from a pair, and so of their reverses from the reversed pair.
+pub data Step { from: Size, removed: BitSet, to: Size, reason: Reason }
+
+pub type Grid {
+  // cells[a][b] has the relations that are still possible from a to b.
+  pub readonly cells: List<List<BitSet>>,
+  pub readonly steps: List<Step> = [],
+  // Whether the last step left its pair with no relation at all.
+  pub readonly is_contradictory: Bool = false,
+  // The pairs that have changed since they were last chained, oldest first, so that the reasons
+  // are short. `is_waiting` has the same pairs.
+  waiting: Deque<(Size, Size)> = Deque(),
+  is_waiting: Set<(Size, Size)> = Set(),
+}
+
+// Tightens the facts at the chosen positions, and stops at the first contradiction.
+pub fn tighten(algebra: Algebra, thing_count: Size, facts: [Fact], chosen: [Size]) -> Grid {
+  anything = BitSet.new().complement(algebra.size)
+  var grid = Grid { cells: List.filled(thing_count, List.filled(thing_count, anything)) }
+  for thing in 0..thing_count {
+    grid.narrow(algebra, thing, BitSet.of([algebra.identity]), thing, :same_thing)
+  }
+
+  for position in chosen {
+    fact = facts[position]
+    grid.narrow(algebra, fact.from, fact.relation, fact.to, :fact(position))
+  }
+
+  // A pair that nothing has narrowed needn't wait, since two of those can't narrow a third.
+  while not grid.is_contradictory and grid.waiting.pop_front() is some((a, b)) {
+    grid.is_waiting.swap_remove((a, b))
+    for other in 0..thing_count {
+      grid.chain_through(algebra, a, b, other)
+      grid.chain_through(algebra, b, a, other)
+    }
+  }
+
+  grid
+}
+
+fn Grid.chain_through(edit self, algebra: Algebra, from: Size, via: Size, to: Size) {
+  allowed = algebra.chain(@cells[from][via], @cells[via][to])
+
+  // Most chains rule out nothing, and this saves copying their routes.
+  if allowed.has_all(@cells[from][to]) { return }
+  route = Route { first: @cells[from][via], via, second: @cells[via][to] }
+  @narrow(algebra, from, allowed, to, :chain(route))
+}
+
+// Rules out whatever isn't allowed. Every change to a cell is made here, so each has its step.
+fn Grid.narrow(
+  edit self,
+  algebra: Algebra,
+  from: Size,
+  allowed: BitSet,
+  to: Size,
+  take reason: Reason,
+) {
+  if @is_contradictory or allowed.has_all(@cells[from][to]) { return }
+  var kept = copy @cells[from][to], removed = copy @cells[from][to]
+  kept.retain_all(allowed)
+  removed.remove_all(allowed)
+  @is_contradictory = kept.first_from(0) is none
+  @cells[to][from] = algebra.reverse(kept)
+  @cells[from][to] = kept
+  @steps.push(Step { from, removed, to, reason })
+
+  pair = (min(from, to), max(from, to))
+  if from != to and @is_waiting.add(pair) { @waiting.push_back(pair) }
+}

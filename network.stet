@@ -1,0 +1,130 @@
+// Tightens a small group of facts together, and gives the reason for all that it rules out.
+
+pub module
+
+import ./core/grid { Grid }
+import ./relations { Relation, Scheme, UnknownBasic }
+
+// Says that `relation` holds from one thing to another. Things are the same if their names are.
+pub data Fact<B: Key + Copy + Owned + Shown> {
+  from: Text,
+  relation: Relation<B>,
+  to: Text,
+  // Where the fact came from, such as a witness. It's only shown.
+  source: Text = "",
+}
+
+// A fact, and its position in the list that was tightened.
+pub data Cited<B: Key + Copy + Owned + Shown> { position: Size, fact: Fact<B> }
+
+// The relations to and from a third thing, as they stood when they were chained.
+pub data Route<B: Key + Copy + Owned + Shown> { first: Relation<B>, via: Text, second: Relation<B> }
+
+pub type Reason<B: Key + Copy + Owned + Shown> = same_thing | fact(Cited<B>) | chain(Route<B>)
+
+// Rules out some relations from one thing to another, and so their reverses in the other direction.
+pub data Elimination<B: Key + Copy + Owned + Shown> {
+  from: Text,
+  removed: Relation<B>,
+  to: Text,
+  reason: Reason<B>,
+}
+
+// Some facts, and the eliminations that lead from them to a conclusion.
+pub data Explanation<B: Key + Copy + Owned + Shown> {
+  facts: List<Cited<B>>,
+  eliminations: List<Elimination<B>>,
+}
+
+// Facts may be impossible even though no contradiction was found, since tightening only looks at
+// three things at a time.
+pub type Outcome<B: Key + Copy + Owned + Shown> =
+  | contradiction(Explanation<B>)
+  | no_contradiction_found(Tightened<B>)
+
+// What's left when the facts have been tightened. A relation that's left may still be impossible.
+pub type Tightened<B: Key + Copy + Owned + Shown> { group: Group<B>, grid: Grid }
+
+// None of the facts names this thing.
+pub data UnknownThing { name: Text }
+
+UnknownThing is Shown {
+  fn text(self) -> Text { "no fact mentions {@name}" }
+}
+
+// The facts as they were given, and the same facts with numbers in place of names.
+type Group<B: Key + Copy + Owned + Shown> {
+  scheme: Scheme<B>,
+  facts: List<Fact<B>>,
+  things: Set<Text>,
+  numbered: List<grid.Fact>,
+}
+
+// Returns the fact that one of these basic relations holds from one thing to another.
+pub fn Fact.new(from: Str, basics: [B], to: Str, source: Str = "") -> Fact<B> {
+  Fact { from, relation: Relation.of(basics), to, source }
+}
+
+// Rules out all that the facts and the scheme's table can, three things at a time. The work grows
+// with the cube of the number of things.
+pub fn tighten<B: Key + Copy + Owned + Shown>(scheme: Scheme<B>, facts: [Fact<B>]) -> Outcome<B>
+    fails UnknownBasic<B> {
+  group = Group.new(scheme, facts)
+  all = List.filled_by(facts.size, position => Size(position))
+  tightened = grid.tighten(scheme.algebra, group.things.size, group.numbered, all)
+  if tightened.is_contradictory {
+    return :contradiction(Explanation {
+      facts: all.map(position => group.cited(position)),
+      eliminations: tightened.steps.map(step => group.elimination(step)),
+    })
+  }
+
+  :no_contradiction_found(Tightened { group, grid: tightened })
+}
+
+// Returns the things in the order that the facts first mention them.
+pub fn Tightened.things(self) -> List<Text> { @group.things.keys() }
+
+// Returns the relations from one thing to another that haven't been ruled out.
+pub fn Tightened.between(self, from: Str, to: Str) -> Relation<B> fails UnknownThing {
+  @group.scheme.named(@grid.cells[@group.number(from)][@group.number(to)])
+}
+
+// Returns all that was ruled out between two different things, in the order that it was found.
+pub fn Tightened.eliminations(self) -> List<Elimination<B>> {
+  @grid.steps.filter_map(step => if step.from == step.to { none } else { @group.elimination(step) })
+}
+
+fn Group.new(scheme: Scheme<B>, facts: [Fact<B>]) -> Group<B> fails UnknownBasic<B> {
+  things = Set.of(facts.flat_map(fact => [fact.from, fact.to]))
+  numbered = facts.map(fact => grid.Fact {
+    from: things.position(fact.from) else panic("each fact's things were added"),
+    relation: scheme.numbered(fact.relation),
+    to: things.position(fact.to) else panic("each fact's things were added"),
+  })
+
+  Group { scheme, facts, things, numbered }
+}
+
+fn Group.number(self, name: Str) -> Size fails UnknownThing {
+  @things.position(name) else fail UnknownThing { name }
+}
+
+fn Group.cited(self, position: Size) -> Cited<B> { Cited { position, fact: @facts[position] } }
+
+fn Group.elimination(self, step: grid.Step) -> Elimination<B> {
+  Elimination {
+    from: @things.key_at(step.from),
+    removed: @scheme.named(step.removed),
+    to: @things.key_at(step.to),
+    reason: match step.reason {
+      :same_thing => :same_thing
+      :fact(position) => :fact(@cited(position))
+      :chain(route) => :chain(Route {
+        first: @scheme.named(route.first),
+        via: @things.key_at(route.via),
+        second: @scheme.named(route.second),
+      })
+    },
+  }
+}

@@ -1,0 +1,116 @@
+import relations { Relation, Scheme, UnknownBasic }
+import relations/compass
+import relations/network { Fact, Tightened, UnknownThing, tighten }
+import relations/regions
+import relations/spans { Basic, Span }
+import ./model { Sketch, Thing }
+
+fn tightened<B: Key + Copy + Owned + Shown>(scheme: Scheme<B>, facts: [Fact<B>]) -> Tightened<B> {
+  :no_contradiction_found(left) = tighten(scheme, facts) else panic("found a contradiction")
+  left
+}
+
+test "facts are chained, in both directions" {
+  left = tightened(spans.scheme, [
+    Fact.new("crash", [:during], "dinner"),
+    Fact.new("walk", [:after, :met_by], "dinner"),
+    Fact.new("walk", [:before], "call"),
+  ])
+
+  expect left.things() == ["crash", "dinner", "walk", "call"]
+  expect "{left.between("crash", "call")}" == "before"
+  expect "{left.between("call", "crash")}" == "after"
+  expect "{left.between("dinner", "walk")}" == "before or meets"
+  expect "{left.between("walk", "walk")}" == "equal"
+  expect left.between("walk", "Dinner") fails UnknownThing { name: "Dinner" }
+}
+
+test "other schemes are tightened the same way" {
+  plan = tightened(regions.scheme, [
+    Fact.new("safe", [:inside], "study"),
+    Fact.new("hall", [:touches], "study"),
+  ])
+
+  expect "{plan.between("safe", "hall")}" == "apart"
+
+  map = tightened(compass.scheme, [
+    Fact.new("mill", [:north], "inn"),
+    Fact.new("well", [:west], "inn"),
+  ])
+  expect "{map.between("mill", "well")}" == "north_east"
+}
+
+test "no facts have no contradiction" {
+  left = tightened(spans.scheme, [])
+  expect left.things().is_empty() and left.eliminations().is_empty()
+}
+
+test "one fact can be a contradiction" {
+  expect tighten(spans.scheme, [Fact.new("a", [], "b")]) is :contradiction(_)
+  expect tighten(spans.scheme, [Fact.new("a", [:before], "a")]) is :contradiction(_)
+  expect tighten(spans.scheme, [Fact.new("a", [:before, :equal], "a")])
+    is :no_contradiction_found(_)
+}
+
+test "a fact with an unknown relation is refused, even after a contradiction" {
+  scheme = Scheme<Text>.derive(["same", "other"], [0, 1, 2], (a, b) => if a == b {
+    "same"
+  } else {
+    "other"
+  })
+
+  expect tighten(scheme, [
+    Fact.new("a", [], "b"),
+    Fact.new("a", ["ohter"], "b"),
+  ]) fails UnknownBasic { basic: "ohter" }
+}
+
+test "it rules out just what the plain version does, with a reason each time" (
+  sketches: List<Sketch>,
+) {
+  facts = model.facts_from(sketches)
+  expected = model.tighten_plainly(facts)
+  match tighten(spans.scheme, facts) {
+    :contradiction(why) => {
+      expect model.has_empty_pair(expected)
+      expect model.has_empty_pair(model.replay(facts, why.eliminations))
+    }
+    :no_contradiction_found(left) => {
+      expect not model.has_empty_pair(expected)
+      replayed = model.replay(facts, left.eliminations())
+      for a in left.things() {
+        for b in left.things() {
+          expect left.between(a, b) == model.at(expected, a, b)
+          if a != b { expect left.between(a, b) == model.at(replayed, a, b) }
+        }
+      }
+    }
+  }
+}
+
+type Small = Int where 0 <= it < 6
+
+test "true accounts never rule out what happened" (
+  times: [(Small, Small); 5],
+  accounts: List<(Thing, List<Basic>, Thing)>,
+) {
+  real = times.map(((start, length)) => Span { start, end: start + length + 1 })
+  truth = Map.of_pairs(List.filled_by(5, at => (model.names[at], real[at])))
+  left = tightened(
+    spans.scheme,
+    accounts.map(
+      ((a, doubts, b)) => Fact.new(
+        model.names[a],
+        doubts + [spans.relate(real[a], real[b])],
+        model.names[b],
+      )
+    ),
+  )
+  for a, a_span in truth {
+    for b, b_span in truth {
+      if left.things().has(a) and left.things().has(b) {
+        expect left.between(a, b).has(spans.relate(a_span, b_span))
+      }
+    }
+  }
+}
