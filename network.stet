@@ -2,6 +2,7 @@
 
 pub module
 
+import ./core/blame { Blame }
 import ./core/grid { Grid }
 import ./relations { Relation, Scheme, UnknownBasic }
 
@@ -30,7 +31,8 @@ pub data Elimination<B: Key + Copy + Owned + Shown> {
   reason: Reason<B>,
 }
 
-// Some facts, and the eliminations that lead from them to a conclusion.
+// Some facts, in the order that they were given, and the eliminations that lead from them to a
+// conclusion. Without any one of the facts, tightening the rest wouldn't reach it.
 pub data Explanation<B: Key + Copy + Owned + Shown> {
   facts: List<Cited<B>>,
   eliminations: List<Elimination<B>>,
@@ -73,10 +75,7 @@ pub fn tighten<B: Key + Copy + Owned + Shown>(scheme: Scheme<B>, facts: [Fact<B>
   all = List.filled_by(facts.size, position => Size(position))
   tightened = grid.tighten(scheme.algebra, group.things.size, group.numbered, all)
   if tightened.is_contradictory {
-    return :contradiction(Explanation {
-      facts: all.map(position => group.cited(position)),
-      eliminations: tightened.steps.map(step => group.elimination(step)),
-    })
+    return :contradiction(group.explanation(blame.find(scheme.algebra, group.numbered, tightened)))
   }
 
   :no_contradiction_found(Tightened { group, grid: tightened })
@@ -111,6 +110,13 @@ fn Group.number(self, name: Str) -> Size fails UnknownThing {
 }
 
 fn Group.cited(self, position: Size) -> Cited<B> { Cited { position, fact: @facts[position] } }
+
+fn Group.explanation(self, found: Blame) -> Explanation<B> {
+  Explanation {
+    facts: found.positions.map(position => @cited(position)),
+    eliminations: found.steps.map(step => @elimination(step)),
+  }
+}
 
 fn Group.elimination(self, step: grid.Step) -> Elimination<B> {
   Elimination {

@@ -78,6 +78,8 @@ fn Grid.narrow(
   @cells[from][to] = kept
   @steps.push(Step { from, removed, to, reason })
 
-  pair = (min(from, to), max(from, to))
-  if from != to and @is_waiting.add(pair) { @waiting.push_back(pair) }
+  if from != to and @is_waiting.add(pair(from, to)) { @waiting.push_back(pair(from, to)) }
 }
+
+// The same for two things in either order.
+pub fn pair(a: Size, b: Size) -> (Size, Size) { (min(a, b), max(a, b)) }

@@ -1,7 +1,7 @@
 // A slow, plain version of tightening, and a reader who checks each elimination.
 
 import relations { Relation }
-import relations/network { Elimination, Fact }
+import relations/network { Elimination, Explanation, Fact }
 import relations/spans { Basic }
 
 // The relations that are possible from each thing to each other.
@@ -85,4 +85,21 @@ pub fn replay(facts: [Fact<Basic>], eliminations: [Elimination<Basic>]) -> Known
   }
 
   known
+}
+
+// Expects the explanation to use just the facts that it cites, to reach its conclusion, and to need
+// each of those facts.
+pub fn check_explanation(
+  facts: [Fact<Basic>],
+  why: Explanation<Basic>,
+  is_reached: fn(Known) -> Bool,
+) {
+  used = why.eliminations.filter_map(step => if step.reason is :fact(cited) { cited } else { none })
+  expect used == why.facts and why.facts.map(cited => cited.position).is_sorted()
+  expect is_reached(replay(facts, why.eliminations))
+  expect is_reached(tighten_plainly(why.facts.map(cited => cited.fact)))
+  for left_out in why.facts {
+    others = why.facts.filter(cited => cited != left_out).map(cited => cited.fact)
+    expect not is_reached(tighten_plainly(others))
+  }
 }
