@@ -2,7 +2,7 @@
 
 pub module
 
-import ./core/blame { Blame }
+import ./core/blame { Conclusion }
 import ./core/grid { Grid }
 import ./relations { Relation, Scheme, UnknownBasic }
 
@@ -75,7 +75,7 @@ pub fn tighten<B: Key + Copy + Owned + Shown>(scheme: Scheme<B>, facts: [Fact<B>
   all = List.filled_by(facts.size, position => Size(position))
   tightened = grid.tighten(scheme.algebra, group.things.size, group.numbered, all)
   if tightened.is_contradictory {
-    return :contradiction(group.explanation(blame.find(scheme.algebra, group.numbered, tightened)))
+    return :contradiction(group.explain(tightened, :contradiction))
   }
 
   :no_contradiction_found(Tightened { group, grid: tightened })
@@ -87,6 +87,15 @@ pub fn Tightened.things(self) -> List<Text> { @group.things.keys() }
 // Returns the relations from one thing to another that haven't been ruled out.
 pub fn Tightened.between(self, from: Str, to: Str) -> Relation<B> fails UnknownThing {
   @group.scheme.named(@grid.cells[@group.number(from)][@group.number(to)])
+}
+
+// Explains why a relation can't hold from one thing to another, or returns none if it hasn't been
+// ruled out.
+pub fn Tightened.why_not(self, from: Str, basic: B, to: Str) -> Explanation<B>?
+    fails UnknownThing | UnknownBasic<B> {
+  conclusion =
+    Conclusion.ruled_out(@group.number(from), @group.scheme.number(basic), @group.number(to))
+  if blame.has_reached(@grid, conclusion) { @group.explain(@grid, conclusion) } else { none }
 }
 
 // Returns all that was ruled out between two different things, in the order that it was found.
@@ -111,7 +120,8 @@ fn Group.number(self, name: Str) -> Size fails UnknownThing {
 
 fn Group.cited(self, position: Size) -> Cited<B> { Cited { position, fact: @facts[position] } }
 
-fn Group.explanation(self, found: Blame) -> Explanation<B> {
+fn Group.explain(self, tightened: Grid, conclusion: Conclusion) -> Explanation<B> {
+  found = blame.find(@scheme.algebra, @numbered, tightened, conclusion)
   Explanation {
     facts: found.positions.map(position => @cited(position)),
     eliminations: found.steps.map(step => @elimination(step)),

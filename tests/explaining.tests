@@ -1,6 +1,6 @@
-import relations/network { Fact, tighten }
+import relations/network { Fact, UnknownThing, tighten }
 import relations/spans { Basic }
-import ./model { Sketch }
+import ./model { Sketch, Thing }
 
 fn blamed(facts: [Fact<Basic>]) -> List<Size> {
   :contradiction(why) = tighten(spans.scheme, facts) else panic("found no contradiction")
@@ -58,4 +58,41 @@ test "impossible facts may have no contradiction that tightening finds" {
   // Yet both ways of settling one of the facts are contradictions.
   settled = Fact.new("d", [each(Basic.starts, Basic.meets)], "a")
   expect tighten(spans.scheme, facts + [settled]) is :contradiction(_)
+}
+
+test "one relation that was ruled out is explained by the facts that it needs" {
+  facts: List<Fact<Basic>> = [
+    Fact.new("storm", [:contains], "dinner"),
+    Fact.new("crash", [:during], "dinner"),
+    Fact.new("dinner", [:before], "walk"),
+  ]
+
+  :no_contradiction_found(left) = tighten(spans.scheme, facts) else panic("found a contradiction")
+  expect left.why_not("crash", :during, "walk")?.facts.map(cited => cited.position) == [1, 2]
+  expect left.why_not("walk", :contains, "crash")?.facts.map(cited => cited.position) == [1, 2]
+  expect left.why_not("crash", :before, "walk") is none
+  expect left.why_not("walk", :before, "walk")?.eliminations.map(step => step.reason)
+    == [:same_thing]
+  expect left.why_not("crash", :before, "lunch") fails UnknownThing { name: "lunch" }
+}
+
+test "each relation is either left or explained" (
+  sketches: [Sketch; 5],
+  a: Thing,
+  basic: Basic,
+  b: Thing,
+) {
+  facts = model.facts_from(sketches)
+  :no_contradiction_found(left) = tighten(spans.scheme, facts) else return
+  (from, to) = (model.names[a], model.names[b])
+  if not left.things().has(from) or not left.things().has(to) { return }
+
+  answer = left.why_not(from, basic, to)
+  expect (answer is none) == left.between(from, to).has(basic)
+  why = answer else return
+  if from == to {
+    expect why.facts.is_empty()
+  } else {
+    model.check_explanation(facts, why, known => not model.at(known, from, to).has(basic))
+  }
 }
