@@ -2,6 +2,8 @@
 
 pub module
 
+part wording
+
 import ./core/blame { Conclusion }
 import ./core/grid { Grid }
 import ./relations { Relation, Scheme, UnknownBasic }

@@ -1,0 +1,30 @@
+import relations/network { Fact, tighten }
+import relations/points
+
+test "a contradiction reads as its facts, and then its steps" {
+  outcome = tighten(points.scheme, [
+    Fact.new("shot", [:before], "scream", "Ann"),
+    Fact.new("scream", [:before, :equal], "slam"),
+    Fact.new("slam", [:before], "shot", "Bo"),
+  ])
+
+  expect "{outcome}" == """
+    contradiction
+    fact: shot [before] scream (Ann)
+    fact: scream [before or equal] slam
+    fact: slam [before] shot (Bo)
+    step: shot [before] scream (Ann) rules out shot [equal or after] scream
+    step: scream [before or equal] slam rules out scream [after] slam
+    step: slam [before] shot (Bo) rules out slam [equal or after] shot
+    step: shot [before] scream with scream [before or equal] slam rules out shot [after] slam
+    """
+}
+
+test "finding no contradiction reads as only that" {
+  outcome = tighten(points.scheme, [Fact.new("shot", [:before], "scream")])
+  expect "{outcome}" == "no contradiction found"
+
+  :no_contradiction_found(left) = outcome else panic("found a contradiction")
+  expect left.why_not("shot", :after, "shot").map(why => "{why}")
+    == "step: being the same thing rules out shot [before or after] shot"
+}
