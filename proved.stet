@@ -2,6 +2,7 @@
 // that makes the real calls, and returns whether the law held.
 
 import ./compass { Place }
+import ./network
 import ./points
 import ./proofs/shapes
 import ./proofs/tables

@@ -2,6 +2,7 @@
 
 import ./algebra { Algebra }
 import ./grid { Fact, Grid, Step }
+import ./worlds { World }
 
 // The positions of some facts, in rising order, and the steps from them to a conclusion.
 pub data Blame { positions: List<Size>, steps: List<Step> }
@@ -16,9 +17,20 @@ pub fn has_reached(tightened: Grid, conclusion: Conclusion) -> Bool {
   }
 }
 
+// A contradiction holds of no world at all.
+pub spec fn holds(conclusion: Conclusion, world: World) -> Bool {
+  conclusion is :ruled_out(from, basic, to) and world.at(from, to) != basic
+}
+
 // Returns facts that are enough for a conclusion that the grid has reached, none of which could be
 // left out.
 pub fn find(algebra: Algebra, facts: [Fact], whole: Grid, conclusion: Conclusion) -> Blame {
+  claim every world: World {
+    if world.fits(algebra, whole.cells.size) and grid.are_true(facts, result.positions, world) {
+      holds(conclusion, world)
+    }
+  }
+
   thing_count = whole.cells.size
   var positions = cited_by(steps_behind(algebra, whole, conclusion))
 

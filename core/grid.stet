@@ -2,7 +2,8 @@
 // can be ruled out. This is known as path consistency.
 
 import bitset { BitSet }
-import ./algebra { Algebra }
+import ./algebra { Algebra, is_square }
+import ./worlds { World }
 
 pub data Fact { from: Size, relation: BitSet, to: Size }
 
@@ -25,24 +26,80 @@ pub type Grid {
   waiting: Deque<(Size, Size)> = Deque(),
   is_waiting: Set<(Size, Size)> = Set(),
 }
+  claim is_square(@cells, @cells.size)
+
+// Nothing that's true of this world has been ruled out.
+pub spec fn Grid.keeps(self, world: World) -> Bool {
+  opaque
+  not @is_contradictory and every a in 0..@cells.size {
+    every b in 0..@cells.size { @cells[a][b].has(world.at(a, b)) }
+  }
+}
+
+pub spec fn are_true(facts: [Fact], chosen: [Size], world: World) -> Bool {
+  every position in chosen {
+    facts.get(position) is some(fact) and fact.relation.has(world.at(fact.from, fact.to))
+  }
+}
 
 // Tightens the facts at the chosen positions, and stops at the first contradiction.
 pub fn tighten(algebra: Algebra, thing_count: Size, facts: [Fact], chosen: [Size]) -> Grid {
+  claim result.cells.size == thing_count
+  claim every world: World {
+    if world.fits(algebra, thing_count) and are_true(facts, chosen, world) { result.keeps(world) }
+  }
+
   anything = BitSet.new().complement(algebra.size)
   var grid = Grid { cells: List.filled(thing_count, List.filled(thing_count, anything)) }
+  prove every world: World {
+    if world.fits(algebra, thing_count) { grid.keeps(world) }
+  } by {
+    prove every a in 0..thing_count {
+      every b in 0..thing_count { world.at(a, b) < algebra.size }
+    } by {
+      worlds.triangle_fits(world, algebra, thing_count, a, b, b)
+    }
+  }
+
   for thing in 0..thing_count {
+    invariant grid.cells.size == thing_count
+    invariant every world: World {
+      if world.fits(algebra, thing_count) { grid.keeps(world) }
+    }
+
+    prove every world: World {
+      if world.fits(algebra, thing_count) { world.at(thing, thing) == algebra.identity }
+    } by {
+      worlds.triangle_fits(world, algebra, thing_count, thing, thing, thing)
+    }
+
     grid.narrow(algebra, thing, BitSet.of([algebra.identity]), thing, :same_thing)
   }
 
   for position in chosen {
+    invariant grid.cells.size == thing_count
+    invariant every world: World {
+      if world.fits(algebra, thing_count) and are_true(facts, chosen, world) { grid.keeps(world) }
+    }
+
     fact = facts[position]
     grid.narrow(algebra, fact.from, fact.relation, fact.to, :fact(position))
   }
 
   // A pair that nothing has narrowed needn't wait, since two of those can't narrow a third.
   while not grid.is_contradictory and grid.waiting.pop_front() is some((a, b)) {
+    invariant grid.cells.size == thing_count
+    invariant every world: World {
+      if world.fits(algebra, thing_count) and are_true(facts, chosen, world) { grid.keeps(world) }
+    }
+
     grid.is_waiting.swap_remove((a, b))
     for other in 0..thing_count {
+      invariant grid.cells.size == thing_count
+      invariant every world: World {
+        if world.fits(algebra, thing_count) and are_true(facts, chosen, world) { grid.keeps(world) }
+      }
+
       grid.chain_through(algebra, a, b, other)
       grid.chain_through(algebra, b, a, other)
     }
@@ -52,7 +109,18 @@ pub fn tighten(algebra: Algebra, thing_count: Size, facts: [Fact], chosen: [Size
 }
 
 fn Grid.chain_through(edit self, algebra: Algebra, from: Size, via: Size, to: Size) {
+  claim @cells.size == old @cells.size
+  claim every world: World {
+    if world.fits(algebra, @cells.size) and (old self).keeps(world) { @keeps(world) }
+  }
+
   allowed = algebra.chain(@cells[from][via], @cells[via][to])
+  prove every world: World {
+    if world.fits(algebra, @cells.size) and @keeps(world) { allowed.has(world.at(from, to)) }
+  } by {
+    worlds.triangle_fits(world, algebra, @cells.size, from, via, to)
+    prove @cells[from][via].has(world.at(from, via)) and @cells[via][to].has(world.at(via, to))
+  }
 
   // Most chains rule out nothing, and this saves copying their routes.
   if allowed.has_all(@cells[from][to]) { return }
@@ -69,6 +137,17 @@ fn Grid.narrow(
   to: Size,
   take reason: Reason,
 ) {
+  require from < @cells.size, to < @cells.size
+
+  claim @cells.size == old @cells.size
+  claim every world: World {
+    if world.fits(algebra, @cells.size)
+        and (old self).keeps(world)
+        and allowed.has(world.at(from, to)) {
+      @keeps(world)
+    }
+  }
+
   if @is_contradictory or allowed.has_all(@cells[from][to]) { return }
   var kept = copy @cells[from][to], removed = copy @cells[from][to]
   kept.retain_all(allowed)

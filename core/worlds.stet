@@ -1,0 +1,43 @@
+// What the claims about tightening mean by an arrangement. Nothing here is built.
+
+import ./algebra { Algebra }
+
+// between[a][b] is the one basic relation that really holds from a to b.
+pub data World { between: List<List<Size>> }
+
+pub spec fn World.at(self, from: Int, to: Int) -> Size {
+  row = @between.get(from) else return 0
+  row.get(to) else 0
+}
+
+// The table is right about these things, as the built-in tables are about all of theirs.
+pub spec fn World.fits(self, algebra: Algebra, thing_count: Int) -> Bool {
+  opaque
+  every a in 0..thing_count {
+    every b in 0..thing_count {
+      every c in 0..thing_count { @fits_at(algebra, a, b, c) }
+    }
+  }
+}
+
+pub spec fn World.fits_at(self, algebra: Algebra, a: Int, b: Int, c: Int) -> Bool {
+  @at(a, b) < algebra.size
+    and @at(b, c) < algebra.size
+    and @at(a, a) == algebra.identity
+    and @at(b, a) == algebra.reverses[@at(a, b)]
+    and algebra.allows(@at(a, b), @at(b, c), @at(a, c))
+}
+
+pub proof fn triangle_fits(
+  world: World,
+  algebra: Algebra,
+  thing_count: Int,
+  a: Int,
+  b: Int,
+  c: Int,
+) {
+  require world.fits(algebra, thing_count)
+  require 0 <= a < thing_count, 0 <= b < thing_count, 0 <= c < thing_count
+
+  claim world.fits_at(algebra, a, b, c)
+}
