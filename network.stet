@@ -2,10 +2,11 @@
 
 pub module
 
-part wording
+part arrangements, wording
 
 import ./core/blame { Conclusion }
 import ./core/grid { Grid }
+import ./core/worlds { World }
 import ./relations { Relation, Scheme, UnknownBasic }
 
 // Says that `relation` holds from one thing to another. Things are the same if their names are.
@@ -48,6 +49,7 @@ pub type Outcome<B: Key + Copy + Owned + Shown> =
 
 // What's left when the facts have been tightened. A relation that's left may still be impossible.
 pub type Tightened<B: Key + Copy + Owned + Shown> { group: Group<B>, grid: Grid }
+  claim @grid.cells.size == @group.things.size
 
 // None of the facts names this thing.
 pub data UnknownThing { name: Text }
@@ -63,6 +65,8 @@ type Group<B: Key + Copy + Owned + Shown> {
   things: Set<Text>,
   numbered: List<grid.Fact>,
 }
+  claim @numbered.size == @facts.size
+  claim every position, fact in @facts { matches(@scheme, @things, fact, @numbered[position]) }
 
 // Returns the fact that one of these basic relations holds from one thing to another.
 pub fn Fact.new(from: Str, basics: [B], to: Str, source: Str = "") -> Fact<B> {
@@ -73,11 +77,55 @@ pub fn Fact.new(from: Str, basics: [B], to: Str, source: Str = "") -> Fact<B> {
 // with the cube of the number of things.
 pub fn tighten<B: Key + Copy + Owned + Shown>(scheme: Scheme<B>, facts: [Fact<B>]) -> Outcome<B>
     fails UnknownBasic<B> {
+  claim succeeds == every fact in facts { scheme.knows(fact.relation) }
+
+  claim if succeeds and result is :no_contradiction_found(left) {
+    identical(left.group.facts, facts) and identical(left.group.scheme, scheme)
+  }
+
+  // A contradiction cites the caller's facts, and no arrangement satisfies all that it cites.
+  claim if succeeds and result is :contradiction(why) {
+    every cited in why.facts {
+      cited.position < facts.size and identical(cited.fact, facts[cited.position])
+    }
+  }
+
+  claim if succeeds and result is :contradiction(why) {
+    every real: Arrangement<B> {
+      if real.fits(scheme) and real.has_things_of(facts) {
+        any cited in why.facts { not real.satisfies(cited.fact) }
+      }
+    }
+  }
+
+  claim if succeeds and result is :no_contradiction_found(left) {
+    every real: Arrangement<B> {
+      if real.fits(scheme)
+          and real.has_things_of(facts)
+          and (every fact in facts { real.satisfies(fact) }) {
+        left.keeps(real)
+      }
+    }
+  }
+
   group = Group.new(scheme, facts)
+  prove every real: Arrangement<B> {
+    if real.fits(scheme) and real.has_things_of(facts) { group.is_about(real) }
+  }
+
   all = List.filled_by(facts.size, position => Size(position))
   tightened = grid.tighten(scheme.algebra, group.things.size, group.numbered, all)
   if tightened.is_contradictory {
     return :contradiction(group.explain(tightened, :contradiction))
+  }
+
+  prove every real: Arrangement<B> {
+    if group.is_about(real) and (every fact in facts { real.satisfies(fact) }) {
+      tightened.keeps(group.world(real))
+    }
+  } by {
+    world_fits(group, real)
+    facts_are_true(group, real, all)
   }
 
   :no_contradiction_found(Tightened { group, grid: tightened })
@@ -88,15 +136,52 @@ pub fn Tightened.things(self) -> List<Text> { @group.things.keys() }
 
 // Returns the relations from one thing to another that haven't been ruled out.
 pub fn Tightened.between(self, from: Str, to: Str) -> Relation<B> fails UnknownThing {
-  @group.scheme.named(@grid.cells[@group.number(from)][@group.number(to)])
+  claim succeeds == (@group.things.has(from) and @group.things.has(to))
+  claim if succeeds {
+    every real: Arrangement<B> {
+      if @keeps(real) {
+        real.relations.get((from, to)) is some(basic) and result.has(basic)
+      }
+    }
+  }
+
+  (a, b) = (@group.number(from), @group.number(to))
+  prove every real: Arrangement<B> {
+    if @keeps(real) {
+      @grid.cells[a][b].has(@group.world(real).at(a, b))
+        and @group.world(real).at(a, b) < @group.scheme.basics.size
+        and real.relations.get((from, to))
+          == @group.scheme.basics.key_at(@group.world(real).at(a, b))
+    }
+  } by {
+    pair_is_numbered(@group, real, a, b)
+  }
+
+  @group.scheme.named(@grid.cells[a][b])
 }
 
 // Explains why a relation can't hold from one thing to another, or returns none if it hasn't been
 // ruled out.
 pub fn Tightened.why_not(self, from: Str, basic: B, to: Str) -> Explanation<B>?
     fails UnknownThing | UnknownBasic<B> {
-  conclusion =
-    Conclusion.ruled_out(@group.number(from), @group.scheme.number(basic), @group.number(to))
+  claim if succeeds and result is some(why) {
+    every real: Arrangement<B> {
+      if @group.is_about(real) and (every cited in why.facts { real.satisfies(cited.fact) }) {
+        real.relations.get((from, to)) != basic
+      }
+    }
+  }
+
+  (a, b) = (@group.number(from), @group.number(to))
+  conclusion = Conclusion.ruled_out(a, @group.scheme.number(basic), b)
+  prove every real: Arrangement<B> {
+    if @group.is_about(real) and blame.holds(conclusion, @group.world(real)) {
+      real.relations.get((from, to)) != basic
+    }
+  } by {
+    pair_is_numbered(@group, real, a, b)
+  }
+
   if blame.has_reached(@grid, conclusion) { @group.explain(@grid, conclusion) } else { none }
 }
 
@@ -106,6 +191,17 @@ pub fn Tightened.eliminations(self) -> List<Elimination<B>> {
 }
 
 fn Group.new(scheme: Scheme<B>, facts: [Fact<B>]) -> Group<B> fails UnknownBasic<B> {
+  claim succeeds == every fact in facts { scheme.knows(fact.relation) }
+  claim if succeeds {
+    identical(result.scheme, scheme) and identical(result.facts, facts)
+  }
+
+  claim if succeeds {
+    every thing in result.things {
+      any fact in facts { thing == fact.from or thing == fact.to }
+    }
+  }
+
   things = Set.of(facts.flat_map(fact => [fact.from, fact.to]))
   numbered = facts.map(fact => grid.Fact {
     from: things.position(fact.from) else panic("each fact's things were added"),
@@ -123,7 +219,31 @@ fn Group.number(self, name: Str) -> Size fails UnknownThing {
 fn Group.cited(self, position: Size) -> Cited<B> { Cited { position, fact: @facts[position] } }
 
 fn Group.explain(self, tightened: Grid, conclusion: Conclusion) -> Explanation<B> {
+  require tightened.cells.size == @things.size
+
+  claim every cited in result.facts {
+    cited.position < @facts.size and identical(cited.fact, @facts[cited.position])
+  }
+
+  claim every real: Arrangement<B> {
+    if @is_about(real) and (every cited in result.facts { real.satisfies(cited.fact) }) {
+      blame.holds(conclusion, @world(real))
+    }
+  }
+
   found = blame.find(@scheme.algebra, @numbered, tightened, conclusion)
+  prove every real: Arrangement<B> {
+    if @is_about(real)
+        and (every position in found.positions {
+          position < @facts.size and real.satisfies(@facts[position])
+        }) {
+      blame.holds(conclusion, @world(real))
+    }
+  } by {
+    world_fits(self, real)
+    facts_are_true(self, real, found.positions)
+  }
+
   Explanation {
     facts: found.positions.map(position => @cited(position)),
     eliminations: found.steps.map(step => @elimination(step)),

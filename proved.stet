@@ -2,7 +2,7 @@
 // that makes the real calls, and returns whether the law held.
 
 import ./compass { Place }
-import ./network
+import ./network { Arrangement, Fact }
 import ./points
 import ./proofs/shapes
 import ./proofs/tables
@@ -85,4 +85,51 @@ pub fn regions_are_kept(
   proof shapes.regions_fit(b, a, c)
   regions.scheme.reverse(ab).has(regions.relate(b, a))
     and regions.scheme.chain(ab, bc).has(regions.relate(a, c))
+}
+
+// True accounts of real spans are never called a contradiction, and tightening them keeps the real
+// relation between any two things that they mention.
+pub fn true_accounts_are_kept(
+  times: Map<Text, Span>,
+  facts: [Fact<spans.Basic>],
+  a: Text,
+  b: Text,
+) -> Bool {
+  proved require every fact in facts {
+    times.get(fact.from) is some(x)
+      and times.get(fact.to) is some(y)
+      and fact.relation.has(spans.relate(x, y))
+  }
+
+  proved require any fact in facts { fact.from == a or fact.to == a }
+  proved require any fact in facts { fact.from == b or fact.to == b }
+
+  claim succeeds and result
+
+  real = arrangement_of(times)
+  prove every p, x in times {
+    every q, y in times {
+      every r, z in times { real.fits_at(spans.scheme, p, q, r) }
+    }
+  } by {
+    tables.spans_fit(x, y, z)
+  }
+
+  prove real.fits(spans.scheme)
+  :no_contradiction_found(left) = network.tighten(spans.scheme, facts) else return false
+  times.get(a) is some(x) and times.get(b) is some(y) and left.between(a, b).has(spans.relate(x, y))
+}
+
+fn arrangement_of(times: Map<Text, Span>) -> Arrangement<spans.Basic> {
+  claim every name: Text { result.things.has(name) == times.has(name) }
+  claim every a, x in times {
+    every b, y in times { result.relations.get((a, b)) == spans.relate(x, y) }
+  }
+
+  var relations = Map<(Text, Text), spans.Basic>()
+  for a, x in times {
+    for b, y in times { relations[(a, b)] = spans.relate(x, y) }
+  }
+
+  Arrangement { things: Set.of(times.keys()), relations }
 }
