@@ -76,7 +76,7 @@ pub fn Fact.new(from: Str, basics: [B], to: Str, source: Str = "") -> Fact<B> {
 // Rules out all that the facts and the scheme's table can, three things at a time. The work grows
 // with the cube of the number of things.
 pub fn tighten<B: Key + Copy + Owned + Shown>(scheme: Scheme<B>, facts: [Fact<B>]) -> Outcome<B>
-    fails UnknownBasic<B> {
+    fails UnknownBasic {
   claim succeeds == every fact in facts { scheme.knows(fact.relation) }
 
   claim if succeeds and result is :no_contradiction_found(left) {
@@ -163,7 +163,7 @@ pub fn Tightened.between(self, from: Str, to: Str) -> Relation<B> fails UnknownT
 // Explains why a relation can't hold from one thing to another, or returns none if it hasn't been
 // ruled out.
 pub fn Tightened.why_not(self, from: Str, basic: B, to: Str) -> Explanation<B>?
-    fails UnknownThing | UnknownBasic<B> {
+    fails UnknownThing | UnknownBasic {
   claim if succeeds and result is some(why) {
     every real: Arrangement<B> {
       if @group.is_about(real) and (every cited in why.facts { real.satisfies(cited.fact) }) {
@@ -190,7 +190,7 @@ pub fn Tightened.eliminations(self) -> List<Elimination<B>> {
   @grid.steps.filter_map(step => if step.from == step.to { none } else { @group.elimination(step) })
 }
 
-fn Group.new(scheme: Scheme<B>, facts: [Fact<B>]) -> Group<B> fails UnknownBasic<B> {
+fn Group.new(scheme: Scheme<B>, facts: [Fact<B>]) -> Group<B> fails UnknownBasic {
   claim succeeds == every fact in facts { scheme.knows(fact.relation) }
   claim if succeeds {
     identical(result.scheme, scheme) and identical(result.facts, facts)

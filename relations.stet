@@ -66,11 +66,12 @@ pub type Scheme<B: Key + Copy + Owned + Shown> {
   claim @basics.size == @algebra.size
   claim laws.is_lawful(@algebra)
 
-// A scheme was given a basic relation that it doesn't have, such as a misspelled name.
-pub data UnknownBasic<B: Key + Copy + Owned + Shown> { basic: B }
+// A scheme was given a basic relation that it doesn't have, such as a misspelled name. This isn't
+// generic, so that one function can pass on the failures of several schemes.
+pub data UnknownBasic { name: Text }
 
-UnknownBasic<B> is Shown {
-  fn text(self) -> Text { "the scheme has no relation called {@basic}" }
+UnknownBasic is Shown {
+  fn text(self) -> Text { "the scheme has no relation called {@name}" }
 }
 
 // Returns what is known about a pair when nothing is: every basic relation is possible.
@@ -80,7 +81,7 @@ pub fn Scheme.anything(self) -> Relation<B> { Relation { members: @basics } }
 pub fn Scheme.identity(self) -> B { @basics.key_at(@algebra.identity) }
 
 // Returns what is known if the relation doesn't hold.
-pub fn Scheme.complement(self, relation: Relation<B>) -> Relation<B> fails UnknownBasic<B> {
+pub fn Scheme.complement(self, relation: Relation<B>) -> Relation<B> fails UnknownBasic {
   claim succeeds == @knows(relation)
   claim if succeeds {
     every basic: B {
@@ -92,7 +93,7 @@ pub fn Scheme.complement(self, relation: Relation<B>) -> Relation<B> fails Unkno
 }
 
 // Given the relation from A to B, returns the one from B to A.
-pub fn Scheme.reverse(self, relation: Relation<B>) -> Relation<B> fails UnknownBasic<B> {
+pub fn Scheme.reverse(self, relation: Relation<B>) -> Relation<B> fails UnknownBasic {
   claim succeeds == @knows(relation)
   claim if succeeds {
     every basic: B {
@@ -105,7 +106,7 @@ pub fn Scheme.reverse(self, relation: Relation<B>) -> Relation<B> fails UnknownB
 
 // Given the relations from A to B and from B to C, returns what follows about A to C.
 pub fn Scheme.chain(self, first: Relation<B>, second: Relation<B>) -> Relation<B>
-    fails UnknownBasic<B> {
+    fails UnknownBasic {
   claim succeeds == (@knows(first) and @knows(second))
 
   // Nothing that the table allows is ruled out, and nothing else is let in.
@@ -168,11 +169,11 @@ internal fn Scheme.reverse_of(self, basic: B) -> B {
 }
 
 // Skipping an unknown name would rule out whatever the caller meant by it, so this fails instead.
-internal fn Scheme.number(self, basic: B) -> Size fails UnknownBasic<B> {
-  @basics.position(basic) else fail UnknownBasic { basic }
+internal fn Scheme.number(self, basic: B) -> Size fails UnknownBasic {
+  @basics.position(basic) else fail UnknownBasic { name: "{basic}" }
 }
 
-internal fn Scheme.numbered(self, relation: Relation<B>) -> BitSet fails UnknownBasic<B> {
+internal fn Scheme.numbered(self, relation: Relation<B>) -> BitSet fails UnknownBasic {
   claim succeeds == @knows(relation)
   claim if succeeds {
     every number: Int {

@@ -9,13 +9,13 @@ pub fn Scheme.derive<B: Key + Copy + Owned + Shown, Thing>(
   basics: [B],
   samples: [Thing],
   relate: fn(Thing, Thing) -> B,
-) -> Scheme<B> fails Flaw<B> {
+) -> Scheme<B> fails Flaw {
   if samples.is_empty() { fail :no_samples }
   between = samples.map(a => samples.map(b => relate(a, b)))
   identity = between[0][0]
   var reverses = Set<(B, B)>(), seen = Map<(B, B), Set<B>>()
   for a, from_a in between {
-    if from_a[a] != identity { fail :two_identities(identity, from_a[a]) }
+    if from_a[a] != identity { fail :two_identities("{identity}", "{from_a[a]}") }
     for b, from_b in between {
       reverses.add((from_a[b], from_b[a]))
       for c in 0..samples.size {
@@ -26,7 +26,7 @@ pub fn Scheme.derive<B: Key + Copy + Owned + Shown, Thing>(
 
   var rows = List<(B, B, List<B>)>()
   for first in basics {
-    if not seen.has((identity, first)) { fail :never_seen(first) }
+    if not seen.has((identity, first)) { fail :never_seen("{first}") }
     for second in basics {
       rows.push((first, second, seen.get((first, second))?.keys() else []))
     }
@@ -54,7 +54,7 @@ pub fn Scheme.find_counterexample<B: Key + Copy + Owned + Shown, Thing>(
   self,
   samples: [Thing],
   relate: fn(Thing, Thing) -> B,
-) -> Counterexample? fails UnknownBasic<B> {
+) -> Counterexample? fails UnknownBasic {
   between = samples.map(a => samples.map(b => @number(relate(a, b))))
   for a, from_a in between {
     if from_a[a] != @algebra.identity { return :identity(a) }

@@ -16,24 +16,24 @@ pub data Table<B: Key + Copy + Owned + Shown> {
   rows: List<(B, B, List<B>)>,
 }
 
-// Why a table was refused.
-pub type Flaw<B: Key + Copy + Owned + Shown> =
-  | not_listed(B)
-  | no_reverse(B)
-  | two_reverses(B)
-  | no_row(B, B)
-  | two_rows(B, B)
+// Why a table was refused. It holds the relations' names, so that it's one type for all schemes.
+pub type Flaw =
+  | not_listed(Text)
+  | no_reverse(Text)
+  | two_reverses(Text)
+  | no_row(Text, Text)
+  | two_rows(Text, Text)
   // The row for these two has the identity in it, but doesn't give just the other relation.
-  | wrong_identity(B, B)
+  | wrong_identity(Text, Text)
   // The table allows the first (first, second, third), but not the other, which describes the same
   // three things in another order.
-  | one_sided((B, B, B), (B, B, B))
+  | one_sided((Text, Text, Text), (Text, Text, Text))
   // The rest come only from deriving a table.
   | no_samples
-  | never_seen(B)
-  | two_identities(B, B)
+  | never_seen(Text)
+  | two_identities(Text, Text)
 
-Flaw<B> is Shown {
+Flaw is Shown {
   fn text(self) -> Text {
     match self {
       :not_listed(basic) => "{basic} isn't listed among the basic relations"
@@ -53,12 +53,15 @@ Flaw<B> is Shown {
 }
 
 // Checks a table, and returns its scheme. An entry may be repeated if it says the same each time.
-pub fn Scheme.from_table(table: Table<B>) -> Scheme<B> fails Flaw<B> {
+pub fn Scheme.from_table(table: Table<B>) -> Scheme<B> fails Flaw {
   basics = Set.of(table.basics)
   identity = listed(basics, table.identity)
   reverses = read_reverses(basics, identity, table.reverses)
   algebra = Algebra.new(identity, reverses, read_rows(basics, identity, table.rows))
-  if laws.find_breach(algebra) is some(breach) { fail flaw_for(basics.keys(), breach) }
+  if laws.find_breach(algebra) is some(breach) {
+    fail flaw_for(basics.map(basic => "{basic}"), breach)
+  }
+
   Scheme { basics, algebra }
 }
 
@@ -77,23 +80,23 @@ pub fn Scheme.table(self) -> Table<B> {
   Table { basics, identity: @identity(), reverses, rows }
 }
 
-fn flaw_for<B: Key + Copy + Owned + Shown>(basics: [B], breach: laws.Breach) -> Flaw<B> {
+fn flaw_for(names: [Text], breach: laws.Breach) -> Flaw {
   match breach {
-    :wrong_identity(first, second) => :wrong_identity(basics[first], basics[second])
+    :wrong_identity(first, second) => :wrong_identity(names[first], names[second])
     :one_sided((a, b, c), (d, e, f)) =>
-      :one_sided((basics[a], basics[b], basics[c]), (basics[d], basics[e], basics[f]))
+      :one_sided((names[a], names[b], names[c]), (names[d], names[e], names[f]))
   }
 }
 
-fn listed<B: Key + Copy + Owned + Shown>(basics: Set<B>, basic: B) -> Size fails Flaw<B> {
-  basics.position(basic) else fail :not_listed(basic)
+fn listed<B: Key + Copy + Owned + Shown>(basics: Set<B>, basic: B) -> Size fails Flaw {
+  basics.position(basic) else fail :not_listed("{basic}")
 }
 
 fn read_reverses<B: Key + Copy + Owned + Shown>(
   basics: Set<B>,
   identity: Size,
   pairs: [(B, B)],
-) -> List<Size> fails Flaw<B> {
+) -> List<Size> fails Flaw {
   claim if succeeds { result.size == basics.size and is_pairing(result) }
 
   var reverses: List<Size?> = List.filled(basics.size, none)
@@ -105,8 +108,8 @@ fn read_reverses<B: Key + Copy + Owned + Shown>(
 
     a = listed(basics, one)
     b = listed(basics, other)
-    if reverses[a] is some(known) and known != b { fail :two_reverses(one) }
-    if reverses[b] is some(known) and known != a { fail :two_reverses(other) }
+    if reverses[a] is some(known) and known != b { fail :two_reverses("{one}") }
+    if reverses[b] is some(known) and known != a { fail :two_reverses("{other}") }
     reverses[a] = b
     reverses[b] = a
   }
@@ -115,7 +118,7 @@ fn read_reverses<B: Key + Copy + Owned + Shown>(
   for basic, reverse in reverses {
     invariant complete.size == basic and every at, known in complete { reverses[at] == known }
 
-    complete.push(reverse else fail :no_reverse(basics.key_at(basic)))
+    complete.push(reverse else fail :no_reverse("{basics.key_at(basic)}"))
   }
 
   complete
@@ -125,14 +128,14 @@ fn read_rows<B: Key + Copy + Owned + Shown>(
   basics: Set<B>,
   identity: Size,
   rows: [(B, B, List<B>)],
-) -> List<List<BitSet>> fails Flaw<B> {
+) -> List<List<BitSet>> fails Flaw {
   claim if succeeds { is_square(result, basics.size) }
 
   var given = Map<(Size, Size), Set<Size>>()
   for (first, second, thirds) in rows {
     key = (listed(basics, first), listed(basics, second))
     numbers = Set.of(thirds.map(third => listed(basics, third)))
-    if given.get_or_insert(key, numbers) != numbers { fail :two_rows(first, second) }
+    if given.get_or_insert(key, numbers) != numbers { fail :two_rows("{first}", "{second}") }
   }
 
   var cells = List.filled(basics.size, List.filled(basics.size, BitSet.new()))
@@ -145,7 +148,7 @@ fn read_rows<B: Key + Copy + Owned + Shown>(
       } else if second == identity {
         BitSet.of([first])
       } else {
-        fail :no_row(basics.key_at(first), basics.key_at(second))
+        fail :no_row("{basics.key_at(first)}", "{basics.key_at(second)}")
       }
     }
   }

@@ -60,5 +60,5 @@ fn Result.at_best_a_draw(self) -> Result {
 
 test "a sample's relation has to be one of the scheme's" {
   only_draws = Scheme.derive([Result.draws], [0], compare)
-  expect only_draws.find_counterexample([0, 1], compare) fails UnknownBasic { basic: :loses }
+  expect only_draws.find_counterexample([0, 1], compare) fails UnknownBasic { name: "loses" }
 }

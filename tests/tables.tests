@@ -1,4 +1,4 @@
-import relations { Flaw, Relation, Scheme, Table, UnknownBasic }
+import relations { Relation, Scheme, Table, UnknownBasic }
 
 fn names(basics: List<Text>) -> Relation<Text> { Relation.of(basics) }
 
@@ -31,10 +31,10 @@ test "a scheme of the user's own reverses and chains" {
 test "a misspelled relation is refused, and not skipped" {
   scheme = Scheme.from_table(ages())
   typo = names(["twin", "yunger"])
-  expect scheme.reverse(typo) fails UnknownBasic { basic: "yunger" }
-  expect scheme.complement(typo) fails UnknownBasic { basic: "yunger" }
-  expect scheme.chain(typo, names([])) fails UnknownBasic { basic: "yunger" }
-  expect scheme.chain(names([]), typo) fails UnknownBasic { basic: "yunger" }
+  expect scheme.reverse(typo) fails UnknownBasic { name: "yunger" }
+  expect scheme.complement(typo) fails UnknownBasic { name: "yunger" }
+  expect scheme.chain(typo, names([])) fails UnknownBasic { name: "yunger" }
+  expect scheme.chain(names([]), typo) fails UnknownBasic { name: "yunger" }
 }
 
 test "a scheme's full table gives the same scheme" {

@@ -62,7 +62,7 @@ test "a fact with an unknown relation is refused, even after a contradiction" {
   expect tighten(scheme, [
     Fact.new("a", [], "b"),
     Fact.new("a", ["ohter"], "b"),
-  ]) fails UnknownBasic { basic: "ohter" }
+  ]) fails UnknownBasic { name: "ohter" }
 }
 
 test "it rules out just what the plain version does, with a reason each time" (
