@@ -1,0 +1,64 @@
+// Generated facts are mostly either loose or plainly contradictory. These groups have a vague fact
+// for every pair, so that their conclusions take several chains.
+
+import random
+import relations/network { Fact, tighten }
+import relations/spans { Basic, Span }
+import ./model
+
+fn vague_facts(seed: u64) -> List<Fact<Basic>> {
+  var rng = random.new(seed), facts = List<Fact<Basic>>()
+  for at, a in model.names {
+    for b in model.names[..at] {
+      basics = List.filled_by(3 + Int(seed % 3), _ => Basic.all[rng.below(13)])
+      facts.push(if rng.below(2) == 0 { Fact(a, basics, b) } else { Fact(b, basics, a) })
+    }
+  }
+
+  rng.shuffle(edit facts)
+  facts
+}
+
+test "vague groups are tightened and explained as the plain version says" {
+  set_time_limit(120s)
+  var long_contradictions = 0, long_explanations = 0
+  for seed in 0..150 {
+    facts = vague_facts(u64(seed))
+    expected = model.tighten_plainly(facts)
+    match tighten(spans.scheme, facts) {
+      :contradiction(why) => {
+        model.check_explanation(facts, why, model.has_empty_pair)
+        if why.facts.size > 3 { long_contradictions += 1 }
+      }
+      :no_contradiction_found(left) => {
+        expect model.names.all(
+          a => model.names.all(b => left.between(a, b) == model.at(expected, a, b))
+        )
+        for basic in Basic.all {
+          why = left.why_not("a", basic, "e") else continue
+          model.check_explanation(facts, why, known => not model.at(known, "a", "e").has(basic))
+          if why.facts.size > 2 { long_explanations += 1 }
+        }
+      }
+    }
+  }
+
+  expect long_contradictions >= 10 and long_explanations >= 10
+}
+
+test "one false account among many true ones is blamed" {
+  var rng = random.new(1)
+  real = List.filled_by(40, at => Span { start: at * 3, end: at * 3 + 1 + rng.below(9) })
+  var facts =
+    List.filled_by(39, at => Fact("{at}", [spans.relate(real[at], real[at + 1])], "{at + 1}"))
+  for _ in 0..200 {
+    (a, b) = (rng.below(40), rng.below(40))
+    facts.push(Fact("{a}", [spans.relate(real[a], real[b]), Basic.all[rng.below(13)]], "{b}"))
+  }
+
+  expect tighten(spans.scheme, facts) is :no_contradiction_found(_)
+
+  facts.push(Fact("39", [:before], "0", "the liar"))
+  :contradiction(why) = tighten(spans.scheme, facts) else panic("found no contradiction")
+  expect why.facts.any(cited => cited.fact.source == "the liar")
+}
