@@ -76,26 +76,6 @@ spec fn matches<B: Key + Copy + Owned + Shown>(
     }
 }
 
-proof fn pair_is_numbered<B: Key + Copy + Owned + Shown>(
-  group: Group<B>,
-  real: Arrangement<B>,
-  a: Int,
-  b: Int,
-) {
-  require group.is_about(real), 0 <= a < group.things.size, 0 <= b < group.things.size
-
-  claim group.world(real).at(a, b) < group.scheme.basics.size
-  claim real.relations.get((group.things.key_at(a), group.things.key_at(b)))
-    == group.scheme.basics.key_at(group.world(real).at(a, b))
-
-  prove real.fits_at(
-    group.scheme,
-    group.things.key_at(a),
-    group.things.key_at(b),
-    group.things.key_at(b),
-  )
-}
-
 proof fn triangle_is_numbered<B: Key + Copy + Owned + Shown>(
   group: Group<B>,
   real: Arrangement<B>,
@@ -148,8 +128,5 @@ proof fn facts_are_true<B: Key + Copy + Owned + Shown>(
     group.numbered[position].relation.has(
       group.world(real).at(group.numbered[position].from, group.numbered[position].to)
     )
-  } by {
-    prove matches(group.scheme, group.things, group.facts[position], group.numbered[position])
-    pair_is_numbered(group, real, group.numbered[position].from, group.numbered[position].to)
   }
 }

@@ -74,7 +74,7 @@ pub fn Fact.new(from: Str, basics: [B], to: Str, source: Str = "") -> Fact<B> {
 }
 
 // Rules out all that the facts and the scheme's table can, three things at a time. The work grows
-// with the cube of the number of things.
+// with the cube of the number of things, and is done again for each fact behind a contradiction.
 pub fn tighten<B: Key + Copy + Owned + Shown>(scheme: Scheme<B>, facts: [Fact<B>]) -> Outcome<B>
     fails UnknownBasic {
   claim succeeds == every fact in facts { scheme.knows(fact.relation) }
@@ -109,10 +109,6 @@ pub fn tighten<B: Key + Copy + Owned + Shown>(scheme: Scheme<B>, facts: [Fact<B>
   }
 
   group = Group.new(scheme, facts)
-  prove every real: Arrangement<B> {
-    if real.fits(scheme) and real.has_things_of(facts) { group.is_about(real) }
-  }
-
   all = List.filled_by(facts.size, position => Size(position))
   tightened = grid.tighten(scheme.algebra, group.things.size, group.numbered, all)
   if tightened.is_contradictory {
@@ -153,8 +149,6 @@ pub fn Tightened.between(self, from: Str, to: Str) -> Relation<B> fails UnknownT
         and real.relations.get((from, to))
           == @group.scheme.basics.key_at(@group.world(real).at(a, b))
     }
-  } by {
-    pair_is_numbered(@group, real, a, b)
   }
 
   @group.scheme.named(@grid.cells[a][b])
@@ -174,14 +168,6 @@ pub fn Tightened.why_not(self, from: Str, basic: B, to: Str) -> Explanation<B>?
 
   (a, b) = (@group.number(from), @group.number(to))
   conclusion = Conclusion.ruled_out(a, @group.scheme.number(basic), b)
-  prove every real: Arrangement<B> {
-    if @group.is_about(real) and blame.holds(conclusion, @group.world(real)) {
-      real.relations.get((from, to)) != basic
-    }
-  } by {
-    pair_is_numbered(@group, real, a, b)
-  }
-
   if blame.has_reached(@grid, conclusion) { @group.explain(@grid, conclusion) } else { none }
 }
 

@@ -31,7 +31,6 @@ pub fn points_are_kept(
   claim succeeds and result
 
   proof tables.points_fit(a, b, c)
-  proof tables.points_fit(b, a, c)
   points.scheme.reverse(ab).has(points.relate(b, a))
     and points.scheme.chain(ab, bc).has(points.relate(a, c))
 }

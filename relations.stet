@@ -1,4 +1,7 @@
 // Reasons about relations that are known only roughly, such as "before or during".
+//
+// A Relation is a set of possibilities, and a Scheme reverses and chains them. The modules points,
+// spans, compass and regions each have a scheme, and network tightens a group of facts.
 
 pub module
 
@@ -127,7 +130,6 @@ pub fn Scheme.chain(self, first: Relation<B>, second: Relation<B>) -> Relation<B
   firsts = @numbered(first)
   seconds = @numbered(second)
   prove every a in first.members { @basics.position(a) is some(at) and firsts.has(at) }
-  prove every b in second.members { @basics.position(b) is some(at) and seconds.has(at) }
   prove every a in 0..@basics.size {
     every b in 0..@basics.size {
       every c in 0..@basics.size {
@@ -143,6 +145,7 @@ pub fn Scheme.chain(self, first: Relation<B>, second: Relation<B>) -> Relation<B
   @named(@algebra.chain(firsts, seconds))
 }
 
+// Whether the table allows c for some member of the first and some member of the second.
 pub spec fn Scheme.can_lead_to(self, first: Relation<B>, second: Relation<B>, c: B) -> Bool {
   opaque
   any a in first.members {

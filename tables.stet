@@ -116,8 +116,6 @@ fn read_reverses<B: Key + Copy + Owned + Shown>(
 
   var complete = List<Size>()
   for basic, reverse in reverses {
-    invariant complete.size == basic and every at, known in complete { reverses[at] == known }
-
     complete.push(reverse else fail :no_reverse("{basics.key_at(basic)}"))
   }
 

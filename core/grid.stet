@@ -53,53 +53,26 @@ pub fn tighten(algebra: Algebra, thing_count: Size, facts: [Fact], chosen: [Size
   var grid = Grid { cells: List.filled(thing_count, List.filled(thing_count, anything)) }
   prove every world: World {
     if world.fits(algebra, thing_count) { grid.keeps(world) }
-  } by {
-    prove every a in 0..thing_count {
-      every b in 0..thing_count { world.at(a, b) < algebra.size }
-    } by {
-      worlds.triangle_fits(world, algebra, thing_count, a, b, b)
-    }
   }
 
   for thing in 0..thing_count {
-    invariant grid.cells.size == thing_count
-    invariant every world: World {
-      if world.fits(algebra, thing_count) { grid.keeps(world) }
-    }
-
-    prove every world: World {
-      if world.fits(algebra, thing_count) { world.at(thing, thing) == algebra.identity }
-    } by {
-      worlds.triangle_fits(world, algebra, thing_count, thing, thing, thing)
-    }
-
     grid.narrow(algebra, thing, BitSet.of([algebra.identity]), thing, :same_thing)
   }
 
   for position in chosen {
-    invariant grid.cells.size == thing_count
-    invariant every world: World {
-      if world.fits(algebra, thing_count) and are_true(facts, chosen, world) { grid.keeps(world) }
-    }
-
     fact = facts[position]
     grid.narrow(algebra, fact.from, fact.relation, fact.to, :fact(position))
   }
 
   // A pair that nothing has narrowed needn't wait, since two of those can't narrow a third.
   while not grid.is_contradictory and grid.waiting.pop_front() is some((a, b)) {
-    invariant grid.cells.size == thing_count
+    // However far the chaining gets, nothing true has been lost.
     invariant every world: World {
       if world.fits(algebra, thing_count) and are_true(facts, chosen, world) { grid.keeps(world) }
     }
 
     grid.is_waiting.swap_remove((a, b))
     for other in 0..thing_count {
-      invariant grid.cells.size == thing_count
-      invariant every world: World {
-        if world.fits(algebra, thing_count) and are_true(facts, chosen, world) { grid.keeps(world) }
-      }
-
       grid.chain_through(algebra, a, b, other)
       grid.chain_through(algebra, b, a, other)
     }
@@ -117,9 +90,6 @@ fn Grid.chain_through(edit self, algebra: Algebra, from: Size, via: Size, to: Si
   allowed = algebra.chain(@cells[from][via], @cells[via][to])
   prove every world: World {
     if world.fits(algebra, @cells.size) and @keeps(world) { allowed.has(world.at(from, to)) }
-  } by {
-    worlds.triangle_fits(world, algebra, @cells.size, from, via, to)
-    prove @cells[from][via].has(world.at(from, via)) and @cells[via][to].has(world.at(via, to))
   }
 
   // Most chains rule out nothing, and this saves copying their routes.

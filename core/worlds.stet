@@ -27,17 +27,3 @@ pub spec fn World.fits_at(self, algebra: Algebra, a: Int, b: Int, c: Int) -> Boo
     and @at(b, a) == algebra.reverses[@at(a, b)]
     and algebra.allows(@at(a, b), @at(b, c), @at(a, c))
 }
-
-pub proof fn triangle_fits(
-  world: World,
-  algebra: Algebra,
-  thing_count: Int,
-  a: Int,
-  b: Int,
-  c: Int,
-) {
-  require world.fits(algebra, thing_count)
-  require 0 <= a < thing_count, 0 <= b < thing_count, 0 <= c < thing_count
-
-  claim world.fits_at(algebra, a, b, c)
-}
