@@ -11,3 +11,13 @@
 4. A contradiction comes with the facts that produced it, and those facts can't all be true.
 5. Finding no contradiction is reported as only that, and never as a promise that an arrangement exists.
 6. A table of mine that disagrees with itself is refused, and I'm told where.
+
+## Other rules
+- Things are the same only if their names match exactly, so "Dinner" isn't "dinner". Two names may still turn out to be `equal`.
+- A fact may relate a thing to itself, and is a contradiction unless it allows the identity. A fact that allows nothing is a contradiction by itself.
+- Tightening stops at the first contradiction, so there may be others. Which one is reported can depend on the order of the facts. What's left when there's none doesn't.
+- An explanation has no fact to spare, but a different, smaller one may exist.
+- A fact's position counts from 0.
+- A relation that the scheme doesn't have fails with `UnknownBasic`, and asking about a thing that no fact mentions fails with `UnknownThing`. Neither is skipped or guessed.
+- A span has to start before it ends, and a region needs at least one tile. Regions that share only a corner touch.
+- A user's table has one identity. It may have an empty row, and needn't be associative, since some sound tables are like that. An entry may be repeated if it says the same each time.
