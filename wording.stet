@@ -27,10 +27,12 @@ Elimination<B> is Shown {
   }
 }
 
-// The facts, and then the eliminations, with one on each line.
+// The facts, and then what follows from them, with one on each line. What a fact rules out by
+// itself goes without saying, and would be most of the text.
 Explanation<B> is Shown {
   fn text(self) -> Text {
-    lines = @facts.map(cited => "fact: {cited}") + @eliminations.map(step => "step: {step}")
+    inferred = @eliminations.filter(step => step.reason is not :fact(_))
+    lines = @facts.map(cited => "fact: {cited}") + inferred.map(step => "step: {step}")
     lines.join("\n")
   }
 }

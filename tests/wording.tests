@@ -13,9 +13,6 @@ test "a contradiction reads as its facts, and then its steps" {
     fact: shot [before] scream (Ann)
     fact: scream [before or equal] slam
     fact: slam [before] shot (Bo)
-    step: shot [before] scream (Ann) rules out shot [equal or after] scream
-    step: scream [before or equal] slam rules out scream [after] slam
-    step: slam [before] shot (Bo) rules out slam [equal or after] shot
     step: shot [before] scream with scream [before or equal] slam rules out shot [after] slam
     """
 }
@@ -27,4 +24,11 @@ test "finding no contradiction reads as only that" {
   :no_contradiction_found(left) = outcome else panic("found a contradiction")
   expect left.why_not("shot", :after, "shot").map(why => "{why}")
     == "step: being the same thing rules out shot [before or after] shot"
+}
+
+test "an elimination reads as its reason, and then what it rules out" {
+  outcome = tighten(points.scheme, [Fact.new("shot", [:before], "scream", "Ann")])
+  :no_contradiction_found(left) = outcome else panic("found a contradiction")
+  expect left.eliminations().map(step => "{step}")
+    == ["shot [before] scream (Ann) rules out shot [equal or after] scream"]
 }
