@@ -96,7 +96,7 @@ fn main() {
 - The facts that a contradiction cites are yours, and can't all be true of such an arrangement. Those that `why_not` cites do rule its relation out. Finding these facts isn't proved. It's checked on every call, by tightening them alone, and a bug there would panic.
 - No scheme has an identity that changes something, or allows three things in one order but not in another.
 
-Generic code is proved for the built-in schemes' types, and reversing twice for Text. proved.stet has the laws that span several calls.
+The proofs cover any table, but generic code is proved for particular types of name: chaining for the four built-in ones, reversing twice for Text, and tightening for `spans.Basic`. Other types run the same code, and are tested. proved.stet has the laws that span several calls.
 
 ## What's only tested
 - That tightening ends, and rules out all that chaining can. It's compared with a slow, plain version.
