@@ -1,6 +1,6 @@
 import relations/network { Fact, UnknownThing, tighten }
 import relations/spans { Basic }
-import ./model { Sketch, Thing }
+import ./model { Sketch, Thing, span_rules }
 
 fn blamed(facts: [Fact<Basic>]) -> List<Size> {
   :contradiction(why) = tighten(spans.scheme, facts) else panic("found no contradiction")
@@ -38,7 +38,7 @@ test "a long circle needs all of its facts" {
 test "a contradiction's facts are enough, and each is needed" (sketches: List<Sketch>) {
   facts = model.facts_from(sketches)
   if tighten(spans.scheme, facts) is :contradiction(why) {
-    model.check_explanation(facts, why, model.has_empty_pair)
+    span_rules.check_explanation(facts, why, model.has_empty_pair)
   }
 }
 
@@ -93,6 +93,6 @@ test "each relation is either left or explained" (
   if from == to {
     expect why.facts.is_empty()
   } else {
-    model.check_explanation(facts, why, known => not model.at(known, from, to).has(basic))
+    span_rules.check_explanation(facts, why, known => not model.at(known, from, to).has(basic))
   }
 }

@@ -4,7 +4,7 @@
 import random
 import relations/network { Fact, tighten }
 import relations/spans { Basic, Span }
-import ./model
+import ./model { span_rules }
 
 fn vague_facts(seed: u64) -> List<Fact<Basic>> {
   var rng = random.new(seed), facts = List<Fact<Basic>>()
@@ -24,10 +24,10 @@ test "vague groups are tightened and explained as the plain version says" {
   var long_contradictions = 0, long_explanations = 0
   for seed in 0..150 {
     facts = vague_facts(u64(seed))
-    expected = model.tighten_plainly(facts)
+    expected = span_rules.tighten(facts)
     match tighten(spans.scheme, facts) {
       :contradiction(why) => {
-        model.check_explanation(facts, why, model.has_empty_pair)
+        span_rules.check_explanation(facts, why, model.has_empty_pair)
         if why.facts.size > 3 { long_contradictions += 1 }
       }
       :no_contradiction_found(left) => {
@@ -36,7 +36,11 @@ test "vague groups are tightened and explained as the plain version says" {
         )
         for basic in Basic.all {
           why = left.why_not("a", basic, "e") else continue
-          model.check_explanation(facts, why, known => not model.at(known, "a", "e").has(basic))
+          span_rules.check_explanation(
+            facts,
+            why,
+            known => not model.at(known, "a", "e").has(basic),
+          )
           if why.facts.size > 2 { long_explanations += 1 }
         }
       }

@@ -3,7 +3,7 @@ import relations/compass
 import relations/network { Fact, Tightened, UnknownThing, tighten }
 import relations/regions
 import relations/spans { Basic, Span }
-import ./model { Sketch, Thing }
+import ./model { Sketch, Thing, span_rules }
 
 fn tightened<B: Key + Copy + Owned + Shown>(scheme: Scheme<B>, facts: [Fact<B>]) -> Tightened<B> {
   :no_contradiction_found(left) = tighten(scheme, facts) else panic("found a contradiction")
@@ -69,15 +69,15 @@ test "it rules out just what the plain version does, with a reason each time" (
   sketches: List<Sketch>,
 ) {
   facts = model.facts_from(sketches)
-  expected = model.tighten_plainly(facts)
+  expected = span_rules.tighten(facts)
   match tighten(spans.scheme, facts) {
     :contradiction(why) => {
       expect model.has_empty_pair(expected)
-      expect model.has_empty_pair(model.replay(facts, why.eliminations))
+      expect model.has_empty_pair(span_rules.replay(facts, why.eliminations))
     }
     :no_contradiction_found(left) => {
       expect not model.has_empty_pair(expected)
-      replayed = model.replay(facts, left.eliminations())
+      replayed = span_rules.replay(facts, left.eliminations())
       for a in left.things() {
         for b in left.things() {
           expect left.between(a, b) == model.at(expected, a, b)
