@@ -1,3 +1,4 @@
+import random { Rng }
 import relations { Relation, Scheme, UnknownBasic }
 
 type Throw = rock | paper | scissors
@@ -61,4 +62,83 @@ fn Result.at_best_a_draw(self) -> Result {
 test "a sample's relation has to be one of the scheme's" {
   only_draws = Scheme.derive([Result.draws], [0], compare)
   expect only_draws.find_counterexample([0, 1], compare) fails UnknownBasic { name: "loses" }
+}
+
+// Things are numbers, and between[a][b] is the relation from a to b. The identity is 0, 1 and 2 are
+// each other's reverses, and 3 and 4 are their own.
+fn made_up_things(edit rng: Rng, count: Size) -> List<List<Int>> {
+  var between = List.filled(count, List.filled(count, 0))
+  for a in 0..count {
+    for b in 0..a {
+      basic = 1 + rng.below(4)
+      between[a][b] = basic
+      between[b][a] = if basic <= 2 { 3 - basic } else { basic }
+    }
+  }
+
+  between
+}
+
+fn triangles_of(between: [List<Int>]) -> Set<(Int, Int, Int)> {
+  var triangles = Set<(Int, Int, Int)>()
+  for a in 0..between.size {
+    for b in 0..between.size {
+      for c in 0..between.size { triangles.add((between[a][b], between[b][c], between[a][c])) }
+    }
+  }
+
+  triangles
+}
+
+fn derived_from(between: [List<Int>]) -> Scheme<Int> {
+  basics = Set.of(between.flat_map(row => row)).keys()
+  Scheme.derive(basics, List.filled_by(between.size, at => at), (a, b) => between[a][b])
+}
+
+type Count = Int where 1 <= it <= 7
+
+test "a derived table allows what the samples show, and nothing else" (seed: u64, count: Count) {
+  var rng = random.new(seed)
+  between = made_up_things(edit rng, count)
+  table = derived_from(between).table()
+  allowed = table.rows.flat_map(row => row.2.map(third => (row.0, row.1, third)))
+  expect Set.of(allowed) == triangles_of(between)
+  expect table.identity == 0
+  expect table.reverses.all(((one, other)) => other == [0, 2, 1, 3, 4][one])
+}
+
+test "a counterexample is found just if there is one, and is real" {
+  var rng = random.new(4), met = Map<Text, Int>()
+  for round in 0..600 {
+    known = made_up_things(edit rng, 6)
+    scheme = derived_from(known)
+    if scheme.anything().list().size < 5 { continue }
+    var between = made_up_things(edit rng, 1 + round % 4)
+    if round % 3 == 0 {
+      between[rng.below(between.size)][rng.below(between.size)] = rng.below(5)
+    }
+
+    things = List.filled_by(between.size, at => at)
+    allowed = triangles_of(known)
+    match scheme.find_counterexample(things, (a, b) => between[a][b]) {
+      none => {
+        expect allowed.has_all(triangles_of(between)) and things.all(a => between[a][a] == 0)
+        met.increment("none")
+      }
+      some(:identity(a)) => {
+        expect between[a][a] != 0
+        met.increment("identity")
+      }
+      some(:reverse(a, b)) => {
+        expect between[b][a] != [0, 2, 1, 3, 4][between[a][b]]
+        met.increment("reverse")
+      }
+      some(:chain(a, b, c)) => {
+        expect not allowed.has((between[a][b], between[b][c], between[a][c]))
+        met.increment("chain")
+      }
+    }
+  }
+
+  expect met.size == 4 and met.all((_, count) => count >= 20)
 }

@@ -1,4 +1,5 @@
-import relations/network { Fact, tighten }
+import relations { Counterexample, UnknownBasic }
+import relations/network { Fact, UnknownThing, tighten }
 import relations/points
 
 test "a contradiction reads as its facts, and then its steps" {
@@ -31,4 +32,14 @@ test "an elimination reads as its reason, and then what it rules out" {
   :no_contradiction_found(left) = outcome else panic("found a contradiction")
   expect left.eliminations().map(step => "{step}")
     == ["shot [before] scream (Ann) rules out shot [equal or after] scream"]
+}
+
+test "a failure or a counterexample says which name or samples are at fault" {
+  expect "{UnknownBasic { name: "yunger" }}" == "the scheme has no relation called yunger"
+  expect "{UnknownThing { name: "lunch" }}" == "no fact mentions lunch"
+  expect "{Counterexample.identity(2)}" == "the relation of sample 2 to itself isn't the identity"
+  expect "{Counterexample.reverse(0, 1)}"
+    == "the relation of sample 1 to 0 isn't the reverse of 0 to 1"
+  expect "{Counterexample.chain(0, 1, 2)}"
+    == "chaining through sample 1 rules out the relation of 0 to 2"
 }
