@@ -21,6 +21,10 @@ pub data Fact<B: Key + Copy + Owned + Shown> {
 // A fact, and its position in the list that was tightened.
 pub data Cited<B: Key + Copy + Owned + Shown> { position: Size, fact: Fact<B> }
 
+pub spec fn Cited.is_among(self, facts: [Fact<B>]) -> Bool {
+  @position < facts.size and identical(@fact, facts[@position])
+}
+
 // The relations to and from a third thing, as they stood when they were chained.
 pub data Route<B: Key + Copy + Owned + Shown> { first: Relation<B>, via: Text, second: Relation<B> }
 
@@ -85,9 +89,7 @@ pub fn tighten<B: Key + Copy + Owned + Shown>(scheme: Scheme<B>, facts: [Fact<B>
 
   // A contradiction cites the caller's facts, and no arrangement satisfies all that it cites.
   claim if succeeds and result is :contradiction(why) {
-    every cited in why.facts {
-      cited.position < facts.size and identical(cited.fact, facts[cited.position])
-    }
+    every cited in why.facts { cited.is_among(facts) }
   }
 
   claim if succeeds and result is :contradiction(why) {
@@ -158,6 +160,15 @@ pub fn Tightened.between(self, from: Str, to: Str) -> Relation<B> fails UnknownT
 // ruled out.
 pub fn Tightened.why_not(self, from: Str, basic: B, to: Str) -> Explanation<B>?
     fails UnknownThing | UnknownBasic {
+  claim succeeds
+    == (@group.things.has(from) and @group.things.has(to) and @group.scheme.basics.has(basic))
+  claim if succeeds { (result is none) == @between(from, to).has(basic) }
+
+  // It cites the caller's facts, and no arrangement that satisfies those has the relation.
+  claim if succeeds and result is some(why) {
+    every cited in why.facts { cited.is_among(@group.facts) }
+  }
+
   claim if succeeds and result is some(why) {
     every real: Arrangement<B> {
       if @group.is_about(real) and (every cited in why.facts { real.satisfies(cited.fact) }) {
@@ -207,9 +218,7 @@ fn Group.cited(self, position: Size) -> Cited<B> { Cited { position, fact: @fact
 fn Group.explain(self, tightened: Grid, conclusion: Conclusion) -> Explanation<B> {
   require tightened.cells.size == @things.size
 
-  claim every cited in result.facts {
-    cited.position < @facts.size and identical(cited.fact, @facts[cited.position])
-  }
+  claim every cited in result.facts { cited.is_among(@facts) }
 
   claim every real: Arrangement<B> {
     if @is_about(real) and (every cited in result.facts { real.satisfies(cited.fact) }) {
