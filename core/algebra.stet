@@ -51,6 +51,16 @@ pub fn Algebra.reverse(self, set: BitSet) -> BitSet {
   reversed
 }
 
+// Whether the table allows `third` for some member of the first set and some member of the second.
+pub spec fn Algebra.leads_to(self, firsts: BitSet, seconds: BitSet, third: Int) -> Bool {
+  opaque
+  0 <= third < @size and any first in 0..@size {
+    any second in 0..@size {
+      firsts.has(first) and seconds.has(second) and @allows(first, second, third)
+    }
+  }
+}
+
 pub fn Algebra.chain(self, firsts: BitSet, seconds: BitSet) -> BitSet {
   claim every first in 0..@size {
     every second in 0..@size {
@@ -71,6 +81,8 @@ pub fn Algebra.chain(self, firsts: BitSet, seconds: BitSet) -> BitSet {
       }
     }
   }
+
+  claim every third in 0..@size { result.has(third) == @leads_to(firsts, seconds, third) }
 
   var thirds = BitSet.new()
   for first, row in @rows {

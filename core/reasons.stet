@@ -1,0 +1,121 @@
+// What the claims about tightening mean by a step that follows from its reason. Nothing here is
+// built.
+
+import ./algebra { Algebra }
+import ./grid { Fact, Reason, Step }
+
+// The step removes this relation from a to b, or its reverse from b to a.
+pub spec fn removes(algebra: Algebra, step: Step, a: Int, basic: Int, b: Int) -> Bool {
+  if step.from == a and step.to == b { return step.removed.has(basic) }
+  step.from == b
+    and step.to == a
+    and algebra.reverses.get(basic) is some(reverse)
+    and step.removed.has(reverse)
+}
+
+// None of the steps removes this relation from a to b.
+pub spec fn is_left(algebra: Algebra, steps: [Step], a: Int, basic: Int, b: Int) -> Bool {
+  opaque
+  every step in steps { not removes(algebra, step, a, basic, b) }
+}
+
+// Each step follows from its reason and from the steps before it.
+pub spec fn all_follow(algebra: Algebra, thing_count: Int, facts: [Fact], steps: [Step]) -> Bool {
+  every at, step in steps { follows(algebra, thing_count, facts, steps[..at], step) }
+}
+
+// The step's reason is true, and it removes just what was left that the reason doesn't allow.
+pub spec fn follows(
+  algebra: Algebra,
+  thing_count: Int,
+  facts: [Fact],
+  before: [Step],
+  step: Step,
+) -> Bool {
+  opaque
+  step.from < thing_count
+    and step.to < thing_count
+    and is_true(algebra, thing_count, facts, before, step.from, step.to, step.reason)
+    and every basic in 0..algebra.size {
+      step.removed.has(basic)
+        == (is_left(algebra, before, step.from, basic, step.to)
+          and not allows(algebra, facts, step.reason, basic))
+    }
+}
+
+// The reason is about this pair, and a route has just what the steps before it have left.
+pub spec fn is_true(
+  algebra: Algebra,
+  thing_count: Int,
+  facts: [Fact],
+  before: [Step],
+  from: Int,
+  to: Int,
+  reason: Reason,
+) -> Bool {
+  match reason {
+    :same_thing => from == to
+    :fact(position) => facts.get(position) is some(fact) and fact.from == from and fact.to == to
+    :chain(route) => route.via < thing_count
+      and route.via != from
+      and route.via != to
+      and every basic in 0..algebra.size {
+        route.first.has(basic) == is_left(algebra, before, from, basic, route.via)
+          and route.second.has(basic) == is_left(algebra, before, route.via, basic, to)
+      }
+  }
+}
+
+pub spec fn allows(algebra: Algebra, facts: [Fact], reason: Reason, basic: Int) -> Bool {
+  match reason {
+    :same_thing => basic == algebra.identity
+    :fact(position) => facts.get(position) is some(fact) and fact.relation.has(basic)
+    :chain(route) => algebra.leads_to(route.first, route.second, basic)
+  }
+}
+
+// One of the steps has the fact at this position as its reason.
+pub spec fn cite(steps: [Step], position: Int) -> Bool {
+  opaque
+  any step in steps { step.reason is :fact(cited) and cited == position }
+}
+
+// The last step leaves its pair with no relation at all.
+pub spec fn end_in_nothing(algebra: Algebra, steps: [Step]) -> Bool {
+  steps.last() is some(last)
+    and every basic in 0..algebra.size { not is_left(algebra, steps, last.from, basic, last.to) }
+}
+
+pub proof fn left_after(algebra: Algebra, steps: [Step], step: Step) {
+  claim every a: Int {
+    every basic: Int {
+      every b: Int {
+        is_left(algebra, steps + [step], a, basic, b)
+          == (is_left(algebra, steps, a, basic, b) and not removes(algebra, step, a, basic, b))
+      }
+    }
+  }
+}
+
+pub proof fn left_both_ways(algebra: Algebra, steps: [Step], a: Int, b: Int) {
+  require a != b
+
+  claim every basic, reverse in algebra.reverses {
+    is_left(algebra, steps, a, basic, b) == is_left(algebra, steps, b, reverse, a)
+  }
+}
+
+pub proof fn one_more_follows(
+  algebra: Algebra,
+  thing_count: Int,
+  facts: [Fact],
+  steps: [Step],
+  step: Step,
+) {
+  require all_follow(algebra, thing_count, facts, steps)
+  require follows(algebra, thing_count, facts, steps, step)
+
+  claim all_follow(algebra, thing_count, facts, steps + [step])
+
+  prove every at in 0..=steps.size { identical((steps + [step])[..at], steps[..at]) }
+}
