@@ -53,7 +53,8 @@ pub type Outcome<B: Key + Copy + Owned + Shown> =
 
 // What's left when the facts have been tightened. A relation that's left may still be impossible.
 pub type Tightened<B: Key + Copy + Owned + Shown> { group: Group<B>, grid: Grid }
-  claim @grid.cells.size == @group.things.size
+  claim @grid.cells.size == @group.things.size and not @grid.is_contradictory
+  claim @grid.is_explained(@group.scheme.algebra) and identical(@grid.facts, @group.numbered)
 
 // None of the facts names this thing.
 pub data UnknownThing { name: Text }
@@ -217,6 +218,8 @@ fn Group.cited(self, position: Size) -> Cited<B> { Cited { position, fact: @fact
 
 fn Group.explain(self, tightened: Grid, conclusion: Conclusion) -> Explanation<B> {
   require tightened.cells.size == @things.size
+  proved require tightened.is_explained(@scheme.algebra)
+  proved require if conclusion is :contradiction { tightened.is_contradictory }
 
   claim every cited in result.facts { cited.is_among(@facts) }
 

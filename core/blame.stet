@@ -2,6 +2,7 @@
 
 import ./algebra { Algebra }
 import ./grid { Fact, Grid, Step }
+import ./reasons
 import ./worlds { World }
 
 // The positions of some facts, in rising order, and the steps from them to a conclusion.
@@ -22,9 +23,25 @@ pub spec fn holds(conclusion: Conclusion, world: World) -> Bool {
   conclusion is :ruled_out(from, basic, to) and world.at(from, to) != basic
 }
 
+pub spec fn is_shown(algebra: Algebra, steps: [Step], conclusion: Conclusion) -> Bool {
+  match conclusion {
+    :contradiction => reasons.end_in_nothing(algebra, steps)
+    :ruled_out(from, basic, to) => not reasons.is_left(algebra, steps, from, basic, to)
+  }
+}
+
 // Returns facts that are enough for a conclusion that the grid has reached, none of which could be
 // left out.
 pub fn find(algebra: Algebra, facts: [Fact], whole: Grid, conclusion: Conclusion) -> Blame {
+  proved require whole.is_explained(algebra)
+  proved require if conclusion is :contradiction { whole.is_contradictory }
+
+  claim reasons.all_follow(algebra, whole.cells.size, facts, result.steps)
+  claim is_shown(algebra, result.steps, conclusion)
+  claim every position: Size {
+    if reasons.cite(result.steps, position) { result.positions.has(position) }
+  }
+
   claim every world: World {
     if world.fits(algebra, whole.cells.size) and grid.are_true(facts, result.positions, world) {
       holds(conclusion, world)
@@ -52,28 +69,74 @@ pub fn find(algebra: Algebra, facts: [Fact], whole: Grid, conclusion: Conclusion
 // Returns the position of the step that reached the conclusion.
 fn last_step(algebra: Algebra, tightened: Grid, conclusion: Conclusion) -> Size {
   :ruled_out(from, basic, to) = conclusion else return tightened.steps.size - 1
-  found = tightened.steps.find_where(
-    step => (step.from == from and step.to == to and step.removed.has(basic))
-      or (step.from == to and step.to == from and step.removed.has(algebra.reverses[basic]))
-  )
+  found = tightened.steps.find_where(step => if step.from == from and step.to == to {
+    step.removed.has(basic)
+  } else {
+    step.from == to and step.to == from and step.removed.has(algebra.reverses[basic])
+  })
+
   found else panic("each relation that's ruled out has its step")
 }
 
 // Returns the step that reached the conclusion, after those that narrowed a pair that it relies on.
 fn steps_behind(algebra: Algebra, tightened: Grid, conclusion: Conclusion) -> List<Step> {
-  var needed = Set<(Size, Size)>(), steps = List<Step>()
-  for step in reverse tightened.steps[..last_step(algebra, tightened, conclusion) + 1] {
-    if not steps.is_empty() and not needed.has(grid.pair(step.from, step.to)) { continue }
+  proved require tightened.is_explained(algebra)
+  proved require if conclusion is :contradiction { tightened.is_contradictory }
+
+  claim reasons.all_follow(algebra, tightened.cells.size, tightened.facts, result)
+  claim is_shown(algebra, result, conclusion)
+  claim every position: Size {
+    if reasons.cite(result, position) { reasons.cite(tightened.steps, position) }
+  }
+
+  last = last_step(algebra, tightened, conclusion)
+  positions = relied_on(tightened.steps, last)
+  steps = tightened.steps_at(positions)
+  spec step = tightened.steps[last]
+  prove identical(steps[steps.size - 1], step)
+  prove if conclusion is :contradiction { reasons.end_in_nothing(algebra, steps) } by {
+    reasons.picked_leave_the_same(algebra, tightened.steps, positions, steps, step.from, step.to)
+  }
+
+  steps
+}
+
+// Returns the positions of one step and of all that it relies on, however indirectly.
+fn relied_on(steps: [Step], last: Size) -> List<Size> {
+  require last < steps.size
+
+  claim reasons.stands_alone(steps, result) and result.last() == last
+
+  var needed = Set<(Size, Size)>(), positions = List<Size>()
+  for at, step in reverse steps[..last + 1] {
+    invariant if at <= last { positions.first() == last } else { positions.is_empty() }
+    invariant every index, position in positions {
+      at <= position <= last and every sooner in 0..index { positions[sooner] > position }
+    }
+
+    invariant every position in positions {
+      every earlier in 0..position {
+        if reasons.relies_on(steps[position], steps[earlier]) {
+          if earlier < at {
+            needed.has(grid.pair(steps[earlier].from, steps[earlier].to))
+          } else {
+            positions.has(earlier)
+          }
+        }
+      }
+    }
+
+    if at < last and not needed.has(grid.pair(step.from, step.to)) { continue }
     needed.add(grid.pair(step.from, step.to))
     if step.reason is :chain(route) {
       needed.add(grid.pair(step.from, route.via))
       needed.add(grid.pair(route.via, step.to))
     }
 
-    steps.push(step)
+    positions.push(at)
   }
 
-  steps.reversed()
+  positions.reversed()
 }
 
 fn cited_by(steps: [Step]) -> List<Size> {

@@ -132,6 +132,25 @@ pub fn tighten(algebra: Algebra, thing_count: Size, facts: [Fact], chosen: [Size
   grid
 }
 
+// Returns some of the steps, which still follow from their reasons without the others.
+pub fn Grid.steps_at(self, positions: [Size]) -> List<Step> {
+  proved require reasons.stands_alone(@steps, positions)
+
+  claim reasons.are_picked(@steps, positions, result)
+  claim every algebra: Algebra {
+    if @is_explained(algebra) { reasons.all_follow(algebra, @cells.size, @facts, result) }
+  }
+
+  picked = positions.map(position => @steps[position])
+  prove every algebra: Algebra {
+    if @is_explained(algebra) { reasons.all_follow(algebra, @cells.size, @facts, picked) }
+  } by {
+    reasons.picked_follow(algebra, @cells.size, @facts, @steps, positions, picked)
+  }
+
+  picked
+}
+
 fn Grid.chain_through(edit self, algebra: Algebra, from: Size, via: Size, to: Size) {
   proved require @is_explained(algebra)
 

@@ -86,6 +86,39 @@ pub spec fn end_in_nothing(algebra: Algebra, steps: [Step]) -> Bool {
     and every basic in 0..algebra.size { not is_left(algebra, steps, last.from, basic, last.to) }
 }
 
+pub spec fn is_about(step: Step, a: Int, b: Int) -> Bool {
+  (step.from == a and step.to == b) or (step.from == b and step.to == a)
+}
+
+// The earlier step narrowed the step's own pair, or one of the two on its route.
+pub spec fn relies_on(step: Step, earlier: Step) -> Bool {
+  is_about(earlier, step.from, step.to)
+    or (step.reason is :chain(route)
+      and (is_about(earlier, step.from, route.via) or is_about(earlier, route.via, step.to)))
+}
+
+// The positions pick some of the steps, in their order.
+pub spec fn is_selection(steps: [Step], positions: [Size]) -> Bool {
+  every at, position in positions {
+    position < steps.size and every earlier in 0..at { positions[earlier] < position }
+  }
+}
+
+// Each step that's picked comes with all those that it relies on.
+pub spec fn stands_alone(steps: [Step], positions: [Size]) -> Bool {
+  is_selection(steps, positions) and every position in positions {
+    every earlier in 0..position {
+      if relies_on(steps[position], steps[earlier]) { positions.has(earlier) }
+    }
+  }
+}
+
+pub spec fn are_picked(steps: [Step], positions: [Size], picked: [Step]) -> Bool {
+  is_selection(steps, positions)
+    and picked.size == positions.size
+    and every at, position in positions { identical(picked[at], steps[position]) }
+}
+
 pub proof fn left_after(algebra: Algebra, steps: [Step], step: Step) {
   claim every a: Int {
     every basic: Int {
@@ -118,4 +151,71 @@ pub proof fn one_more_follows(
   claim all_follow(algebra, thing_count, facts, steps + [step])
 
   prove every at in 0..=steps.size { identical((steps + [step])[..at], steps[..at]) }
+}
+
+// Steps that hold all that was done to a pair leave it as the whole list does.
+pub proof fn picked_leave_the_same(
+  algebra: Algebra,
+  steps: [Step],
+  positions: [Size],
+  picked: [Step],
+  a: Int,
+  b: Int,
+) {
+  require are_picked(steps, positions, picked)
+  require every position, step in steps {
+    if is_about(step, a, b) { positions.has(position) }
+  }
+
+  claim every basic in 0..algebra.size {
+    is_left(algebra, picked, a, basic, b) == is_left(algebra, steps, a, basic, b)
+  }
+}
+
+proof fn picked_step_follows(
+  algebra: Algebra,
+  thing_count: Int,
+  facts: [Fact],
+  steps: [Step],
+  positions: [Size],
+  picked: [Step],
+  at: Int,
+) {
+  require all_follow(algebra, thing_count, facts, steps)
+  require are_picked(steps, positions, picked), stands_alone(steps, positions)
+  require 0 <= at < picked.size
+
+  claim follows(algebra, thing_count, facts, picked[..at], picked[at])
+
+  step = picked[at]
+  before = steps[..positions[at]]
+  prove follows(algebra, thing_count, facts, before, step)
+  prove are_picked(before, positions[..at], picked[..at])
+  prove every position, earlier in before {
+    if relies_on(step, earlier) { positions[..at].has(position) }
+  }
+
+  picked_leave_the_same(algebra, before, positions[..at], picked[..at], step.from, step.to)
+  if step.reason is :chain(route) {
+    picked_leave_the_same(algebra, before, positions[..at], picked[..at], step.from, route.via)
+    picked_leave_the_same(algebra, before, positions[..at], picked[..at], route.via, step.to)
+  }
+}
+
+pub proof fn picked_follow(
+  algebra: Algebra,
+  thing_count: Int,
+  facts: [Fact],
+  steps: [Step],
+  positions: [Size],
+  picked: [Step],
+) {
+  require all_follow(algebra, thing_count, facts, steps)
+  require are_picked(steps, positions, picked), stands_alone(steps, positions)
+
+  claim all_follow(algebra, thing_count, facts, picked)
+
+  prove every at, step in picked { follows(algebra, thing_count, facts, picked[..at], step) } by {
+    picked_step_follows(algebra, thing_count, facts, steps, positions, picked, at)
+  }
 }
