@@ -2,10 +2,11 @@
 
 pub module
 
-part arrangements, wording
+part arrangements, eliminations, wording
 
 import ./core/blame { Conclusion }
 import ./core/grid { Grid }
+import ./core/reasons
 import ./core/worlds { World }
 import ./relations { Relation, Scheme, UnknownBasic }
 
@@ -101,6 +102,10 @@ pub fn tighten<B: Key + Copy + Owned + Shown>(scheme: Scheme<B>, facts: [Fact<B>
     }
   }
 
+  claim if succeeds and result is :contradiction(why) {
+    why.is_valid(scheme, facts) and why.ends_in_nothing(scheme)
+  }
+
   claim if succeeds and result is :no_contradiction_found(left) {
     every real: Arrangement<B> {
       if real.fits(scheme)
@@ -136,6 +141,12 @@ pub fn Tightened.things(self) -> List<Text> { @group.things.keys() }
 // Returns the relations from one thing to another that haven't been ruled out.
 pub fn Tightened.between(self, from: Str, to: Str) -> Relation<B> fails UnknownThing {
   claim succeeds == (@group.things.has(from) and @group.things.has(to))
+  claim if succeeds
+      and @group.things.position(from) is some(a)
+      and @group.things.position(to) is some(b) {
+    @group.scheme.is_named(@grid.cells[a][b], result)
+  }
+
   claim if succeeds {
     every real: Arrangement<B> {
       if @keeps(real) {
@@ -178,6 +189,11 @@ pub fn Tightened.why_not(self, from: Str, basic: B, to: Str) -> Explanation<B>?
     }
   }
 
+  claim if succeeds and result is some(why) {
+    why.is_valid(@group.scheme, @group.facts)
+      and not is_left(@group.scheme, why.eliminations, from, basic, to)
+  }
+
   (a, b) = (@group.number(from), @group.number(to))
   conclusion = Conclusion.ruled_out(a, @group.scheme.number(basic), b)
   if blame.has_reached(@grid, conclusion) { @group.explain(@grid, conclusion) } else { none }
@@ -185,7 +201,22 @@ pub fn Tightened.why_not(self, from: Str, basic: B, to: Str) -> Explanation<B>?
 
 // Returns all that was ruled out between two different things, in the order that it was found.
 pub fn Tightened.eliminations(self) -> List<Elimination<B>> {
-  @grid.steps.filter_map(step => if step.from == step.to { none } else { @group.elimination(step) })
+  claim all_follow(@group.scheme, @group.facts, result)
+
+  // They account for all that's gone, and for nothing that's left.
+  claim every a in @group.things {
+    every b in @group.things {
+      every basic in @group.scheme.basics {
+        a == b or is_left(@group.scheme, result, a, basic, b) == @between(a, b).has(basic)
+      }
+    }
+  }
+
+  positions = @grid.between_different_things()
+  steps = @grid.steps_at(positions)
+  eliminations = @group.eliminations(steps)
+  proof all_that_is_gone_is_listed(self, positions, steps, eliminations)
+  eliminations
 }
 
 fn Group.new(scheme: Scheme<B>, facts: [Fact<B>]) -> Group<B> fails UnknownBasic {
@@ -211,6 +242,8 @@ fn Group.new(scheme: Scheme<B>, facts: [Fact<B>]) -> Group<B> fails UnknownBasic
 }
 
 fn Group.number(self, name: Str) -> Size fails UnknownThing {
+  claim if @things.has(name) { succeeds and @things.key_at(result) == name } else { fails }
+
   @things.position(name) else fail UnknownThing { name }
 }
 
@@ -222,6 +255,20 @@ fn Group.explain(self, tightened: Grid, conclusion: Conclusion) -> Explanation<B
   proved require if conclusion is :contradiction { tightened.is_contradictory }
 
   claim every cited in result.facts { cited.is_among(@facts) }
+  claim result.is_valid(@scheme, @facts)
+  claim if conclusion is :contradiction { result.ends_in_nothing(@scheme) }
+  claim if conclusion is :ruled_out(from, basic, to)
+      and from < @things.size
+      and to < @things.size
+      and basic < @scheme.basics.size {
+    not is_left(
+      @scheme,
+      result.eliminations,
+      @things.key_at(from),
+      @scheme.basics.key_at(basic),
+      @things.key_at(to),
+    )
+  }
 
   claim every real: Arrangement<B> {
     if @is_about(real) and (every cited in result.facts { real.satisfies(cited.fact) }) {
@@ -242,13 +289,33 @@ fn Group.explain(self, tightened: Grid, conclusion: Conclusion) -> Explanation<B
     facts_are_true(self, real, found.positions)
   }
 
-  Explanation {
-    facts: found.positions.map(position => @cited(position)),
-    eliminations: found.steps.map(step => @elimination(step)),
+  eliminations = @eliminations(found.steps)
+  prove every a in @things {
+    every b in @things { @leave_the_same(found.steps, eliminations, a, b) }
+  } by {
+    names_leave_the_same(self, found.steps, eliminations, a, b)
   }
+
+  prove every elimination in eliminations {
+    if elimination.reason is :fact(used) { reasons.cite(found.steps, used.position) }
+  }
+
+  Explanation { facts: found.positions.map(position => @cited(position)), eliminations }
+}
+
+fn Group.eliminations(self, steps: [grid.Step]) -> List<Elimination<B>> {
+  proved require reasons.all_follow(@scheme.algebra, @things.size, @numbered, steps)
+
+  claim @describes_all(steps, result) and all_follow(@scheme, @facts, result)
+
+  eliminations = steps.map(step => @elimination(step))
+  proof eliminations_follow(self, steps, eliminations)
+  eliminations
 }
 
 fn Group.elimination(self, step: grid.Step) -> Elimination<B> {
+  claim @describes(step, result)
+
   Elimination {
     from: @things.key_at(step.from),
     removed: @scheme.named(step.removed),

@@ -132,3 +132,36 @@ fn arrangement_of(times: Map<Text, Span>) -> Arrangement<spans.Basic> {
 
   Arrangement { things: Set.of(times.keys()), relations }
 }
+
+// Whatever is gone from between two different things has an elimination, and why_not explains it.
+// Whatever is left has neither.
+fn has_its_reason<B: Key + Copy + Owned + Shown>(
+  scheme: Scheme<B>,
+  facts: [Fact<B>],
+  a: Text,
+  basic: B,
+  b: Text,
+) -> ProofOnly<Bool> {
+  claim if succeeds { result }
+
+  :no_contradiction_found(left) = network.tighten(scheme, facts) else return proof_only(true)
+  is_possible = left.between(a, b).has(basic)
+  is_explained = left.why_not(a, basic, b) is not none
+  eliminations = left.eliminations()
+  proof_only(
+    is_explained != is_possible
+      and network.all_follow(scheme, facts, eliminations)
+      and (a == b or network.is_left(scheme, eliminations, a, basic, b) == is_possible)
+  )
+}
+
+pub fn spans_have_reasons(
+  facts: [Fact<spans.Basic>],
+  a: Text,
+  basic: spans.Basic,
+  b: Text,
+) -> ProofOnly<Bool> {
+  claim if succeeds { result }
+
+  has_its_reason(spans.scheme, facts, a, basic, b)
+}

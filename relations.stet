@@ -211,3 +211,37 @@ internal fn Scheme.named(self, numbers: BitSet) -> Relation<B> {
 
   Relation { members }
 }
+
+// The relation has the names of just these numbers.
+internal spec fn Scheme.is_named(self, numbers: BitSet, relation: Relation<B>) -> Bool {
+  @knows(relation) and every number in 0..@basics.size {
+    relation.has(@basics.key_at(number)) == numbers.has(number)
+  }
+}
+
+internal proof fn names_lead_the_same<B: Key + Copy + Owned + Shown>(
+  scheme: Scheme<B>,
+  firsts: BitSet,
+  seconds: BitSet,
+  first: Relation<B>,
+  second: Relation<B>,
+) {
+  require scheme.is_named(firsts, first), scheme.is_named(seconds, second)
+
+  claim every c in 0..scheme.basics.size {
+    scheme.can_lead_to(first, second, scheme.basics.key_at(c))
+      == scheme.algebra.leads_to(firsts, seconds, c)
+  }
+
+  prove every a in 0..scheme.basics.size {
+    every b in 0..scheme.basics.size {
+      every c in 0..scheme.basics.size {
+        if firsts.has(a) and seconds.has(b) and scheme.algebra.allows(a, b, c) {
+          scheme.can_lead_to(first, second, scheme.basics.key_at(c))
+        }
+      }
+    }
+  } by {
+    prove scheme.allows(scheme.basics.key_at(a), scheme.basics.key_at(b), scheme.basics.key_at(c))
+  }
+}

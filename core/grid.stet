@@ -151,6 +151,24 @@ pub fn Grid.steps_at(self, positions: [Size]) -> List<Step> {
   picked
 }
 
+// Returns the positions of the steps that are about two different things.
+pub fn Grid.between_different_things(self) -> List<Size> {
+  claim reasons.is_selection(@steps, result)
+  claim every position, step in @steps { result.has(position) == (step.from != step.to) }
+  claim every algebra: Algebra {
+    if @is_explained(algebra) { reasons.stands_alone(@steps, result) }
+  }
+
+  var positions = List<Size>()
+  for position, step in @steps {
+    invariant reasons.is_selection(@steps[..position], positions)
+
+    if step.from != step.to { positions.push(position) }
+  }
+
+  positions
+}
+
 fn Grid.chain_through(edit self, algebra: Algebra, from: Size, via: Size, to: Size) {
   proved require @is_explained(algebra)
 
