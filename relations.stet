@@ -5,7 +5,7 @@
 
 pub module
 
-part tables, samples
+part tables, samples, written
 
 import bitset { BitSet }
 import ./core/algebra { Algebra, is_pairing, is_square }

@@ -54,10 +54,12 @@ Flaw is Shown {
 
 // Checks a table, and returns its scheme. An entry may be repeated if it says the same each time.
 pub fn Scheme.from_table(table: Table<B>) -> Scheme<B> fails Flaw {
+  claim if succeeds { result.matches(table) }
+
   basics = Set.of(table.basics)
   identity = listed(basics, table.identity)
   reverses = read_reverses(basics, identity, table.reverses)
-  algebra = Algebra.new(identity, reverses, read_rows(basics, identity, table.rows))
+  algebra = Algebra.new(identity, reverses, read_rows(basics, table))
   if laws.find_breach(algebra) is some(breach) {
     fail flaw_for(basics.map(basic => "{basic}"), breach)
   }
@@ -67,17 +69,37 @@ pub fn Scheme.from_table(table: Table<B>) -> Scheme<B> fails Flaw {
 
 // Returns the scheme's table, with nothing left out.
 pub fn Scheme.table(self) -> Table<B> {
+  claim @matches(result)
+  claim every a in @basics {
+    every b in @basics { has_row(result.rows, a, b) }
+  }
+
+  claim every row in result.rows {
+    every c: B { row.2.has(c) == @allows(row.0, row.1, c) }
+  }
+
   basics = @basics.keys()
   var rows = List<(B, B, List<B>)>()
   for first in 0..basics.size {
     for second in 0..basics.size {
-      thirds = @algebra.chain(BitSet.of([first]), BitSet.of([second]))
-      rows.push((basics[first], basics[second], @named(thirds).list()))
+      rows.push((basics[first], basics[second], @row(first, second)))
     }
   }
 
   reverses = List.filled_by(basics.size, at => (basics[at], basics[@algebra.reverses[at]]))
-  Table { basics, identity: @identity(), reverses, rows }
+  table = Table { basics, identity: @identity(), reverses, rows }
+  proof shown_rows_match(self, table)
+  table
+}
+
+fn Scheme.row(self, first: Size, second: Size) -> List<B> {
+  require first < @basics.size, second < @basics.size
+
+  claim every c: B {
+    result.has(c) == @allows(@basics.key_at(first), @basics.key_at(second), c)
+  }
+
+  @named(@algebra.chain(BitSet.of([first]), BitSet.of([second]))).list()
 }
 
 fn flaw_for(names: [Text], breach: laws.Breach) -> Flaw {
@@ -98,10 +120,25 @@ fn read_reverses<B: Key + Copy + Owned + Shown>(
   pairs: [(B, B)],
 ) -> List<Size> fails Flaw {
   claim if succeeds { result.size == basics.size and is_pairing(result) }
+  claim if succeeds {
+    every a, reverse in result {
+      every b in 0..basics.size {
+        (reverse == b)
+          == are_paired(basics.key_at(identity), pairs, basics.key_at(a), basics.key_at(b))
+      }
+    }
+  }
 
   var reverses: List<Size?> = List.filled(basics.size, none)
   reverses[identity] = identity
-  for (one, other) in pairs {
+  for at, (one, other) in pairs {
+    invariant every a, reverse in reverses {
+      every b in 0..basics.size {
+        (reverse == b)
+          == are_paired(basics.key_at(identity), pairs[..at], basics.key_at(a), basics.key_at(b))
+      }
+    }
+
     invariant every basic, reverse in reverses {
       if reverse is some(known) { known < reverses.size and reverses[known] == basic }
     }
@@ -122,34 +159,65 @@ fn read_reverses<B: Key + Copy + Owned + Shown>(
   complete
 }
 
-fn read_rows<B: Key + Copy + Owned + Shown>(
-  basics: Set<B>,
-  identity: Size,
-  rows: [(B, B, List<B>)],
-) -> List<List<BitSet>> fails Flaw {
+fn read_rows<B: Key + Copy + Owned + Shown>(basics: Set<B>, table: Table<B>) -> List<List<BitSet>>
+    fails Flaw {
   claim if succeeds { is_square(result, basics.size) }
-
-  var given = Map<(Size, Size), Set<Size>>()
-  for (first, second, thirds) in rows {
-    key = (listed(basics, first), listed(basics, second))
-    numbers = Set.of(thirds.map(third => listed(basics, third)))
-    if given.get_or_insert(key, numbers) != numbers { fail :two_rows("{first}", "{second}") }
-  }
-
-  var cells = List.filled(basics.size, List.filled(basics.size, BitSet.new()))
-  for first in 0..basics.size {
-    for second in 0..basics.size {
-      cells[first][second] = if given.get((first, second)) is some(thirds) {
-        BitSet.of(thirds.keys())
-      } else if first == identity {
-        BitSet.of([second])
-      } else if second == identity {
-        BitSet.of([first])
-      } else {
-        fail :no_row("{basics.key_at(first)}", "{basics.key_at(second)}")
-      }
+  claim if succeeds {
+    every a, row in result {
+      every b, cell in row { is_cell_of(basics, table, a, b, cell) }
     }
   }
 
-  cells
+  given = number_rows(basics, table.rows)
+  List.filled_by(
+    basics.size,
+    first => List.filled_by(basics.size, second => read_cell(basics, table, given, first, second)),
+  )
+}
+
+fn read_cell<B: Key + Copy + Owned + Shown>(
+  basics: Set<B>,
+  table: Table<B>,
+  given: Map<(Size, Size), Set<Size>>,
+  first: Size,
+  second: Size,
+) -> BitSet fails Flaw {
+  require first < basics.size, second < basics.size
+  proved require are_entered(basics, given, table.rows)
+
+  claim if succeeds { is_cell_of(basics, table, first, second, result) }
+
+  proof entry_is_row(basics, given, table.rows, first, second)
+  if given.get((first, second)) is some(thirds) { return BitSet.of(thirds.keys()) }
+  if basics.key_at(first) == table.identity { return BitSet.of([second]) }
+  if basics.key_at(second) == table.identity { return BitSet.of([first]) }
+  fail :no_row("{basics.key_at(first)}", "{basics.key_at(second)}")
+}
+
+fn number_rows<B: Key + Copy + Owned + Shown>(
+  basics: Set<B>,
+  rows: [(B, B, List<B>)],
+) -> Map<(Size, Size), Set<Size>> fails Flaw {
+  claim if succeeds { are_entered(basics, result, rows) }
+
+  var given = Map<(Size, Size), Set<Size>>()
+  for at, (first, second, thirds) in rows {
+    invariant every row in rows[..at] { is_entered(basics, given, row) }
+    invariant every (a, b), _ in given {
+      a < basics.size and b < basics.size and has_row(rows, basics.key_at(a), basics.key_at(b))
+    }
+
+    key = (listed(basics, first), listed(basics, second))
+    numbers = all_listed(basics, thirds)
+    if given.get_or_insert(key, numbers) != numbers { fail :two_rows("{first}", "{second}") }
+    prove given.get(key) is some(entered) and are_numbers_of(basics, entered, thirds)
+  }
+
+  given
+}
+
+fn all_listed<B: Key + Copy + Owned + Shown>(basics: Set<B>, names: [B]) -> Set<Size> fails Flaw {
+  claim if succeeds { are_numbers_of(basics, result, names) }
+
+  Set.of(names.map(name => listed(basics, name)))
 }
