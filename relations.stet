@@ -5,7 +5,7 @@
 
 pub module
 
-part tables, samples, written
+part tables, samples, written, flaws
 
 import bitset { BitSet }
 import ./core/algebra { Algebra, is_pairing, is_square }

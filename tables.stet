@@ -54,16 +54,23 @@ Flaw is Shown {
 
 // Checks a table, and returns its scheme. An entry may be repeated if it says the same each time.
 pub fn Scheme.from_table(table: Table<B>) -> Scheme<B> fails Flaw {
+  claim succeeds == table.is_good()
   claim if succeeds { result.matches(table) }
+  claim if fails flaw { table.has_flaw(flaw) }
+
+  prove every flaw: Flaw {
+    if table.has_flaw(flaw) { not table.is_good() }
+  } by {
+    flaw_spoils_table(table, flaw)
+  }
 
   basics = Set.of(table.basics)
   identity = listed(basics, table.identity)
-  reverses = read_reverses(basics, identity, table.reverses)
-  algebra = Algebra.new(identity, reverses, read_rows(basics, table))
-  if laws.find_breach(algebra) is some(breach) {
-    fail flaw_for(basics.map(basic => "{basic}"), breach)
-  }
+  algebra = Algebra.new(identity, read_reverses(basics, identity, table), read_rows(basics, table))
+  prove is_read_from(basics, algebra, table)
+  if laws.find_breach(algebra) is some(breach) { fail flaw_for(basics, algebra, table, breach) }
 
+  proof lawful_table(basics, algebra, table)
   Scheme { basics, algebra }
 }
 
@@ -88,6 +95,7 @@ pub fn Scheme.table(self) -> Table<B> {
 
   reverses = List.filled_by(basics.size, at => (basics[at], basics[@algebra.reverses[at]]))
   table = Table { basics, identity: @identity(), reverses, rows }
+  proof shown_reverses_match(self, table)
   proof shown_rows_match(self, table)
   table
 }
@@ -102,11 +110,28 @@ fn Scheme.row(self, first: Size, second: Size) -> List<B> {
   @named(@algebra.chain(BitSet.of([first]), BitSet.of([second]))).list()
 }
 
-fn flaw_for(names: [Text], breach: laws.Breach) -> Flaw {
+fn flaw_for<B: Key + Copy + Owned + Shown>(
+  basics: Set<B>,
+  algebra: Algebra,
+  table: Table<B>,
+  breach: laws.Breach,
+) -> Flaw {
+  proved require is_read_from(basics, algebra, table), laws.has_breach(algebra, breach)
+
+  claim table.has_flaw(result)
+
   match breach {
-    :wrong_identity(first, second) => :wrong_identity(names[first], names[second])
-    :one_sided((a, b, c), (d, e, f)) =>
-      :one_sided((names[a], names[b], names[c]), (names[d], names[e], names[f]))
+    :wrong_identity(a, b) => {
+      (first, second) = (basics.key_at(a), basics.key_at(b))
+      prove table.misuses_identity(first, second)
+      :wrong_identity("{first}", "{second}")
+    }
+    :one_sided((a, b, c), (d, e, f)) => {
+      one = (basics.key_at(a), basics.key_at(b), basics.key_at(c))
+      other = (basics.key_at(d), basics.key_at(e), basics.key_at(f))
+      prove table.is_one_sided(one, other)
+      :one_sided(("{one.0}", "{one.1}", "{one.2}"), ("{other.0}", "{other.1}", "{other.2}"))
+    }
   }
 }
 
@@ -117,25 +142,31 @@ fn listed<B: Key + Copy + Owned + Shown>(basics: Set<B>, basic: B) -> Size fails
 fn read_reverses<B: Key + Copy + Owned + Shown>(
   basics: Set<B>,
   identity: Size,
-  pairs: [(B, B)],
+  table: Table<B>,
 ) -> List<Size> fails Flaw {
+  proved require table.lists(basics), basics.position(table.identity) == identity
+
+  claim if fails flaw { table.has_flaw(flaw) }
+  claim if succeeds {
+    every pair in table.reverses { basics.has(pair.0) and basics.has(pair.1) }
+  }
+
   claim if succeeds { result.size == basics.size and is_pairing(result) }
   claim if succeeds {
     every a, reverse in result {
       every b in 0..basics.size {
-        (reverse == b)
-          == are_paired(basics.key_at(identity), pairs, basics.key_at(a), basics.key_at(b))
+        (reverse == b) == table.pairs(basics.key_at(a), basics.key_at(b))
       }
     }
   }
 
   var reverses: List<Size?> = List.filled(basics.size, none)
   reverses[identity] = identity
-  for at, (one, other) in pairs {
+  for at, (one, other) in table.reverses {
     invariant every a, reverse in reverses {
       every b in 0..basics.size {
         (reverse == b)
-          == are_paired(basics.key_at(identity), pairs[..at], basics.key_at(a), basics.key_at(b))
+          == are_paired(table.identity, table.reverses[..at], basics.key_at(a), basics.key_at(b))
       }
     }
 
@@ -143,8 +174,17 @@ fn read_reverses<B: Key + Copy + Owned + Shown>(
       if reverse is some(known) { known < reverses.size and reverses[known] == basic }
     }
 
+    prove basics.has(one) or table.fails_to_list(one)
+    prove basics.has(other) or table.fails_to_list(other)
     a = listed(basics, one)
     b = listed(basics, other)
+    prove table.pairs(one, other) and table.pairs(other, one)
+    prove every c, reverse in reverses {
+      if reverse is some(known) { table.pairs(basics.key_at(c), basics.key_at(known)) }
+    }
+
+    prove if reverses[a] is some(known) and known != b { table.has_two_reverses(one) }
+    prove if reverses[b] is some(known) and known != a { table.has_two_reverses(other) }
     if reverses[a] is some(known) and known != b { fail :two_reverses("{one}") }
     if reverses[b] is some(known) and known != a { fail :two_reverses("{other}") }
     reverses[a] = b
@@ -153,6 +193,7 @@ fn read_reverses<B: Key + Copy + Owned + Shown>(
 
   var complete = List<Size>()
   for basic, reverse in reverses {
+    prove if reverse is none { table.lacks_reverse(basics.key_at(basic)) }
     complete.push(reverse else fail :no_reverse("{basics.key_at(basic)}"))
   }
 
@@ -161,6 +202,13 @@ fn read_reverses<B: Key + Copy + Owned + Shown>(
 
 fn read_rows<B: Key + Copy + Owned + Shown>(basics: Set<B>, table: Table<B>) -> List<List<BitSet>>
     fails Flaw {
+  proved require table.lists(basics)
+
+  claim if fails flaw { table.has_flaw(flaw) }
+  claim if succeeds {
+    table.has_good_rows() and every row in table.rows { is_all_listed(basics, row) }
+  }
+
   claim if succeeds { is_square(result, basics.size) }
   claim if succeeds {
     every a, row in result {
@@ -168,11 +216,20 @@ fn read_rows<B: Key + Copy + Owned + Shown>(basics: Set<B>, table: Table<B>) -> 
     }
   }
 
-  given = number_rows(basics, table.rows)
-  List.filled_by(
+  given = number_rows(basics, table)
+  proof entered_rows_agree(basics, given, table)
+  cells = List.filled_by(
     basics.size,
     first => List.filled_by(basics.size, second => read_cell(basics, table, given, first, second)),
   )
+
+  prove is_square(cells, basics.size)
+  prove every a, row in cells {
+    every b, cell in row { is_cell_of(basics, table, a, b, cell) }
+  }
+
+  proof no_row_is_lacking(basics, table, cells)
+  cells
 }
 
 fn read_cell<B: Key + Copy + Owned + Shown>(
@@ -183,8 +240,9 @@ fn read_cell<B: Key + Copy + Owned + Shown>(
   second: Size,
 ) -> BitSet fails Flaw {
   require first < basics.size, second < basics.size
-  proved require are_entered(basics, given, table.rows)
+  proved require are_entered(basics, given, table.rows), table.lists(basics)
 
+  claim if fails flaw { table.has_flaw(flaw) }
   claim if succeeds { is_cell_of(basics, table, first, second, result) }
 
   proof entry_is_row(basics, given, table.rows, first, second)
@@ -196,19 +254,31 @@ fn read_cell<B: Key + Copy + Owned + Shown>(
 
 fn number_rows<B: Key + Copy + Owned + Shown>(
   basics: Set<B>,
-  rows: [(B, B, List<B>)],
+  table: Table<B>,
 ) -> Map<(Size, Size), Set<Size>> fails Flaw {
-  claim if succeeds { are_entered(basics, result, rows) }
+  proved require table.lists(basics)
+
+  claim if fails flaw { table.has_flaw(flaw) }
+  claim if succeeds { are_entered(basics, result, table.rows) }
 
   var given = Map<(Size, Size), Set<Size>>()
-  for at, (first, second, thirds) in rows {
-    invariant every row in rows[..at] { is_entered(basics, given, row) }
+  for at, (first, second, thirds) in table.rows {
+    invariant every row in table.rows[..at] { is_entered(basics, given, row) }
     invariant every (a, b), _ in given {
-      a < basics.size and b < basics.size and has_row(rows, basics.key_at(a), basics.key_at(b))
+      a < basics.size
+        and b < basics.size
+        and has_row(table.rows[..at], basics.key_at(a), basics.key_at(b))
+    }
+
+    prove every name: B {
+      if name == first or name == second or thirds.has(name) {
+        basics.has(name) or table.fails_to_list(name)
+      }
     }
 
     key = (listed(basics, first), listed(basics, second))
     numbers = all_listed(basics, thirds)
+    proof different_entry_is_rival(basics, given, table, at, key, numbers)
     if given.get_or_insert(key, numbers) != numbers { fail :two_rows("{first}", "{second}") }
     prove given.get(key) is some(entered) and are_numbers_of(basics, entered, thirds)
   }
@@ -218,6 +288,9 @@ fn number_rows<B: Key + Copy + Owned + Shown>(
 
 fn all_listed<B: Key + Copy + Owned + Shown>(basics: Set<B>, names: [B]) -> Set<Size> fails Flaw {
   claim if succeeds { are_numbers_of(basics, result, names) }
+  claim if fails flaw {
+    flaw is :not_listed(text) and any name in names { text == "{name}" and not basics.has(name) }
+  }
 
   Set.of(names.map(name => listed(basics, name)))
 }

@@ -16,12 +16,34 @@ pub spec fn Table.allows(self, first: B, second: B, third: B) -> Bool {
 
 // The scheme has the table's relations, identity, reverses and rows, and no others.
 pub spec fn Scheme.matches(self, table: Table<B>) -> Bool {
-  (every basic: B { @basics.has(basic) == table.basics.has(basic) })
-    and @identity() == table.identity
-    and every a in @basics {
-      every b in @basics {
-        (@reverse_of(a) == b) == table.pairs(a, b)
-          and every c in @basics { @allows(a, b, c) == table.allows(a, b, c) }
+  table.lists(@basics) and @identity() == table.identity and every a in @basics {
+    every b in @basics {
+      (@reverse_of(a) == b) == table.pairs(a, b)
+        and every c in @basics { @allows(a, b, c) == table.allows(a, b, c) }
+    }
+  }
+}
+
+spec fn Table.lists(self, basics: Set<B>) -> Bool {
+  every basic: B { basics.has(basic) == @basics.has(basic) }
+}
+
+// The algebra is the table, with numbers in place of names.
+spec fn is_read_from<B: Key + Copy + Owned + Shown>(
+  basics: Set<B>,
+  algebra: Algebra,
+  table: Table<B>,
+) -> Bool {
+  table.lists(basics)
+    and algebra.size == basics.size
+    and basics.position(table.identity) == algebra.identity
+    and every a in 0..basics.size {
+      every b in 0..basics.size {
+        (algebra.reverses[a] == b) == table.pairs(basics.key_at(a), basics.key_at(b))
+          and every c in 0..basics.size {
+            algebra.allows(a, b, c)
+              == table.allows(basics.key_at(a), basics.key_at(b), basics.key_at(c))
+          }
       }
     }
 }
@@ -84,9 +106,12 @@ spec fn is_cell_of<B: Key + Copy + Owned + Shown>(
   cell: BitSet,
 ) -> Bool {
   opaque
-  0 <= a < basics.size and 0 <= b < basics.size and every c in 0..basics.size {
-    cell.has(c) == table.allows(basics.key_at(a), basics.key_at(b), basics.key_at(c))
-  }
+  0 <= a < basics.size
+    and 0 <= b < basics.size
+    and not table.lacks_row(basics.key_at(a), basics.key_at(b))
+    and every c in 0..basics.size {
+      cell.has(c) == table.allows(basics.key_at(a), basics.key_at(b), basics.key_at(c))
+    }
 }
 
 // The map has an entry for each row, and no others.
@@ -128,6 +153,21 @@ proof fn entry_is_row<B: Key + Copy + Owned + Shown>(
   }
 }
 
+proof fn shown_reverses_match<B: Key + Copy + Owned + Shown>(scheme: Scheme<B>, table: Table<B>) {
+  require table.identity == scheme.identity(), table.reverses.size == scheme.basics.size
+  require every at, pair in table.reverses {
+    pair.0 == scheme.basics.key_at(at)
+      and pair.1 == scheme.basics.key_at(scheme.algebra.reverses[at])
+  }
+
+  claim every a in scheme.basics {
+    every b in scheme.basics { (scheme.reverse_of(a) == b) == table.pairs(a, b) }
+  } by {
+    laws.identity_is_its_own_reverse(scheme.algebra)
+    prove scheme.basics.position(a) is some(at) and table.reverses[at] == (a, scheme.reverse_of(a))
+  }
+}
+
 proof fn shown_rows_match<B: Key + Copy + Owned + Shown>(scheme: Scheme<B>, table: Table<B>) {
   require every a in scheme.basics {
     every b in scheme.basics { has_row(table.rows, a, b) }
@@ -144,5 +184,36 @@ proof fn shown_rows_match<B: Key + Copy + Owned + Shown>(scheme: Scheme<B>, tabl
   } by {
     prove has_row(table.rows, a, b)
     prove row_has(table.rows, a, b, c) == scheme.allows(a, b, c)
+  }
+}
+
+proof fn pair_is_read<B: Key + Copy + Owned + Shown>(
+  basics: Set<B>,
+  algebra: Algebra,
+  table: Table<B>,
+  one: B,
+  other: B,
+) {
+  require is_read_from(basics, algebra, table)
+
+  claim if basics.position(one) is some(a) and basics.position(other) is some(b) {
+    table.pairs(one, other) == (algebra.reverses[a] == b)
+  }
+}
+
+proof fn triangle_is_read<B: Key + Copy + Owned + Shown>(
+  basics: Set<B>,
+  algebra: Algebra,
+  table: Table<B>,
+  first: B,
+  second: B,
+  third: B,
+) {
+  require is_read_from(basics, algebra, table)
+
+  claim if basics.position(first) is some(a)
+      and basics.position(second) is some(b)
+      and basics.position(third) is some(c) {
+    table.allows(first, second, third) == algebra.allows(a, b, c)
   }
 }

@@ -34,14 +34,44 @@ spec fn all_sides_agree(algebra: Algebra) -> Bool {
   }
 }
 
+// The table breaks a law, just where this says.
+pub spec fn has_breach(algebra: Algebra, breach: Breach) -> Bool {
+  size = algebra.size
+  match breach {
+    :wrong_identity(first, second) => first < size and second < size and any third in 0..size {
+      (first == algebra.identity and algebra.allows(first, second, third) != (third == second))
+        or (second == algebra.identity and algebra.allows(first, second, third) != (third == first))
+    }
+    :one_sided((ab, bc, ac), (x, y, z)) => ab < size
+      and bc < size
+      and ac < size
+      and ((x, y, z) == (ac, algebra.reverses[bc], ab)
+        or (x, y, z) == (algebra.reverses[bc], algebra.reverses[ab], algebra.reverses[ac]))
+      and algebra.allows(ab, bc, ac)
+      and not algebra.allows(x, y, z)
+  }
+}
+
+pub proof fn identity_is_its_own_reverse(algebra: Algebra) {
+  require is_lawful(algebra)
+
+  claim algebra.reverses[algebra.identity] == algebra.identity
+}
+
+pub proof fn no_breach(algebra: Algebra, breach: Breach) {
+  claim not (is_lawful(algebra) and has_breach(algebra, breach))
+}
+
 pub fn find_breach(algebra: Algebra) -> Breach? {
   claim (result is none) == is_lawful(algebra)
+  claim if result is some(breach) { has_breach(algebra, breach) }
 
   find_wrong_identity(algebra) else find_one_sided(algebra)
 }
 
 fn find_wrong_identity(algebra: Algebra) -> Breach? {
   claim (result is none) == every basic in 0..algebra.size { identity_keeps(algebra, basic) }
+  claim if result is some(breach) { has_breach(algebra, breach) }
 
   identity = algebra.identity
   for basic in 0..algebra.size {
@@ -61,6 +91,7 @@ fn find_wrong_identity(algebra: Algebra) -> Breach? {
 
 fn find_one_sided(algebra: Algebra) -> Breach? {
   claim (result is none) == all_sides_agree(algebra)
+  claim if result is some(breach) { has_breach(algebra, breach) }
 
   for ab, ba in algebra.reverses {
     for bc, cb in algebra.reverses {
