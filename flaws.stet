@@ -153,6 +153,20 @@ proof fn different_entry_is_rival<B: Key + Copy + Owned + Shown>(
   claim if given.get(key) is some(entered) and entered != numbers {
     table.has_rival(table.rows[at])
   }
+
+  row = table.rows[at]
+  entered = given.get(key) else return
+  prove has_row(table.rows[..at], row.0, row.1)
+  earlier = table.rows[..at].find_where(other => other.0 == row.0 and other.1 == row.1) else return
+  rival = table.rows[earlier]
+  prove is_entered(basics, given, table.rows[..at][earlier])
+  prove are_numbers_of(basics, entered, rival.2)
+  prove every number: Size {
+    if entered.has(number) != numbers.has(number) { table.has_rival(row) }
+  } by {
+    prove number < basics.size and table.basics.has(basics.key_at(number))
+    prove rival.2.has(basics.key_at(number)) != row.2.has(basics.key_at(number))
+  }
 }
 
 proof fn read_reverse_is_good<B: Key + Copy + Owned + Shown>(

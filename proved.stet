@@ -165,3 +165,18 @@ pub fn spans_have_reasons(
 
   has_its_reason(spans.scheme, facts, a, basic, b)
 }
+
+// A scheme that's derived from some samples is right about all of them. The relation between two
+// is looked up here, so that it may be anything.
+pub fn derived_scheme_fits_its_samples(
+  basics: [Text],
+  samples: [Int],
+  between: Map<(Int, Int), Text>,
+) -> Bool {
+  claim if succeeds { result }
+
+  scheme = Scheme.derive(basics, samples, (a, b) => look_up(between, a, b))
+  scheme.find_counterexample(samples, (a, b) => look_up(between, a, b)) is none
+}
+
+fn look_up(between: Map<(Int, Int), Text>, a: Int, b: Int) -> Text { between.get((a, b)) else "" }

@@ -5,7 +5,7 @@
 
 pub module
 
-part tables, samples, written, flaws
+part tables, samples, written, flaws, sampled
 
 import bitset { BitSet }
 import ./core/algebra { Algebra, is_pairing, is_square }

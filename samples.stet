@@ -10,29 +10,157 @@ pub fn Scheme.derive<B: Key + Copy + Owned + Shown, Thing>(
   samples: [Thing],
   relate: fn(Thing, Thing) -> B,
 ) -> Scheme<B> fails Flaw {
-  if samples.is_empty() { fail :no_samples }
-  between = samples.map(a => samples.map(b => relate(a, b)))
-  identity = between[0][0]
-  var reverses = Set<(B, B)>(), seen = Map<(B, B), Set<B>>()
-  for a, from_a in between {
-    if from_a[a] != identity { fail :two_identities("{identity}", "{from_a[a]}") }
-    for b, from_b in between {
-      reverses.add((from_a[b], from_b[a]))
-      for c in 0..samples.size {
-        seen.get_or_insert((from_a[b], from_b[c]), Set()).add(from_a[c])
+  // The scheme is right about the samples, and allows nothing that they don't show.
+  claim if succeeds {
+    every a in samples {
+      every b in samples {
+        every c in samples {
+          relate(a, a) == result.identity()
+            and relate(b, a) == result.reverse_of(relate(a, b))
+            and result.allows(relate(a, b), relate(b, c), relate(a, c))
+        }
       }
     }
   }
 
+  claim if succeeds {
+    every triangle: (B, B, B) {
+      if result.allows(triangle.0, triangle.1, triangle.2) {
+        any a in samples {
+          any b in samples {
+            any c in samples { triangle == (relate(a, b), relate(b, c), relate(a, c)) }
+          }
+        }
+      }
+    }
+  }
+
+  between = samples.map(a => samples.map(b => relate(a, b)))
+  prove every a in 0..samples.size {
+    every b in 0..samples.size { between[a][b] == relate(samples[a], samples[b]) }
+  }
+
+  Scheme.from_relations(basics, between)
+}
+
+// between[a][b] is the relation from one sample to another.
+fn Scheme.from_relations(basics: [B], between: [List<B>]) -> Scheme<B> fails Flaw {
+  proved require every row in between { row.size == between.size }
+
+  claim if succeeds { result.is_right_about(between) }
+  claim if succeeds {
+    every triangle: (B, B, B) {
+      if result.allows(triangle.0, triangle.1, triangle.2) {
+        shows(between, triangle.0, triangle.1, triangle.2)
+      }
+    }
+  }
+
+  if between.is_empty() { fail :no_samples }
+  identity = between[0][0]
+  for a, from_a in between {
+    if from_a[a] != identity { fail :two_identities("{identity}", "{from_a[a]}") }
+  }
+
+  seen = triangles_in(between)
+  for basic in basics {
+    if not seen.has((identity, basic)) { fail :never_seen("{basic}") }
+  }
+
+  table = Table { basics, identity, reverses: reverses_in(between), rows: rows_of(basics, seen) }
+  scheme = Scheme.from_table(table)
+  proof derived_scheme_fits(scheme, table, between)
+  scheme
+}
+
+fn reverses_in<B: Key + Copy + Owned + Shown>(between: [List<B>]) -> List<(B, B)> {
+  proved require every row in between { row.size == between.size }
+
+  claim every a in 0..between.size {
+    every b in 0..between.size { result.has((between[a][b], between[b][a])) }
+  }
+
+  var reverses = Set<(B, B)>()
+  for a in 0..between.size {
+    for b in 0..between.size { reverses.add((between[a][b], between[b][a])) }
+  }
+
+  prove every a in 0..between.size {
+    every b in 0..between.size { reverses.has((between[a][b], between[b][a])) }
+  }
+
+  reverses.keys()
+}
+
+// Returns the relations from A to C that were seen, for those from A to B and from B to C.
+fn triangles_in<B: Key + Copy + Owned + Shown>(between: [List<B>]) -> Map<(B, B), Set<B>> {
+  proved require every row in between { row.size == between.size }
+
+  claim every a in 0..between.size {
+    every b in 0..between.size {
+      every c in 0..between.size {
+        was_seen(result, between[a][b], between[b][c], between[a][c])
+      }
+    }
+  }
+
+  claim every triangle: (B, B, B) {
+    if was_seen(result, triangle.0, triangle.1, triangle.2) {
+      shows(between, triangle.0, triangle.1, triangle.2)
+    }
+  }
+
+  var seen = Map<(B, B), Set<B>>()
+  for a in 0..between.size {
+    for b in 0..between.size {
+      for c in 0..between.size {
+        prove shows(between, between[a][b], between[b][c], between[a][c])
+        note(edit seen, between[a][b], between[b][c], between[a][c])
+      }
+    }
+  }
+
+  seen
+}
+
+fn note<B: Key + Copy + Owned + Shown>(
+  edit seen: Map<(B, B), Set<B>>,
+  first: B,
+  second: B,
+  third: B,
+) {
+  claim every x: B {
+    every y: B {
+      every z: B {
+        was_seen(seen, x, y, z)
+          == (was_seen(old seen, x, y, z) or (x, y, z) == (first, second, third))
+      }
+    }
+  }
+
+  seen.get_or_insert((first, second), Set()).add(third)
+}
+
+fn rows_of<B: Key + Copy + Owned + Shown>(
+  basics: [B],
+  seen: Map<(B, B), Set<B>>,
+) -> List<(B, B, List<B>)> {
+  claim every first in basics {
+    every second in basics { has_row(result, first, second) }
+  }
+
+  claim every row in result {
+    every third: B { row.2.has(third) == was_seen(seen, row.0, row.1, third) }
+  }
+
   var rows = List<(B, B, List<B>)>()
   for first in basics {
-    if not seen.has((identity, first)) { fail :never_seen("{first}") }
     for second in basics {
       rows.push((first, second, seen.get((first, second))?.keys() else []))
     }
   }
 
-  Scheme.from_table(Table { basics, identity, reverses: reverses.keys(), rows })
+  rows
 }
 
 // Samples that a scheme gets wrong, by their positions in the list.
@@ -55,18 +183,101 @@ pub fn Scheme.find_counterexample<B: Key + Copy + Owned + Shown, Thing>(
   samples: [Thing],
   relate: fn(Thing, Thing) -> B,
 ) -> Counterexample? fails UnknownBasic {
+  claim if succeeds and result is none {
+    every a in samples {
+      every b in samples {
+        every c in samples {
+          relate(a, a) == @identity()
+            and relate(b, a) == @reverse_of(relate(a, b))
+            and @allows(relate(a, b), relate(b, c), relate(a, c))
+        }
+      }
+    }
+  }
+
+  claim if succeeds and result is some(found) {
+    match found {
+      :identity(a) => relate(samples[a], samples[a]) != @identity()
+      :reverse(a, b) =>
+        relate(samples[b], samples[a]) != @reverse_of(relate(samples[a], samples[b]))
+      :chain(a, b, c) => not @allows(
+        relate(samples[a], samples[b]),
+        relate(samples[b], samples[c]),
+        relate(samples[a], samples[c]),
+      )
+    }
+  }
+
   between = samples.map(a => samples.map(b => @number(relate(a, b))))
-  for a, from_a in between {
-    if from_a[a] != @algebra.identity { return :identity(a) }
-    for b in 0..a {
-      if from_a[b] != @algebra.reverses[between[b][a]] { return :reverse(b, a) }
+  first_misfit(@algebra, between)
+}
+
+// between[a][b] is the number of the relation from one sample to another.
+fn first_misfit(algebra: Algebra, between: [List<Size>]) -> Counterexample? {
+  proved require laws.is_lawful(algebra)
+  proved require every row in between {
+    row.size == between.size and every basic in row { basic < algebra.size }
+  }
+
+  claim if result is none {
+    every a in 0..between.size {
+      every b in 0..between.size {
+        every c in 0..between.size {
+          between[a][a] == algebra.identity
+            and between[b][a] == algebra.reverses[between[a][b]]
+            and algebra.allows(between[a][b], between[b][c], between[a][c])
+        }
+      }
+    }
+  }
+
+  claim if result is some(found) {
+    match found {
+      :identity(a) => a < between.size and between[a][a] != algebra.identity
+      :reverse(a, b) =>
+        max(a, b) < between.size and between[b][a] != algebra.reverses[between[a][b]]
+      :chain(a, b, c) => max(a, max(b, c)) < between.size
+        and not algebra.allows(between[a][b], between[b][c], between[a][c])
     }
   }
 
   for a, from_a in between {
-    for b, from_b in between {
-      for c in 0..samples.size {
-        if not @algebra.allows(from_a[b], from_b[c], from_a[c]) { return :chain(a, b, c) }
+    invariant every done in 0..a {
+      between[done][done] == algebra.identity
+        and every b in 0..done { between[done][b] == algebra.reverses[between[b][done]] }
+    }
+
+    if from_a[a] != algebra.identity { return :identity(a) }
+    for b in 0..a {
+      if from_a[b] != algebra.reverses[between[b][a]] { return :reverse(b, a) }
+    }
+  }
+
+  proof laws.identity_is_its_own_reverse(algebra)
+  prove every a in 0..between.size {
+    every b in 0..between.size { between[b][a] == algebra.reverses[between[a][b]] }
+  }
+
+  for a in 0..between.size {
+    invariant every done in 0..a {
+      every b in 0..between.size {
+        every c in 0..between.size {
+          algebra.allows(between[done][b], between[b][c], between[done][c])
+        }
+      }
+    }
+
+    for b in 0..between.size {
+      invariant every done in 0..b {
+        every c in 0..between.size {
+          algebra.allows(between[a][done], between[done][c], between[a][c])
+        }
+      }
+
+      for c in 0..between.size {
+        if not algebra.allows(between[a][b], between[b][c], between[a][c]) {
+          return :chain(a, b, c)
+        }
       }
     }
   }
