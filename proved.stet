@@ -7,7 +7,7 @@ import ./points
 import ./proofs/shapes
 import ./proofs/tables
 import ./regions { Region }
-import ./relations { Relation, Scheme }
+import ./relations { Relation, Scheme, Table }
 import ./spans { Span }
 
 // Reversing twice changes nothing, in any scheme that a table could give.
@@ -155,7 +155,47 @@ fn has_its_reason<B: Key + Copy + Owned + Shown>(
   )
 }
 
+// Generic code is only proved for the types that something calls it with. So these have all the
+// claims about tightening proved for each built-in type of name, and for texts and numbers.
+
+pub fn texts_have_reasons(
+  scheme: Scheme<Text>,
+  facts: [Fact<Text>],
+  a: Text,
+  basic: Text,
+  b: Text,
+) -> ProofOnly<Bool> {
+  claim if succeeds { result }
+
+  has_its_reason(scheme, facts, a, basic, b)
+}
+
+pub fn numbers_have_reasons(
+  scheme: Scheme<Int>,
+  facts: [Fact<Int>],
+  a: Text,
+  basic: Int,
+  b: Text,
+) -> ProofOnly<Bool> {
+  claim if succeeds { result }
+
+  has_its_reason(scheme, facts, a, basic, b)
+}
+
+pub fn points_have_reasons(
+  scheme: Scheme<points.Basic>,
+  facts: [Fact<points.Basic>],
+  a: Text,
+  basic: points.Basic,
+  b: Text,
+) -> ProofOnly<Bool> {
+  claim if succeeds { result }
+
+  has_its_reason(scheme, facts, a, basic, b)
+}
+
 pub fn spans_have_reasons(
+  scheme: Scheme<spans.Basic>,
   facts: [Fact<spans.Basic>],
   a: Text,
   basic: spans.Basic,
@@ -163,7 +203,71 @@ pub fn spans_have_reasons(
 ) -> ProofOnly<Bool> {
   claim if succeeds { result }
 
-  has_its_reason(spans.scheme, facts, a, basic, b)
+  has_its_reason(scheme, facts, a, basic, b)
+}
+
+pub fn places_have_reasons(
+  scheme: Scheme<compass.Basic>,
+  facts: [Fact<compass.Basic>],
+  a: Text,
+  basic: compass.Basic,
+  b: Text,
+) -> ProofOnly<Bool> {
+  claim if succeeds { result }
+
+  has_its_reason(scheme, facts, a, basic, b)
+}
+
+pub fn regions_have_reasons(
+  scheme: Scheme<regions.Basic>,
+  facts: [Fact<regions.Basic>],
+  a: Text,
+  basic: regions.Basic,
+  b: Text,
+) -> ProofOnly<Bool> {
+  claim if succeeds { result }
+
+  has_its_reason(scheme, facts, a, basic, b)
+}
+
+// Chaining and reversing give what the user's table says, and so does the table that's shown.
+fn chains_as_written<B: Key + Copy + Owned + Shown>(
+  table: Table<B>,
+  a: B,
+  b: B,
+  c: B,
+) -> ProofOnly<Bool> {
+  claim if succeeds { result }
+
+  if not [a, b, c].all(basic => table.basics.has(basic)) { return proof_only(true) }
+  scheme = Scheme.from_table(table)
+  prove scheme.allows(a, b, c) == table.allows(a, b, c)
+  prove (scheme.reverse_of(b) == a) == table.pairs(b, a)
+  is_chained = scheme.chain(Relation.of([a]), Relation.of([b])).has(c)
+  is_reversed = scheme.reverse(Relation.of([a])).has(b)
+  prove is_chained == scheme.allows(a, b, c)
+  prove is_reversed == (scheme.reverse_of(b) == a)
+  shown = scheme.table()
+  prove scheme.allows(a, b, c) == shown.allows(a, b, c)
+  prove (scheme.reverse_of(b) == a) == shown.pairs(b, a)
+  proof_only(
+    is_chained == table.allows(a, b, c)
+      and is_reversed == table.pairs(b, a)
+      and shown.allows(a, b, c) == is_chained
+      and shown.pairs(b, a) == is_reversed
+  )
+}
+
+pub fn texts_chain_as_written(table: Table<Text>, a: Text, b: Text, c: Text) -> ProofOnly<Bool> {
+  claim if succeeds { result }
+
+  chains_as_written(table, a, b, c)
+}
+
+pub fn numbers_chain_as_written(table: Table<Int>, a: Int, b: Int, c: Int) -> ProofOnly<Bool> {
+  claim if succeeds { result }
+
+  chains_as_written(table, a, b, c)
 }
 
 // A scheme that's derived from some samples is right about all of them. The relation between two
