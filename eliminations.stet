@@ -222,3 +222,36 @@ proof fn all_that_is_gone_is_listed<B: Key + Copy + Owned + Shown>(
     names_leave_the_same(group, steps, eliminations, things.key_at(a), things.key_at(b))
   }
 }
+
+// Chaining through b rules out nothing that's left from a to c.
+internal proof fn left_is_tight<B: Key + Copy + Owned + Shown>(
+  left: Tightened<B>,
+  a: Str,
+  b: Str,
+  c: Str,
+) {
+  spec things = left.group.things
+  spec scheme = left.group.scheme
+
+  require things.has(a), things.has(b), things.has(c)
+
+  claim a == b or b == c or a == c or every basic in scheme.basics {
+    if left.between(a, c).has(basic) {
+      scheme.can_lead_to(left.between(a, b), left.between(b, c), basic)
+    }
+  }
+
+  from = things.position(a) else return
+  via = things.position(b) else return
+  to = things.position(c) else return
+  cells = left.grid.cells
+  if from == via or via == to or from == to { return }
+  prove grid.is_tight(scheme.algebra, cells[from][via], cells[via][to], cells[from][to])
+  relations.names_lead_the_same(
+    scheme,
+    cells[from][via],
+    cells[via][to],
+    left.between(a, b),
+    left.between(b, c),
+  )
+}

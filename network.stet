@@ -56,6 +56,8 @@ pub type Outcome<B: Key + Copy + Owned + Shown> =
 pub type Tightened<B: Key + Copy + Owned + Shown> { group: Group<B>, grid: Grid }
   claim @grid.cells.size == @group.things.size and not @grid.is_contradictory
   claim @grid.is_explained(@group.scheme.algebra) and identical(@grid.facts, @group.numbered)
+  claim @grid.is_finished(@group.scheme.algebra)
+  claim every position in 0..@group.facts.size { @grid.obeys(@group.scheme.algebra, position) }
 
 // None of the facts names this thing.
 pub data UnknownThing { name: Text }
@@ -83,6 +85,7 @@ pub fn Fact.new(from: Str, basics: [B], to: Str, source: Str = "") -> Fact<B> {
 // with the cube of the number of things, and is done again for each fact behind a contradiction.
 pub fn tighten<B: Key + Copy + Owned + Shown>(scheme: Scheme<B>, facts: [Fact<B>]) -> Outcome<B>
     fails UnknownBasic {
+  claim terminates
   claim succeeds == every fact in facts { scheme.knows(fact.relation) }
 
   claim if succeeds and result is :no_contradiction_found(left) {
@@ -132,6 +135,10 @@ pub fn tighten<B: Key + Copy + Owned + Shown>(scheme: Scheme<B>, facts: [Fact<B>
     facts_are_true(group, real, all)
   }
 
+  prove every position in 0..facts.size { tightened.obeys(scheme.algebra, position) } by {
+    prove all[position] == position
+  }
+
   :no_contradiction_found(Tightened { group, grid: tightened })
 }
 
@@ -172,6 +179,7 @@ pub fn Tightened.between(self, from: Str, to: Str) -> Relation<B> fails UnknownT
 // ruled out.
 pub fn Tightened.why_not(self, from: Str, basic: B, to: Str) -> Explanation<B>?
     fails UnknownThing | UnknownBasic {
+  claim terminates
   claim succeeds
     == (@group.things.has(from) and @group.things.has(to) and @group.scheme.basics.has(basic))
   claim if succeeds { (result is none) == @between(from, to).has(basic) }

@@ -133,101 +133,90 @@ fn arrangement_of(times: Map<Text, Span>) -> Arrangement<spans.Basic> {
   Arrangement { things: Set.of(times.keys()), relations }
 }
 
-// Whatever is gone from between two different things has an elimination, and why_not explains it.
-// Whatever is left has neither.
-fn has_its_reason<B: Key + Copy + Owned + Shown>(
+// Some facts to tighten, and a relation from a to c to ask about.
+pub data Question<B: Key + Copy + Owned + Shown> {
   scheme: Scheme<B>,
-  facts: [Fact<B>],
+  facts: List<Fact<B>>,
   a: Text,
-  basic: B,
   b: Text,
-) -> ProofOnly<Bool> {
+  c: Text,
+  basic: B,
+}
+
+// Tightening leaves no work undone. Neither a fact nor a chain through a third thing rules out a
+// relation that's left, a thing is only ever itself, and no pair is left with nothing.
+fn Question.is_fully_tightened(self) -> Bool {
   claim if succeeds { result }
 
-  :no_contradiction_found(left) = network.tighten(scheme, facts) else return proof_only(true)
-  is_possible = left.between(a, b).has(basic)
-  is_explained = left.why_not(a, basic, b) is not none
+  :no_contradiction_found(left) = network.tighten(@scheme, @facts) else return true
+  (ab, bc, ac) = (left.between(@a, @b), left.between(@b, @c), left.between(@a, @c))
+  if not ac.has(@basic) { return not ac.is_empty() }
+  if @facts.any(fact => fact.from == @a and fact.to == @c and not fact.relation.has(@basic)) {
+    return false
+  }
+
+  if @a == @c { return @basic == @scheme.identity() }
+  if @a == @b or @b == @c { return true }
+
+  proof network.left_is_tight(left, @a, @b, @c)
+  prove @scheme.can_lead_to(ab, bc, @basic)
+  @scheme.chain(ab, bc).has(@basic)
+}
+
+// Whatever is gone has an explanation, and between two different things an elimination too.
+// Whatever is left has neither.
+fn Question.is_answered_rightly(self) -> ProofOnly<Bool> {
+  claim if succeeds { result }
+
+  if not @is_fully_tightened() { return proof_only(false) }
+  :no_contradiction_found(left) = network.tighten(@scheme, @facts) else return proof_only(true)
+  is_possible = left.between(@a, @c).has(@basic)
+  is_explained = left.why_not(@a, @basic, @c) is not none
   eliminations = left.eliminations()
   proof_only(
     is_explained != is_possible
-      and network.all_follow(scheme, facts, eliminations)
-      and (a == b or network.is_left(scheme, eliminations, a, basic, b) == is_possible)
+      and network.all_follow(@scheme, @facts, eliminations)
+      and (@a == @c or network.is_left(@scheme, eliminations, @a, @basic, @c) == is_possible)
   )
 }
 
 // Generic code is only proved for the types that something calls it with. So these have all the
 // claims about tightening proved for each built-in type of name, and for texts and numbers.
 
-pub fn texts_have_reasons(
-  scheme: Scheme<Text>,
-  facts: [Fact<Text>],
-  a: Text,
-  basic: Text,
-  b: Text,
-) -> ProofOnly<Bool> {
+pub fn texts_are_tightened(question: Question<Text>) -> ProofOnly<Bool> {
   claim if succeeds { result }
 
-  has_its_reason(scheme, facts, a, basic, b)
+  question.is_answered_rightly()
 }
 
-pub fn numbers_have_reasons(
-  scheme: Scheme<Int>,
-  facts: [Fact<Int>],
-  a: Text,
-  basic: Int,
-  b: Text,
-) -> ProofOnly<Bool> {
+pub fn numbers_are_tightened(question: Question<Int>) -> ProofOnly<Bool> {
   claim if succeeds { result }
 
-  has_its_reason(scheme, facts, a, basic, b)
+  question.is_answered_rightly()
 }
 
-pub fn points_have_reasons(
-  scheme: Scheme<points.Basic>,
-  facts: [Fact<points.Basic>],
-  a: Text,
-  basic: points.Basic,
-  b: Text,
-) -> ProofOnly<Bool> {
+pub fn points_are_tightened(question: Question<points.Basic>) -> ProofOnly<Bool> {
   claim if succeeds { result }
 
-  has_its_reason(scheme, facts, a, basic, b)
+  question.is_answered_rightly()
 }
 
-pub fn spans_have_reasons(
-  scheme: Scheme<spans.Basic>,
-  facts: [Fact<spans.Basic>],
-  a: Text,
-  basic: spans.Basic,
-  b: Text,
-) -> ProofOnly<Bool> {
+pub fn spans_are_tightened(question: Question<spans.Basic>) -> ProofOnly<Bool> {
   claim if succeeds { result }
 
-  has_its_reason(scheme, facts, a, basic, b)
+  question.is_answered_rightly()
 }
 
-pub fn places_have_reasons(
-  scheme: Scheme<compass.Basic>,
-  facts: [Fact<compass.Basic>],
-  a: Text,
-  basic: compass.Basic,
-  b: Text,
-) -> ProofOnly<Bool> {
+pub fn places_are_tightened(question: Question<compass.Basic>) -> ProofOnly<Bool> {
   claim if succeeds { result }
 
-  has_its_reason(scheme, facts, a, basic, b)
+  question.is_answered_rightly()
 }
 
-pub fn regions_have_reasons(
-  scheme: Scheme<regions.Basic>,
-  facts: [Fact<regions.Basic>],
-  a: Text,
-  basic: regions.Basic,
-  b: Text,
-) -> ProofOnly<Bool> {
+pub fn regions_are_tightened(question: Question<regions.Basic>) -> ProofOnly<Bool> {
   claim if succeeds { result }
 
-  has_its_reason(scheme, facts, a, basic, b)
+  question.is_answered_rightly()
 }
 
 // Chaining and reversing give what the user's table says, and so does the table that's shown.

@@ -42,6 +42,9 @@ pub fn Algebra.allows(self, first: Size, second: Size, third: Size) -> Bool {
 
 pub fn Algebra.reverse(self, set: BitSet) -> BitSet {
   claim every basic in 0..@size { result.has(basic) == set.has(@reverses[basic]) }
+  claim every basic: Int {
+    if result.has(basic) { 0 <= basic < @size }
+  }
 
   var reversed = BitSet.new()
   for basic, reverse in @reverses {

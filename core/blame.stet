@@ -2,6 +2,7 @@
 
 import ./algebra { Algebra }
 import ./grid { Fact, Grid, Step }
+import ./laws
 import ./reasons
 import ./worlds { World }
 
@@ -33,7 +34,7 @@ pub spec fn is_shown(algebra: Algebra, steps: [Step], conclusion: Conclusion) ->
 // Returns facts that are enough for a conclusion that the grid has reached, none of which could be
 // left out.
 pub fn find(algebra: Algebra, facts: [Fact], whole: Grid, conclusion: Conclusion) -> Blame {
-  proved require whole.is_explained(algebra)
+  proved require laws.is_lawful(algebra), whole.is_explained(algebra)
   proved require if conclusion is :contradiction { whole.is_contradictory }
 
   claim reasons.all_follow(algebra, whole.cells.size, facts, result.steps)

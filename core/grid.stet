@@ -1,8 +1,11 @@
 // Tightens facts about numbered things, by chaining through every third thing until nothing more
 // can be ruled out. This is known as path consistency.
 
+part settling
+
 import bitset { BitSet }
 import ./algebra { Algebra, is_square }
+import ./laws
 import ./reasons
 import ./worlds { World }
 
@@ -66,6 +69,8 @@ pub spec fn are_true(facts: [Fact], chosen: [Size], world: World) -> Bool {
 
 // Tightens the facts at the chosen positions, and stops at the first contradiction.
 pub fn tighten(algebra: Algebra, thing_count: Size, facts: [Fact], chosen: [Size]) -> Grid {
+  proved require laws.is_lawful(algebra)
+
   claim result.cells.size == thing_count
   claim identical(result.facts, facts) and result.is_explained(algebra)
   claim every position: Size {
@@ -74,6 +79,41 @@ pub fn tighten(algebra: Algebra, thing_count: Size, facts: [Fact], chosen: [Size
 
   claim every world: World {
     if world.fits(algebra, thing_count) and are_true(facts, chosen, world) { result.keeps(world) }
+  }
+
+  claim if not result.is_contradictory {
+    result.is_finished(algebra) and every position in chosen { result.obeys(algebra, position) }
+  }
+
+  var grid = Grid.new(algebra, thing_count, facts)
+  for at, position in chosen {
+    invariant grid.is_in_order(algebra)
+      and grid.is_all_settled(algebra)
+      and grid.has_identities(algebra)
+    invariant grid.is_contradictory or every done in chosen[..at] { grid.obeys(algebra, done) }
+    invariant every cited: Size {
+      if reasons.cite(grid.steps, cited) { chosen.has(cited) }
+    }
+
+    fact = facts[position]
+    grid.narrow(algebra, fact.from, fact.relation, fact.to, :fact(position))
+  }
+
+  grid.chain_all_waiting(algebra)
+  grid
+}
+
+// Returns a grid that knows only that each thing is itself.
+fn Grid.new(algebra: Algebra, thing_count: Size, facts: [Fact]) -> Grid {
+  proved require laws.is_lawful(algebra)
+
+  claim result.cells.size == thing_count and identical(result.facts, facts)
+  claim result.is_in_order(algebra)
+    and result.is_all_settled(algebra)
+    and result.has_identities(algebra)
+  claim every position: Size { not reasons.cite(result.steps, position) }
+  claim every world: World {
+    if world.fits(algebra, thing_count) { result.keeps(world) }
   }
 
   anything = BitSet.new().complement(algebra.size)
@@ -86,50 +126,78 @@ pub fn tighten(algebra: Algebra, thing_count: Size, facts: [Fact], chosen: [Size
     if world.fits(algebra, thing_count) { grid.keeps(world) }
   }
 
+  // A pair that nothing has narrowed needn't wait, since two of those can't narrow a third.
+  proof anything_is_tight(algebra, anything)
+
   for thing in 0..thing_count {
-    invariant grid.is_explained(algebra)
-    invariant every cited: Size {
-      if reasons.cite(grid.steps, cited) { chosen.has(cited) }
-    }
+    invariant grid.is_in_order(algebra) and grid.is_all_settled(algebra)
+    invariant every cited: Size { not reasons.cite(grid.steps, cited) }
+    invariant grid.is_contradictory
+      or every done in 0..thing { is_only(algebra, grid.cells[done][done], algebra.identity) }
 
     grid.narrow(algebra, thing, BitSet.of([algebra.identity]), thing, :same_thing)
   }
 
-  for position in chosen {
-    invariant grid.is_explained(algebra)
-    invariant every cited: Size {
-      if reasons.cite(grid.steps, cited) { chosen.has(cited) }
-    }
+  grid
+}
 
-    fact = facts[position]
-    grid.narrow(algebra, fact.from, fact.relation, fact.to, :fact(position))
-  }
+fn Grid.chain_all_waiting(edit self, algebra: Algebra) {
+  proved require laws.is_lawful(algebra), @is_in_order(algebra), @is_all_settled(algebra)
 
-  // A pair that nothing has narrowed needn't wait, since two of those can't narrow a third.
-  while not grid.is_contradictory and grid.waiting.pop_front() is some((a, b)) {
-    invariant grid.is_explained(algebra)
-    invariant every cited: Size {
-      if reasons.cite(grid.steps, cited) { chosen.has(cited) }
-    }
+  claim @is_in_order(algebra) and @is_chained_from(algebra, old self)
+  claim @is_contradictory or @is_all_tight(algebra)
+
+  while not @is_contradictory and not @waiting.is_empty() {
+    decreases @work_left(algebra)
 
     // However far the chaining gets, nothing true has been lost.
-    invariant every world: World {
-      if world.fits(algebra, thing_count) and are_true(facts, chosen, world) { grid.keeps(world) }
-    }
+    invariant @is_in_order(algebra) and @is_chained_from(algebra, old self)
+    invariant @is_all_settled(algebra)
 
-    grid.is_waiting.swap_remove((a, b))
-    for other in 0..thing_count {
-      invariant grid.is_explained(algebra)
-      invariant every cited: Size {
-        if reasons.cite(grid.steps, cited) { chosen.has(cited) }
+    @chain_next(algebra)
+  }
+
+  proof settled_is_tight(algebra, self)
+}
+
+// Chains the pair that has waited longest with every other thing.
+fn Grid.chain_next(edit self, algebra: Algebra) {
+  require not @waiting.is_empty()
+  proved require laws.is_lawful(algebra), @is_in_order(algebra), @is_all_settled(algebra)
+
+  claim @is_in_order(algebra) and @is_chained_from(algebra, old self)
+  claim @is_all_settled(algebra)
+  claim @work_left(algebra) < (old self).work_left(algebra)
+
+  (a, b) = @waiting.pop_front() else panic("a pair is waiting")
+  @is_waiting.swap_remove((a, b))
+  spec start = self
+  prove @is_in_order(algebra) and @is_chained_from(algebra, old self)
+  prove every x: Size {
+    every y: Size {
+      every z: Size {
+        pair(x, y) == (a, b) or pair(y, z) == (a, b) or @is_settled(algebra, x, y, z)
       }
-
-      grid.chain_through(algebra, a, b, other)
-      grid.chain_through(algebra, b, a, other)
     }
   }
 
-  grid
+  for other in 0..@cells.size {
+    invariant @is_in_order(algebra) and @is_chained_from(algebra, old self)
+    invariant @stays_settled(algebra, start) and @work_left(algebra) <= start.work_left(algebra)
+    invariant every done in 0..other {
+      @is_settled(algebra, a, b, done) and @is_settled(algebra, b, a, done)
+    }
+
+    @chain_through(algebra, a, b, other)
+    @chain_through(algebra, b, a, other)
+  }
+
+  prove every other in 0..@cells.size {
+    @is_settled(algebra, other, a, b) and @is_settled(algebra, other, b, a)
+  } by {
+    settled_both_ways(algebra, self, a, b, other)
+    settled_both_ways(algebra, self, b, a, other)
+  }
 }
 
 // Returns some of the steps, which still follow from their reasons without the others.
@@ -170,16 +238,11 @@ pub fn Grid.between_different_things(self) -> List<Size> {
 }
 
 fn Grid.chain_through(edit self, algebra: Algebra, from: Size, via: Size, to: Size) {
-  proved require @is_explained(algebra)
+  proved require @is_in_order(algebra)
 
-  claim @cells.size == old @cells.size and @is_explained(algebra)
-  claim every cited: Size {
-    reasons.cite(@steps, cited) == reasons.cite(old @steps, cited)
-  }
-
-  claim every world: World {
-    if world.fits(algebra, @cells.size) and (old self).keeps(world) { @keeps(world) }
-  }
+  claim @is_in_order(algebra) and @is_chained_from(algebra, old self)
+  claim @stays_settled(algebra, old self) and @is_settled(algebra, from, via, to)
+  claim @work_left(algebra) <= (old self).work_left(algebra)
 
   // Going by way of a thing itself would be chaining with the identity, which changes nothing.
   if via == from or via == to { return }
@@ -205,13 +268,25 @@ fn Grid.narrow(
   take reason: Reason,
 ) {
   require from < @cells.size, to < @cells.size
-  proved require @is_explained(algebra)
+  proved require @is_in_order(algebra)
   proved require reasons.is_true(algebra, @cells.size, @facts, @steps, from, to, reason)
   proved require every basic in 0..algebra.size {
     allowed.has(basic) == reasons.allows(algebra, @facts, reason, basic)
   }
 
-  claim @cells.size == old @cells.size and @is_explained(algebra)
+  claim @is_in_order(algebra) and @is_within(algebra, old self)
+  claim @is_contradictory or every basic in 0..algebra.size {
+    if @cells[from][to].has(basic) { allowed.has(basic) }
+  }
+
+  claim @stays_settled(algebra, old self)
+  claim @work_left(algebra) <= (old self).work_left(algebra)
+  claim every a in 0..@cells.size {
+    every b in 0..@cells.size {
+      pair(a, b) == pair(from, to) or identical(@cells[a][b], (old @cells)[a][b])
+    }
+  }
+
   claim every cited: Size {
     reasons.cite(@steps, cited)
       == (reasons.cite(old @steps, cited)
@@ -248,6 +323,14 @@ fn Grid.narrow(
   @steps.push(Step { from, removed, to, reason })
 
   if from != to and @is_waiting.add(pair(from, to)) { @waiting.push_back(pair(from, to)) }
+  prove @is_explained(algebra)
+  prove @is_within(algebra, old self)
+  prove any basic in 0..algebra.size {
+    (old @cells)[from][to].has(basic) and not @cells[from][to].has(basic)
+  }
+
+  proof less_is_left(algebra, old self, self, from, to)
+  proof narrowing_stays_settled(algebra, old self, self, from, to)
 }
 
 // The same for two things in either order.
