@@ -23,6 +23,11 @@ pub type Basic =
 
 // Returns the relation from a to b, which is `north` if a is due north of b.
 pub fn relate(a: Place, b: Place) -> Basic {
+  claim (result is :north_west | :north | :north_east) == (a.north > b.north)
+  claim (result is :south_west | :south | :south_east) == (a.north < b.north)
+  claim (result is :north_east | :east | :south_east) == (a.east > b.east)
+  claim (result is :north_west | :west | :south_west) == (a.east < b.east)
+
   by_axes(points.relate(a.north, b.north), points.relate(a.east, b.east))
 }
 

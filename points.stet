@@ -8,6 +8,8 @@ pub type Basic = before | equal | after
 
 // Returns the relation from a to b.
 pub fn relate(a: Int, b: Int) -> Basic {
+  claim (result == :before) == (a < b) and (result == :after) == (b < a)
+
   if a < b { :before } else if a == b { :equal } else { :after }
 }
 

@@ -26,11 +26,32 @@ pub type Basic =
 
 // Returns the relation from a to b.
 pub fn relate(a: Span, b: Span) -> Basic {
+  claim result.describes(a, b)
+
   if a.end < b.start { return :before }
   if a.end == b.start { return :meets }
   if a.start == b.end { return :met_by }
   if a.start > b.end { return :after }
   by_ends(points.relate(a.start, b.start), points.relate(a.end, b.end))
+}
+
+// Allen's definitions.
+spec fn Basic.describes(self, a: Span, b: Span) -> Bool {
+  match self {
+    :before => a.end < b.start
+    :meets => a.end == b.start
+    :overlaps => a.start < b.start < a.end < b.end
+    :finished_by => a.start < b.start and a.end == b.end
+    :contains => a.start < b.start and b.end < a.end
+    :starts => a.start == b.start and a.end < b.end
+    :equal => a.start == b.start and a.end == b.end
+    :started_by => a.start == b.start and b.end < a.end
+    :during => b.start < a.start and a.end < b.end
+    :finishes => b.start < a.start and a.end == b.end
+    :overlapped_by => b.start < a.start < b.end < a.end
+    :met_by => b.end == a.start
+    :after => b.end < a.start
+  }
 }
 
 // The relation of two spans that share some time, given how their starts and their ends compare.
