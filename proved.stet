@@ -14,7 +14,45 @@ import ./spans { Span }
 pub fn reverses_back(scheme: Scheme<Text>, relation: Relation<Text>) -> Bool {
   claim if scheme.knows(relation) { succeeds and result }
 
-  scheme.reverse(scheme.reverse(relation)) == relation
+  is_reversed_back(scheme, relation)
+}
+
+pub fn numbers_reverse_back(scheme: Scheme<Int>, relation: Relation<Int>) -> Bool {
+  claim if scheme.knows(relation) { succeeds and result }
+
+  is_reversed_back(scheme, relation)
+}
+
+pub fn built_in_schemes_reverse_back(
+  point: Relation<points.Basic>,
+  span: Relation<spans.Basic>,
+  direction: Relation<compass.Basic>,
+  region: Relation<regions.Basic>,
+) -> Bool {
+  claim succeeds and result
+
+  is_reversed_back(points.scheme, point)
+    and is_reversed_back(spans.scheme, span)
+    and is_reversed_back(compass.scheme, direction)
+    and is_reversed_back(regions.scheme, region)
+}
+
+fn is_reversed_back<B: Key + Copy + Owned + Shown>(
+  scheme: Scheme<B>,
+  relation: Relation<B>,
+) -> Bool {
+  claim if scheme.knows(relation) { succeeds and result }
+
+  back = scheme.reverse(scheme.reverse(relation))
+  prove every basic: B {
+    if scheme.basics.has(basic) {
+      scheme.basics.has(scheme.reverse_of(basic))
+        and scheme.reverse_of(scheme.reverse_of(basic)) == basic
+    }
+  }
+
+  prove every basic: B { back.has(basic) == relation.has(basic) }
+  back == relation
 }
 
 // Whatever is truly known about a to b and about b to c, reversing the first keeps the real
