@@ -131,15 +131,6 @@ proof fn names_leave_the_same<B: Key + Copy + Owned + Shown>(
   require group.describes_all(steps, eliminations)
 
   claim group.leave_the_same(steps, eliminations, a, b)
-
-  from = group.things.position(a) else return
-  to = group.things.position(b) else return
-  prove every number in 0..group.scheme.basics.size {
-    every at, step in steps {
-      eliminations[at].rules_out(group.scheme, a, group.scheme.basics.key_at(number), b)
-        == reasons.removes(group.scheme.algebra, step, from, number, to)
-    }
-  }
 }
 
 proof fn elimination_follows<B: Key + Copy + Owned + Shown>(
@@ -161,12 +152,6 @@ proof fn elimination_follows<B: Key + Copy + Owned + Shown>(
     relations.names_lead_the_same(
       group.scheme, numbered.first, numbered.second, route.first, route.second,
     )
-  }
-
-  prove elimination.has_true_reason(group.scheme, group.facts, before)
-  prove every number in 0..group.scheme.basics.size {
-    elimination.reason.allows(group.scheme, group.scheme.basics.key_at(number))
-      == reasons.allows(group.scheme.algebra, group.numbered, step.reason, number)
   }
 }
 

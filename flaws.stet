@@ -158,14 +158,11 @@ proof fn different_entry_is_rival<B: Key + Copy + Owned + Shown>(
   entered = given.get(key) else return
   prove has_row(table.rows[..at], row.0, row.1)
   earlier = table.rows[..at].find_where(other => other.0 == row.0 and other.1 == row.1) else return
-  rival = table.rows[earlier]
   prove is_entered(basics, given, table.rows[..at][earlier])
-  prove are_numbers_of(basics, entered, rival.2)
   prove every number: Size {
     if entered.has(number) != numbers.has(number) { table.has_rival(row) }
   } by {
     prove number < basics.size and table.basics.has(basics.key_at(number))
-    prove rival.2.has(basics.key_at(number)) != row.2.has(basics.key_at(number))
   }
 }
 
@@ -183,8 +180,6 @@ proof fn read_reverse_is_good<B: Key + Copy + Owned + Shown>(
   prove table.pairs(basic, basics.key_at(algebra.reverses[a]))
   prove every other in table.basics {
     if table.pairs(basic, other) { basics.position(other) == algebra.reverses[a] }
-  } by {
-    pair_is_read(basics, algebra, table, basic, other)
   }
 }
 
@@ -204,12 +199,9 @@ proof fn lawful_identity<B: Key + Copy + Owned + Shown>(
 
   a = basics.position(first) else return
   b = basics.position(second) else return
-  laws.no_breach(algebra, :wrong_identity(a, b))
   prove every c in table.basics {
     basics.position(c) is some(number)
       and table.allows(first, second, c) == algebra.allows(a, b, number)
-  } by {
-    triangle_is_read(basics, algebra, table, first, second, c)
   }
 }
 
@@ -231,12 +223,6 @@ proof fn lawful_sides<B: Key + Copy + Owned + Shown>(
   y = basics.position(other.1) else return
   z = basics.position(other.2) else return
   laws.no_breach(algebra, :one_sided((ab, bc, ac), (x, y, z)))
-  triangle_is_read(basics, algebra, table, one.0, one.1, one.2)
-  triangle_is_read(basics, algebra, table, other.0, other.1, other.2)
-  pair_is_read(basics, algebra, table, one.1, other.1)
-  pair_is_read(basics, algebra, table, one.1, other.0)
-  pair_is_read(basics, algebra, table, one.0, other.1)
-  pair_is_read(basics, algebra, table, one.2, other.2)
 }
 
 proof fn lawful_table<B: Key + Copy + Owned + Shown>(

@@ -135,10 +135,6 @@ pub fn tighten<B: Key + Copy + Owned + Shown>(scheme: Scheme<B>, facts: [Fact<B>
     facts_are_true(group, real, all)
   }
 
-  prove every position in 0..facts.size { tightened.obeys(scheme.algebra, position) } by {
-    prove all[position] == position
-  }
-
   :no_contradiction_found(Tightened { group, grid: tightened })
 }
 

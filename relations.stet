@@ -129,7 +129,6 @@ pub fn Scheme.chain(self, first: Relation<B>, second: Relation<B>) -> Relation<B
 
   firsts = @numbered(first)
   seconds = @numbered(second)
-  prove every a in first.members { @basics.position(a) is some(at) and firsts.has(at) }
   prove every a in 0..@basics.size {
     every b in 0..@basics.size {
       every c in 0..@basics.size {

@@ -36,10 +36,6 @@ pub fn Scheme.derive<B: Key + Copy + Owned + Shown, Thing>(
   }
 
   between = samples.map(a => samples.map(b => relate(a, b)))
-  prove every a in 0..samples.size {
-    every b in 0..samples.size { between[a][b] == relate(samples[a], samples[b]) }
-  }
-
   Scheme.from_relations(basics, between)
 }
 
@@ -123,6 +119,7 @@ fn triangles_in<B: Key + Copy + Owned + Shown>(between: [List<B>]) -> Map<(B, B)
   seen
 }
 
+// Adds one triangle to those that were seen.
 fn note<B: Key + Copy + Owned + Shown>(
   edit seen: Map<(B, B), Set<B>>,
   first: B,
@@ -254,19 +251,8 @@ fn first_misfit(algebra: Algebra, between: [List<Size>]) -> Counterexample? {
   }
 
   proof laws.identity_is_its_own_reverse(algebra)
-  prove every a in 0..between.size {
-    every b in 0..between.size { between[b][a] == algebra.reverses[between[a][b]] }
-  }
 
   for a in 0..between.size {
-    invariant every done in 0..a {
-      every b in 0..between.size {
-        every c in 0..between.size {
-          algebra.allows(between[done][b], between[b][c], between[done][c])
-        }
-      }
-    }
-
     for b in 0..between.size {
       invariant every done in 0..b {
         every c in 0..between.size {

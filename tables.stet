@@ -232,6 +232,7 @@ fn read_rows<B: Key + Copy + Owned + Shown>(basics: Set<B>, table: Table<B>) -> 
   cells
 }
 
+// Returns one row, which needn't have been written out if it's for the identity.
 fn read_cell<B: Key + Copy + Owned + Shown>(
   basics: Set<B>,
   table: Table<B>,
@@ -252,6 +253,7 @@ fn read_cell<B: Key + Copy + Owned + Shown>(
   fail :no_row("{basics.key_at(first)}", "{basics.key_at(second)}")
 }
 
+// Returns the rows that were written out, with numbers in place of names.
 fn number_rows<B: Key + Copy + Owned + Shown>(
   basics: Set<B>,
   table: Table<B>,

@@ -144,13 +144,6 @@ proof fn entry_is_row<B: Key + Copy + Owned + Shown>(
       thirds.has(c) == row_has(rows, first, second, basics.key_at(c))
     }
   }
-
-  prove every row in rows {
-    if row.0 == first and row.1 == second {
-      given.get((a, b)) is some(thirds)
-        and every c in 0..basics.size { thirds.has(c) == row.2.has(basics.key_at(c)) }
-    }
-  }
 }
 
 proof fn shown_reverses_match<B: Key + Copy + Owned + Shown>(scheme: Scheme<B>, table: Table<B>) {
@@ -164,7 +157,6 @@ proof fn shown_reverses_match<B: Key + Copy + Owned + Shown>(scheme: Scheme<B>, 
     every b in scheme.basics { (scheme.reverse_of(a) == b) == table.pairs(a, b) }
   } by {
     laws.identity_is_its_own_reverse(scheme.algebra)
-    prove scheme.basics.position(a) is some(at) and table.reverses[at] == (a, scheme.reverse_of(a))
   }
 }
 
@@ -181,39 +173,5 @@ proof fn shown_rows_match<B: Key + Copy + Owned + Shown>(scheme: Scheme<B>, tabl
     every b in scheme.basics {
       every c in scheme.basics { scheme.allows(a, b, c) == table.allows(a, b, c) }
     }
-  } by {
-    prove has_row(table.rows, a, b)
-    prove row_has(table.rows, a, b, c) == scheme.allows(a, b, c)
-  }
-}
-
-proof fn pair_is_read<B: Key + Copy + Owned + Shown>(
-  basics: Set<B>,
-  algebra: Algebra,
-  table: Table<B>,
-  one: B,
-  other: B,
-) {
-  require is_read_from(basics, algebra, table)
-
-  claim if basics.position(one) is some(a) and basics.position(other) is some(b) {
-    table.pairs(one, other) == (algebra.reverses[a] == b)
-  }
-}
-
-proof fn triangle_is_read<B: Key + Copy + Owned + Shown>(
-  basics: Set<B>,
-  algebra: Algebra,
-  table: Table<B>,
-  first: B,
-  second: B,
-  third: B,
-) {
-  require is_read_from(basics, algebra, table)
-
-  claim if basics.position(first) is some(a)
-      and basics.position(second) is some(b)
-      and basics.position(third) is some(c) {
-    table.allows(first, second, third) == algebra.allows(a, b, c)
   }
 }

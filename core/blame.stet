@@ -93,11 +93,7 @@ fn steps_behind(algebra: Algebra, tightened: Grid, conclusion: Conclusion) -> Li
   last = last_step(algebra, tightened, conclusion)
   positions = relied_on(tightened.steps, last)
   steps = tightened.steps_at(positions)
-  spec step = tightened.steps[last]
-  prove identical(steps[steps.size - 1], step)
-  prove if conclusion is :contradiction { reasons.end_in_nothing(algebra, steps) } by {
-    reasons.picked_leave_the_same(algebra, tightened.steps, positions, steps, step.from, step.to)
-  }
+  prove if conclusion is :contradiction { reasons.end_in_nothing(algebra, steps) }
 
   steps
 }

@@ -91,9 +91,6 @@ pub fn tighten(algebra: Algebra, thing_count: Size, facts: [Fact], chosen: [Size
       and grid.is_all_settled(algebra)
       and grid.has_identities(algebra)
     invariant grid.is_contradictory or every done in chosen[..at] { grid.obeys(algebra, done) }
-    invariant every cited: Size {
-      if reasons.cite(grid.steps, cited) { chosen.has(cited) }
-    }
 
     fact = facts[position]
     grid.narrow(algebra, fact.from, fact.relation, fact.to, :fact(position))
@@ -152,6 +149,8 @@ fn Grid.chain_all_waiting(edit self, algebra: Algebra) {
 
     // However far the chaining gets, nothing true has been lost.
     invariant @is_in_order(algebra) and @is_chained_from(algebra, old self)
+
+    // Any three things that could still narrow each other have a pair that's waiting.
     invariant @is_all_settled(algebra)
 
     @chain_next(algebra)
@@ -182,7 +181,6 @@ fn Grid.chain_next(edit self, algebra: Algebra) {
   }
 
   for other in 0..@cells.size {
-    invariant @is_in_order(algebra) and @is_chained_from(algebra, old self)
     invariant @stays_settled(algebra, start) and @work_left(algebra) <= start.work_left(algebra)
     invariant every done in 0..other {
       @is_settled(algebra, a, b, done) and @is_settled(algebra, b, a, done)
@@ -192,6 +190,7 @@ fn Grid.chain_next(edit self, algebra: Algebra) {
     @chain_through(algebra, b, a, other)
   }
 
+  // The routes that end with this pair are the reverses of those that began with it.
   prove every other in 0..@cells.size {
     @is_settled(algebra, other, a, b) and @is_settled(algebra, other, b, a)
   } by {
@@ -200,7 +199,8 @@ fn Grid.chain_next(edit self, algebra: Algebra) {
   }
 }
 
-// Returns some of the steps, which still follow from their reasons without the others.
+// Returns some of the steps. They have to include all that they rely on, so that they still follow
+// from their reasons without the others.
 pub fn Grid.steps_at(self, positions: [Size]) -> List<Step> {
   proved require reasons.stands_alone(@steps, positions)
 
@@ -229,8 +229,6 @@ pub fn Grid.between_different_things(self) -> List<Size> {
 
   var positions = List<Size>()
   for position, step in @steps {
-    invariant reasons.is_selection(@steps[..position], positions)
-
     if step.from != step.to { positions.push(position) }
   }
 

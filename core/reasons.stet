@@ -149,8 +149,6 @@ pub proof fn one_more_follows(
   require follows(algebra, thing_count, facts, steps, step)
 
   claim all_follow(algebra, thing_count, facts, steps + [step])
-
-  prove every at in 0..=steps.size { identical((steps + [step])[..at], steps[..at]) }
 }
 
 // Steps that hold all that was done to a pair leave it as the whole list does.
@@ -190,12 +188,10 @@ proof fn picked_step_follows(
   step = picked[at]
   before = steps[..positions[at]]
   prove follows(algebra, thing_count, facts, before, step)
-  prove are_picked(before, positions[..at], picked[..at])
-  prove every position, earlier in before {
-    if relies_on(step, earlier) { positions[..at].has(position) }
-  }
 
   picked_leave_the_same(algebra, before, positions[..at], picked[..at], step.from, step.to)
+
+  // Both halves of a route stand as they did among all the steps.
   if step.reason is :chain(route) {
     picked_leave_the_same(algebra, before, positions[..at], picked[..at], step.from, route.via)
     picked_leave_the_same(algebra, before, positions[..at], picked[..at], route.via, step.to)

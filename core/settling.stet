@@ -1,4 +1,5 @@
-// What the claims mean by a grid in which nothing more can be ruled out. Nothing here is built.
+// What the claims mean by a grid in which nothing more can be ruled out, and why tightening gets
+// there. Nothing here is built.
 
 part of grid
 
@@ -163,19 +164,6 @@ spec fn count_below(cell: BitSet, limit: Int) -> Int {
   }
 }
 
-proof fn subset_counts_less(small: BitSet, large: BitSet, limit: Int) {
-  require every basic in 0..limit {
-    if small.has(basic) { large.has(basic) }
-  }
-
-  claim count_below(small, limit) <= count_below(large, limit)
-  claim if (any basic in 0..limit { large.has(basic) and not small.has(basic) }) {
-    count_below(small, limit) < count_below(large, limit)
-  }
-
-  if limit > 0 { subset_counts_less(small, large, limit - 1) }
-}
-
 proof fn less_is_left(algebra: Algebra, before: Grid, after: Grid, from: Size, to: Size) {
   require after.is_within(algebra, before), from < after.cells.size, to < after.cells.size
   require any basic in 0..algebra.size {
@@ -184,15 +172,6 @@ proof fn less_is_left(algebra: Algebra, before: Grid, after: Grid, from: Size, t
 
   claim weight(algebra, after.cells) < weight(algebra, before.cells)
 
-  prove every a in 0..after.cells.size {
-    every b in 0..after.cells.size {
-      count_below(after.cells[a][b], algebra.size) <= count_below(before.cells[a][b], algebra.size)
-    }
-  } by {
-    subset_counts_less(after.cells[a][b], before.cells[a][b], algebra.size)
-  }
-
-  subset_counts_less(after.cells[from][to], before.cells[from][to], algebra.size)
   prove every a in 0..after.cells.size {
     row_weight(algebra, after.cells[a]) <= row_weight(algebra, before.cells[a])
   }
@@ -222,12 +201,6 @@ proof fn settled_is_tight(algebra: Algebra, grid: Grid) {
   require grid.is_queued(), grid.is_all_settled(algebra)
 
   claim if not grid.is_contradictory and grid.waiting.is_empty() { grid.is_all_tight(algebra) }
-
-  prove every a in 0..grid.cells.size {
-    every b in 0..grid.cells.size {
-      every c in 0..grid.cells.size { grid.is_settled(algebra, a, b, c) }
-    }
-  }
 }
 
 proof fn anything_is_tight(algebra: Algebra, anything: BitSet) {
@@ -235,6 +208,7 @@ proof fn anything_is_tight(algebra: Algebra, anything: BitSet) {
 
   claim is_tight(algebra, anything, anything, anything)
 
+  // Each relation is allowed by way of the identity.
   prove every basic in 0..algebra.size { algebra.allows(algebra.identity, basic, basic) }
 }
 
@@ -246,8 +220,6 @@ proof fn cells_mirror(algebra: Algebra, grid: Grid, a: Int, b: Int) {
   require grid.is_explained(algebra), 0 <= a < grid.cells.size, 0 <= b < grid.cells.size, a != b
 
   claim are_reverses(algebra, grid.cells[a][b], grid.cells[b][a])
-
-  reasons.left_both_ways(algebra, grid.steps, a, b)
 }
 
 proof fn leads_back(algebra: Algebra, ab: BitSet, bc: BitSet, cb: BitSet, ba: BitSet, basic: Int) {
@@ -266,7 +238,6 @@ proof fn leads_back(algebra: Algebra, ab: BitSet, bc: BitSet, cb: BitSet, ba: Bi
     }
   } by {
     prove algebra.allows(algebra.reverses[second], algebra.reverses[first], basic)
-    prove cb.has(algebra.reverses[second]) and ba.has(algebra.reverses[first])
   }
 }
 
@@ -280,8 +251,6 @@ proof fn settled_both_ways(algebra: Algebra, grid: Grid, a: Int, b: Int, c: Int)
   if not (0 <= a < cells.size and 0 <= b < cells.size and 0 <= c < cells.size) { return }
   if a == b or b == c or a == c { return }
   if not is_tight(algebra, cells[a][b], cells[b][c], cells[a][c]) { return }
-  cells_mirror(algebra, grid, a, b)
-  cells_mirror(algebra, grid, b, c)
   cells_mirror(algebra, grid, c, a)
   prove every basic in 0..algebra.size {
     if cells[c][a].has(basic) { algebra.leads_to(cells[c][b], cells[b][a], basic) }
