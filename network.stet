@@ -78,6 +78,9 @@ type Group<B: Key + Copy + Owned + Shown> {
 
 // Returns the fact that one of these basic relations holds from one thing to another.
 pub fn Fact.new(from: Str, basics: [B], to: Str, source: Str = "") -> Fact<B> {
+  claim result.from == from and result.to == to and result.source == source
+  claim every basic: B { result.relation.has(basic) == basics.has(basic) }
+
   Fact { from, relation: Relation.of(basics), to, source }
 }
 
