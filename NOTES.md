@@ -16,7 +16,7 @@
 - Things are the same only if their names match exactly, so "Dinner" isn't "dinner". Two names may still turn out to be `equal`.
 - A fact may relate a thing to itself, and is a contradiction unless it allows the identity. A fact that allows nothing is a contradiction by itself.
 - Tightening stops at the first contradiction, so there may be others. Which one is reported can depend on the order of the facts. What's left when there's none doesn't.
-- An explanation has no fact to spare, but a different, smaller one may exist.
+- An explanation has no fact to spare, but a different, smaller one may exist. In some tables a fact limits how its things relate to every other thing, so the facts that `why_not` cites needn't mention both of the things that were asked about.
 - A fact's position counts from 0.
 - A relation that the scheme doesn't have fails with `UnknownBasic`, and asking about a thing that no fact mentions fails with `UnknownThing`. Neither is skipped or guessed.
 - A span has to start before it ends, and a region needs at least one tile. Regions that share only a corner touch.

@@ -90,17 +90,32 @@ fn main() {
 `Scheme.derive(basics, samples, relate)` works a table out instead, as the package does for points, spans and compass directions. Your samples have to show every way that three things can be arranged, or chaining will rule out too much. `scheme.table()` shows the result.
 
 ## What's proved
-- Chaining and reversing never rule out the real relation of any points, spans or places with whole-number coordinates, or of any regions drawn on a grid. That `relate` gives each relation its usual name is only tested, except for regions.
+**Chaining and reversing**
+- They never rule out the real relation of any points, spans or places with whole-number coordinates, or of any regions drawn on a grid. `relate` gives each relation its usual name.
 - In any scheme, chaining gives exactly what the scheme's table allows, and reversing twice changes nothing.
-- If a scheme's table is right about an arrangement, and your facts are true of it, then tightening finds no contradiction and keeps the real relation of every pair.
-- The facts that a contradiction cites are yours, and can't all be true of such an arrangement. Those that `why_not` cites do rule its relation out. Finding these facts isn't proved. It's checked on every call, by tightening them alone, and a bug there would panic.
-- No scheme has an identity that changes something, or allows three things in one order but not in another.
 
-The proofs cover any table, but generic code is proved for particular types of name: chaining for the four built-in ones, reversing twice for Text, and tightening for `spans.Basic`. Other types run the same code, and are tested. proved.stet has the laws that span several calls.
+**Your tables and samples**
+- `from_table` accepts a table just if it has none of the flaws that are listed above, no unlisted name, and one reverse for each relation. The `Flaw` that it fails with is really there, at the relations that it names.
+- The scheme has just the relations, identity, reverses and rows that you wrote, and `table()` shows just those, with no row left out.
+- If `derive` gives a scheme, it's right about your samples, and allows nothing that they don't show.
+- If `find_counterexample` returns none, the scheme is right about your samples. If it returns some samples, the scheme is wrong about those.
+
+**Tightening**
+- If a scheme's table is right about an arrangement, and your facts are true of it, then tightening finds no contradiction and keeps the real relation of every pair.
+- It ends, and so does `why_not`. If it finds no contradiction, every pair has a relation left, and none that's left is ruled out by a fact, by being the same thing, or by chaining among three different things.
+- Each elimination follows from its reason and from the eliminations before it. Those of `eliminations()` account for all that's gone between different things, and for nothing that's left.
+- `why_not` gives an explanation just if the relation is gone.
+- An explanation cites your own facts, at their positions. Its eliminations use no other facts, and reach its conclusion. So a contradiction's facts can't all be true of an arrangement that the table is right about, and those that `why_not` cites do rule its relation out.
+
+**Where the proofs stop**
+- They're about calls that return, and don't rule out a panic. In particular, that the search for an explanation's facts finds enough of them isn't proved. It's checked on every call, by tightening them alone, and a bug there would panic.
+- They cover any table, but generic code is proved for particular types of name: Text, Int and the four built-in ones. `table()` is proved for Text and Int, and `Fact.new`, `intersect`, `union`, `without` and `complement` for Int. A variant of your own runs the same code.
+- `derive` and `find_counterexample` are proved for names that are texts, with a `relate` that looks its answer up in any map. That stands for a `relate` of yours that always gives the same answer. `derive` is also proved as points, spans and compass directions use it.
+
+proved.stet has the laws that span several calls. The claims' terms are defined in written.stet, flaws.stet, sampled.stet, arrangements.stet and eliminations.stet.
 
 ## What's only tested
-- That tightening ends, and rules out all that chaining can. It's compared with a slow, plain version.
-- That each elimination follows from its reason, and that an explanation needs each of its facts.
-- That your table is read as you wrote it, that a good one is accepted, and what a `Flaw` says.
-- `derive` on your samples, `find_counterexample`, and how things print.
-- That the built-in tables allow no more than they have to.
+- That an explanation needs each of its facts and lists them in order, and that what's left doesn't depend on the order of the facts. Tightening is compared with a slow, plain version in all four built-in schemes and in made-up ones, which have empty rows, aren't associative, or have up to 130 relations.
+- That `derive` accepts good samples, and which `Flaw` it gives for bad ones. That `find_counterexample` only fails for a relation that the scheme doesn't have.
+- `implies`, `list` and `things()`, the name in an `UnknownBasic` or `UnknownThing`, and how things print, including that finding no contradiction reads as only that.
+- That the table for regions allows no more than it has to.
