@@ -2,7 +2,10 @@
 
 import random { Rng }
 import relations { Scheme }
-import relations/network { Fact, Tightened, tighten }
+import relations/compass { Place }
+import relations/network { Fact, tighten }
+import relations/points
+import relations/regions { Region, Tile }
 import relations/spans { Span }
 
 // No call here should need more than a few seconds. The rest is room for a slower machine.
@@ -26,6 +29,13 @@ fn timed<T: Owned, E>(call: Str, work: fn() -> T fails E) -> T {
 fn some_span(edit rng: Rng) -> Span {
   start = rng.below(300)
   Span { start, end: start + 1 + rng.below(100) }
+}
+
+fn some_region(edit rng: Rng) -> Region {
+  (column, row, side) = (rng.below(10), rng.below(10), 1 + rng.below(9))
+  tiles =
+    List.filled_by(side * side, at => Tile { column: column + at % side, row: row + at / side })
+  Region { tiles: Set.of(tiles) }
 }
 
 // A room on a floor plan. Rooms have 169 relations, one for each pair of relations between spans.
@@ -72,21 +82,66 @@ fn accounts<B: Key + Copy + Owned + Shown, Thing>(
   facts
 }
 
-fn tightened<B: Key + Copy + Owned + Shown>(scheme: Scheme<B>, facts: [Fact<B>]) -> Tightened<B> {
-  :no_contradiction_found(left) = tighten(scheme, facts) else panic("the facts are all true")
-  left
+// Tightens true facts, asks why a relation is gone, and then adds a false fact that insists on it.
+fn explain<B: Key + Copy + Owned + Shown>(group: Str, scheme: Scheme<B>, facts: [Fact<B>]) {
+  outcome = timed("tightening {group}", () => tighten(scheme, facts))
+  :no_contradiction_found(left) = outcome else panic("the facts are all true")
+
+  // The last relation to go has often taken many chains to rule out.
+  last = left.eliminations().last() else panic("the facts rule something out")
+  basic = last.removed.list()[0]
+  why = timed("why_not among {group}", () => left.why_not(last.from, basic, last.to))
+  if why is none { panic("the relation was ruled out") }
+
+  with_lie = facts + [Fact(last.from, [basic], last.to)]
+  clash = timed("a contradiction among {group}", () => tighten(scheme, with_lie))
+  if clash is not :contradiction(_) { panic("the last fact is false") }
 }
 
 fn explain_a_floor_plan(scheme: Scheme<Text>) {
   var rng = random.new(1)
   rooms = List.filled_by(20, _ => some_room(edit rng))
-  left = tightened(scheme, accounts(edit rng, scheme, rooms, relate_rooms, 100, 10))
-
-  // The last relation to go is one that it took many chains to rule out.
-  last = left.eliminations().last() else panic("the facts rule something out")
-  basic = last.removed.list()[0]
-  why = timed("why_not on a plan of 20 rooms", () => left.why_not(last.from, basic, last.to))
-  if why is none { panic("the relation was ruled out") }
+  explain("20 rooms", scheme, accounts(edit rng, scheme, rooms, relate_rooms, 100, 10))
 }
 
-fn main() { explain_a_floor_plan(room_scheme()) }
+// Tries few facts and many, both sharp and vague.
+fn explain_drawn_groups<B: Key + Copy + Owned + Shown, Thing>(
+  edit rng: Rng,
+  name: Str,
+  scheme: Scheme<B>,
+  things: [Thing],
+  relate: fn(Thing, Thing) -> B,
+) {
+  size = scheme.anything().list().size
+  for percent in [15, 50, 100] {
+    for doubts in [0, size.isqrt(), size / 2] {
+      facts = accounts(edit rng, scheme, things, relate, percent, doubts)
+      explain("{things.size} {name}, {percent}% of pairs, {doubts} doubts", scheme, facts)
+    }
+  }
+}
+
+// A circle's contradiction needs every fact.
+fn explain_a_long_circle() {
+  facts = List.filled_by(200, at => Fact("{at}", [spans.Basic.before], "{(at + 1) % 200}"))
+  clash = timed("a circle of 200 spans", () => tighten(spans.scheme, facts))
+  if clash is not :contradiction(_) { panic("nothing is before itself") }
+}
+
+fn main() {
+  floor_plans = room_scheme()
+  explain_a_floor_plan(floor_plans)
+  explain_a_long_circle()
+
+  var rng = random.new(2)
+  moments = List.filled_by(40, _ => Int(rng.below(20)))
+  explain_drawn_groups(edit rng, "points", points.scheme, moments, points.relate)
+  times = List.filled_by(40, _ => some_span(edit rng))
+  explain_drawn_groups(edit rng, "spans", spans.scheme, times, spans.relate)
+  places = List.filled_by(40, _ => Place { east: rng.below(20), north: rng.below(20) })
+  explain_drawn_groups(edit rng, "places", compass.scheme, places, compass.relate)
+  zones = List.filled_by(40, _ => some_region(edit rng))
+  explain_drawn_groups(edit rng, "regions", regions.scheme, zones, regions.relate)
+  rooms = List.filled_by(16, _ => some_room(edit rng))
+  explain_drawn_groups(edit rng, "rooms", floor_plans, rooms, relate_rooms)
+}
