@@ -50,21 +50,40 @@ pub fn find(algebra: Algebra, facts: [Fact], whole: Grid, conclusion: Conclusion
   }
 
   thing_count = whole.cells.size
-  var positions = cited_by(steps_behind(algebra, whole, conclusion))
 
-  // The steps may have used a fact that they could have done without, so try without each.
-  for suspect in copy positions {
-    others = positions.filter(position => position != suspect)
-    if has_reached(grid.tighten(algebra, thing_count, facts, others), conclusion) {
-      positions = others
-    }
-  }
+  // The steps may have used far more facts than the conclusion needs.
+  suspects = cited_by(steps_behind(algebra, whole, conclusion))
+  nothing_known = grid.tighten(algebra, thing_count, facts, [])
+  positions = needed_among(algebra, facts, nothing_known, suspects, conclusion)
 
   // Starting again from just these facts shows that they're enough, and gives steps that use no
   // others.
   again = grid.tighten(algebra, thing_count, facts, positions)
   if not has_reached(again, conclusion) { panic("the facts behind a conclusion don't lead to it") }
   Blame { positions, steps: steps_behind(algebra, again, conclusion) }
+}
+
+// Given suspects that reach the conclusion along with what's known, returns some that still do and
+// have none to spare. Halving clears many suspects at once, and each trial carries on from what's
+// known, so the work depends on how many are needed more than on how many there are.
+fn needed_among(
+  algebra: Algebra,
+  facts: [Fact],
+  take known: Grid,
+  suspects: [Size],
+  conclusion: Conclusion,
+) -> List<Size> {
+  proved require laws.is_lawful(algebra), known.is_ready_for(algebra, facts)
+  decreases suspects.size
+
+  if has_reached(known, conclusion) { return [] }
+  if suspects.size <= 1 { return suspects }
+
+  (early, late) = (suspects[..suspects.size / 2], suspects[suspects.size / 2..])
+  with_late = known.along_with(algebra, facts, late)
+  early_needed = needed_among(algebra, facts, with_late, early, conclusion)
+  with_early = known.along_with(algebra, facts, early_needed)
+  early_needed + needed_among(algebra, facts, with_early, late, conclusion)
 }
 
 // Returns the position of the step that reached the conclusion.

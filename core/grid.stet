@@ -72,7 +72,7 @@ pub fn tighten(algebra: Algebra, thing_count: Size, facts: [Fact], chosen: [Size
   proved require laws.is_lawful(algebra)
 
   claim result.cells.size == thing_count
-  claim identical(result.facts, facts) and result.is_explained(algebra)
+  claim result.is_ready_for(algebra, facts)
   claim every position: Size {
     if reasons.cite(result.steps, position) { chosen.has(position) }
   }
@@ -85,29 +85,49 @@ pub fn tighten(algebra: Algebra, thing_count: Size, facts: [Fact], chosen: [Size
     result.is_finished(algebra) and every position in chosen { result.obeys(algebra, position) }
   }
 
-  var grid = Grid.new(algebra, thing_count, facts)
-  for at, position in chosen {
-    invariant grid.is_in_order(algebra)
-      and grid.is_all_settled(algebra)
-      and grid.has_identities(algebra)
-    invariant grid.is_contradictory or every done in chosen[..at] { grid.obeys(algebra, done) }
+  Grid.new(algebra, thing_count, facts).along_with(algebra, facts, chosen)
+}
 
-    fact = facts[position]
-    grid.narrow(algebra, fact.from, fact.relation, fact.to, :fact(position))
+// Returns the grid with more of its facts added, and tightened again.
+pub fn Grid.along_with(take self, algebra: Algebra, facts: [Fact], chosen: [Size]) -> Grid {
+  proved require laws.is_lawful(algebra), @is_ready_for(algebra, facts)
+
+  claim result.cells.size == (old self).cells.size and result.is_ready_for(algebra, facts)
+  claim every position: Size {
+    if reasons.cite(result.steps, position) {
+      reasons.cite((old self).steps, position) or chosen.has(position)
+    }
   }
 
-  grid.chain_all_waiting(algebra)
-  grid
+  claim every world: World {
+    if world.fits(algebra, result.cells.size)
+        and (old self).keeps(world)
+        and are_true(facts, chosen, world) {
+      result.keeps(world)
+    }
+  }
+
+  claim if not result.is_contradictory {
+    result.is_finished(algebra) and every position in chosen { result.obeys(algebra, position) }
+  }
+
+  for at, position in chosen {
+    invariant @is_ready_for(algebra, facts)
+    invariant @is_contradictory or every done in chosen[..at] { @obeys(algebra, done) }
+
+    fact = facts[position]
+    @narrow(algebra, fact.from, fact.relation, fact.to, :fact(position))
+  }
+
+  @chain_all_waiting(algebra)
+  self
 }
 
 // Returns a grid that knows only that each thing is itself.
 fn Grid.new(algebra: Algebra, thing_count: Size, facts: [Fact]) -> Grid {
   proved require laws.is_lawful(algebra)
 
-  claim result.cells.size == thing_count and identical(result.facts, facts)
-  claim result.is_in_order(algebra)
-    and result.is_all_settled(algebra)
-    and result.has_identities(algebra)
+  claim result.cells.size == thing_count and result.is_ready_for(algebra, facts)
   claim every position: Size { not reasons.cite(result.steps, position) }
   claim every world: World {
     if world.fits(algebra, thing_count) { result.keeps(world) }
@@ -142,7 +162,7 @@ fn Grid.chain_all_waiting(edit self, algebra: Algebra) {
   proved require laws.is_lawful(algebra), @is_in_order(algebra), @is_all_settled(algebra)
 
   claim @is_in_order(algebra) and @is_chained_from(algebra, old self)
-  claim @is_contradictory or @is_all_tight(algebra)
+  claim @is_all_settled(algebra) and (@is_contradictory or @is_all_tight(algebra))
 
   while not @is_contradictory and not @waiting.is_empty() {
     decreases @work_left(algebra)

@@ -99,6 +99,14 @@ spec fn Grid.is_in_order(self, algebra: Algebra) -> Bool {
     and (@is_contradictory or @has_no_gaps(algebra))
 }
 
+// Any of these facts can be added to the grid, and tightening can carry on from there.
+pub spec fn Grid.is_ready_for(self, algebra: Algebra, facts: [Fact]) -> Bool {
+  identical(@facts, facts)
+    and @is_in_order(algebra)
+    and @is_all_settled(algebra)
+    and @has_identities(algebra)
+}
+
 spec fn are_in_range(algebra: Algebra, cells: [List<BitSet>]) -> Bool {
   opaque
   every row in cells {
