@@ -2,6 +2,7 @@
 // one of these, whatever it calls its relations.
 
 import bitset { BitSet }
+import ./laws
 
 pub type Algebra {
   pub readonly size: Size,
@@ -96,4 +97,51 @@ pub fn Algebra.chain(self, firsts: BitSet, seconds: BitSet) -> BitSet {
   }
 
   thirds
+}
+
+pub spec fn Algebra.has_all_of(self, set: BitSet) -> Bool {
+  every basic: Int {
+    if set.has(basic) { 0 <= basic < @size }
+  }
+}
+
+// Returns true if chaining would rule out none of the thirds. It's much quicker than chaining large
+// sets, since it stops at the first way that it finds to each.
+pub fn Algebra.leads_to_all(self, firsts: BitSet, seconds: BitSet, thirds: BitSet) -> Bool {
+  proved require laws.is_lawful(self), @has_all_of(seconds)
+
+  claim if result {
+    every third in 0..@size {
+      if thirds.has(third) { @leads_to(firsts, seconds, third) }
+    }
+  }
+
+  for third in 0..@size {
+    if thirds.has(third) and not @has_way_to(firsts, seconds, third) { return false }
+  }
+
+  true
+}
+
+// The row for B to A and then A to C has each second that leads from this first to this third.
+fn Algebra.has_way_to(self, firsts: BitSet, seconds: BitSet, third: Size) -> Bool {
+  proved require laws.is_lawful(self), @has_all_of(seconds)
+
+  claim if result { @leads_to(firsts, seconds, third) }
+
+  for first in firsts.iter() {
+    // A table that allows three things in the order BAC allows them as ACB, and so as ABC.
+    prove every second in 0..@size {
+      if first < @size and third < @size and @allows(@reverses[first], third, second) {
+        @allows(first, second, third)
+      }
+    } by {
+      prove @allows(second, @reverses[third], @reverses[first])
+      prove @allows(third, @reverses[second], first)
+    }
+
+    if @rows[@reverses[first]][third].has_any(seconds) { return true }
+  }
+
+  false
 }

@@ -256,7 +256,7 @@ pub fn Grid.between_different_things(self) -> List<Size> {
 }
 
 fn Grid.chain_through(edit self, algebra: Algebra, from: Size, via: Size, to: Size) {
-  proved require @is_in_order(algebra)
+  proved require laws.is_lawful(algebra), @is_in_order(algebra)
 
   claim @is_in_order(algebra) and @is_chained_from(algebra, old self)
   claim @stays_settled(algebra, old self) and @is_settled(algebra, from, via, to)
@@ -265,13 +265,14 @@ fn Grid.chain_through(edit self, algebra: Algebra, from: Size, via: Size, to: Si
   // Going by way of a thing itself would be chaining with the identity, which changes nothing.
   if via == from or via == to { return }
 
+  // Most chains rule out nothing, and needn't be worked out in full.
+  if algebra.leads_to_all(@cells[from][via], @cells[via][to], @cells[from][to]) { return }
+
   allowed = algebra.chain(@cells[from][via], @cells[via][to])
   prove every world: World {
     if world.fits(algebra, @cells.size) and @keeps(world) { allowed.has(world.at(from, to)) }
   }
 
-  // Most chains rule out nothing, and this saves copying their routes.
-  if allowed.has_all(@cells[from][to]) { return }
   route = Route { first: @cells[from][via], via, second: @cells[via][to] }
   @narrow(algebra, from, allowed, to, :chain(route))
 }
