@@ -128,7 +128,20 @@ fn explain_a_long_circle() {
   if clash is not :contradiction(_) { panic("nothing is before itself") }
 }
 
+// Someone who can't tell how many samples are enough gives plenty.
+fn derive_from_many_spans() {
+  var rng = random.new(3)
+  samples = List.filled_by(1000, _ => some_span(edit rng))
+  names = spans.Basic.all.map(basic => "{basic}")
+  _ = timed(
+    "deriving from 1,000 spans",
+    () => Scheme.derive(names, samples, (a, b) => "{spans.relate(a, b)}"),
+  )
+}
+
 fn main() {
+  derive_from_many_spans()
+
   floor_plans = room_scheme()
   explain_a_floor_plan(floor_plans)
   explain_a_long_circle()
