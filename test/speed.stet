@@ -31,6 +31,8 @@ fn some_span(edit rng: Rng) -> Span {
   Span { start, end: start + 1 + rng.below(100) }
 }
 
+fn some_place(edit rng: Rng) -> Place { Place { east: rng.below(20), north: rng.below(20) } }
+
 fn some_region(edit rng: Rng) -> Region {
   (column, row, side) = (rng.below(10), rng.below(10), 1 + rng.below(9))
   tiles =
@@ -128,19 +130,38 @@ fn explain_a_long_circle() {
   if clash is not :contradiction(_) { panic("nothing is before itself") }
 }
 
-// Someone who can't tell how many samples are enough gives plenty.
-fn derive_from_many_spans() {
+// Makes each call that takes samples or a table. Someone who can't tell how many samples are enough
+// gives plenty.
+fn derive_and_check<B: Key + Copy + Owned + Shown, Thing>(
+  name: Str,
+  basics: [B],
+  samples: [Thing],
+  relate: fn(Thing, Thing) -> B,
+) {
+  group = "{samples.size} {name}"
+  scheme = timed("deriving from {group}", () => Scheme.derive(basics, samples, relate))
+  misfit = timed("checking {group}", () => scheme.find_counterexample(samples, relate))
+  if misfit is not none { panic("a scheme fits the samples that it came from") }
+
+  table = timed("showing the table of {group}", () => scheme.table())
+  _ = timed("reading the table of {group}", () => Scheme.from_table(table))
+}
+
+// Tries each kind of name, and a few relations or hundreds.
+fn derive_from_drawn_samples() {
   var rng = random.new(3)
-  samples = List.filled_by(1000, _ => some_span(edit rng))
+  times = List.filled_by(1000, _ => some_span(edit rng))
   names = spans.Basic.all.map(basic => "{basic}")
-  _ = timed(
-    "deriving from 1,000 spans",
-    () => Scheme.derive(names, samples, (a, b) => "{spans.relate(a, b)}"),
-  )
+  derive_and_check("spans", names, times, (a, b) => "{spans.relate(a, b)}")
+  places = List.filled_by(700, _ => some_place(edit rng))
+  derive_and_check("places", compass.Basic.all, places, compass.relate)
+  degrees = List.filled_by(360, at => Int(at))
+  headings = List.filled_by(700, _ => Int(rng.below(360)))
+  derive_and_check("headings", degrees, headings, (a, b) => (b - a).floor_mod(360))
 }
 
 fn main() {
-  derive_from_many_spans()
+  derive_from_drawn_samples()
 
   floor_plans = room_scheme()
   explain_a_floor_plan(floor_plans)
@@ -151,7 +172,7 @@ fn main() {
   explain_drawn_groups(edit rng, "points", points.scheme, moments, points.relate)
   times = List.filled_by(40, _ => some_span(edit rng))
   explain_drawn_groups(edit rng, "spans", spans.scheme, times, spans.relate)
-  places = List.filled_by(40, _ => Place { east: rng.below(20), north: rng.below(20) })
+  places = List.filled_by(40, _ => some_place(edit rng))
   explain_drawn_groups(edit rng, "places", compass.scheme, places, compass.relate)
   zones = List.filled_by(40, _ => some_region(edit rng))
   explain_drawn_groups(edit rng, "regions", regions.scheme, zones, regions.relate)
