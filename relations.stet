@@ -203,12 +203,20 @@ internal fn Scheme.named(self, numbers: BitSet) -> Relation<B> {
     result.has(basic) == (@basics.position(basic) is some(number) and numbers.has(number))
   }
 
-  var members = Set<B>()
-  for number in 0..@basics.size {
-    if numbers.has(number) { members.add(@basics.key_at(number)) }
+  Relation { members: names_of(@basics, numbers) }
+}
+
+fn names_of<B: Key + Copy + Owned + Shown>(basics: Set<B>, numbers: BitSet) -> Set<B> {
+  claim every basic: B {
+    result.has(basic) == (basics.position(basic) is some(number) and numbers.has(number))
   }
 
-  Relation { members }
+  var names = Set<B>()
+  for number in 0..basics.size {
+    if numbers.has(number) { names.add(basics.key_at(number)) }
+  }
+
+  names
 }
 
 // The relation has the names of just these numbers.

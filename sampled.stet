@@ -2,14 +2,9 @@
 
 part of relations
 
-spec fn was_seen<B: Key + Copy + Owned + Shown>(
-  seen: Map<(B, B), Set<B>>,
-  first: B,
-  second: B,
-  third: B,
-) -> Bool {
+spec fn was_seen(seen: [List<BitSet>], first: Size, second: Size, third: Size) -> Bool {
   opaque
-  seen.get((first, second)) is some(thirds) and thirds.has(third)
+  seen.get(first) is some(row) and row.get(second) is some(thirds) and thirds.has(third)
 }
 
 spec fn relation_at<B: Key + Copy + Owned + Shown>(between: [List<B>], a: Int, b: Int) -> B? {
@@ -31,6 +26,28 @@ spec fn shows<B: Key + Copy + Owned + Shown>(
         relation_at(between, a, b) == first
           and relation_at(between, b, c) == second
           and relation_at(between, a, c) == third
+      }
+    }
+  }
+}
+
+proof fn numbers_show_the_same<B: Key + Copy + Owned + Shown>(
+  basics: Set<B>,
+  between: [List<B>],
+  numbered: [List<Size>],
+) {
+  require numbered.size == between.size
+  require every a in 0..between.size {
+    between[a].size == between.size
+      and numbered[a].size == between.size
+      and every b in 0..between.size { basics.position(between[a][b]) == numbered[a][b] }
+  }
+
+  claim every first in 0..basics.size {
+    every second in 0..basics.size {
+      every third: B {
+        shows(between, basics.key_at(first), basics.key_at(second), third)
+          == (basics.position(third) is some(number) and shows(numbered, first, second, number))
       }
     }
   }

@@ -58,12 +58,13 @@ fn Scheme.from_relations(basics: [B], between: [List<B>]) -> Scheme<B> fails Fla
     if from_a[a] != identity { fail :two_identities("{identity}", "{from_a[a]}") }
   }
 
-  seen = triangles_in(between)
+  seen = Set.of(between.flat_map(row => row))
   for basic in basics {
-    if not seen.has((identity, basic)) { fail :never_seen("{basic}") }
+    if not seen.has(basic) { fail :never_seen("{basic}") }
   }
 
-  table = Table { basics, identity, reverses: reverses_in(between), rows: rows_of(basics, seen) }
+  rows = rows_in(Set.of(basics), between)
+  table = Table { basics, identity, reverses: reverses_in(between), rows }
   scheme = Scheme.from_table(table)
   proof derived_scheme_fits(scheme, table, between)
   scheme
@@ -88,10 +89,60 @@ fn reverses_in<B: Key + Copy + Owned + Shown>(between: [List<B>]) -> List<(B, B)
   reverses.keys()
 }
 
-// Returns the relations from A to C that were seen, for those from A to B and from B to C.
-fn triangles_in<B: Key + Copy + Owned + Shown>(between: [List<B>]) -> Map<(B, B), Set<B>> {
+fn rows_in<B: Key + Copy + Owned + Shown>(
+  basics: Set<B>,
+  between: [List<B>],
+) -> List<(B, B, List<B>)> fails Flaw {
   proved require every row in between { row.size == between.size }
 
+  claim if succeeds {
+    every first in basics {
+      every second in basics { has_row(result, first, second) }
+    }
+  }
+
+  claim if succeeds {
+    every row in result {
+      every third: B { row.2.has(third) == shows(between, row.0, row.1, third) }
+    }
+  }
+
+  // Looking up names for every three samples would take many times as long as using numbers.
+  numbered = between.map(row => row.map(basic => listed(basics, basic)))
+  seen = triangles_in(basics.size, numbered)
+  prove every triangle: (Size, Size, Size) {
+    was_seen(seen, triangle.0, triangle.1, triangle.2)
+      == shows(numbered, triangle.0, triangle.1, triangle.2)
+  }
+
+  proof numbers_show_the_same(basics, between, numbered)
+
+  var rows = List<(B, B, List<B>)>()
+  for first in 0..basics.size {
+    for second in 0..basics.size {
+      thirds = names_of(basics, seen[first][second]).keys()
+      prove every third: B {
+        thirds.has(third) == shows(between, basics.key_at(first), basics.key_at(second), third)
+      } by {
+        prove if basics.position(third) is some(number) {
+          seen[first][second].has(number) == was_seen(seen, first, second, number)
+        }
+      }
+
+      rows.push((basics.key_at(first), basics.key_at(second), thirds))
+    }
+  }
+
+  rows
+}
+
+// Returns the relations from A to C that were seen, for those from A to B and from B to C.
+fn triangles_in(size: Size, between: [List<Size>]) -> List<List<BitSet>> {
+  proved require every row in between {
+    row.size == between.size and every basic in row { basic < size }
+  }
+
+  claim is_square(result, size)
   claim every a in 0..between.size {
     every b in 0..between.size {
       every c in 0..between.size {
@@ -100,13 +151,13 @@ fn triangles_in<B: Key + Copy + Owned + Shown>(between: [List<B>]) -> Map<(B, B)
     }
   }
 
-  claim every triangle: (B, B, B) {
+  claim every triangle: (Size, Size, Size) {
     if was_seen(result, triangle.0, triangle.1, triangle.2) {
       shows(between, triangle.0, triangle.1, triangle.2)
     }
   }
 
-  var seen = Map<(B, B), Set<B>>()
+  var seen = List.filled(size, List.filled(size, BitSet.new()))
   for a in 0..between.size {
     for b in 0..between.size {
       for c in 0..between.size {
@@ -120,44 +171,20 @@ fn triangles_in<B: Key + Copy + Owned + Shown>(between: [List<B>]) -> Map<(B, B)
 }
 
 // Adds one triangle to those that were seen.
-fn note<B: Key + Copy + Owned + Shown>(
-  edit seen: Map<(B, B), Set<B>>,
-  first: B,
-  second: B,
-  third: B,
-) {
-  claim every x: B {
-    every y: B {
-      every z: B {
+fn note(edit seen: List<List<BitSet>>, first: Size, second: Size, third: Size) {
+  proved require is_square(seen, seen.size), first < seen.size, second < seen.size
+
+  claim is_square(seen, old seen.size)
+  claim every x: Size {
+    every y: Size {
+      every z: Size {
         was_seen(seen, x, y, z)
           == (was_seen(old seen, x, y, z) or (x, y, z) == (first, second, third))
       }
     }
   }
 
-  seen.get_or_insert((first, second), Set()).add(third)
-}
-
-fn rows_of<B: Key + Copy + Owned + Shown>(
-  basics: [B],
-  seen: Map<(B, B), Set<B>>,
-) -> List<(B, B, List<B>)> {
-  claim every first in basics {
-    every second in basics { has_row(result, first, second) }
-  }
-
-  claim every row in result {
-    every third: B { row.2.has(third) == was_seen(seen, row.0, row.1, third) }
-  }
-
-  var rows = List<(B, B, List<B>)>()
-  for first in basics {
-    for second in basics {
-      rows.push((first, second, seen.get((first, second))?.keys() else []))
-    }
-  }
-
-  rows
+  seen[first][second].add(third)
 }
 
 // Samples that a scheme gets wrong, by their positions in the list.

@@ -147,17 +147,21 @@ fn derive_and_check<B: Key + Copy + Owned + Shown, Thing>(
   _ = timed("reading the table of {group}", () => Scheme.from_table(table))
 }
 
+fn relate_by_name(a: Span, b: Span) -> Text { spans.relate(a, b).name }
+
+fn turn(from: u16, to: u16) -> Int { (Int(to) - Int(from)).floor_mod(360) }
+
 // Tries each kind of name, and a few relations or hundreds.
 fn derive_from_drawn_samples() {
   var rng = random.new(3)
   times = List.filled_by(1000, _ => some_span(edit rng))
   names = spans.Basic.all.map(basic => "{basic}")
-  derive_and_check("spans", names, times, (a, b) => "{spans.relate(a, b)}")
+  derive_and_check("spans", names, times, relate_by_name)
   places = List.filled_by(700, _ => some_place(edit rng))
   derive_and_check("places", compass.Basic.all, places, compass.relate)
   degrees = List.filled_by(360, at => Int(at))
-  headings = List.filled_by(700, _ => Int(rng.below(360)))
-  derive_and_check("headings", degrees, headings, (a, b) => (b - a).floor_mod(360))
+  headings = List.filled_by(700, _ => u16(rng.below(360)))
+  derive_and_check("headings", degrees, headings, turn)
 }
 
 fn main() {
