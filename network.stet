@@ -4,11 +4,11 @@ pub module
 
 part arrangements, eliminations, wording
 
-import ./core/blame { Conclusion }
-import ./core/grid { Grid }
-import ./core/reasons
-import ./core/worlds { World }
+import ./blame { Conclusion }
+import ./grid { Grid }
+import ./reasons
 import ./relations { Relation, Scheme, UnknownBasic }
+import ./worlds { World }
 
 // Says that `relation` holds from one thing to another. Things are the same if their names are.
 pub data Fact<B: Key + Copy + Owned + Shown> {

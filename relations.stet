@@ -8,8 +8,8 @@ pub module
 part tables, samples, written, flaws, sampled
 
 import bitset { BitSet }
-import ./core/algebra { Algebra, is_pairing, is_square }
-import ./core/laws
+import ./algebra { Algebra, is_pairing, is_square }
+import ./laws
 
 // What is known about a pair of things: exactly one of these basic relations holds from the first
 // to the second. A smaller set says more, and an empty one can't be true.

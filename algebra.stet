@@ -24,7 +24,7 @@ pub spec fn is_square(cells: [List<BitSet>], size: Int) -> Bool {
 
 // rows[first][second] has the relations that are possible from A to C, given `first` from A to B
 // and `second` from B to C.
-pub fn Algebra.new(
+internal fn Algebra.new(
   identity: Size,
   take reverses: List<Size>,
   take rows: List<List<BitSet>>,
@@ -107,7 +107,7 @@ pub spec fn Algebra.has_all_of(self, set: BitSet) -> Bool {
 
 // Returns true if chaining would rule out none of the thirds. It's much quicker than chaining large
 // sets, since it stops at the first way that it finds to each.
-pub fn Algebra.leads_to_all(self, firsts: BitSet, seconds: BitSet, thirds: BitSet) -> Bool {
+internal fn Algebra.leads_to_all(self, firsts: BitSet, seconds: BitSet, thirds: BitSet) -> Bool {
   proved require laws.is_lawful(self), @has_all_of(seconds)
 
   claim if result {

@@ -33,7 +33,7 @@ pub spec fn is_shown(algebra: Algebra, steps: [Step], conclusion: Conclusion) ->
 
 // Returns facts that are enough for a conclusion that the grid has reached, none of which could be
 // left out.
-pub fn find(algebra: Algebra, facts: [Fact], whole: Grid, conclusion: Conclusion) -> Blame {
+internal fn find(algebra: Algebra, facts: [Fact], whole: Grid, conclusion: Conclusion) -> Blame {
   proved require laws.is_lawful(algebra), whole.is_explained(algebra)
   proved require if conclusion is :contradiction { whole.is_contradictory }
 

@@ -68,7 +68,7 @@ pub spec fn are_true(facts: [Fact], chosen: [Size], world: World) -> Bool {
 }
 
 // Tightens the facts at the chosen positions, and stops at the first contradiction.
-pub fn tighten(algebra: Algebra, thing_count: Size, facts: [Fact], chosen: [Size]) -> Grid {
+internal fn tighten(algebra: Algebra, thing_count: Size, facts: [Fact], chosen: [Size]) -> Grid {
   proved require laws.is_lawful(algebra)
 
   claim result.cells.size == thing_count
@@ -89,7 +89,7 @@ pub fn tighten(algebra: Algebra, thing_count: Size, facts: [Fact], chosen: [Size
 }
 
 // Returns the grid with more of its facts added, and tightened again.
-pub fn Grid.along_with(take self, algebra: Algebra, facts: [Fact], chosen: [Size]) -> Grid {
+internal fn Grid.along_with(take self, algebra: Algebra, facts: [Fact], chosen: [Size]) -> Grid {
   proved require laws.is_lawful(algebra), @is_ready_for(algebra, facts)
 
   claim result.cells.size == (old self).cells.size and result.is_ready_for(algebra, facts)
@@ -221,7 +221,7 @@ fn Grid.chain_next(edit self, algebra: Algebra) {
 
 // Returns some of the steps. They have to include all that they rely on, so that they still follow
 // from their reasons without the others.
-pub fn Grid.steps_at(self, positions: [Size]) -> List<Step> {
+internal fn Grid.steps_at(self, positions: [Size]) -> List<Step> {
   proved require reasons.stands_alone(@steps, positions)
 
   claim reasons.are_picked(@steps, positions, result)
