@@ -108,7 +108,7 @@ fn rows_in<B: Key + Copy + Owned + Shown>(
   }
 
   // Looking up names for every three samples would take many times as long as using numbers.
-  numbered = between.map(row => row.map(basic => listed(basics, basic)))
+  numbered = numbers_in(basics, between) catch unknown { fail :not_listed(unknown.name) }
   seen = triangles_in(basics.size, numbered)
   prove every triangle: (Size, Size, Size) {
     was_seen(seen, triangle.0, triangle.1, triangle.2)
@@ -134,6 +134,29 @@ fn rows_in<B: Key + Copy + Owned + Shown>(
   }
 
   rows
+}
+
+// These are loops, since a proof can't always follow a `map` whose function may fail.
+fn numbers_in<B: Key + Copy + Owned + Shown>(basics: Set<B>, between: [List<B>]) -> List<List<Size>>
+    fails UnknownBasic {
+  claim if succeeds {
+    result.size == between.size and every a, row in result {
+      row.size == between[a].size
+        and every b, number in row { basics.position(between[a][b]) == number }
+    }
+  }
+
+  var numbered = List<List<Size>>()
+  for row in between {
+    var numbers = List<Size>()
+    for basic in row {
+      numbers.push(basics.position(basic) else fail UnknownBasic { name: "{basic}" })
+    }
+
+    numbered.push(numbers)
+  }
+
+  numbered
 }
 
 // Returns the relations from A to C that were seen, for those from A to B and from B to C.
@@ -232,8 +255,8 @@ pub fn Scheme.find_counterexample<B: Key + Copy + Owned + Shown, Thing>(
     }
   }
 
-  between = samples.map(a => samples.map(b => @number(relate(a, b))))
-  first_misfit(@algebra, between)
+  between = samples.map(a => samples.map(b => relate(a, b)))
+  first_misfit(@algebra, numbers_in(@basics, between))
 }
 
 // between[a][b] is the number of the relation from one sample to another.

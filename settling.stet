@@ -162,7 +162,7 @@ spec fn row_weight(algebra: Algebra, row: [BitSet]) -> Int {
   row.sum(cell => count_below(cell, algebra.size))
 }
 
-spec fn count_below(cell: BitSet, limit: Int) -> Int {
+spec fn count_below(cell: BitSet, limit: Size) -> Int {
   claim result >= 0
 
   if limit <= 0 {
