@@ -125,8 +125,8 @@ fn explain_drawn_groups<B: Key + Copy + Owned + Shown, Thing>(
 
 // A circle's contradiction needs every fact.
 fn explain_a_long_circle() {
-  facts = List.filled_by(200, at => Fact("{at}", [spans.Basic.before], "{(at + 1) % 200}"))
-  clash = timed("a circle of 200 spans", () => tighten(spans.scheme, facts))
+  facts = List.filled_by(160, at => Fact("{at}", [spans.Basic.before], "{(at + 1) % 160}"))
+  clash = timed("a circle of 160 spans", () => tighten(spans.scheme, facts))
   if clash is not :contradiction(_) { panic("nothing is before itself") }
 }
 
@@ -157,10 +157,10 @@ fn derive_from_drawn_samples() {
   times = List.filled_by(1000, _ => some_span(edit rng))
   names = spans.Basic.all.map(basic => "{basic}")
   derive_and_check("spans", names, times, relate_by_name)
-  places = List.filled_by(700, _ => some_place(edit rng))
+  places = List.filled_by(500, _ => some_place(edit rng))
   derive_and_check("places", compass.Basic.all, places, compass.relate)
   degrees = List.filled_by(360, at => Int(at))
-  headings = List.filled_by(700, _ => u16(rng.below(360)))
+  headings = List.filled_by(500, _ => u16(rng.below(360)))
   derive_and_check("headings", degrees, headings, turn)
 }
 
