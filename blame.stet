@@ -110,11 +110,7 @@ fn steps_behind(algebra: Algebra, tightened: Grid, conclusion: Conclusion) -> Li
   }
 
   last = last_step(algebra, tightened, conclusion)
-  positions = relied_on(tightened.steps, last)
-  steps = tightened.steps_at(positions)
-  prove if conclusion is :contradiction { reasons.end_in_nothing(algebra, steps) }
-
-  steps
+  tightened.steps_at(relied_on(tightened.steps, last))
 }
 
 // Returns the positions of one step and of all that it relies on, however indirectly.

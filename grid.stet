@@ -112,6 +112,7 @@ internal fn Grid.along_with(take self, algebra: Algebra, facts: [Fact], chosen: 
   }
 
   for at, position in chosen {
+    // A fact only adds a pair to those that are waiting, so earlier chaining needn't be redone.
     invariant @is_ready_for(algebra, facts)
     invariant @is_contradictory or every done in chosen[..at] { @obeys(algebra, done) }
 
@@ -215,6 +216,8 @@ fn Grid.chain_next(edit self, algebra: Algebra) {
     @is_settled(algebra, other, a, b) and @is_settled(algebra, other, b, a)
   } by {
     settled_both_ways(algebra, self, a, b, other)
+
+    // The same goes for the pair the other way round.
     settled_both_ways(algebra, self, b, a, other)
   }
 }

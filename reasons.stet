@@ -187,7 +187,6 @@ proof fn picked_step_follows(
 
   step = picked[at]
   before = steps[..positions[at]]
-  prove follows(algebra, thing_count, facts, before, step)
 
   picked_leave_the_same(algebra, before, positions[..at], picked[..at], step.from, step.to)
 
