@@ -56,7 +56,7 @@ An explanation has the `facts` that it needs, each with its position in your lis
 
 **Finding no contradiction doesn't mean that an arrangement exists,** and a relation that's left may still be impossible. Tightening looks at three things at a time, and some facts only clash four or more at once.
 
-Tightening is for small groups. With spans, 30 things take about 4 ms and 100 about 0.15 s. An explanation tightens again for each fact behind it, so a contradiction that needs a circle of 30 facts takes 40 ms, one of 100 takes 4 s, and one of 200 over a minute.
+Tightening is for small groups. With spans, 30 things take up to about 5 ms and 100 about 0.2 s. An explanation tightens again for each fact that it cites, so a long one is slow. A contradiction that needs a circle of 30 facts takes 20 ms, one of 100 about a second, and one of 200 up to 20 s. Where every pair has a vague fact, an explanation may cite 100 facts or more, and the worst that we've seen among 100 spans took half a minute. A scheme with many relations is slower: with 169, the worst among 30 things took 9 s.
 
 ## A scheme of your own
 Name its relations with a variant, with texts or with numbers. There's no limit on how many.
@@ -87,7 +87,7 @@ fn main() {
 
 `from_table` fails with a `Flaw` that says where, if an entry is missing or given two ways, if chaining with the identity changes something, or if the table allows three things in one order but not in another. A table can pass and still be wrong about your things, so try it on real ones with `scheme.find_counterexample(samples, relate)`.
 
-`Scheme.derive(basics, samples, relate)` works a table out instead, as the package does for points, spans and compass directions. Your samples have to show every way that three things can be arranged, or chaining will rule out too much. `scheme.table()` shows the result.
+`Scheme.derive(basics, samples, relate)` works a table out instead, as the package does for points, spans and compass directions. `scheme.table()` shows the result. **Your samples have to show every way that three things can be arranged.** With too few you still get a scheme, but it rules out too much and can call true facts a contradiction, so try it on other samples with `find_counterexample`. Both calls look at every three samples, which takes about 2 s for 1,000.
 
 ## What's proved
 **Chaining and reversing**
@@ -112,6 +112,8 @@ fn main() {
 - They cover any table, but generic code is proved for particular types of name: Text, Int and the four built-in ones. `table()` is proved for Text and Int, and `Fact.new`, `intersect`, `union`, `without` and `complement` for Int. A variant of your own runs the same code.
 - `derive` and `find_counterexample` are proved for names that are texts, with a `relate` that looks its answer up in any map. That stands for a `relate` of yours that always gives the same answer. `derive` is also proved as points, spans and compass directions use it.
 
+A program that imports the package has nothing to prove. If claims of your own rest on the package's, your release proves those again for your types, which takes about a minute the first time.
+
 proved.stet has the laws that span several calls. The claims' terms are defined in written.stet, flaws.stet, sampled.stet, arrangements.stet and eliminations.stet.
 
 ## What's only tested
@@ -119,3 +121,4 @@ proved.stet has the laws that span several calls. The claims' terms are defined 
 - That `derive` accepts good samples, and which `Flaw` it gives for bad ones. That `find_counterexample` only fails for a relation that the scheme doesn't have.
 - `implies`, `list` and `things()`, the name in an `UnknownBasic` or `UnknownThing`, and how things print, including that finding no contradiction reads as only that.
 - That the table for regions allows no more than it has to.
+- That calls on large input take seconds and not minutes, and that a program which imports the package can be released.
