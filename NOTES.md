@@ -1,10 +1,7 @@
 # Notes
 
 ## Open questions
-- **Which "regions"?** SPEC.md names regions but gives no scheme for them. We use the eight relations of the region connection calculus (RCC-8), which tell touching from overlapping.
-- **Which "compass directions"?** We compare east-west and north-south separately, so `north` means due north, and "somewhere to the north" is the set of `north_west`, `north` and `north_east`. The other common reading, eight equal wedges, chains far more weakly.
-- **Should users have `derive`?** It can't tell when samples are too few, and then rule 1 fails with no warning. From the spans on five positions, `overlaps` then `overlaps` gives only `meets`, and loses `before` and `overlaps`. README.md warns of this. The alternative is to keep `derive` for the built-in schemes, which are proved.
-- **How small is a "small group"?** There's no limit, and an explanation always has no fact to spare, which can take half a minute among 100 things. The alternative is to cite every fact that the steps used, which is quick but may blame many that aren't needed.
+None.
 
 ## Rules that must always hold
 1. Chaining never rules out a relation that a real arrangement allows.
@@ -14,13 +11,25 @@
 5. Finding no contradiction is reported as only that, and never as a promise that an arrangement exists.
 6. A table of mine that disagrees with itself is refused, and I'm told where.
 7. A program that imports the package can be released, whatever it names its relations with.
+8. If my trusted facts are true, and no more accounts are wrong than I allowed, some choice works, and the real relation of every pair is left, whoever is wrong.
+9. Every way out within my allowance is listed, and none sets an account aside needlessly.
 
 ## Other rules
 - Things are the same only if their names match exactly, so "Dinner" isn't "dinner". Two names may still turn out to be `equal`.
 - A fact may relate a thing to itself, and is a contradiction unless it allows the identity. A fact that allows nothing is a contradiction by itself.
 - Tightening stops at the first contradiction, so there may be others. Which one is reported can depend on the order of the facts. What's left when there's none doesn't.
-- An explanation has no fact to spare, but a different, smaller one may exist. In some tables a fact limits how its things relate to every other thing, so the facts that `why_not` cites needn't mention both of the things that were asked about.
+- An explanation has no fact to spare, however large the group, but a different, smaller one may exist. In some tables a fact limits how its things relate to every other thing, so the facts that `why_not` cites needn't mention both of the things that were asked about.
 - A fact's position counts from 0.
 - A relation that the scheme doesn't have fails with `UnknownBasic`, and asking about a thing that no fact mentions fails with `UnknownThing`. Neither is skipped or guessed.
 - A span has to start before it ends, and a region needs at least one tile. Regions that share only a corner touch.
 - A user's table has one identity. It may have an empty row, and needn't be associative, since some sound tables are like that. An entry may be repeated if it says the same each time.
+
+### Weighing
+- Facts whose sources match exactly are one account, and a fact with no source is an account by itself. Accounts are ordered by their first facts.
+- A choice sets aside untrusted accounts, from none up to the allowance, and works if tightening the rest finds no contradiction. Choices are ordered by fewest accounts, then by their first account, their second, and so on.
+- What's left for a pair is what any working choice leaves, and not just the ways out.
+- When no choice works, or a relation is gone, every choice leaves all the facts of one of the listed explanations standing. The list has none to spare, but a different, shorter one may exist. If the trusted facts are enough by themselves, the list is one explanation from those.
+- A contradiction is only given as the reason that a relation is gone if no part of it rules the relation out.
+- Setting a fact aside doesn't change the positions of the others, and its things can still be asked about.
+- Trusting a source that no fact has, or the empty source, fails with `UnknownSource`. Trusting one twice is harmless. A negative allowance is the caller's mistake, and panics if the compiler can't refuse it.
+- A printed result never says that the remaining accounts are true, or that an arrangement exists.
