@@ -2,10 +2,12 @@
 
 pub module
 
-part arrangements, eliminations, wording
+part weighing, arrangements, eliminations, wording
 
-import ./blame { Conclusion }
+import ./blame { Blame, Conclusion }
+import ./choices
 import ./grid { Grid }
+import ./inquiry { Findings, Inquiry }
 import ./reasons
 import ./relations { Relation, Scheme, UnknownBasic }
 import ./worlds { World }
@@ -15,11 +17,11 @@ pub data Fact<B: Key + Copy + Owned + Shown> {
   from: Text,
   relation: Relation<B>,
   to: Text,
-  // Where the fact came from, such as a witness. It's only shown.
+  // Where the fact came from, such as a witness. `weigh` takes a source's facts as one account.
   source: Text = "",
 }
 
-// A fact, and its position in the list that was tightened.
+// A fact, and its position in the list that was tightened or weighed.
 pub data Cited<B: Key + Copy + Owned + Shown> { position: Size, fact: Fact<B> }
 
 pub spec fn Cited.is_among(self, facts: [Fact<B>]) -> Bool {
@@ -53,11 +55,16 @@ pub type Outcome<B: Key + Copy + Owned + Shown> =
   | no_contradiction_found(Tightened<B>)
 
 // What's left when the facts have been tightened. A relation that's left may still be impossible.
-pub type Tightened<B: Key + Copy + Owned + Shown> { group: Group<B>, grid: Grid }
+pub type Tightened<B: Key + Copy + Owned + Shown> {
+  group: Group<B>,
+  // The positions of the facts that were tightened, which is all but those that were set aside.
+  standing: ProofOnly<List<Size>>,
+  grid: Grid,
+}
   claim @grid.cells.size == @group.things.size and not @grid.is_contradictory
   claim @grid.is_explained(@group.scheme.algebra) and identical(@grid.facts, @group.numbered)
   claim @grid.is_finished(@group.scheme.algebra)
-  claim every position in 0..@group.facts.size { @grid.obeys(@group.scheme.algebra, position) }
+  claim every position in @standing { @grid.obeys(@group.scheme.algebra, position) }
 
 // None of the facts names this thing.
 pub data UnknownThing { name: Text }
@@ -92,7 +99,9 @@ pub fn tighten<B: Key + Copy + Owned + Shown>(scheme: Scheme<B>, facts: [Fact<B>
   claim succeeds == every fact in facts { scheme.knows(fact.relation) }
 
   claim if succeeds and result is :no_contradiction_found(left) {
-    identical(left.group.facts, facts) and identical(left.group.scheme, scheme)
+    identical(left.group.facts, facts)
+      and identical(left.group.scheme, scheme)
+      and every position in 0..facts.size { left.standing.has(position) }
   }
 
   // A contradiction cites the caller's facts, and no arrangement satisfies all that it cites.
@@ -138,7 +147,7 @@ pub fn tighten<B: Key + Copy + Owned + Shown>(scheme: Scheme<B>, facts: [Fact<B>
     facts_are_true(group, real, all)
   }
 
-  :no_contradiction_found(Tightened { group, grid: tightened })
+  :no_contradiction_found(Tightened { group, standing: proof_only(all), grid: tightened })
 }
 
 // Returns the things in the order that the facts first mention them.
@@ -283,19 +292,10 @@ fn Group.explain(self, tightened: Grid, conclusion: Conclusion) -> Explanation<B
     }
   }
 
-  found = blame.find(@scheme.algebra, @numbered, tightened, conclusion)
-  prove every real: Arrangement<B> {
-    if @is_about(real)
-        and (every position in found.positions {
-          position < @facts.size and real.satisfies(@facts[position])
-        }) {
-      blame.holds(conclusion, @world(real))
-    }
-  } by {
-    world_fits(self, real)
-    facts_are_true(self, real, found.positions)
-  }
+  @explanation(blame.find(@scheme.algebra, @numbered, tightened, conclusion))
+}
 
+fn Group.explanation(self, found: Blame) -> Explanation<B> {
   eliminations = @eliminations(found.steps)
   prove every a in @things {
     every b in @things { @leave_the_same(found.steps, eliminations, a, b) }

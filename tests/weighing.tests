@@ -1,0 +1,141 @@
+import relations { Scheme, UnknownBasic }
+import relations/network {
+  Account, Explanation, Fact, UnknownSource, UnknownThing, Verdict, Weighed, weigh,
+}
+import relations/points
+import relations/spans
+
+const evening: List<Fact<spans.Basic>> = [
+  Fact("crash", [:during], "dinner", "cook"),
+  Fact("storm", [:overlaps, :contains], "dinner", "maid"),
+  Fact("dinner", [:before, :meets], "walk", "butler"),
+  Fact("crash", [:during], "walk", "colonel"),
+]
+
+const in_agreement: List<Fact<points.Basic>> = [
+  Fact("a", [:before], "b", "Ann"),
+  Fact("a", [:before], "c", "Bob"),
+  Fact("c", [:before], "b", "Bob"),
+  Fact("b", [:before], "d", "Ann"),
+]
+
+const two_against_one: List<Fact<points.Basic>> = [
+  Fact("a", [:after], "b", "Cy"),
+  Fact("a", [:before], "b", "Ann"),
+  Fact("a", [:after], "b", "Bob"),
+]
+
+const two_clashes: List<Fact<points.Basic>> = [
+  Fact("a", [:before], "b"),
+  Fact("b", [:before], "a"),
+  Fact("c", [:before], "d"),
+  Fact("d", [:before], "c"),
+]
+
+const at_odds_with_herself: List<Fact<points.Basic>> = [
+  Fact("a", [:before], "b", "Ann"),
+  Fact("b", [:before], "a", "Ann"),
+  Fact("x", [:before], "a", "Ann"),
+  Fact("b", [:before], "c", "Bob"),
+]
+
+fn worked<B: Key + Copy + Owned + Shown>(verdict: Verdict<B>) -> Weighed<B> {
+  :some_choice_works(weighed) = verdict else panic("no choice works")
+  weighed
+}
+
+fn positions<B: Key + Copy + Owned + Shown>(why: Explanation<B>) -> List<Size> {
+  why.facts.map(cited => cited.position)
+}
+
+fn contradictions<B: Key + Copy + Owned + Shown>(verdict: Verdict<B>) -> List<List<Size>> {
+  :no_choice_works(all) = verdict else panic("some choice works")
+  all.map(why => positions(why))
+}
+
+// Returns each way out's accounts, with the facts of each account's contradiction.
+fn ways<B: Key + Copy + Owned + Shown>(verdict: Verdict<B>) -> List<List<(Account, List<Size>)>> {
+  worked(verdict)
+    .ways_out()
+    .map(way => way.set_aside.map(one => (one.account, positions(one.contradiction))))
+}
+
+test "each witness in a contradiction is a way out, however many may be wrong" {
+  verdict = weigh(spans.scheme, evening, each(1, 2, 9, Int.max_value()))
+  expect ways(verdict) == [
+    [(:source("cook"), [0, 2, 3])],
+    [(:source("butler"), [0, 2, 3])],
+    [(:source("colonel"), [0, 2, 3])],
+  ]
+
+  expect worked(verdict).ways_out().map(way => "{way.left.between("crash", "walk")}")
+    == ["during", "during", "before"]
+}
+
+test "no choice works if more are wrong than were allowed" {
+  expect contradictions(weigh(spans.scheme, evening, 0)) == [[0, 2, 3]]
+  expect contradictions(weigh(points.scheme, two_clashes, 0)) == [[0, 1]]
+  expect contradictions(weigh(points.scheme, two_clashes, 1)) == [[0, 1], [2, 3]]
+}
+
+test "a trusted account is never set aside" {
+  expect ways(weigh(spans.scheme, evening, 1, each(["butler"], ["butler", "butler"])))
+    == [[(:source("cook"), [0, 2, 3])], [(:source("colonel"), [0, 2, 3])]]
+  expect contradictions(weigh(points.scheme, at_odds_with_herself, 5, ["Ann"])) == [[0, 1]]
+}
+
+test "if trusted facts clash, that's the only contradiction that's given" {
+  expect contradictions(weigh(points.scheme, two_clashes + two_against_one, 0, ["Ann", "Bob"]))
+    == [[5, 6]]
+}
+
+test "only the source of some fact can be trusted" {
+  expect weigh(spans.scheme, evening, 1, ["cook", "Butler"]) fails UnknownSource { name: "Butler" }
+  expect weigh(points.scheme, two_clashes, 1, [""]) fails UnknownSource { name: "" }
+}
+
+test "an unknown relation is refused, even in an account that would be set aside" {
+  scheme = Scheme<Text>.derive(["same", "other"], [0, 1, 2], (a, b) => if a == b {
+    "same"
+  } else {
+    "other"
+  })
+
+  facts: List<Fact<Text>> = [Fact("a", [], "b", "Ann"), Fact("a", ["ohter"], "b", "Ann")]
+  expect weigh(scheme, facts, 1) fails UnknownBasic { name: "ohter" }
+}
+
+test "if nothing clashes, the only way out sets nobody aside" {
+  expect ways(weigh(points.scheme, in_agreement, 1)) == [[]]
+  expect ways(weigh(points.scheme, [], 1)) == [[]]
+  expect worked(weigh(points.scheme, [], 1)).things().is_empty()
+}
+
+test "ways out with fewer accounts come first" {
+  expect ways(weigh(points.scheme, two_against_one, 1)) == [[(:source("Ann"), [0, 1])]]
+  expect ways(weigh(points.scheme, two_against_one, 2))
+    == [[(:source("Ann"), [0, 1])], [(:source("Cy"), [0, 1]), (:source("Bob"), [1, 2])]]
+}
+
+test "a fact with no source is an account by itself" {
+  expect ways(weigh(points.scheme, two_clashes, 2)) == [
+    [(:fact(0), [0, 1]), (:fact(2), [2, 3])],
+    [(:fact(0), [0, 1]), (:fact(3), [2, 3])],
+    [(:fact(1), [0, 1]), (:fact(2), [2, 3])],
+    [(:fact(1), [0, 1]), (:fact(3), [2, 3])],
+  ]
+}
+
+test "an account is set aside whole, but its things and the others' positions stay" {
+  verdict = weigh(points.scheme, at_odds_with_herself, 1)
+  expect ways(verdict) == [[(:source("Ann"), [0, 1])]]
+
+  left = worked(verdict).ways_out()[0].left
+  expect left.things() == ["a", "b", "x", "c"]
+  expect left.between("x", "a") == points.scheme.anything()
+  expect "{left.between("b", "c")}" == "before"
+  expect left.why_not("b", :after, "c").map(why => positions(why)) == [3]
+  expect left.eliminations().map(step => "{step}")
+    == ["b [before] c (Bob) rules out b [equal or after] c"]
+  expect left.between("x", "y") fails UnknownThing { name: "y" }
+}

@@ -1,0 +1,107 @@
+// Weighs accounts that may be wrong, and says what follows whoever is.
+
+part of network
+
+// The most accounts that may be wrong.
+pub type Allowance = choices.Allowance
+
+// Facts that stand or are set aside together: all those from one source, or the one at this
+// position, which has no source.
+pub type Account = source(Text) | fact(Size)
+
+// If no choice works, more accounts are wrong than were allowed, or a trusted one is. Every choice
+// then leaves all the facts of one of these contradictions standing.
+pub type Verdict<B: Key + Copy + Owned + Shown> =
+  | no_choice_works(List<Explanation<B>>)
+  | some_choice_works(Weighed<B>)
+
+// Accounts that have been weighed. A choice that works may still leave impossible facts standing.
+pub type Weighed<B: Key + Copy + Owned + Shown> {
+  group: Group<B>,
+  // The untrusted accounts, in the order of their first facts. The inquiry knows them by number.
+  accounts: Set<Account>,
+  inquiry: Inquiry,
+  findings: Findings,
+}
+
+// A choice that works and has no account to spare, and what's left by the facts that stand.
+pub data WayOut<B: Key + Copy + Owned + Shown> { set_aside: List<SetAside<B>>, left: Tightened<B> }
+
+// An account, and a contradiction that comes from putting just that one back.
+pub data SetAside<B: Key + Copy + Owned + Shown> { account: Account, contradiction: Explanation<B> }
+
+// A source was trusted that isn't the source of any account.
+pub data UnknownSource { name: Text }
+
+UnknownSource is Shown {
+  fn text(self) -> Text { "no account has the source \"{@name}\"" }
+}
+
+// Tries setting aside up to `allowance` accounts, but never those from the `trusted` sources.
+pub fn weigh<B: Key + Copy + Owned + Shown>(
+  scheme: Scheme<B>,
+  facts: [Fact<B>],
+  allowance: Allowance,
+  trusted: [Text] = [],
+) -> Verdict<B> fails UnknownBasic | UnknownSource {
+  group = Group.new(scheme, facts)
+  owners = List.filled_by(facts.size, position => account_of(facts, position))
+  accounts = untrusted(owners, trusted)
+  inquiry = Inquiry {
+    algebra: scheme.algebra,
+    thing_count: group.things.size,
+    facts: group.numbered,
+    owners: owners.map(account => accounts.position(account)),
+    account_count: accounts.size,
+    allowance,
+  }
+
+  findings = inquiry.ways_around(:contradiction)
+  if findings.ways.is_empty() {
+    blames = inquiry.without_spares(findings.blames)
+    return :no_choice_works(blames.map(found => group.explanation(found)))
+  }
+
+  :some_choice_works(Weighed { group, accounts, inquiry, findings })
+}
+
+// Returns the things in the order that the facts first mention them, whoever is wrong.
+pub fn Weighed.things(self) -> List<Text> { @group.things.keys() }
+
+// Returns each choice that works and has no account to spare. Those with the fewest accounts are
+// first. If nothing clashes, the only one sets nobody aside.
+pub fn Weighed.ways_out(self) -> List<WayOut<B>> { @findings.ways.map(way => @way_out(way)) }
+
+fn Weighed.way_out(self, way: [Size]) -> WayOut<B> {
+  WayOut {
+    set_aside: way.map(account => @set_aside(way, account)),
+    left: Tightened {
+      group: @group,
+      standing: proof_only(@inquiry.standing(way)),
+      grid: @inquiry.tighten(way),
+    },
+  }
+}
+
+fn Weighed.set_aside(self, way: [Size], account: Size) -> SetAside<B> {
+  others = way.filter(other => other != account)
+  found = @findings.blames.first_where(found => @inquiry.leaves_standing(others, found))
+    else panic("a way out has no account to spare")
+
+  SetAside { account: @accounts.key_at(account), contradiction: @group.explanation(found) }
+}
+
+fn account_of<B: Key + Copy + Owned + Shown>(facts: [Fact<B>], position: Size) -> Account {
+  if facts[position].source.is_empty() { :fact(position) } else { :source(facts[position].source) }
+}
+
+// A misspelled source would leave the account that was meant untrusted, so this fails instead.
+fn untrusted(owners: [Account], trusted: [Text]) -> Set<Account> fails UnknownSource {
+  var accounts = Set.of(owners)
+  for name in trusted {
+    if not accounts.has(:source(name)) { fail UnknownSource { name } }
+  }
+
+  accounts.retain(account => not (account is :source(name) and trusted.has(name)))
+  accounts
+}
