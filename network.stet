@@ -4,6 +4,7 @@ pub module
 
 part weighing, arrangements, eliminations, wording
 
+import bitset { BitSet }
 import ./blame { Blame, Conclusion }
 import ./choices
 import ./grid { Grid }

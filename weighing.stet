@@ -22,6 +22,8 @@ pub type Weighed<B: Key + Copy + Owned + Shown> {
   accounts: Set<Account>,
   inquiry: Inquiry,
   findings: Findings,
+  // left[a][b] has the relations from a to b that some working choice leaves.
+  left: List<List<BitSet>>,
 }
 
 // A choice that works and has no account to spare, and what's left by the facts that stand.
@@ -62,7 +64,13 @@ pub fn weigh<B: Key + Copy + Owned + Shown>(
     return :no_choice_works(blames.map(found => group.explanation(found)))
   }
 
-  :some_choice_works(Weighed { group, accounts, inquiry, findings })
+  :some_choice_works(Weighed {
+    group,
+    accounts,
+    inquiry,
+    findings,
+    left: inquiry.left_by_any_choice(),
+  })
 }
 
 // Returns the things in the order that the facts first mention them, whoever is wrong.
@@ -72,13 +80,21 @@ pub fn Weighed.things(self) -> List<Text> { @group.things.keys() }
 // first. If nothing clashes, the only one sets nobody aside.
 pub fn Weighed.ways_out(self) -> List<WayOut<B>> { @findings.ways.map(way => @way_out(way)) }
 
+// Returns the relations from one thing to another that some working choice leaves. That's more than
+// the ways out leave, since an account can be wrong without clashing with any other.
+pub fn Weighed.between(self, from: Str, to: Str) -> Relation<B> fails UnknownThing {
+  (a, b) = (@group.number(from), @group.number(to))
+  @group.scheme.named(@left[a][b])
+}
+
 fn Weighed.way_out(self, way: [Size]) -> WayOut<B> {
+  standing = @inquiry.standing(way)
   WayOut {
     set_aside: way.map(account => @set_aside(way, account)),
     left: Tightened {
       group: @group,
-      standing: proof_only(@inquiry.standing(way)),
-      grid: @inquiry.tighten(way),
+      standing: proof_only(standing),
+      grid: @inquiry.tighten(standing),
     },
   }
 }

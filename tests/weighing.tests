@@ -139,3 +139,27 @@ test "an account is set aside whole, but its things and the others' positions st
     == ["b [before] c (Bob) rules out b [equal or after] c"]
   expect left.between("x", "y") fails UnknownThing { name: "y" }
 }
+
+test "what's left for a pair is what any working choice leaves" {
+  weighed = worked(weigh(spans.scheme, evening, 1))
+  expect "{weighed.between("crash", "walk")}" == "before or during"
+  expect "{weighed.between("storm", "dinner")}" == "overlaps or contains"
+  expect "{weighed.between("walk", "walk")}" == "equal"
+  expect "{worked(weigh(points.scheme, two_against_one, 1)).between("a", "b")}" == "after"
+  expect "{worked(weigh(points.scheme, two_against_one, 2)).between("a", "b")}" == "before or after"
+}
+
+test "a witness can be wrong without clashing with anyone" {
+  doubted = worked(weigh(spans.scheme, evening, each(2, 9, Int.max_value())))
+  expect doubted.between("storm", "dinner") == spans.scheme.anything()
+
+  agreed = worked(weigh(points.scheme, in_agreement, 1))
+  expect "{agreed.between("a", "b")}" == "before"
+  expect agreed.between("b", "d") == points.scheme.anything()
+}
+
+test "what a trusted witness says holds whoever is wrong" {
+  weighed = worked(weigh(spans.scheme, evening, each(1, 9), ["butler"]))
+  expect "{weighed.between("dinner", "walk")}" == "before or meets"
+  expect weighed.between("dinner", "lunch") fails UnknownThing { name: "lunch" }
+}
