@@ -7,16 +7,15 @@ import ./reasons
 import ./worlds { World }
 
 // The positions of some facts, in rising order, and the steps from them to a conclusion.
-pub data Blame { positions: List<Size>, steps: List<Step> }
+pub data Blame { positions: List<Size>, steps: List<Step>, conclusion: Conclusion }
 
 // That there's a contradiction, or that a basic relation can't hold from one thing to another.
 pub type Conclusion = contradiction | ruled_out(Size, Size, Size)
 
+// A contradiction rules out everything.
 pub fn has_reached(tightened: Grid, conclusion: Conclusion) -> Bool {
-  match conclusion {
-    :contradiction => tightened.is_contradictory
-    :ruled_out(from, basic, to) => not tightened.cells[from][to].has(basic)
-  }
+  tightened.is_contradictory
+    or (conclusion is :ruled_out(from, basic, to) and not tightened.cells[from][to].has(basic))
 }
 
 // A contradiction holds of no world at all.
@@ -32,27 +31,30 @@ pub spec fn is_shown(algebra: Algebra, steps: [Step], conclusion: Conclusion) ->
 }
 
 // Returns facts that are enough for a conclusion that the grid has reached, none of which could be
-// left out.
+// left out. If the grid is contradictory, they may be a contradiction instead.
 internal fn find(algebra: Algebra, facts: [Fact], whole: Grid, conclusion: Conclusion) -> Blame {
   proved require laws.is_lawful(algebra), whole.is_explained(algebra)
   proved require if conclusion is :contradiction { whole.is_contradictory }
 
   claim reasons.all_follow(algebra, whole.cells.size, facts, result.steps)
-  claim is_shown(algebra, result.steps, conclusion)
+  claim is_shown(algebra, result.steps, result.conclusion)
+  claim result.conclusion == conclusion
+    or (whole.is_contradictory and result.conclusion is :contradiction)
   claim every position: Size {
     if reasons.cite(result.steps, position) { result.positions.has(position) }
   }
 
   claim every world: World {
     if world.fits(algebra, whole.cells.size) and grid.are_true(facts, result.positions, world) {
-      holds(conclusion, world)
+      holds(result.conclusion, world)
     }
   }
 
   thing_count = whole.cells.size
 
   // The steps may have used far more facts than the conclusion needs.
-  suspects = cited_by(steps_behind(algebra, whole, conclusion))
+  reached: Conclusion = if whole.is_contradictory { :contradiction } else { conclusion }
+  suspects = cited_by(steps_behind(algebra, whole, reached))
   nothing_known = grid.tighten(algebra, thing_count, facts, [])
   positions = needed_among(algebra, facts, nothing_known, suspects, conclusion)
 
@@ -60,7 +62,8 @@ internal fn find(algebra: Algebra, facts: [Fact], whole: Grid, conclusion: Concl
   // others.
   again = grid.tighten(algebra, thing_count, facts, positions)
   if not has_reached(again, conclusion) { panic("the facts behind a conclusion don't lead to it") }
-  Blame { positions, steps: steps_behind(algebra, again, conclusion) }
+  shown = if again.is_contradictory { reached } else { conclusion }
+  Blame { positions, steps: steps_behind(algebra, again, shown), conclusion: shown }
 }
 
 // Given suspects that reach the conclusion along with what's known, returns some that still do and

@@ -19,6 +19,8 @@ pub data Inquiry {
   allowance: Allowance,
 }
 
+pub type Wanted = first | all
+
 // Some choices that avoid a conclusion, in order, and the facts that blocked the others.
 pub data Findings { ways: List<Choice>, blames: List<Blame> }
 
@@ -47,8 +49,8 @@ pub fn Inquiry.tighten(self, chosen: [Size]) -> Grid {
   grid.tighten(@algebra, @thing_count, @facts, chosen)
 }
 
-// Finds each choice that avoids the conclusion and has no account to spare.
-pub fn Inquiry.ways_around(self, conclusion: Conclusion) -> Findings {
+// Finds the choices that work without reaching the conclusion, and have no account to spare.
+pub fn Inquiry.ways_around(self, conclusion: Conclusion, wanted: Wanted) -> Findings {
   // No choice can help if the trusted facts are enough.
   if @blame_among(@owned_by(none), conclusion) is some(found) {
     return Findings { ways: [], blames: [found] }
@@ -61,6 +63,7 @@ pub fn Inquiry.ways_around(self, conclusion: Conclusion) -> Findings {
       blames.push(found)
     } else {
       search.accept(choice)
+      if wanted is :first { break }
     }
   }
 

@@ -32,6 +32,11 @@ pub data WayOut<B: Key + Copy + Owned + Shown> { set_aside: List<SetAside<B>>, l
 // An account, and a contradiction that comes from putting just that one back.
 pub data SetAside<B: Key + Copy + Owned + Shown> { account: Account, contradiction: Explanation<B> }
 
+// A reason that a relation can't hold, so long as the facts that it cites all stand.
+pub type Objection<B: Key + Copy + Owned + Shown> =
+  | rules_out(Explanation<B>)
+  | contradiction(Explanation<B>)
+
 // A source was trusted that isn't the source of any account.
 pub data UnknownSource { name: Text }
 
@@ -58,7 +63,7 @@ pub fn weigh<B: Key + Copy + Owned + Shown>(
     allowance,
   }
 
-  findings = inquiry.ways_around(:contradiction)
+  findings = inquiry.ways_around(:contradiction, :all)
   if findings.ways.is_empty() {
     blames = inquiry.without_spares(findings.blames)
     return :no_choice_works(blames.map(found => group.explanation(found)))
@@ -85,6 +90,35 @@ pub fn Weighed.ways_out(self) -> List<WayOut<B>> { @findings.ways.map(way => @wa
 pub fn Weighed.between(self, from: Str, to: Str) -> Relation<B> fails UnknownThing {
   (a, b) = (@group.number(from), @group.number(to))
   @group.scheme.named(@left[a][b])
+}
+
+// Explains why a relation is gone, whoever is wrong. Every choice leaves all the facts of one of
+// the objections standing, and there's none to spare. A relation that's left has none.
+pub fn Weighed.why_not(self, from: Str, basic: B, to: Str) -> List<Objection<B>>
+    fails UnknownThing | UnknownBasic {
+  (a, b, number) = (@group.number(from), @group.number(to), @group.scheme.number(basic))
+  if @left[a][b].has(number) { return [] }
+
+  findings = @inquiry.ways_around(:ruled_out(a, number, b), :first)
+  if not findings.ways.is_empty() { panic("no choice leaves a relation that's gone") }
+  @inquiry.without_spares(findings.blames).map(found => @objection(found))
+}
+
+// Returns the first working choice that leaves a relation. That's an empty list if nobody has to be
+// wrong, and none if the relation is gone whoever is.
+pub fn Weighed.who_would_be_wrong(self, from: Str, basic: B, to: Str) -> List<Account>?
+    fails UnknownThing | UnknownBasic {
+  (a, b, number) = (@group.number(from), @group.number(to), @group.scheme.number(basic))
+  if not @left[a][b].has(number) { return none }
+
+  findings = @inquiry.ways_around(:ruled_out(a, number, b), :first)
+  way = findings.ways.first() else panic("some choice leaves a relation that's left")
+  way.map(account => @accounts.key_at(account))
+}
+
+fn Weighed.objection(self, found: Blame) -> Objection<B> {
+  why = @group.explanation(found)
+  if found.conclusion is :contradiction { :contradiction(why) } else { :rules_out(why) }
 }
 
 fn Weighed.way_out(self, way: [Size]) -> WayOut<B> {

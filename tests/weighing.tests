@@ -1,6 +1,6 @@
 import relations { Scheme, UnknownBasic }
 import relations/network {
-  Account, Explanation, Fact, UnknownSource, UnknownThing, Verdict, Weighed, weigh,
+  Account, Explanation, Fact, Objection, UnknownSource, UnknownThing, Verdict, Weighed, weigh,
 }
 import relations/points
 import relations/spans
@@ -60,6 +60,13 @@ fn ways<B: Key + Copy + Owned + Shown>(verdict: Verdict<B>) -> List<List<(Accoun
     .map(way => way.set_aside.map(one => (one.account, positions(one.contradiction))))
 }
 
+fn kinds(objections: [Objection<points.Basic>]) -> List<Text> {
+  objections.map(objection => match objection {
+    :rules_out(why) => "rules out {positions(why)}"
+    :contradiction(why) => "contradiction {positions(why)}"
+  })
+}
+
 test "each witness in a contradiction is a way out, however many may be wrong" {
   verdict = weigh(spans.scheme, evening, each(1, 2, 9, Int.max_value()))
   expect ways(verdict) == [
@@ -103,6 +110,10 @@ test "an unknown relation is refused, even in an account that would be set aside
 
   facts: List<Fact<Text>> = [Fact("a", [], "b", "Ann"), Fact("a", ["ohter"], "b", "Ann")]
   expect weigh(scheme, facts, 1) fails UnknownBasic { name: "ohter" }
+
+  weighed = worked(weigh(scheme, facts[..1], 1))
+  expect weighed.why_not("a", "smae", "b") fails UnknownBasic { name: "smae" }
+  expect weighed.who_would_be_wrong("a", "smae", "b") fails UnknownBasic { name: "smae" }
 }
 
 test "if nothing clashes, the only way out sets nobody aside" {
@@ -162,4 +173,40 @@ test "what a trusted witness says holds whoever is wrong" {
   weighed = worked(weigh(spans.scheme, evening, each(1, 9), ["butler"]))
   expect "{weighed.between("dinner", "walk")}" == "before or meets"
   expect weighed.between("dinner", "lunch") fails UnknownThing { name: "lunch" }
+}
+
+test "a relation that's gone has an explanation for whoever is wrong" {
+  weighed = worked(weigh(points.scheme, in_agreement, 1))
+  expect kinds(weighed.why_not("a", :after, "b")) == ["rules out [0]", "rules out [1, 2]"]
+  expect kinds(weighed.why_not("a", :after, "a")) == ["rules out []"]
+  expect weighed.why_not("a", :before, "b") == [] and weighed.why_not("b", :after, "d") == []
+  expect weighed.why_not("lunch", :after, "b") fails UnknownThing { name: "lunch" }
+}
+
+test "a relation may be gone because the choices that would leave it don't work" {
+  weighed = worked(weigh(points.scheme, two_clashes[..2] + [Fact("c", [:before], "d")], 1))
+  expect kinds(weighed.why_not("c", :after, "d")) == ["contradiction [0, 1]", "rules out [2]"]
+}
+
+test "a contradiction isn't the explanation if a part of it rules the relation out" {
+  weighed = worked(weigh(points.scheme, two_against_one, 1))
+  expect kinds(weighed.why_not("a", :before, "b")) == ["rules out [0]", "rules out [2]"]
+}
+
+test "who would have to be wrong is the first working choice that leaves the relation" {
+  one = worked(weigh(spans.scheme, evening, 1))
+  expect one.who_would_be_wrong("crash", :before, "walk") == [:source("colonel")]
+  expect one.who_would_be_wrong("crash", :during, "walk") == [:source("cook")]
+  expect one.who_would_be_wrong("storm", :after, "dinner") is none
+  expect one.who_would_be_wrong("storm", :after, "lunch") fails UnknownThing { name: "lunch" }
+
+  more = worked(weigh(spans.scheme, evening, each(2, 9)))
+  expect more.who_would_be_wrong("storm", :after, "dinner") == [:source("cook"), :source("maid")]
+}
+
+test "that nobody has to be wrong differs from there being no such choice" {
+  weighed = worked(weigh(points.scheme, in_agreement, 1))
+  expect weighed.who_would_be_wrong("b", :after, "d") == [:source("Ann")]
+  expect weighed.who_would_be_wrong("b", :before, "d") is some([])
+  expect weighed.who_would_be_wrong("a", :after, "b") is none
 }
