@@ -1,4 +1,4 @@
-// How facts and explanations read as text.
+// How facts, explanations and verdicts read as text.
 
 part of network
 
@@ -27,14 +27,21 @@ Elimination<B> is Shown {
   }
 }
 
+Explanation<B> is Shown {
+  fn text(self) -> Text { @lines(cited => "fact: {cited}").join("\n") }
+}
+
 // The facts, and then what follows from them, with one on each line. What a fact rules out by
 // itself goes without saying, and would be most of the text.
-Explanation<B> is Shown {
-  fn text(self) -> Text {
-    inferred = @eliminations.filter(step => step.reason is not :fact(_))
-    lines = @facts.map(cited => "fact: {cited}") + inferred.map(step => "step: {step}")
-    lines.join("\n")
-  }
+fn Explanation.lines(self, show: fn(Cited<B>) -> Text) -> List<Text> {
+  inferred = @eliminations.filter(step => step.reason is not :fact(_))
+  @facts.map(show) + inferred.map(step => "step: {step}")
+}
+
+// An account with no source is only known by its position, so weighing shows each fact's.
+fn Explanation.under(self, heading: Str) -> Text {
+  lines = @lines(cited => "fact {cited.position}: {cited}")
+  "{heading}\n{lines.map(line => "  {line}").join("\n")}"
 }
 
 Outcome<B> is Shown {
@@ -42,6 +49,58 @@ Outcome<B> is Shown {
     match self {
       :contradiction(why) => "contradiction\n{why}"
       :no_contradiction_found(_) => "no contradiction found"
+    }
+  }
+}
+
+Account is Shown {
+  fn text(self) -> Text {
+    match self {
+      :source(name) => name
+      :fact(position) => "fact {position}"
+    }
+  }
+}
+
+SetAside<B> is Shown {
+  fn text(self) -> Text {
+    @contradiction.under("putting back {@account} gives a contradiction")
+  }
+}
+
+WayOut<B> is Shown {
+  fn text(self) -> Text {
+    names = @set_aside.map(one => "{one.account}").join(" and ")
+    who = if @set_aside.is_empty() { "nobody" } else { names }
+    heading = "no contradiction found with {who} set aside"
+    ([heading].list() + @set_aside.map(one => "{one}")).join("\n")
+  }
+}
+
+Objection<B> is Shown {
+  fn text(self) -> Text {
+    match self {
+      :rules_out(why) => why.under("ruled out")
+      :contradiction(why) => why.under("contradiction")
+    }
+  }
+}
+
+Weighed<B> is Shown {
+  fn text(self) -> Text {
+    ways = @ways_out()
+    List.filled_by(ways.size, at => "way out {at + 1}: {ways[at]}").join("\n\n")
+  }
+}
+
+Verdict<B> is Shown {
+  fn text(self) -> Text {
+    match self {
+      :no_choice_works(all) => {
+        contradictions = all.map(why => why.under("contradiction")).join("\n")
+        "more accounts are wrong than were allowed, or a trusted one is\n{contradictions}"
+      }
+      :some_choice_works(weighed) => "{weighed}"
     }
   }
 }
