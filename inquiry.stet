@@ -108,7 +108,7 @@ fn Inquiry.gather(
 
     // The later accounts could only narrow the grid further.
     if known.is_contradictory or includes(left, known.cells) { return }
-    if spare > 0 { @gather(edit left, known, account + 1, spare - 1) }
+    if spare > 0 { @gather(edit left, copy known, account + 1, spare - 1) }
     known = known.along_with(@algebra, @facts, @owned_by(account))
   }
 

@@ -8,7 +8,7 @@ import bitset { BitSet }
 import ./blame { Blame, Conclusion }
 import ./choices
 import ./grid { Grid }
-import ./inquiry { Findings, Inquiry }
+import ./inquiry { Inquiry }
 import ./reasons
 import ./relations { Relation, Scheme, UnknownBasic }
 import ./worlds { World }

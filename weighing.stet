@@ -21,7 +21,6 @@ pub type Weighed<B: Key + Copy + Owned + Shown> {
   // The untrusted accounts, in the order of their first facts. The inquiry knows them by number.
   accounts: Set<Account>,
   inquiry: Inquiry,
-  findings: Findings,
   // left[a][b] has the relations from a to b that some working choice leaves.
   left: List<List<BitSet>>,
 }
@@ -63,19 +62,13 @@ pub fn weigh<B: Key + Copy + Owned + Shown>(
     allowance,
   }
 
-  findings = inquiry.ways_around(:contradiction, :all)
+  findings = inquiry.ways_around(:contradiction, :first)
   if findings.ways.is_empty() {
     blames = inquiry.without_spares(findings.blames)
     return :no_choice_works(blames.map(found => group.explanation(found)))
   }
 
-  :some_choice_works(Weighed {
-    group,
-    accounts,
-    inquiry,
-    findings,
-    left: inquiry.left_by_any_choice(),
-  })
+  :some_choice_works(Weighed { group, accounts, inquiry, left: inquiry.left_by_any_choice() })
 }
 
 // Returns the things in the order that the facts first mention them, whoever is wrong.
@@ -83,7 +76,10 @@ pub fn Weighed.things(self) -> List<Text> { @group.things.keys() }
 
 // Returns each choice that works and has no account to spare. Those with the fewest accounts are
 // first. If nothing clashes, the only one sets nobody aside.
-pub fn Weighed.ways_out(self) -> List<WayOut<B>> { @findings.ways.map(way => @way_out(way)) }
+pub fn Weighed.ways_out(self) -> List<WayOut<B>> {
+  findings = @inquiry.ways_around(:contradiction, :all)
+  findings.ways.map(way => @way_out(way, findings.blames))
+}
 
 // Returns the relations from one thing to another that some working choice leaves. That's more than
 // the ways out leave, since an account can be wrong without clashing with any other.
@@ -121,10 +117,10 @@ fn Weighed.objection(self, found: Blame) -> Objection<B> {
   if found.conclusion is :contradiction { :contradiction(why) } else { :rules_out(why) }
 }
 
-fn Weighed.way_out(self, way: [Size]) -> WayOut<B> {
+fn Weighed.way_out(self, way: [Size], blames: [Blame]) -> WayOut<B> {
   standing = @inquiry.standing(way)
   WayOut {
-    set_aside: way.map(account => @set_aside(way, account)),
+    set_aside: way.map(account => @set_aside(way, account, blames)),
     left: Tightened {
       group: @group,
       standing: proof_only(standing),
@@ -133,9 +129,9 @@ fn Weighed.way_out(self, way: [Size]) -> WayOut<B> {
   }
 }
 
-fn Weighed.set_aside(self, way: [Size], account: Size) -> SetAside<B> {
+fn Weighed.set_aside(self, way: [Size], account: Size, blames: [Blame]) -> SetAside<B> {
   others = way.filter(other => other != account)
-  found = @findings.blames.first_where(found => @inquiry.leaves_standing(others, found))
+  found = blames.first_where(found => @inquiry.leaves_standing(others, found))
     else panic("a way out has no account to spare")
 
   SetAside { account: @accounts.key_at(account), contradiction: @group.explanation(found) }
