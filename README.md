@@ -1,6 +1,6 @@
 # relations
 
-A Stet package for facts that come with no measurements, such as "during", "north of" and "inside". What's known about a pair is a set of basic relations, exactly one of which holds. Sets intersect, reverse and chain, and a small group of facts can be tightened together, with the reason for each elimination.
+A Stet package for facts that come with no measurements, such as "during", "north of" and "inside". What's known about a pair is a set of basic relations, exactly one of which holds. Sets intersect, reverse and chain, and a small group of facts can be tightened together, with the reason for each elimination. Accounts that may be wrong can be weighed, to see what holds whoever is.
 
 Add it to a program with `stet add DIR me/relations`, where DIR is this folder. demo/main.stet is a whole program to start from.
 
@@ -57,6 +57,63 @@ An explanation has the `facts` that it needs, each with its position in your lis
 **Finding no contradiction doesn't mean that an arrangement exists,** and a relation that's left may still be impossible. Tightening looks at three things at a time, and some facts only clash four or more at once.
 
 Tightening is for small groups. With spans, 30 things take up to about 5 ms and 100 about 0.2 s. An explanation tightens again for each fact that it cites, so a long one is slow. A contradiction that needs a circle of 30 facts takes 20 ms, one of 100 about a second, and one of 200 up to 20 s. Where every pair has a vague fact, an explanation may cite 100 facts or more, and the worst that we've seen among 100 spans took half a minute. A scheme with many relations is slower: with 169, the worst among 30 things took 9 s.
+
+## Weighing accounts that disagree
+`network.weigh` takes the facts, your **allowance**, which is the most accounts that may be wrong, and any sources that you trust.
+
+```stet
+import me/relations/network { Fact }
+import me/relations/spans
+
+fn main() {
+  facts: List<Fact<spans.Basic>> = [
+    Fact("crash", [:during], "dinner", "the cook"),
+    Fact("storm", [:overlaps, :contains], "dinner", "the maid"),
+    Fact("dinner", [:before, :meets], "walk", "the butler"),
+    Fact("crash", [:during], "walk", "the colonel"),
+  ]
+
+  verdict = network.weigh(spans.scheme, facts, allowance: 1, trusted: ["the butler"])
+  Console.print("{verdict}")  // The ways out are the cook and the colonel.
+  :some_choice_works(weighed) = verdict else return
+
+  Console.print("{weighed.between("crash", "walk")}")  // before or during
+  if weighed.who_would_be_wrong("crash", :before, "walk") is some(accounts) {
+    Console.print("{accounts}")  // [the colonel]
+  }
+
+  // The maid rules this out. If she's the one who's wrong, the others still clash.
+  for objection in weighed.why_not("storm", :after, "dinner") { Console.print("{objection}") }
+}
+```
+
+Facts whose sources match exactly are one **account**, which stands or is set aside as a whole. A fact with no source is an account by itself, known by its position. A **choice** sets aside untrusted accounts, from none up to the allowance, and it **works** if tightening the facts that stand finds no contradiction. Choices are ordered by fewest accounts, and then by where their accounts' first facts are.
+
+| Call | What it gives |
+|-|-|
+| `network.weigh(scheme, facts, allowance, trusted)` | `:some_choice_works(weighed)`, or `:no_choice_works(contradictions)` if more accounts are wrong than you allowed, or a trusted one is |
+| `weighed.ways_out()` | Each choice that works and has no account to spare, in order |
+| `way.set_aside` | Each `account` of a way out, with a `contradiction` from putting just that one back |
+| `way.left` | All that tightening answers, about the facts that stand |
+| `weighed.between(a, b)` | Each relation that some working choice leaves. A witness can be wrong without clashing with anyone, so that's often more than the ways out leave |
+| `weighed.why_not(a, basic, b)` | Explanations of a relation that's gone, each of which is `:rules_out(why)` or `:contradiction(why)`. One that's left has none |
+| `weighed.who_would_be_wrong(a, basic, b)` | The first working choice that leaves a relation. That's an empty list for nobody, and none if the relation is gone |
+
+In a list of contradictions or explanations, every choice leaves all the facts of at least one standing, and there's none to spare. Facts keep their positions in your whole list, and you can ask about all of `weighed.things()`, whoever is set aside. Trusting a source that no fact has, or the empty one, fails with `UnknownSource`.
+
+**A choice that works doesn't show that the other accounts are true,** or that an arrangement exists.
+
+**The cost grows with the number of choices.** With n untrusted accounts and an allowance of k, `weigh` tightens up to about once for each way to pick k of the n. That's 220 times for 3 of 12, and 19,600 for 3 of 50. After that, `between` only looks its answer up. These times are for 150 facts about 30 spans:
+
+| Accounts | Allowance | `weigh` |
+|-|-|-|
+| 12 | 3 | 0.2 s, or about 1 s if the contradictions are long |
+| 30 | 3 | 2 s |
+| 50 | 3 | 12 s |
+| 30 | 5 | 50 s |
+| 150, as when no fact has a source | 2 | 8 s |
+
+The other calls, and printing, search afresh each time. They skip a choice that an earlier explanation settles, but at worst work one out for every choice. With 12 accounts and an allowance of 3, they take from a few milliseconds to about a second. An allowance that covers every account is quick to weigh if little clashes, but each separate clash multiplies the ways out.
 
 ## A scheme of your own
 Name its relations with a variant, with texts or with numbers. There's no limit on how many.

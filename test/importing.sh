@@ -54,6 +54,15 @@ fn use_everything<B: Key + Copy + Owned + Shown, Thing>(
       if left.why_not("a", scheme.identity(), "b") is some(why) { Console.print("{why}") }
     }
   }
+
+  facts = [Fact("a", [basic], "b", "Ann"), Fact("a", [scheme.identity()], "b")]
+  verdict = network.weigh(scheme, facts, 1, ["Ann"])
+  Console.print("{verdict}")
+  :some_choice_works(weighed) = verdict else panic("the second fact can be set aside")
+  Console.print("{weighed.things()} {weighed.between("a", "b")}")
+  Console.print("{weighed.ways_out().map(way => way.left.between("a", "b"))}")
+  Console.print("{weighed.why_not("a", scheme.identity(), "b")}")
+  Console.print("{weighed.who_would_be_wrong("a", basic, "b") else []}")
 }
 
 type Age = younger | twin | older
