@@ -30,25 +30,31 @@ pub spec fn is_shown(algebra: Algebra, steps: [Step], conclusion: Conclusion) ->
   }
 }
 
+// The steps follow from these facts alone and reach the conclusion, so it holds wherever they do.
+pub spec fn Blame.is_sound(self, algebra: Algebra, thing_count: Int, facts: [Fact]) -> Bool {
+  opaque
+  reasons.all_follow(algebra, thing_count, facts, @steps)
+    and is_shown(algebra, @steps, @conclusion)
+    and (every position: Size {
+      if reasons.cite(@steps, position) { @positions.has(position) }
+    })
+    and every world: World {
+      if world.fits(algebra, thing_count) and grid.are_true(facts, @positions, world) {
+        holds(@conclusion, world)
+      }
+    }
+}
+
 // Returns facts that are enough for a conclusion that the grid has reached, none of which could be
 // left out. If the grid is contradictory, they may be a contradiction instead.
 internal fn find(algebra: Algebra, facts: [Fact], whole: Grid, conclusion: Conclusion) -> Blame {
   proved require laws.is_lawful(algebra), whole.is_explained(algebra)
   proved require if conclusion is :contradiction { whole.is_contradictory }
 
-  claim reasons.all_follow(algebra, whole.cells.size, facts, result.steps)
-  claim is_shown(algebra, result.steps, result.conclusion)
+  claim result.is_sound(algebra, whole.cells.size, facts)
+  claim every position in result.positions { reasons.cite(whole.steps, position) }
   claim result.conclusion == conclusion
     or (whole.is_contradictory and result.conclusion is :contradiction)
-  claim every position: Size {
-    if reasons.cite(result.steps, position) { result.positions.has(position) }
-  }
-
-  claim every world: World {
-    if world.fits(algebra, whole.cells.size) and grid.are_true(facts, result.positions, world) {
-      holds(result.conclusion, world)
-    }
-  }
 
   thing_count = whole.cells.size
 
@@ -78,6 +84,8 @@ fn needed_among(
 ) -> List<Size> {
   proved require laws.is_lawful(algebra), known.is_ready_for(algebra, facts)
   decreases suspects.size
+
+  claim every position in result { suspects.has(position) }
 
   if has_reached(known, conclusion) { return [] }
   if suspects.size <= 1 { return suspects }

@@ -12,38 +12,199 @@ pub type Choice = List<Size>
 // Some accounts that can't all stand. If it has none, no choice gets past it.
 pub type Obstacle = List<Size>
 
+// Each choice comes after its size, so that those with the fewest accounts are first.
+type Queue = SortedMap<(Size, Choice), ()>
+
 pub type Search {
   pub readonly allowance: Allowance,
   pub readonly obstacles: List<Obstacle>,
   pub readonly accepted: List<Choice>,
-  // Each choice comes after its size, so that those with the fewest accounts are first.
-  waiting: SortedMap<(Size, Choice), ()>,
+  waiting: Queue,
+}
+  claim is_in_order(@waiting, @allowance)
+
+  // No choice is lost.
+  claim every choice: Choice {
+    choice.size > @allowance or @has_settled(choice) or has_part_of(@waiting, choice)
+  }
+
+spec fn is_in_order(waiting: Queue, allowance: Int) -> Bool {
+  waiting.is_valid() and every key: (Size, Choice) {
+    if waiting.has(key) {
+      key.0 == key.1.size <= allowance and key.1.all_distinct(one => one)
+    }
+  }
+}
+
+spec fn has_part_of(waiting: Queue, choice: [Size]) -> Bool {
+  any key: (Size, Choice) { waiting.has(key) and contains(choice, key.1) }
+}
+
+// The choice is blocked, or would be no better than one that was accepted.
+pub spec fn Search.has_settled(self, choice: [Size]) -> Bool {
+  blocks(@obstacles, choice) or any way in @accepted { contains(choice, way) }
+}
+
+pub spec fn contains(choice: [Size], part: [Size]) -> Bool {
+  every account in part { choice.has(account) }
+}
+
+// The choice leaves all the accounts of some obstacle standing.
+pub spec fn blocks(obstacles: [Obstacle], choice: [Size]) -> Bool {
+  any obstacle in obstacles {
+    every account in obstacle { not choice.has(account) }
+  }
+}
+
+pub spec fn block_all(obstacles: [Obstacle], allowance: Int) -> Bool {
+  every choice: Choice {
+    if choice.size <= allowance { blocks(obstacles, choice) }
+  }
 }
 
 pub fn Search.new(allowance: Allowance, take obstacles: List<Obstacle>) -> Search {
-  var waiting = SortedMap<(Size, Choice), ()>.new()
-  _ = waiting.put((0, []), ())
+  var waiting = Queue.new()
+  add(edit waiting, [])
   Search { allowance, obstacles, accepted: [], waiting }
 }
 
 // Returns the first choice that gets past every obstacle, and doesn't contain one that was
 // accepted. It stays the first until it's accepted or blocked.
 pub fn Search.next(edit self) -> Choice? {
-  loop {
-    choice = copy (try @waiting.first()).key.1
-    if not @accepted.any(way => way.all(account => choice.has(account))) {
-      in_the_way = @obstacles.filter(obstacle => is_blocked(choice, obstacle))
-      smallest = in_the_way.min_by(obstacle => obstacle.size) else return choice
+  claim @allowance == old @allowance and @obstacles == old @obstacles and @accepted == old @accepted
+  claim if result is some(first) {
+    first.size <= @allowance and first.all_distinct(one => one) and not @has_settled(first)
+  }
 
-      // A larger choice can only get past the obstacle by setting one of its accounts aside.
-      if choice.size < @allowance {
-        for account in smallest {
-          _ = @waiting.put((choice.size + 1, (choice + [account]).sorted()), ())
-        }
+  // Every choice with fewer accounts is settled, and all are if there's none to return.
+  claim every choice: Choice {
+    if choice.size <= @allowance and not @has_settled(choice) {
+      result is some(first) and first.size <= choice.size
+    }
+  }
+
+  loop {
+    invariant @allowance == old @allowance
+      and @obstacles == old @obstacles
+      and @accepted == old @accepted
+
+    first = copy (try @waiting.first()).key.1
+    prove @waiting.has((first.size, first))
+    if @accepted.any(way => way.all(account => first.has(account))) {
+      prove every choice: Choice {
+        if contains(choice, first) { @has_settled(choice) }
+      }
+
+      drop(edit @waiting, first)
+      continue
+    }
+
+    in_the_way = @obstacles.filter(obstacle => obstacle.all(account => not first.has(account)))
+    smallest = in_the_way.min_by(obstacle => obstacle.size) else {
+      prove every choice: Choice {
+        if has_part_of(@waiting, choice) { first.size <= choice.size }
+      } by {
+        first_is_smallest(@waiting, @allowance, choice)
+      }
+
+      return first
+    }
+
+    prove @obstacles.has(smallest)
+    extend(edit @waiting, first, smallest, @allowance)
+  }
+}
+
+// Replaces a choice that's blocked. A larger one can only get past the obstacle by setting one of
+// its accounts aside.
+fn extend(edit waiting: Queue, blocked: [Size], obstacle: [Size], allowance: Allowance) {
+  proved require is_in_order(waiting, allowance), blocked.all_distinct(one => one)
+  proved require every account in obstacle { not blocked.has(account) }
+
+  claim is_in_order(waiting, allowance)
+  claim every choice: Choice {
+    if choice.size <= allowance
+        and has_part_of(old waiting, choice)
+        and (any account in obstacle { choice.has(account) }) {
+      has_part_of(waiting, choice)
+    }
+  }
+
+  drop(edit waiting, blocked)
+  prove every account in obstacle {
+    every choice: Choice {
+      if contains(choice, blocked) and choice.has(account) { blocked.size < choice.size }
+    }
+  } by {
+    pigeonhole(blocked + [account], one => one, choice)
+  }
+
+  if blocked.size >= allowance { return }
+  for at, account in obstacle {
+    invariant is_in_order(waiting, allowance)
+    invariant every choice: Choice {
+      if has_part_of(old waiting, choice) and not contains(choice, blocked) {
+        has_part_of(waiting, choice)
       }
     }
 
-    _ = @waiting.remove((choice.size, choice))
+    invariant every choice: Choice {
+      every done in obstacle[..at] {
+        if contains(choice, blocked) and choice.has(done) { has_part_of(waiting, choice) }
+      }
+    }
+
+    larger = (blocked + [account]).sorted()
+    prove larger.all_distinct(one => one)
+    prove every choice: Choice {
+      if contains(choice, blocked) and choice.has(account) { contains(choice, larger) }
+    }
+
+    add(edit waiting, larger)
+  }
+}
+
+fn add(edit waiting: Queue, added: [Size]) {
+  proved require waiting.is_valid()
+
+  claim waiting.is_valid()
+  claim every key: (Size, Choice) {
+    waiting.has(key) == ((old waiting).has(key) or (key.0 == added.size and key.1 == added))
+  }
+
+  claim every choice: Choice {
+    if has_part_of(old waiting, choice) or contains(choice, added) { has_part_of(waiting, choice) }
+  }
+
+  _ = waiting.put((added.size, added), ())
+}
+
+fn drop(edit waiting: Queue, dropped: [Size]) {
+  proved require waiting.is_valid()
+
+  claim waiting.is_valid()
+  claim every key: (Size, Choice) {
+    if waiting.has(key) { (old waiting).has(key) }
+  }
+
+  claim every choice: Choice {
+    if has_part_of(old waiting, choice) and not contains(choice, dropped) {
+      has_part_of(waiting, choice)
+    }
+  }
+
+  _ = waiting.remove((dropped.size, copy dropped))
+}
+
+proof fn first_is_smallest(waiting: Queue, allowance: Int, choice: Choice) {
+  require is_in_order(waiting, allowance), has_part_of(waiting, choice)
+
+  claim waiting.first() is some(first) and first.key.0 <= choice.size
+
+  prove every key: (Size, Choice) {
+    if waiting.has(key) and contains(choice, key.1) { key.0 <= choice.size }
+  } by {
+    pigeonhole(key.1, one => one, choice)
   }
 }
 
@@ -51,14 +212,14 @@ pub fn Search.accept(edit self, take choice: Choice) { @accepted.push(choice) }
 
 pub fn Search.block(edit self, take obstacle: Obstacle) { @obstacles.push(obstacle) }
 
-// Whether the choice leaves all of the obstacle's accounts standing.
-pub fn is_blocked(choice: [Size], obstacle: [Size]) -> Bool {
-  obstacle.all(account => not choice.has(account))
-}
-
 // Given obstacles that block every choice between them, returns the positions of some that still
 // do, and have none to spare.
 pub fn needed_among(obstacles: [Obstacle], allowance: Allowance) -> List<Size> {
+  claim every position in result { position < obstacles.size }
+  claim if block_all(obstacles, allowance) {
+    block_all(result.map(position => obstacles[position]), allowance)
+  }
+
   var needed = List.filled_by(obstacles.size, position => Size(position))
   for doubted in 0..obstacles.size {
     others = needed.filter(position => position != doubted)

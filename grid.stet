@@ -1,7 +1,7 @@
 // Tightens facts about numbered things, by chaining through every third thing until nothing more
 // can be ruled out. This is known as path consistency.
 
-part settling
+part settling, closure
 
 import bitset { BitSet }
 import ./algebra { Algebra, is_square }

@@ -136,7 +136,8 @@ pub fn tighten<B: Key + Copy + Owned + Shown>(scheme: Scheme<B>, facts: [Fact<B>
   all = List.filled_by(facts.size, position => Size(position))
   tightened = grid.tighten(scheme.algebra, group.things.size, group.numbered, all)
   if tightened.is_contradictory {
-    return :contradiction(group.explain(tightened, :contradiction))
+    found = blame.find(scheme.algebra, group.numbered, tightened, :contradiction)
+    return :contradiction(group.explanation(found))
   }
 
   prove every real: Arrangement<B> {
@@ -213,7 +214,8 @@ pub fn Tightened.why_not(self, from: Str, basic: B, to: Str) -> Explanation<B>?
 
   (a, b) = (@group.number(from), @group.number(to))
   conclusion = Conclusion.ruled_out(a, @group.scheme.number(basic), b)
-  if blame.has_reached(@grid, conclusion) { @group.explain(@grid, conclusion) } else { none }
+  if not blame.has_reached(@grid, conclusion) { return none }
+  @group.explanation(blame.find(@group.scheme.algebra, @group.numbered, @grid, conclusion))
 }
 
 // Returns all that was ruled out between two different things, in the order that it was found.
@@ -266,15 +268,18 @@ fn Group.number(self, name: Str) -> Size fails UnknownThing {
 
 fn Group.cited(self, position: Size) -> Cited<B> { Cited { position, fact: @facts[position] } }
 
-fn Group.explain(self, tightened: Grid, conclusion: Conclusion) -> Explanation<B> {
-  require tightened.cells.size == @things.size
-  proved require tightened.is_explained(@scheme.algebra)
-  proved require if conclusion is :contradiction { tightened.is_contradictory }
+// Gives names to the facts and the steps that were found.
+fn Group.explanation(self, found: Blame) -> Explanation<B> {
+  proved require found.is_sound(@scheme.algebra, @things.size, @numbered)
 
-  claim every cited in result.facts { cited.is_among(@facts) }
+  claim result.facts.size == found.positions.size
+  claim every at, cited in result.facts {
+    cited.position == found.positions[at] and cited.is_among(@facts)
+  }
+
   claim result.is_valid(@scheme, @facts)
-  claim if conclusion is :contradiction { result.ends_in_nothing(@scheme) }
-  claim if conclusion is :ruled_out(from, basic, to)
+  claim if found.conclusion is :contradiction { result.ends_in_nothing(@scheme) }
+  claim if found.conclusion is :ruled_out(from, basic, to)
       and from < @things.size
       and to < @things.size
       and basic < @scheme.basics.size {
@@ -289,14 +294,22 @@ fn Group.explain(self, tightened: Grid, conclusion: Conclusion) -> Explanation<B
 
   claim every real: Arrangement<B> {
     if @is_about(real) and (every cited in result.facts { real.satisfies(cited.fact) }) {
-      blame.holds(conclusion, @world(real))
+      blame.holds(found.conclusion, @world(real))
     }
   }
 
-  @explanation(blame.find(@scheme.algebra, @numbered, tightened, conclusion))
-}
+  prove every real: Arrangement<B> {
+    if @is_about(real)
+        and (every position in found.positions {
+          position < @facts.size and real.satisfies(@facts[position])
+        }) {
+      blame.holds(found.conclusion, @world(real))
+    }
+  } by {
+    world_fits(self, real)
+    facts_are_true(self, real, found.positions)
+  }
 
-fn Group.explanation(self, found: Blame) -> Explanation<B> {
   eliminations = @eliminations(found.steps)
   prove every a in @things {
     every b in @things { @leave_the_same(found.steps, eliminations, a, b) }

@@ -53,14 +53,14 @@ pub fn weigh<B: Key + Copy + Owned + Shown>(
   group = Group.new(scheme, facts)
   owners = List.filled_by(facts.size, position => account_of(facts, position))
   accounts = untrusted(owners, trusted)
-  inquiry = Inquiry {
-    algebra: scheme.algebra,
-    thing_count: group.things.size,
-    facts: group.numbered,
-    owners: owners.map(account => accounts.position(account)),
-    account_count: accounts.size,
+  inquiry = Inquiry(
+    scheme.algebra,
+    group.things.size,
+    group.numbered,
+    owners.map(account => accounts.position(account)),
+    accounts.size,
     allowance,
-  }
+  )
 
   findings = inquiry.ways_around(:contradiction, :first)
   if findings.ways.is_empty() {
@@ -118,13 +118,12 @@ fn Weighed.objection(self, found: Blame) -> Objection<B> {
 }
 
 fn Weighed.way_out(self, way: [Size], blames: [Blame]) -> WayOut<B> {
-  standing = @inquiry.standing(way)
   WayOut {
     set_aside: way.map(account => @set_aside(way, account, blames)),
     left: Tightened {
       group: @group,
-      standing: proof_only(standing),
-      grid: @inquiry.tighten(standing),
+      standing: proof_only(@inquiry.standing(way)),
+      grid: @inquiry.tighten_without(way),
     },
   }
 }

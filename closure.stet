@@ -1,0 +1,95 @@
+// Why fewer facts never rule out more: steps from some facts take nothing from a finished grid that
+// obeys those facts. Nothing here is built.
+
+part of grid
+
+// Tightening these facts has finished, and found no contradiction.
+pub spec fn Grid.is_closed(self, algebra: Algebra, thing_count: Int, facts: [Fact]) -> Bool {
+  @cells.size == thing_count
+    and identical(@facts, facts)
+    and not @is_contradictory
+    and @is_explained(algebra)
+    and @is_finished(algebra)
+}
+
+// The steps remove nothing that the grid has left.
+pub spec fn Grid.survives(self, algebra: Algebra, steps: [Step]) -> Bool {
+  every a in 0..@cells.size {
+    every b in 0..@cells.size {
+      every basic in 0..algebra.size {
+        if @cells[a][b].has(basic) { reasons.is_left(algebra, steps, a, basic, b) }
+      }
+    }
+  }
+}
+
+// Going there and back allows the identity, so even a route that ends where it began is tight.
+proof fn closed_is_tight(algebra: Algebra, closed: Grid, a: Int, b: Int, c: Int) {
+  spec cells = closed.cells
+
+  require laws.is_lawful(algebra), closed.is_closed(algebra, cells.size, closed.facts)
+  require 0 <= a < cells.size, 0 <= b < cells.size, 0 <= c < cells.size, a != b, b != c
+
+  claim is_tight(algebra, cells[a][b], cells[b][c], cells[a][c])
+
+  if a != c { return }
+  cells_mirror(algebra, closed, a, b)
+  prove any basic in 0..algebra.size { cells[a][b].has(basic) }
+  prove every basic in 0..algebra.size {
+    if cells[a][b].has(basic) { algebra.leads_to(cells[a][b], cells[b][a], algebra.identity) }
+  } by {
+    prove algebra.allows(algebra.identity, basic, basic)
+    prove algebra.allows(basic, algebra.reverses[basic], algebra.identity)
+  }
+}
+
+proof fn survives_step(algebra: Algebra, closed: Grid, before: [Step], step: Step) {
+  spec cells = closed.cells
+
+  require laws.is_lawful(algebra), closed.is_closed(algebra, cells.size, closed.facts)
+  require closed.survives(algebra, before)
+  require reasons.follows(algebra, cells.size, closed.facts, before, step)
+  require if step.reason is :fact(position) { closed.obeys(algebra, position) }
+
+  claim closed.survives(algebra, before + [step])
+
+  prove step.from < cells.size and step.to < cells.size
+  if step.reason is :chain(route) {
+    closed_is_tight(algebra, closed, step.from, route.via, step.to)
+    prove every basic in 0..algebra.size {
+      if cells[step.from][route.via].has(basic) { route.first.has(basic) }
+    }
+
+    prove every basic in 0..algebra.size {
+      if cells[route.via][step.to].has(basic) { route.second.has(basic) }
+    }
+
+    prove every basic in 0..algebra.size {
+      if cells[step.from][step.to].has(basic) { algebra.leads_to(route.first, route.second, basic) }
+    }
+  }
+
+  prove every basic in 0..algebra.size {
+    if cells[step.from][step.to].has(basic) { not step.removed.has(basic) }
+  }
+
+  if step.from != step.to { cells_mirror(algebra, closed, step.to, step.from) }
+  reasons.left_after(algebra, before, step)
+}
+
+pub proof fn survives_steps(algebra: Algebra, closed: Grid, steps: [Step]) {
+  require laws.is_lawful(algebra), closed.is_closed(algebra, closed.cells.size, closed.facts)
+  require reasons.all_follow(algebra, closed.cells.size, closed.facts, steps)
+  require every step in steps {
+    if step.reason is :fact(position) { closed.obeys(algebra, position) }
+  }
+
+  claim closed.survives(algebra, steps) and not reasons.end_in_nothing(algebra, steps)
+
+  last = steps.last() else return
+  before = steps[..steps.size - 1]
+  survives_steps(algebra, closed, before)
+  survives_step(algebra, closed, before, last)
+  prove identical(before + [last], steps)
+  prove any basic in 0..algebra.size { closed.cells[last.from][last.to].has(basic) }
+}
