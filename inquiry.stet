@@ -3,6 +3,8 @@
 // Fewer facts never rule out more. So once some facts are found to lead to a conclusion, no choice
 // that leaves them standing has to be tried.
 
+part findings
+
 import bitset { BitSet }
 import ./algebra { Algebra, is_square }
 import ./blame { Blame, Conclusion }
@@ -41,20 +43,21 @@ internal fn Inquiry.new(
   Inquiry { algebra, thing_count, facts, owners, account_count, allowance }
 }
 
-pub fn Inquiry.stands(self, choice: [Size], position: Size) -> Bool {
-  owner = @owners.get(position) else return false
-  not (owner is some(account) and choice.has(account))
-}
-
-pub fn Inquiry.leaves_standing(self, choice: [Size], found: Blame) -> Bool {
-  found.positions.all(position => @stands(choice, position))
-}
-
 // Returns the positions of the facts that stand.
 pub fn Inquiry.standing(self, choice: [Size]) -> List<Size> {
   claim every position: Size { result.has(position) == @stands(choice, position) }
 
-  @positions().filter(position => @stands(choice, position))
+  @positions().filter(position => not @is_set_aside(choice, position))
+}
+
+pub fn Inquiry.leaves_standing(self, choice: [Size], found: Blame) -> Bool {
+  claim result == every position in found.positions { @stands(choice, position) }
+
+  not found.positions.any(position => @is_set_aside(choice, position))
+}
+
+fn Inquiry.is_set_aside(self, choice: [Size], position: Size) -> Bool {
+  @owners[position] is some(account) and choice.has(account)
 }
 
 // Returns the positions of one account's facts, or with none, those of the trusted facts.
@@ -92,38 +95,6 @@ fn Inquiry.tighten(self, chosen: [Size]) -> Grid {
   grid.tighten(@algebra, @thing_count, @facts, chosen)
 }
 
-// Every choice leaves all the facts of one of these standing.
-pub spec fn Inquiry.is_covered_by(self, blames: [Blame]) -> Bool {
-  every choice: Choice { choice.size > @allowance or @is_blocked(choice, blames) }
-}
-
-pub spec fn Inquiry.is_blocked(self, choice: [Size], blames: [Blame]) -> Bool {
-  any found in blames {
-    every position in found.positions { @stands(choice, position) }
-  }
-}
-
-pub spec fn Inquiry.all_show(self, blames: [Blame], conclusion: Conclusion) -> Bool {
-  every found in blames {
-    found.is_sound(@algebra, @thing_count, @facts)
-      and (found.conclusion == conclusion or found.conclusion is :contradiction)
-  }
-}
-
-// Tightening the facts that stand has finished in this grid, and found no contradiction.
-pub spec fn Inquiry.works(self, choice: [Size], tightened: Grid) -> Bool {
-  tightened.is_closed(@algebra, @thing_count, @facts) and every position in 0..@facts.size {
-    if @stands(choice, position) { tightened.obeys(@algebra, position) }
-  }
-}
-
-// The choice is within the allowance, and putting back any one account leaves a blame standing.
-pub spec fn Inquiry.is_needed(self, way: Choice, blames: [Blame]) -> Bool {
-  way.size <= @allowance
-    and way.all_distinct(account => account)
-    and every account in way { @is_blocked(way.filter(other => other != account), blames) }
-}
-
 // Finds the choices that work without reaching the conclusion, and have no account to spare.
 pub fn Inquiry.ways_around(self, conclusion: Conclusion, wanted: Wanted) -> Findings {
   claim @all_show(result.blames, conclusion)
@@ -132,14 +103,7 @@ pub fn Inquiry.ways_around(self, conclusion: Conclusion, wanted: Wanted) -> Find
     any tightened: Grid { @works(way, tightened) }
   }
 
-  // Each choice that's left out is blocked, or contains one that's listed.
-  claim if wanted is :all or result.ways.is_empty() {
-    every choice: Choice {
-      choice.size > @allowance
-        or @is_blocked(choice, result.blames)
-        or any way in result.ways { choices.contains(choice, way) }
-    }
-  }
+  claim if wanted is :all or result.ways.is_empty() { @is_settled_by(result) }
 
   // No choice can help if the trusted facts are enough.
   trusted = @tighten(@owned_by(none))
@@ -212,64 +176,10 @@ fn Inquiry.obstacle(self, found: Blame) -> Obstacle {
   accounts
 }
 
-// The obstacle has the untrusted accounts of just the blame's facts.
-spec fn Inquiry.is_obstacle_of(self, found: Blame, obstacle: [Size]) -> Bool {
-  (every position in found.positions {
-    position < @owners.size and (if @owners[position] is some(account) { obstacle.has(account) })
-  })
-    and every account in obstacle {
-      any position in found.positions { position < @owners.size and @owners[position] == account }
-    }
-}
-
-spec fn Inquiry.match_up(self, blames: [Blame], obstacles: [Obstacle]) -> Bool {
-  blames.size == obstacles.size
-    and every at, found in blames { @is_obstacle_of(found, obstacles[at]) }
-}
-
-proof fn blocks_the_same(inquiry: Inquiry, blames: [Blame], obstacles: [Obstacle]) {
-  require inquiry.match_up(blames, obstacles)
-
-  claim every choice: Choice {
-    choices.blocks(obstacles, choice) == inquiry.is_blocked(choice, blames)
-  }
-}
-
-// A choice that leaves a contradiction standing doesn't work.
-pub proof fn blocked_fails(inquiry: Inquiry, blames: [Blame], choice: Choice, tightened: Grid) {
-  require inquiry.all_show(blames, :contradiction), inquiry.works(choice, tightened)
-
-  claim not inquiry.is_blocked(choice, blames)
-
-  prove every found in blames {
-    if every position in found.positions { inquiry.stands(choice, position) } { false }
-  } by {
-    grid.survives_steps(inquiry.algebra, tightened, found.steps)
-  }
-}
-
-// The table is right about the world, and so is each fact that the choice leaves standing.
-pub spec fn Inquiry.is_true_of(self, world: World, choice: [Size]) -> Bool {
-  world.fits(@algebra, @thing_count) and every position, fact in @facts {
-    if @stands(choice, position) { fact.relation.has(world.at(fact.from, fact.to)) }
-  }
-}
-
-// Nothing that's true of this world is missing.
-pub spec fn keep(left: [List<BitSet>], world: World) -> Bool {
-  every a, row in left {
-    every b, cell in row { cell.has(world.at(a, b)) }
-  }
-}
-
 // Returns the relations from each thing to each that some working choice leaves.
 pub fn Inquiry.left_by_any_choice(self) -> List<List<BitSet>> {
   claim is_square(result, @thing_count)
-  claim every world: World {
-    every choice: Choice {
-      if choice.size <= @allowance and @is_true_of(world, choice) { keep(result, world) }
-    }
-  }
+  claim @is_kept_by(result)
 
   var left = List.filled(@thing_count, List.filled(@thing_count, BitSet.new()))
   trusted = @tighten(@owned_by(none))
@@ -332,53 +242,6 @@ fn Inquiry.gather(
   }
 
   if not known.is_contradictory { include(edit left, known.cells) }
-}
-
-// The grid keeps the world, and no more than `spare` accounts from `first` on are wrong about it.
-spec fn Inquiry.is_reachable(self, world: World, known: Grid, first: Int, spare: Int) -> Bool {
-  known.keeps(world) and @has_few_wrong(world, first, spare)
-}
-
-spec fn Inquiry.has_few_wrong(self, world: World, first: Int, spare: Int) -> Bool {
-  any choice: Choice {
-    @is_true_of(world, choice) and count_from(choice, first) <= spare
-  }
-}
-
-spec fn count_from(choice: [Size], first: Int) -> Int {
-  claim 0 <= result <= choice.size
-
-  choice.count(account => account >= first)
-}
-
-proof fn one_fewer(choice: [Size], account: Size) {
-  claim count_from(choice, account + 1) + (if choice.has(account) { 1 } else { 0 })
-    <= count_from(choice, account)
-}
-
-proof fn stands_or_not(
-  inquiry: Inquiry,
-  world: World,
-  known: Grid,
-  account: Size,
-  spare: Int,
-  positions: [Size],
-) {
-  require inquiry.has_few_wrong(world, account, spare)
-  require every position in positions {
-    position < inquiry.owners.size and inquiry.owners[position] == account
-  }
-
-  claim (spare > 0 and inquiry.has_few_wrong(world, account + 1, spare - 1))
-    or (grid.are_true(inquiry.facts, positions, world)
-      and inquiry.has_few_wrong(world, account + 1, spare))
-
-  prove every choice: Choice {
-    count_from(choice, account + 1) + (if choice.has(account) { 1 } else { 0 })
-      <= count_from(choice, account)
-  } by {
-    one_fewer(choice, account)
-  }
 }
 
 fn includes(left: [List<BitSet>], cells: [List<BitSet>]) -> Bool {

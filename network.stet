@@ -2,13 +2,14 @@
 
 pub module
 
-part weighing, arrangements, eliminations, wording
+part weighing, accounts, arrangements, eliminations, wording
 
 import bitset { BitSet }
+import ./algebra { is_square }
 import ./blame { Blame, Conclusion }
-import ./choices
+import ./choices { Choice }
 import ./grid { Grid }
-import ./inquiry { Inquiry }
+import ./inquiry { Findings, Inquiry }
 import ./reasons
 import ./relations { Relation, Scheme, UnknownBasic }
 import ./worlds { World }
@@ -66,6 +67,9 @@ pub type Tightened<B: Key + Copy + Owned + Shown> {
   claim @grid.is_explained(@group.scheme.algebra) and identical(@grid.facts, @group.numbered)
   claim @grid.is_finished(@group.scheme.algebra)
   claim every position in @standing { @grid.obeys(@group.scheme.algebra, position) }
+  claim every position: Size {
+    if reasons.cite(@grid.steps, position) { @standing.has(position) }
+  }
 
 // None of the facts names this thing.
 pub data UnknownThing { name: Text }

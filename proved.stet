@@ -2,7 +2,7 @@
 // that makes the real calls, and returns whether the law held.
 
 import ./compass { Place }
-import ./network { Arrangement, Fact }
+import ./network { Account, Allowance, Arrangement, Fact }
 import ./points
 import ./proofs/shapes
 import ./proofs/tables
@@ -255,6 +255,40 @@ pub fn regions_are_tightened(question: Question<regions.Basic>) -> ProofOnly<Boo
   claim if succeeds { result }
 
   question.is_answered_rightly()
+}
+
+// A relation is either left, and then some choice is named for it, or gone, and then explained.
+fn Question.is_weighed_rightly(self, allowance: Allowance, trusted: [Text]) -> Bool {
+  claim if succeeds { result }
+
+  :some_choice_works(weighed) = network.weigh(@scheme, @facts, allowance, trusted) else return true
+  is_possible = weighed.between(@a, @c).has(@basic)
+  objections = weighed.why_not(@a, @basic, @c)
+  prove weighed.is_choice([])
+  (weighed.who_would_be_wrong(@a, @basic, @c) is not none) == is_possible
+    and objections.is_empty() == is_possible
+    and weighed.ways_out().all(way => way.set_aside.size <= allowance)
+}
+
+// This has all the claims about weighing proved for the same types of name.
+pub fn accounts_are_weighed(
+  texts: Question<Text>,
+  numbers: Question<Int>,
+  moments: Question<points.Basic>,
+  times: Question<spans.Basic>,
+  places: Question<compass.Basic>,
+  zones: Question<regions.Basic>,
+  allowance: Allowance,
+  trusted: [Text],
+) -> Bool {
+  claim if succeeds { result }
+
+  texts.is_weighed_rightly(allowance, trusted)
+    and numbers.is_weighed_rightly(allowance, trusted)
+    and moments.is_weighed_rightly(allowance, trusted)
+    and times.is_weighed_rightly(allowance, trusted)
+    and places.is_weighed_rightly(allowance, trusted)
+    and zones.is_weighed_rightly(allowance, trusted)
 }
 
 // Chaining and reversing give what the user's table says, and so does the table that's shown.

@@ -17,13 +17,11 @@ pub type Verdict<B: Key + Copy + Owned + Shown> =
 
 // Accounts that have been weighed. A choice that works may still leave impossible facts standing.
 pub type Weighed<B: Key + Copy + Owned + Shown> {
-  group: Group<B>,
-  // The untrusted accounts, in the order of their first facts. The inquiry knows them by number.
-  accounts: Set<Account>,
-  inquiry: Inquiry,
+  testimony: Testimony<B>,
   // left[a][b] has the relations from a to b that some working choice leaves.
   left: List<List<BitSet>>,
 }
+  claim is_square(@left, @testimony.group.things.size)
 
 // A choice that works and has no account to spare, and what's left by the facts that stand.
 pub data WayOut<B: Key + Copy + Owned + Shown> { set_aside: List<SetAside<B>>, left: Tightened<B> }
@@ -43,92 +41,266 @@ UnknownSource is Shown {
   fn text(self) -> Text { "no account has the source \"{@name}\"" }
 }
 
-// Tries setting aside up to `allowance` accounts, but never those from the `trusted` sources.
+// The facts and whose they are, and an inquiry that has numbers in place of the names.
+type Testimony<B: Key + Copy + Owned + Shown> {
+  group: Group<B>,
+  trusted: ProofOnly<List<Text>>,
+  // The untrusted accounts, in the order of their first facts.
+  accounts: Set<Account>,
+  inquiry: Inquiry,
+}
+  claim identical(@inquiry.algebra, @group.scheme.algebra)
+    and identical(@inquiry.facts, @group.numbered)
+  claim @inquiry.thing_count == @group.things.size
+  claim every thing in @group.things {
+    any fact in @group.facts { thing == fact.from or thing == fact.to }
+  }
+  claim every account in @accounts { not (account is :source(name) and @trusted.has(name)) }
+  claim every position, fact in @group.facts {
+    @inquiry.owners[position] == @accounts.position(fact.account(position))
+      and (@accounts.has(fact.account(position))
+        or (not fact.source.is_empty() and @trusted.has(fact.source)))
+  }
+
+// Tries setting aside up to `allowance` accounts, but never those from the `trusted` sources. The
+// work grows with the number of ways to pick that many accounts.
 pub fn weigh<B: Key + Copy + Owned + Shown>(
   scheme: Scheme<B>,
   facts: [Fact<B>],
   allowance: Allowance,
   trusted: [Text] = [],
 ) -> Verdict<B> fails UnknownBasic | UnknownSource {
-  group = Group.new(scheme, facts)
-  owners = List.filled_by(facts.size, position => account_of(facts, position))
-  accounts = untrusted(owners, trusted)
-  inquiry = Inquiry(
-    scheme.algebra,
-    group.things.size,
-    group.numbered,
-    owners.map(account => accounts.position(account)),
-    accounts.size,
-    allowance,
-  )
-
-  findings = inquiry.ways_around(:contradiction, :first)
-  if findings.ways.is_empty() {
-    blames = inquiry.without_spares(findings.blames)
-    return :no_choice_works(blames.map(found => group.explanation(found)))
+  claim succeeds
+    == ((every fact in facts { scheme.knows(fact.relation) }) and are_sources(trusted, facts))
+  claim if succeeds and result is :some_choice_works(weighed) {
+    weighed.testimony.is_of(scheme, facts, allowance, trusted)
   }
 
-  :some_choice_works(Weighed { group, accounts, inquiry, left: inquiry.left_by_any_choice() })
+  // If the trusted facts are true and few enough accounts are wrong, the truth is never lost.
+  claim if succeeds {
+    every real: Arrangement<B> {
+      every wrong: List<Account> {
+        if is_choice(wrong, allowance, trusted) and real.is_true_but_for(scheme, facts, wrong) {
+          result is :some_choice_works(weighed) and weighed.keeps(real)
+        }
+      }
+    }
+  }
+
+  claim if succeeds and result is :no_choice_works(all) {
+    (every why in all { why.is_contradiction(scheme, facts) }) and every choice: List<Account> {
+      if is_choice(choice, allowance, trusted) {
+        any why in all { why.stands(choice) }
+      }
+    }
+  }
+
+  testimony = Testimony.new(scheme, facts, allowance, trusted)
+  findings = testimony.inquiry.ways_around(:contradiction, :first)
+  if findings.ways.is_empty() {
+    proof too_many_are_wrong(testimony, findings.blames)
+    return :no_choice_works(testimony.contradictions(findings.blames))
+  }
+
+  weighed = Weighed { left: testimony.inquiry.left_by_any_choice(), testimony }
+  proof truth_is_kept(weighed)
+  :some_choice_works(weighed)
 }
 
 // Returns the things in the order that the facts first mention them, whoever is wrong.
-pub fn Weighed.things(self) -> List<Text> { @group.things.keys() }
+pub fn Weighed.things(self) -> List<Text> { @testimony.group.things.keys() }
 
 // Returns each choice that works and has no account to spare. Those with the fewest accounts are
 // first. If nothing clashes, the only one sets nobody aside.
 pub fn Weighed.ways_out(self) -> List<WayOut<B>> {
-  findings = @inquiry.ways_around(:contradiction, :all)
-  findings.ways.map(way => @way_out(way, findings.blames))
+  claim every way in result {
+    @is_choice(way.accounts())
+      and @works(way.accounts(), way.left)
+      and every one in way.set_aside { way.needs(one) }
+  }
+
+  // None is missing, since a choice that works and isn't listed has an account to spare.
+  claim @is_spanned_by(result)
+
+  findings = @testimony.inquiry.ways_around(:contradiction, :all)
+  ways = findings.ways.map(way => @way_out(way, findings.blames))
+  proof no_way_out_is_missing(self, findings, ways)
+  ways
 }
 
 // Returns the relations from one thing to another that some working choice leaves. That's more than
 // the ways out leave, since an account can be wrong without clashing with any other.
 pub fn Weighed.between(self, from: Str, to: Str) -> Relation<B> fails UnknownThing {
-  (a, b) = (@group.number(from), @group.number(to))
-  @group.scheme.named(@left[a][b])
+  spec things = @testimony.group.things
+
+  claim succeeds == (things.has(from) and things.has(to))
+  claim if succeeds and things.position(from) is some(a) and things.position(to) is some(b) {
+    @testimony.group.scheme.is_named(@left[a][b], result)
+  }
+
+  claim if succeeds {
+    every real: Arrangement<B> {
+      if @keeps(real) {
+        real.relations.get((from, to)) is some(basic) and result.has(basic)
+      }
+    }
+  }
+
+  group = @testimony.group
+  (a, b) = (group.number(from), group.number(to))
+  prove every real: Arrangement<B> {
+    if @keeps(real) {
+      @left[a][b].has(group.world(real).at(a, b))
+        and group.world(real).at(a, b) < group.scheme.basics.size
+        and real.relations.get((from, to)) == group.scheme.basics.key_at(group.world(real).at(a, b))
+    }
+  }
+
+  group.scheme.named(@left[a][b])
 }
 
 // Explains why a relation is gone, whoever is wrong. Every choice leaves all the facts of one of
 // the objections standing, and there's none to spare. A relation that's left has none.
 pub fn Weighed.why_not(self, from: Str, basic: B, to: Str) -> List<Objection<B>>
     fails UnknownThing | UnknownBasic {
-  (a, b, number) = (@group.number(from), @group.number(to), @group.scheme.number(basic))
+  claim succeeds == @testimony.group.has_names(from, basic, to)
+  claim if succeeds and @between(from, to).has(basic) { result.is_empty() }
+  claim if succeeds and not @between(from, to).has(basic) {
+    every choice: List<Account> {
+      if @is_choice(choice) {
+        any objection in result { objection.why().stands(choice) }
+      }
+    }
+  }
+
+  claim if succeeds {
+    every objection in result {
+      objection.is_valid(@testimony.group.scheme, @testimony.group.facts, from, basic, to)
+    }
+  }
+
+  group = @testimony.group
+  (a, b, number) = (group.number(from), group.number(to), group.scheme.number(basic))
   if @left[a][b].has(number) { return [] }
 
-  findings = @inquiry.ways_around(:ruled_out(a, number, b), :first)
+  findings = @testimony.inquiry.ways_around(:ruled_out(a, number, b), :first)
   if not findings.ways.is_empty() { panic("no choice leaves a relation that's gone") }
-  @inquiry.without_spares(findings.blames).map(found => @objection(found))
+  blames = @testimony.inquiry.without_spares(findings.blames)
+  prove @testimony.inquiry.all_show(blames, :ruled_out(a, number, b))
+  objections = blames.map(found => @testimony.objection(found))
+  proof cover_is_named(@testimony, blames, objections.map(objection => objection.why()))
+  objections
 }
 
 // Returns the first working choice that leaves a relation. That's an empty list if nobody has to be
 // wrong, and none if the relation is gone whoever is.
 pub fn Weighed.who_would_be_wrong(self, from: Str, basic: B, to: Str) -> List<Account>?
     fails UnknownThing | UnknownBasic {
-  (a, b, number) = (@group.number(from), @group.number(to), @group.scheme.number(basic))
+  claim succeeds == @testimony.group.has_names(from, basic, to)
+  claim if succeeds { (result is not none) == @between(from, to).has(basic) }
+  claim if succeeds and result is some(choice) { @is_choice(choice) }
+
+  group = @testimony.group
+  (a, b, number) = (group.number(from), group.number(to), group.scheme.number(basic))
   if not @left[a][b].has(number) { return none }
 
-  findings = @inquiry.ways_around(:ruled_out(a, number, b), :first)
+  findings = @testimony.inquiry.ways_around(:ruled_out(a, number, b), :first)
   way = findings.ways.first() else panic("some choice leaves a relation that's left")
-  way.map(account => @accounts.key_at(account))
+  way.map(account => @testimony.accounts.key_at(account))
 }
 
-fn Weighed.objection(self, found: Blame) -> Objection<B> {
-  why = @group.explanation(found)
-  if found.conclusion is :contradiction { :contradiction(why) } else { :rules_out(why) }
-}
+fn Weighed.way_out(self, way: Choice, blames: [Blame]) -> WayOut<B> {
+  proved require @testimony.inquiry.all_show(blames, :contradiction),
+    @testimony.inquiry.is_needed(way, blames)
+  proved require any tightened: Grid { @testimony.inquiry.works(way, tightened) }
 
-fn Weighed.way_out(self, way: [Size], blames: [Blame]) -> WayOut<B> {
+  claim @testimony.names(result, way)
+  claim @is_choice(result.accounts()) and @works(result.accounts(), result.left)
+  claim every one in result.set_aside { result.needs(one) }
+
+  set_aside = way.map(account => @testimony.set_aside(way, account, blames))
+  spec accounts = set_aside.map(one => one.account)
+  prove @testimony.numbered(accounts) == way
+  prove @is_choice(accounts)
+  proof choice_is_numbered(@testimony, accounts)
   WayOut {
-    set_aside: way.map(account => @set_aside(way, account, blames)),
+    set_aside,
     left: Tightened {
-      group: @group,
-      standing: proof_only(@inquiry.standing(way)),
-      grid: @inquiry.tighten_without(way),
+      group: @testimony.group,
+      standing: proof_only(@testimony.inquiry.standing(way)),
+      grid: @testimony.inquiry.tighten_without(way),
     },
   }
 }
 
-fn Weighed.set_aside(self, way: [Size], account: Size, blames: [Blame]) -> SetAside<B> {
+fn Testimony.new(
+  scheme: Scheme<B>,
+  facts: [Fact<B>],
+  allowance: Allowance,
+  trusted: [Text],
+) -> Testimony<B> fails UnknownBasic | UnknownSource {
+  claim succeeds
+    == ((every fact in facts { scheme.knows(fact.relation) }) and are_sources(trusted, facts))
+  claim if succeeds { result.is_of(scheme, facts, allowance, trusted) }
+
+  group = Group.new(scheme, facts)
+
+  // A misspelled source would leave the account that was meant untrusted, so this fails instead.
+  for name in trusted {
+    if name.is_empty() or not facts.any(fact => fact.source == name) { fail UnknownSource { name } }
+  }
+
+  all = List.filled_by(facts.size, position => facts[position].account(position))
+  accounts = Set.of(all.filter(account => not (account is :source(name) and trusted.has(name))))
+  owners: List<Size?> = all.map(account => accounts.position(account))
+  Testimony {
+    group,
+    trusted: proof_only(trusted),
+    accounts,
+    inquiry: Inquiry(
+      scheme.algebra, group.things.size, group.numbered, owners, accounts.size, allowance,
+    ),
+  }
+}
+
+fn Fact.account(self, position: Size) -> Account {
+  if @source.is_empty() { :fact(position) } else { :source(@source) }
+}
+
+fn Testimony.contradictions(self, blames: [Blame]) -> List<Explanation<B>> {
+  proved require @inquiry.all_show(blames, :contradiction), @inquiry.is_covered_by(blames)
+
+  claim every why in result { why.is_contradiction(@group.scheme, @group.facts) }
+  claim every choice: List<Account> {
+    if @is_choice(choice) {
+      any why in result { why.stands(choice) }
+    }
+  }
+
+  needed = @inquiry.without_spares(blames)
+  all = needed.map(found => @group.explanation(found))
+  proof cover_is_named(self, needed, all)
+  all
+}
+
+fn Testimony.set_aside(self, way: [Size], account: Size, blames: [Blame]) -> SetAside<B> {
+  proved require @inquiry.all_show(blames, :contradiction)
+
+  // The search never accepts a needless account, so there's a contradiction to find.
+  proved require @inquiry.is_blocked(way.filter(other => other != account), blames)
+
+  claim @accounts.position(result.account) == account
+  claim result.contradiction.is_contradiction(@group.scheme, @group.facts)
+  claim every cited in result.contradiction.facts {
+    every other: Account {
+      if other.has(cited.position, cited.fact)
+          and @accounts.position(other) is some(number)
+          and way.has(number) {
+        other == result.account
+      }
+    }
+  }
+
   others = way.filter(other => other != account)
   found = blames.first_where(found => @inquiry.leaves_standing(others, found))
     else panic("a way out has no account to spare")
@@ -136,17 +308,27 @@ fn Weighed.set_aside(self, way: [Size], account: Size, blames: [Blame]) -> SetAs
   SetAside { account: @accounts.key_at(account), contradiction: @group.explanation(found) }
 }
 
-fn account_of<B: Key + Copy + Owned + Shown>(facts: [Fact<B>], position: Size) -> Account {
-  if facts[position].source.is_empty() { :fact(position) } else { :source(facts[position].source) }
-}
+fn Testimony.objection(self, found: Blame) -> Objection<B> {
+  spec things = @group.things
+  spec basics = @group.scheme.basics
 
-// A misspelled source would leave the account that was meant untrusted, so this fails instead.
-fn untrusted(owners: [Account], trusted: [Text]) -> Set<Account> fails UnknownSource {
-  var accounts = Set.of(owners)
-  for name in trusted {
-    if not accounts.has(:source(name)) { fail UnknownSource { name } }
+  proved require found.is_sound(@group.scheme.algebra, things.size, @group.numbered)
+
+  claim @cites(result.why(), found)
+  claim every from: Text {
+    every basic: B {
+      every to: Text {
+        if things.position(from) is some(a)
+            and things.position(to) is some(b)
+            and basics.position(basic) is some(number)
+            and (found.conclusion == :ruled_out(a, number, b)
+              or found.conclusion is :contradiction) {
+          result.is_valid(@group.scheme, @group.facts, from, basic, to)
+        }
+      }
+    }
   }
 
-  accounts.retain(account => not (account is :source(name) and trusted.has(name)))
-  accounts
+  why = @group.explanation(found)
+  if found.conclusion is :contradiction { :contradiction(why) } else { :rules_out(why) }
 }

@@ -44,10 +44,19 @@ fn is_explained(scheme: Scheme<Age>, facts: [Fact<Age>]) -> Bool {
   left.between("a", "b").has(:older) or left.why_not("a", :older, "b") is not none
 }
 
+fn is_within_allowance(scheme: Scheme<Age>, facts: [Fact<Age>]) -> Bool {
+  claim if succeeds { result }
+
+  :some_choice_works(weighed) = network.weigh(scheme, facts, 2) else return true
+  weighed.ways_out().all(way => way.set_aside.size <= 2)
+    and (not weighed.between("a", "b").has(:older) or weighed.why_not("a", :older, "b").is_empty())
+}
+
 fn main() {
   ages = Scheme.derive(Age.all, [0, 1, 2], by_age)
   Console.print("{ages.reverse(Relation.of([:older]))} {is_misfit(ages, 7)}")
   Console.print("{is_explained(ages, [Fact("a", [:younger], "b")])}")
+  Console.print("{is_within_allowance(ages, [Fact("a", [:younger], "b")])}")
   Console.print("{blamed([Fact("a", [:before], "a")])}")
 }
 END
