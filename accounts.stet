@@ -96,7 +96,7 @@ pub spec fn Weighed.works(self, choice: [Account], left: Tightened<B>) -> Bool {
 }
 
 // Every choice that works sets aside all the accounts of one of these.
-pub spec fn Weighed.is_spanned_by(self, ways: [WayOut<B>]) -> Bool {
+pub spec fn Weighed.has_every_way_in(self, ways: [WayOut<B>]) -> Bool {
   every choice: List<Account> {
     every left: Tightened<B> {
       if @is_choice(choice) and @works(choice, left) {
@@ -168,8 +168,6 @@ proof fn truth_is_numbered<B: Key + Copy + Owned + Shown>(
   claim group.is_about(real) and testimony.numbered(wrong).size == wrong.size
   claim testimony.inquiry.is_true_of(group.world(real), testimony.numbered(wrong))
 
-  choice_is_numbered(testimony, wrong)
-  prove group.is_about(real)
   world_fits(group, real)
   prove every position, fact in group.numbered {
     if testimony.inquiry.stands(testimony.numbered(wrong), position) {
@@ -198,12 +196,6 @@ proof fn too_many_are_wrong<B: Key + Copy + Owned + Shown>(
     }
   } by {
     truth_is_numbered(testimony, real, wrong)
-    inquiry.truth_is_unblocked(
-      testimony.inquiry,
-      blames,
-      testimony.numbered(wrong),
-      testimony.group.world(real),
-    )
   }
 }
 
@@ -231,7 +223,7 @@ proof fn no_way_out_is_missing<B: Key + Copy + Owned + Shown>(
   require ways.size == findings.ways.size,
     every at, way in ways { testimony.names(way, findings.ways[at]) }
 
-  claim weighed.is_spanned_by(ways)
+  claim weighed.has_every_way_in(ways)
 
   prove every choice: List<Account> {
     every left: Tightened<B> {
@@ -242,8 +234,6 @@ proof fn no_way_out_is_missing<B: Key + Copy + Owned + Shown>(
       }
     }
   } by {
-    choice_is_numbered(testimony, choice)
-    prove testimony.inquiry.works(testimony.numbered(choice), left.grid)
     inquiry.blocked_fails(testimony.inquiry, findings.blames, testimony.numbered(choice), left.grid)
     prove every at, way in findings.ways {
       if choices.contains(testimony.numbered(choice), way) {
@@ -272,14 +262,6 @@ proof fn cover_is_named<B: Key + Copy + Owned + Shown>(
     }
   } by {
     choice_is_numbered(testimony, choice)
-    prove testimony.inquiry.is_blocked(testimony.numbered(choice), blames)
-    prove every at, found in blames {
-      if every position in found.positions {
-        testimony.inquiry.stands(testimony.numbered(choice), position)
-      } {
-        all[at].stands(choice)
-      }
-    }
   }
 }
 

@@ -84,17 +84,8 @@ pub fn Search.next(edit self) -> Choice? {
   }
 
   loop {
-    invariant @allowance == old @allowance
-      and @obstacles == old @obstacles
-      and @accepted == old @accepted
-
     first = copy (try @waiting.first()).key.1
-    prove @waiting.has((first.size, first))
     if @accepted.any(way => way.all(account => first.has(account))) {
-      prove every choice: Choice {
-        if contains(choice, first) { @has_settled(choice) }
-      }
-
       drop(edit @waiting, first)
       continue
     }
@@ -110,9 +101,30 @@ pub fn Search.next(edit self) -> Choice? {
       return first
     }
 
-    prove @obstacles.has(smallest)
     extend(edit @waiting, first, smallest, @allowance)
   }
+}
+
+pub fn Search.accept(edit self, take choice: Choice) { @accepted.push(choice) }
+
+pub fn Search.block(edit self, take obstacle: Obstacle) { @obstacles.push(obstacle) }
+
+// Given obstacles that block every choice between them, returns the positions of some that still
+// do, and have none to spare.
+pub fn needed_among(obstacles: [Obstacle], allowance: Allowance) -> List<Size> {
+  claim every position in result { position < obstacles.size }
+  claim if block_all(obstacles, allowance) {
+    block_all(result.map(position => obstacles[position]), allowance)
+  }
+
+  var needed = List.filled_by(obstacles.size, position => Size(position))
+  for doubted in 0..obstacles.size {
+    others = needed.filter(position => position != doubted)
+    var search = Search(allowance, others.map(position => obstacles[position]))
+    if search.next() is none { needed = others }
+  }
+
+  needed
 }
 
 // Replaces a choice that's blocked. A larger one can only get past the obstacle by setting one of
@@ -140,27 +152,14 @@ fn extend(edit waiting: Queue, blocked: [Size], obstacle: [Size], allowance: All
   }
 
   if blocked.size >= allowance { return }
-  for at, account in obstacle {
-    invariant is_in_order(waiting, allowance)
+  for account in obstacle {
     invariant every choice: Choice {
       if has_part_of(old waiting, choice) and not contains(choice, blocked) {
         has_part_of(waiting, choice)
       }
     }
 
-    invariant every choice: Choice {
-      every done in obstacle[..at] {
-        if contains(choice, blocked) and choice.has(done) { has_part_of(waiting, choice) }
-      }
-    }
-
-    larger = (blocked + [account]).sorted()
-    prove larger.all_distinct(one => one)
-    prove every choice: Choice {
-      if contains(choice, blocked) and choice.has(account) { contains(choice, larger) }
-    }
-
-    add(edit waiting, larger)
+    add(edit waiting, (blocked + [account]).sorted())
   }
 }
 
@@ -206,26 +205,4 @@ proof fn first_is_smallest(waiting: Queue, allowance: Int, choice: Choice) {
   } by {
     pigeonhole(key.1, one => one, choice)
   }
-}
-
-pub fn Search.accept(edit self, take choice: Choice) { @accepted.push(choice) }
-
-pub fn Search.block(edit self, take obstacle: Obstacle) { @obstacles.push(obstacle) }
-
-// Given obstacles that block every choice between them, returns the positions of some that still
-// do, and have none to spare.
-pub fn needed_among(obstacles: [Obstacle], allowance: Allowance) -> List<Size> {
-  claim every position in result { position < obstacles.size }
-  claim if block_all(obstacles, allowance) {
-    block_all(result.map(position => obstacles[position]), allowance)
-  }
-
-  var needed = List.filled_by(obstacles.size, position => Size(position))
-  for doubted in 0..obstacles.size {
-    others = needed.filter(position => position != doubted)
-    var search = Search(allowance, others.map(position => obstacles[position]))
-    if search.next() is none { needed = others }
-  }
-
-  needed
 }

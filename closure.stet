@@ -34,13 +34,9 @@ proof fn closed_is_tight(algebra: Algebra, closed: Grid, a: Int, b: Int, c: Int)
 
   if a != c { return }
   cells_mirror(algebra, closed, a, b)
+
+  // Any relation that's left from a to b leads back to a by its reverse.
   prove any basic in 0..algebra.size { cells[a][b].has(basic) }
-  prove every basic in 0..algebra.size {
-    if cells[a][b].has(basic) { algebra.leads_to(cells[a][b], cells[b][a], algebra.identity) }
-  } by {
-    prove algebra.allows(algebra.identity, basic, basic)
-    prove algebra.allows(basic, algebra.reverses[basic], algebra.identity)
-  }
 }
 
 proof fn survives_step(algebra: Algebra, closed: Grid, before: [Step], step: Step) {
@@ -53,7 +49,6 @@ proof fn survives_step(algebra: Algebra, closed: Grid, before: [Step], step: Ste
 
   claim closed.survives(algebra, before + [step])
 
-  prove step.from < cells.size and step.to < cells.size
   if step.reason is :chain(route) {
     closed_is_tight(algebra, closed, step.from, route.via, step.to)
     prove every basic in 0..algebra.size {
@@ -69,12 +64,7 @@ proof fn survives_step(algebra: Algebra, closed: Grid, before: [Step], step: Ste
     }
   }
 
-  prove every basic in 0..algebra.size {
-    if cells[step.from][step.to].has(basic) { not step.removed.has(basic) }
-  }
-
   if step.from != step.to { cells_mirror(algebra, closed, step.to, step.from) }
-  reasons.left_after(algebra, before, step)
 }
 
 pub proof fn survives_steps(algebra: Algebra, closed: Grid, steps: [Step]) {
@@ -91,5 +81,4 @@ pub proof fn survives_steps(algebra: Algebra, closed: Grid, steps: [Step]) {
   survives_steps(algebra, closed, before)
   survives_step(algebra, closed, before, last)
   prove identical(before + [last], steps)
-  prove any basic in 0..algebra.size { closed.cells[last.from][last.to].has(basic) }
 }

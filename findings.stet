@@ -125,21 +125,10 @@ pub proof fn blocked_fails(inquiry: Inquiry, blames: [Blame], choice: Choice, ti
   }
 }
 
-pub proof fn truth_is_unblocked(inquiry: Inquiry, blames: [Blame], choice: Choice, world: World) {
-  require inquiry.all_show(blames, :contradiction), inquiry.is_true_of(world, choice)
-
-  claim not inquiry.is_blocked(choice, blames)
-}
-
-proof fn one_fewer(choice: [Size], account: Size) {
-  claim count_from(choice, account + 1) + (if choice.has(account) { 1 } else { 0 })
-    <= count_from(choice, account)
-}
-
+// Either the next account is one of those that are wrong, or all of its facts are true.
 proof fn stands_or_not(
   inquiry: Inquiry,
   world: World,
-  known: Grid,
   account: Size,
   spare: Int,
   positions: [Size],
@@ -152,11 +141,4 @@ proof fn stands_or_not(
   claim (spare > 0 and inquiry.has_few_wrong(world, account + 1, spare - 1))
     or (grid.are_true(inquiry.facts, positions, world)
       and inquiry.has_few_wrong(world, account + 1, spare))
-
-  prove every choice: Choice {
-    count_from(choice, account + 1) + (if choice.has(account) { 1 } else { 0 })
-      <= count_from(choice, account)
-  } by {
-    one_fewer(choice, account)
-  }
 }

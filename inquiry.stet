@@ -109,21 +109,13 @@ pub fn Inquiry.ways_around(self, conclusion: Conclusion, wanted: Wanted) -> Find
   trusted = @tighten(@owned_by(none))
   if blame.has_reached(trusted, conclusion) {
     found = blame.find(@algebra, @facts, trusted, conclusion)
-    prove every position in found.positions {
-      position < @owners.size and @owners[position] is none
-    }
-
     return Findings { ways: [], blames: [found] }
   }
 
   var search = Search(@allowance, []), blames = List<Blame>()
   while search.next() is some(choice) {
     invariant search.allowance == @allowance and @match_up(blames, search.obstacles)
-    invariant @all_show(blames, conclusion)
     invariant every way in search.accepted { @is_needed(way, blames) }
-    invariant every way in search.accepted {
-      any tightened: Grid { @works(way, tightened) }
-    }
 
     proof blocks_the_same(self, blames, search.obstacles)
     tightened = @tighten_without(choice)
@@ -132,7 +124,6 @@ pub fn Inquiry.ways_around(self, conclusion: Conclusion, wanted: Wanted) -> Find
       search.block(@obstacle(found))
       blames.push(found)
     } else {
-      prove @works(choice, tightened)
       prove every account in choice {
         @is_blocked(choice.filter(other => other != account), blames)
       } by {
@@ -159,10 +150,7 @@ pub fn Inquiry.without_spares(self, blames: [Blame]) -> List<Blame> {
 
   obstacles = blames.map(found => @obstacle(found))
   positions = choices.needed_among(obstacles, @allowance)
-  needed = positions.map(position => blames[position])
-  proof blocks_the_same(self, blames, obstacles)
-  proof blocks_the_same(self, needed, positions.map(position => obstacles[position]))
-  needed
+  positions.map(position => blames[position])
 }
 
 fn Inquiry.obstacle(self, found: Blame) -> Obstacle {
@@ -182,14 +170,7 @@ pub fn Inquiry.left_by_any_choice(self) -> List<List<BitSet>> {
   claim @is_kept_by(result)
 
   var left = List.filled(@thing_count, List.filled(@thing_count, BitSet.new()))
-  trusted = @tighten(@owned_by(none))
-  prove every world: World {
-    every choice: Choice {
-      if @is_true_of(world, choice) { trusted.keeps(world) }
-    }
-  }
-
-  @gather(edit left, trusted, 0, @allowance)
+  @gather(edit left, @tighten(@owned_by(none)), 0, @allowance)
   left
 }
 
@@ -214,8 +195,7 @@ fn Inquiry.gather(
 
   spec start = known
   for account in first..@account_count {
-    invariant known.is_ready_for(@algebra, @facts) and known.cells.size == @thing_count
-    invariant is_square(left, @thing_count)
+    // A world that was within reach has been added, or still is within reach.
     invariant every world: World {
       if keep(old left, world) or @is_reachable(world, start, first, spare) {
         keep(left, world) or @is_reachable(world, known, account, spare)
@@ -237,7 +217,7 @@ fn Inquiry.gather(
         keep(left, world) or @is_reachable(world, known, account + 1, spare)
       }
     } by {
-      stands_or_not(self, world, before, account, spare, positions)
+      stands_or_not(self, world, account, spare, positions)
     }
   }
 

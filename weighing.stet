@@ -120,7 +120,7 @@ pub fn Weighed.ways_out(self) -> List<WayOut<B>> {
   }
 
   // None is missing, since a choice that works and isn't listed has an account to spare.
-  claim @is_spanned_by(result)
+  claim @has_every_way_in(result)
 
   findings = @testimony.inquiry.ways_around(:contradiction, :all)
   ways = findings.ways.map(way => @way_out(way, findings.blames))
