@@ -113,7 +113,7 @@ In a list of contradictions or explanations, every choice leaves all the facts o
 | 30 | 5 | 50 s |
 | 150, as when no fact has a source | 2 | 8 s |
 
-The other calls, and printing, search afresh each time. They skip a choice that an earlier explanation settles, but at worst work one out for every choice. With 12 accounts and an allowance of 3, they take from a few milliseconds to about a second. An allowance that covers every account is quick to weigh if little clashes, but each separate clash multiplies the ways out.
+The other calls, and printing, search afresh each time. They skip a choice that an earlier explanation settles, but at worst work one out for every choice. With 12 accounts and an allowance of 3, they take from a few milliseconds to about a second. An allowance that covers every account is quick to weigh if little clashes, but each separate clash multiplies the ways out, and each of those holds its own copy of the scheme and the facts.
 
 ## A scheme of your own
 Name its relations with a variant, with texts or with numbers. There's no limit on how many.
@@ -164,18 +164,27 @@ fn main() {
 - `why_not` gives an explanation just if the relation is gone.
 - An explanation cites your own facts, at their positions. Its eliminations use no other facts, and reach its conclusion. So a contradiction's facts can't all be true of an arrangement that the table is right about, and those that `why_not` cites do rule its relation out.
 
+**Weighing**
+- If a scheme's table is right about an arrangement, your trusted facts are true of it, and no more accounts are wrong than you allowed, then some choice works, and `between` keeps the real relation of every pair.
+- Each way out is within your allowance and sets no trusted account aside. Its `left` is a finished tightening of just the facts that stand. Each of its accounts has a contradiction that needs none of the others put back.
+- No way out is missing: every choice that works sets aside all the accounts of one that's listed.
+- If no choice works, or a relation is gone, every choice leaves all the facts of one of the explanations standing. Each cites your own facts at their positions, and reaches what it says that it does.
+- `weigh` fails just for an unknown relation or source, and a question just for an unknown thing or relation.
+
 **Where the proofs stop**
 - They're about calls that return, and don't rule out a panic. In particular, that the search for an explanation's facts finds enough of them isn't proved. It's checked on every call, by tightening them alone, and a bug there would panic.
+- That `why_not` and `who_would_be_wrong` agree with a weighed `between` is also checked on every call that searches.
 - They cover any table, but generic code is proved for particular types of name: Text, Int and the four built-in ones. `table()` is proved for Text and Int, and `Fact.new`, `intersect`, `union`, `without` and `complement` for Int. A variant of your own runs the same code.
 - `derive` and `find_counterexample` are proved for names that are texts, with a `relate` that looks its answer up in any map. That stands for a `relate` of yours that always gives the same answer. `derive` is also proved as points, spans and compass directions use it.
 
 A program that imports the package has nothing to prove. If claims of your own rest on the package's, your release proves those again for your types, which takes about a minute the first time.
 
-proved.stet has the laws that span several calls. The claims' terms are defined in written.stet, flaws.stet, sampled.stet, arrangements.stet and eliminations.stet.
+proved.stet has the laws that span several calls. The claims' terms are defined in written.stet, flaws.stet, sampled.stet, arrangements.stet, eliminations.stet and accounts.stet.
 
 ## What's only tested
 - That an explanation needs each of its facts and lists them in order, and that what's left doesn't depend on the order of the facts. Tightening is compared with a slow, plain version in all four built-in schemes and in made-up ones, which have empty rows, aren't associative, or have up to 130 relations.
+- That weighing ends, that it only says that some choice works if one does, and that `between` has just what the working choices leave. That the ways out are in order with no repeats, that `who_would_be_wrong` gives the first working choice, and that a list of explanations has none to spare. Weighing is compared with a plain version that tries every choice, in the built-in schemes and in small made-up ones.
 - That `derive` accepts good samples, and which `Flaw` it gives for bad ones. That `find_counterexample` only fails for a relation that the scheme doesn't have.
-- `implies`, `list` and `things()`, the name in an `UnknownBasic` or `UnknownThing`, and how things print, including that finding no contradiction reads as only that.
+- `implies`, `list` and `things()`, the name in an `UnknownBasic`, `UnknownThing` or `UnknownSource`, and how things print, including that finding no contradiction reads as only that.
 - That the table for regions allows no more than it has to.
 - That calls on large input take seconds and not minutes, and that a program which imports the package can be released.
