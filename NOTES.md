@@ -1,7 +1,7 @@
 # Notes
 
 ## Open questions
-None.
+- **What should asking for an example give when there isn't one?** The ticket expects one whenever tightening finds no contradiction, but rule 5 says that's no promise, and some facts have none. Four spans can't each share time with their two neighbors in a ring and not with the one opposite, yet no three of them clash. Any example would break rule 10, so for now the answer is `:no_example`, with facts that can't all be true, as rule 4 asks. A way out can get that answer too, and is still listed, since weighing keeps its answers.
 
 ## Rules that must always hold
 1. Chaining never rules out a relation that a real arrangement allows.
@@ -13,6 +13,7 @@ None.
 7. A program that imports the package can be released, whatever it names its relations with.
 8. If my trusted facts are true, and no more accounts are wrong than I allowed, some choice works, and the real relation of every pair is left, whoever is wrong.
 9. Every way out within my allowance is listed, and none sets an account aside needlessly.
+10. An example agrees with every fact that stands, and with itself.
 
 ## Other rules
 - Things are the same only if their names match exactly, so "Dinner" isn't "dinner". Two names may still turn out to be `equal`.
@@ -33,3 +34,9 @@ None.
 - Setting a fact aside doesn't change the positions of the others, and its things can still be asked about.
 - Trusting a source that no fact has, or the empty source, fails with `UnknownSource`. Trusting one twice is harmless. A negative allowance is the caller's mistake, and panics if the compiler can't refuse it.
 - A printed result never says that the remaining accounts are true, or that an arrangement exists.
+
+### Examples
+- The search never gives up, so `:no_example` means that there's none, however long that takes to find out.
+- The facts of `:no_example` all stand, and are in the order that they were given. Unlike an explanation's, they may have some to spare, and come with no eliminations.
+- The same facts in the same order always give the same example. Another order may give another.
+- An example only has to agree with the scheme's table, so it's never reported as a real arrangement. It prints as its pairs' lines and nothing else, which is an empty text for fewer than two things.
