@@ -72,6 +72,12 @@ internal fn find(algebra: Algebra, facts: [Fact], whole: Grid, conclusion: Concl
   Blame { positions, steps: steps_behind(algebra, again, shown), conclusion: shown }
 }
 
+// Returns the positions of the facts that a contradiction's steps used, which may be more than it
+// needs. Unlike `find`, it does no more tightening.
+internal fn behind_contradiction(algebra: Algebra, whole: Grid) -> List<Size> {
+  cited_by(steps_behind(algebra, whole, :contradiction))
+}
+
 // Given suspects that reach the conclusion along with what's known, returns some that still do and
 // have none to spare. Halving clears many suspects at once, and each trial carries on from what's
 // known, so the work depends on how many are needed more than on how many there are.

@@ -124,6 +124,13 @@ internal fn Grid.along_with(take self, algebra: Algebra, facts: [Fact], chosen: 
   self
 }
 
+// Adds a new fact, whose position is after all the others, and tightens again.
+internal fn Grid.suppose(edit self, algebra: Algebra, position: Size, fact: Fact) {
+  @facts = proof_only(@facts + [fact])
+  @narrow(algebra, fact.from, fact.relation, fact.to, :fact(position))
+  @chain_all_waiting(algebra)
+}
+
 // Returns a grid that knows only that each thing is itself.
 fn Grid.new(algebra: Algebra, thing_count: Size, facts: [Fact]) -> Grid {
   proved require laws.is_lawful(algebra)

@@ -2,13 +2,14 @@
 
 pub module
 
-part weighing, accounts, arrangements, eliminations, wording
+part weighing, examples, accounts, arrangements, eliminations, wording
 
 import bitset { BitSet }
 import ./algebra { is_square }
 import ./blame { Blame, Conclusion }
 import ./choices { Choice }
 import ./grid { Grid }
+import ./guessing
 import ./inquiry { Findings, Inquiry }
 import ./reasons
 import ./relations { Relation, Scheme, UnknownBasic }

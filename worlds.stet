@@ -1,8 +1,8 @@
-// What the claims about tightening mean by an arrangement. Nothing here is built.
+// An arrangement of numbered things, as an example holds one and the claims speak of one.
 
 import ./algebra { Algebra }
 
-// between[a][b] is the one basic relation that really holds from a to b.
+// between[a][b] is the one basic relation that holds from a to b.
 pub data World { between: List<List<Size>> }
 
 pub spec fn World.at(self, from: Int, to: Int) -> Size {

@@ -1,0 +1,89 @@
+// Searches for one relation for each pair of numbered things, by guessing and tightening again.
+//
+// A guess is one more fact, after those that were given. So the steps behind a contradiction show
+// which guesses were at fault, and the search goes straight back to the latest of those.
+
+import bitset { BitSet }
+import ./algebra { Algebra }
+import ./blame
+import ./grid { Fact, Grid }
+import ./laws
+import ./worlds { World }
+
+// A relation for each pair, or the positions of some facts that can't all be true.
+pub type Answer = found(World) | impossible(BitSet)
+
+// `forced_by` is none at first. If the guess turns out wrong, its opposite takes its place, with
+// the positions of the facts and earlier guesses that leave no other way.
+data Guess { fact: Fact, forced_by: BitSet? = none }
+
+// Carries on from a grid that has tightened some of `fact_count` facts.
+internal fn search(algebra: Algebra, start: Grid, fact_count: Size) -> Answer {
+  var known = copy start, guesses = List<Guess>()
+  loop {
+    if known.is_contradictory {
+      var culprits = BitSet.of(blame.behind_contradiction(algebra, known))
+      if not back_up(algebra, fact_count, edit guesses, edit culprits) {
+        return :impossible(culprits)
+      }
+
+      // Keeping a grid for each guess would take memory for every pair times every pair.
+      known = replay(algebra, start, fact_count, guesses)
+    } else {
+      fact = next_guess(known) else return :found(only_world(known))
+      known.suppose(algebra, fact_count + guesses.size, fact)
+      guesses.push(Guess { fact })
+    }
+  }
+}
+
+// Turns the latest guess among the culprits into its opposite, and drops those after it. Returns
+// false if no guess is left to change, and then the culprits are all facts that were given.
+fn back_up(
+  algebra: Algebra,
+  fact_count: Size,
+  edit guesses: List<Guess>,
+  edit culprits: BitSet,
+) -> Bool {
+  while guesses.pop() is some(guess) {
+    if not culprits.remove(fact_count + guesses.size) { continue }
+    if guess.forced_by is some(earlier) {
+      culprits.add_all(earlier)
+    } else {
+      opposite = Fact { ..guess.fact, relation: guess.fact.relation.complement(algebra.size) }
+      guesses.push(Guess { fact: opposite, forced_by: culprits })
+      return true
+    }
+  }
+
+  false
+}
+
+fn replay(algebra: Algebra, start: Grid, fact_count: Size, guesses: [Guess]) -> Grid {
+  var known = copy start
+  for at, guess in guesses { known.suppose(algebra, fact_count + at, guess.fact) }
+  known
+}
+
+// Guesses the first relation that's left for a pair that has several, if any pair does.
+fn next_guess(known: Grid) -> Fact? {
+  for from, row in known.cells {
+    for to in from + 1..row.size {
+      if has_several(row[to]) {
+        return Fact { from, relation: BitSet.of([first(row[to])]), to }
+      }
+    }
+  }
+
+  none
+}
+
+fn has_several(cell: BitSet) -> Bool { cell.first_from(first(cell) + 1) is not none }
+
+fn first(cell: BitSet) -> Size {
+  cell.first_from(0) else panic("each pair has a relation left")
+}
+
+fn only_world(known: Grid) -> World {
+  World { between: known.cells.map(row => row.map(cell => first(cell))) }
+}

@@ -1,0 +1,114 @@
+import relations { Scheme, Table }
+import relations/compass
+import relations/network { Attempt, Example, Fact, UnknownThing, tighten }
+import relations/regions
+import relations/spans
+
+fn attempt<B: Key + Copy + Owned + Shown>(scheme: Scheme<B>, facts: [Fact<B>]) -> Attempt<B> {
+  :no_contradiction_found(left) = tighten(scheme, facts) else panic("found a contradiction")
+  left.example()
+}
+
+fn found<B: Key + Copy + Owned + Shown>(answer: Attempt<B>) -> Example<B> {
+  :example(example) = answer else panic("found no example")
+  example
+}
+
+fn blamed<B: Key + Copy + Owned + Shown>(answer: Attempt<B>) -> List<Size> {
+  :no_example(facts) = answer else panic("found an example")
+  facts.map(cited => cited.position)
+}
+
+// Returns the relations from a to b, from b to c and from a to c.
+fn triangle<B: Key + Copy + Owned + Shown>(example: Example<B>, a: Str, b: Str, c: Str) -> Text {
+  "{example.between(a, b)}, {example.between(b, c)}, {example.between(a, c)}"
+}
+
+test "an example has one relation from any thing to any other" {
+  example = found(attempt(spans.scheme, [
+    Fact("crash", [:during], "dinner"),
+    Fact("dinner", [:before, :meets], "walk"),
+  ]))
+
+  expect example.things() == ["crash", "dinner", "walk"]
+  expect example.between("crash", "dinner") == :during
+  expect example.between("crash", "walk") == :before
+  expect example.between("dinner", "walk") is :before | :meets
+  expect example.between("walk", "crash") == :after
+  expect example.between("crash", "crash") == :equal
+  expect example.between("lunch", "crash") fails UnknownThing { name: "lunch" }
+  expect example.between("crash", "lunch") fails UnknownThing { name: "lunch" }
+}
+
+test "directions fit together, and asking again gives the same ones" {
+  facts: List<Fact<compass.Basic>> = [
+    Fact("well", [:north, :south], "gate"),
+    Fact("gate", [:east, :west], "barn"),
+  ]
+
+  directions = triangle(found(attempt(compass.scheme, facts)), "well", "gate", "barn")
+  expect directions is "north, east, north_east" | "north, west, north_west"
+    | "south, east, south_east" | "south, west, south_west"
+  expect triangle(found(attempt(compass.scheme, facts)), "well", "gate", "barn") == directions
+}
+
+test "a desk only touches the hall from the edge of the study" {
+  example = found(attempt(regions.scheme, [
+    Fact("desk", [:inside, :inside_at_edge], "study"),
+    Fact("study", [:touches], "hall"),
+  ]))
+
+  expect triangle(example, "desk", "study", "hall") is "inside, touches, apart"
+    | "inside_at_edge, touches, apart" | "inside_at_edge, touches, touches"
+}
+
+type Game = beats | ties | loses_to
+
+fn game() -> Scheme<Game> {
+  Scheme.from_table(Table<Game> {
+    basics: Game.all,
+    identity: :ties,
+    reverses: [(:beats, :loses_to)],
+    rows: [
+      (:beats, :beats, [:loses_to]),
+      (:beats, :loses_to, [:ties]),
+      (:loses_to, :beats, [:ties]),
+      (:loses_to, :loses_to, [:beats]),
+    ],
+  })
+}
+
+fn no_tie(a: Str, b: Str) -> Fact<Game> { Fact(a, [:beats, :loses_to], b) }
+
+test "three throws that don't tie go round one way or the other" {
+  example = found(attempt(game(), [no_tie("a", "b"), no_tie("b", "c"), no_tie("c", "a")]))
+  expect example.between("a", "b") is :beats | :loses_to
+  expect example.between("b", "c") == example.between("a", "b")
+  expect example.between("c", "a") == example.between("a", "b")
+}
+
+test "four throws that don't tie have no example, though tightening finds no contradiction" {
+  pairs = [("a", "b"), ("a", "c"), ("a", "d"), ("b", "c"), ("b", "d"), ("c", "d")]
+  expect blamed(attempt(game(), pairs.map(((a, b)) => no_tie(a, b)))) == [0, 1, 2, 3, 4, 5]
+}
+
+const apart: List<spans.Basic> = [:before, :meets, :met_by, :after]
+const together: List<spans.Basic> = spans.Basic.all.filter(basic => not apart.has(basic))
+
+// Each span shares time with its two neighbors, and not with the one opposite.
+const ring: List<Fact<spans.Basic>> = [
+  Fact("a", together, "b", "Ann"),
+  Fact("b", together, "c", "Ann"),
+  Fact("c", together, "d", "Ann"),
+  Fact("d", together, "a", "Ann"),
+  Fact("a", apart, "c", "Ann"),
+  Fact("b", apart, "d", "Ann"),
+]
+
+test "a ring of four spans has no example, and a guess about other things isn't blamed for it" {
+  expect blamed(attempt(spans.scheme, [Fact("x", apart, "y")].list() + ring)) == [1, 2, 3, 4, 5, 6]
+
+  var broken = copy ring
+  _ = broken.remove(each(0..6))
+  expect attempt(spans.scheme, broken) is :example(_)
+}
