@@ -1,4 +1,4 @@
-// How facts, explanations and verdicts read as text.
+// How facts, explanations, verdicts and examples read as text.
 
 part of network
 
@@ -101,6 +101,31 @@ Verdict<B> is Shown {
         "more accounts are wrong than were allowed, or a trusted one is\n{contradictions}"
       }
       :some_choice_works(weighed) => "{weighed}"
+    }
+  }
+}
+
+Example<B> is Shown {
+  fn text(self) -> Text {
+    things = @things()
+    var lines = List<Text>()
+    for a, from in things {
+      for b in a + 1..things.size {
+        lines.push(statement(from, Relation.of([@at(a, b)]), things[b]))
+      }
+    }
+
+    lines.join("\n")
+  }
+}
+
+Attempt<B> is Shown {
+  fn text(self) -> Text {
+    match self {
+      :example(example) => "{example}"
+      :no_example(facts) => Explanation { facts, eliminations: [] }.under(
+        "no example, since these facts can't all be true"
+      )
     }
   }
 }

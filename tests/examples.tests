@@ -1,6 +1,7 @@
 import relations { Scheme, Table }
 import relations/compass
 import relations/network { Attempt, Example, Fact, UnknownThing, tighten }
+import relations/points
 import relations/regions
 import relations/spans
 
@@ -111,4 +112,51 @@ test "a ring of four spans has no example, and a guess about other things isn't 
   var broken = copy ring
   _ = broken.remove(each(0..6))
   expect attempt(spans.scheme, broken) is :example(_)
+}
+
+test "an example reads as a line for each pair, in the order of first mention" {
+  circle = attempt(points.scheme, [
+    Fact("a", [:before, :equal], "b"),
+    Fact("b", [:before, :equal], "c"),
+    Fact("c", [:before, :equal], "a"),
+  ])
+
+  expect "{found(circle)}" == "a [equal] b\na [equal] c\nb [equal] c"
+
+  line = attempt(points.scheme, [
+    Fact("shot", [:after], "knock", "Ann"),
+    Fact("slam", [:before], "knock"),
+    Fact("shot", [:before], "call"),
+  ])
+
+  expect "{line}" == """
+    shot [after] knock
+    shot [after] slam
+    shot [before] call
+    knock [after] slam
+    knock [before] call
+    slam [before] call
+    """
+}
+
+test "an example of no things, or of one, has no lines" {
+  empty = found(attempt(points.scheme, []))
+  expect empty.things().is_empty() and "{empty}" == ""
+
+  alone = found(attempt(points.scheme, [Fact("a", [:equal], "a")]))
+  expect alone.things() == ["a"] and "{alone}" == ""
+  expect alone.between("a", "a") == :equal
+}
+
+test "having no example reads as that, and then its facts" {
+  pairs = [("a", "b"), ("a", "c"), ("a", "d"), ("b", "c"), ("b", "d"), ("c", "d")]
+  expect "{attempt(game(), pairs.map(((a, b)) => no_tie(a, b)))}" == """
+    no example, since these facts can't all be true
+      fact 0: a [beats or loses_to] b
+      fact 1: a [beats or loses_to] c
+      fact 2: a [beats or loses_to] d
+      fact 3: b [beats or loses_to] c
+      fact 4: b [beats or loses_to] d
+      fact 5: c [beats or loses_to] d
+    """
 }
