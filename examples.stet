@@ -19,6 +19,9 @@ pub fn Tightened.example(self) -> Attempt<B> {
   }
 }
 
+// The example has every thing that was mentioned, but only the facts that stand limit it.
+pub fn WayOut.example(self) -> Attempt<B> { @left.example() }
+
 // Returns the things in the order that the facts first mention them.
 pub fn Example.things(self) -> List<Text> { @group.things.keys() }
 

@@ -1,6 +1,6 @@
 import relations { Scheme, Table }
 import relations/compass
-import relations/network { Attempt, Example, Fact, UnknownThing, tighten }
+import relations/network { Attempt, Example, Fact, UnknownThing, WayOut, tighten, weigh }
 import relations/points
 import relations/regions
 import relations/spans
@@ -159,4 +159,54 @@ test "having no example reads as that, and then its facts" {
       fact 4: b [beats or loses_to] d
       fact 5: c [beats or loses_to] d
     """
+}
+
+fn ways_out<B: Key + Copy + Owned + Shown>(scheme: Scheme<B>, facts: [Fact<B>]) -> List<WayOut<B>> {
+  :some_choice_works(weighed) = weigh(scheme, facts, 1) else panic("no choice works")
+  weighed.ways_out()
+}
+
+test "each way out has its own example" {
+  ways = ways_out(spans.scheme, [
+    Fact("crash", [:during], "dinner", "cook"),
+    Fact("storm", [:overlaps, :contains], "dinner", "maid"),
+    Fact("dinner", [:before, :meets], "walk", "butler"),
+    Fact("crash", [:during], "walk", "colonel"),
+  ])
+
+  examples = ways.map(way => found(way.example()))
+  expect ways.map(way => "{way.set_aside[0].account}") == ["cook", "butler", "colonel"]
+  expect examples.map(one => one.between("crash", "dinner")) == [:after, :during, :during]
+  expect examples.map(one => one.between("crash", "walk")) == [:during, :during, :before]
+}
+
+test "a way out's example has the things that only the facts set aside mention" {
+  ways = ways_out(points.scheme, [
+    Fact("a", [:before], "b", "Ann"),
+    Fact("b", [:before], "a", "Ann"),
+    Fact("x", [:before], "a", "Ann"),
+    Fact("b", [:before], "c", "Bob"),
+  ])
+
+  expect ways.size == 1
+  example = found(ways[0].example())
+  expect example.things() == ["a", "b", "x", "c"]
+  expect example.between("b", "c") == :before
+
+  // If the lines fit one order, a thing's place in it is how many are before it.
+  places = Map.of(
+    example.things(),
+    thing => (thing, example.things().count(other => example.between(other, thing) == :before)),
+  )
+
+  pairs = [("a", "b"), ("a", "x"), ("a", "c"), ("b", "x"), ("b", "c"), ("x", "c")]
+  expect "{example}"
+    == pairs.map(((a, b)) => "{a} [{points.relate(places[a], places[b])}] {b}").join("\n")
+}
+
+test "a way out may have no example, and then blames only facts that stand" {
+  ways = ways_out(spans.scheme, [Fact<spans.Basic>("a", [:before], "b", "Bob")].list() + ring)
+  expect ways.map(way => "{way.set_aside[0].account}") == ["Bob", "Ann"]
+  expect blamed(ways[0].example()) == [1, 2, 3, 4, 5, 6]
+  expect found(ways[1].example()).between("a", "b") == :before
 }
