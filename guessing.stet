@@ -20,8 +20,10 @@ data Guess { fact: Fact, forced_by: BitSet? = none }
 // Carries on from a grid that has tightened some of `fact_count` facts.
 internal fn search(algebra: Algebra, start: Grid, fact_count: Size) -> Answer {
   var known = copy start, guesses = List<Guess>()
+  var weights = List.filled(start.cells.size, List.filled(start.cells.size, 1))
   loop {
     if known.is_contradictory {
+      add_weight(edit weights, known)
       var culprits = BitSet.of(blame.behind_contradiction(algebra, known))
       if not back_up(algebra, fact_count, edit guesses, edit culprits) {
         return :impossible(culprits)
@@ -30,7 +32,7 @@ internal fn search(algebra: Algebra, start: Grid, fact_count: Size) -> Answer {
       // Keeping a grid for each guess would take memory for every pair times every pair.
       known = replay(algebra, start, fact_count, guesses)
     } else {
-      fact = next_guess(known) else return :found(only_world(known))
+      fact = next_guess(known, weights) else return :found(only_world(known))
       known.suppose(algebra, fact_count + guesses.size, fact)
       guesses.push(Guess { fact })
     }
@@ -65,17 +67,35 @@ fn replay(algebra: Algebra, start: Grid, fact_count: Size, guesses: [Guess]) -> 
   known
 }
 
-// Guesses the first relation that's left for a pair that has several, if any pair does.
-fn next_guess(known: Grid) -> Fact? {
+// Guesses the first relation that's left for a pair that has several, if any pair does. It takes
+// the pair with the fewest for its weight, so that a hard part is settled before the easy ones
+// multiply the ways to reach it. The earliest pair wins a tie.
+fn next_guess(known: Grid, weights: [List<Int>]) -> Fact? {
+  var best: (Size, Size)? = none, best_count = 0, best_weight = 0
   for from, row in known.cells {
     for to in from + 1..row.size {
-      if has_several(row[to]) {
-        return Fact { from, relation: BitSet.of([first(row[to])]), to }
+      if not has_several(row[to]) { continue }
+      (count, weight) = (row[to].count(), weights[from][to])
+      if best is none or count * best_weight < best_count * weight {
+        best = (from, to)
+        best_count = count
+        best_weight = weight
       }
     }
   }
 
-  none
+  (from, to) = try best
+  Fact { from, relation: BitSet.of([first(known.cells[from][to])]), to }
+}
+
+// Adds weight to the pairs of the three things that a chain has found no relation for.
+fn add_weight(edit weights: List<List<Int>>, dead_end: Grid) {
+  last = dead_end.steps.last() else panic("a contradiction has its step")
+  :chain(route) = last.reason else return
+  for (one, other) in [(last.from, last.to), (last.from, route.via), (route.via, last.to)] {
+    (from, to) = grid.pair(one, other)
+    weights[from][to] += 1
+  }
 }
 
 fn has_several(cell: BitSet) -> Bool { cell.first_from(first(cell) + 1) is not none }

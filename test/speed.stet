@@ -189,6 +189,178 @@ fn weigh_many_circles() {
   weigh_and_ask("12 accounts with many that close a circle", steps + back, 3)
 }
 
+fn all_but(basics: [spans.Basic]) -> List<spans.Basic> {
+  spans.Basic.all.filter(basic => not basics.has(basic))
+}
+
+const apart: List<spans.Basic> = [:before, :meets, :met_by, :after]
+const together: List<spans.Basic> = all_but(apart)
+const within: List<spans.Basic> = [:starts, :during, :finishes, :equal]
+
+// What a witness could mean by "not at the same time", "while", "during", "before" and so on.
+const everyday_words: List<List<spans.Basic>> = [
+  apart,
+  together,
+  within,
+  all_but(within),
+  [:before, :meets],
+  [:before, :meets, :overlaps, :finished_by, :contains],
+  [:overlaps, :overlapped_by],
+  [:meets, :met_by],
+]
+
+// Returns facts about different pairs of spans, all but `lies` of which are true.
+fn in_words(
+  edit rng: Rng,
+  words: [List<spans.Basic>],
+  span_count: Size,
+  fact_count: Size,
+  lies: Size,
+) -> List<Fact<spans.Basic>> {
+  times = List.filled_by(span_count, _ => some_span(edit rng))
+  var pairs = List.filled_by(span_count, a => List.filled_by(a, b => (a, b))).flat_map(row => row)
+  rng.shuffle(edit pairs)
+  List.filled_by(fact_count, at => {
+    (a, b) = pairs[at]
+    fitting = words.filter(word => word.has(spans.relate(times[a], times[b])) == (at >= lies))
+    Fact("{a}", fitting[rng.below(fitting.size)], "{b}")
+  })
+}
+
+// Six talks, no two at once, each of which fills one of a day's five slots. There's no example, and
+// no short way to see that.
+fn too_many_talks(edit rng: Rng) -> List<Fact<spans.Basic>> {
+  var facts: List<Fact<spans.Basic>> = [
+    Fact("slot 0", [:starts], "day"),
+    Fact("slot 4", [:finishes], "day"),
+  ]
+
+  apart_or_equal = apart + [spans.Basic.equal]
+  for slot in 0..4 { facts.push(Fact("slot {slot}", [:meets], "slot {slot + 1}")) }
+  for talk in 0..6 {
+    facts.push(Fact("talk {talk}", within, "day"))
+    for slot in 0..5 {
+      facts.push(Fact("talk {talk}", apart_or_equal, "slot {slot}"))
+    }
+
+    for other in 0..talk { facts.push(Fact("talk {talk}", apart, "talk {other}")) }
+  }
+
+  rng.shuffle(edit facts)
+  facts
+}
+
+// Eight spans that can go in any order, and then a ring of four that can't be drawn at all. A
+// search that blamed the wrong guesses would try the ring again for each order.
+fn ring_after_a_crowd() -> List<Fact<spans.Basic>> {
+  var facts = List<Fact<spans.Basic>>()
+  for a in 0..12 {
+    for b in 0..a {
+      is_in_ring = b >= 8 and a - b != 2
+      facts.push(Fact("{b}", if is_in_ring { together } else { apart }, "{a}"))
+    }
+  }
+
+  // Leaving out six about the last span and the crowd makes 60.
+  facts[..55] + facts[61..]
+}
+
+// These facts were bred to be slow for a search that takes the pairs in order, and took it 3 s.
+fn tangle() -> List<Fact<spans.Basic>> {
+  said = """
+    hl:any ij:apart ia:no_gap fb:nested eg:apart be:no_gap jk:any bk:unequal gf:nested lk:any
+    ed:no_gap lj:any ef:gap ab:together gc:no_gap li:together bd:not_within bi:any aj:unequal
+    ec:unequal ad:gap kd:apart dc:together bd:together gj:any gh:any la:any fd:unequal
+    ka:not_within jc:any ih:together eh:nested aj:no_gap af:together dg:unequal dk:adjacent eb:any
+    ce:gap lf:unequal ab:unequal bh:not_within de:no_gap ac:any ek:nested jd:unequal ei:unequal
+    ca:not_within hf:not_within hd:no_gap lg:not_within lj:apart kj:no_gap bl:together jh:unequal
+    hh:within kg:not_within hl:unequal ej:not_within ka:together kg:apart
+    """
+
+  said.words().map(one => Fact(one[..1], meaning(one[3..]), one[1..2]))
+}
+
+fn meaning(word: Str) -> List<spans.Basic> {
+  match word {
+    "apart" => apart
+    "together" => together
+    "gap" => [:before, :after]
+    "no_gap" => all_but([:before, :after])
+    "adjacent" => [:meets, :met_by]
+    "within" => within
+    "not_within" => all_but(within)
+    "nested" => all_but(apart + [spans.Basic.overlaps, :overlapped_by])
+    "unequal" => all_but([:equal])
+    "any" => spans.Basic.all
+    else => panic("no such word")
+  }
+}
+
+// Tightens each group and asks for an example, and returns how many groups have none.
+fn time_examples<B: Key + Copy + Owned + Shown>(
+  name: Str,
+  scheme: Scheme<B>,
+  groups: [List<Fact<B>>],
+  limit_for_each: Duration,
+) -> Int {
+  var slowest = 0s, without_example = 0
+  for facts in groups {
+    start = Clock.monotonic()
+    :no_contradiction_found(left) = tighten(scheme, facts) else continue
+    if left.example() is :no_example(_) { without_example += 1 }
+    slowest = max(slowest, Clock.monotonic() - start)
+  }
+
+  call = "the slowest example among {name}"
+  Console.print("{call}: {slowest}")
+  if slowest > limit_for_each { fail TooSlow { call, time: slowest } }
+  without_example
+}
+
+// Twelve spans with 60 facts in everyday words have to take under a second, example or not.
+fn find_examples_of_twelve_spans() {
+  var rng = random.new(6), without_example = 0
+  for word_count in [2, 4, 8] {
+    for lies in [0, 1, 6] {
+      words = everyday_words[..word_count]
+      groups = List.filled_by(200, _ => in_words(edit rng, words, 12, 60, lies))
+      count = time_examples("12 spans, {word_count} words, {lies} lies", spans.scheme, groups, 1s)
+      if lies == 0 and count > 0 { panic("the facts are all true") }
+      without_example += count
+    }
+  }
+
+  if without_example == 0 { panic("some lies get past tightening") }
+  hard = List.filled_by(20, _ => too_many_talks(edit rng)) + [ring_after_a_crowd()]
+  if time_examples("12 spans that have none", spans.scheme, hard, 1s) != hard.size {
+    panic("none of these has an example")
+  }
+
+  _ = time_examples("12 spans in a tangle", spans.scheme, [tangle()], 1s)
+}
+
+fn find_examples_of_large_groups(floor_plans: Scheme<Text>) {
+  var rng = random.new(7), without_example = 0
+  for size in [30, 100] {
+    groups =
+      [1, 5, 10].map(per_span => in_words(edit rng, everyday_words, size, size * per_span, 0))
+    without_example += time_examples("{size} spans in everyday words", spans.scheme, groups, limit)
+  }
+
+  // The hardest facts allow about half of the relations, with no pattern to them.
+  times = List.filled_by(40, _ => some_span(edit rng))
+  vague = [30, 40, 50, 60].map(
+    percent => accounts(edit rng, spans.scheme, times, spans.relate, percent, 6)
+  )
+  without_example += time_examples("40 spans with vague facts", spans.scheme, vague, limit)
+
+  rooms = List.filled_by(16, _ => some_room(edit rng))
+  plans =
+    [15, 50, 100].map(percent => accounts(edit rng, floor_plans, rooms, relate_rooms, percent, 13))
+  without_example += time_examples("16 rooms", floor_plans, plans, limit)
+  if without_example > 0 { panic("the facts are all true") }
+}
+
 // Makes each call that takes samples or a table. Someone who can't tell how many samples are enough
 // gives plenty.
 fn derive_and_check<B: Key + Copy + Owned + Shown, Thing>(
@@ -231,6 +403,8 @@ fn main() {
   floor_plans = room_scheme()
   explain_a_floor_plan(floor_plans)
   explain_a_long_circle()
+  find_examples_of_twelve_spans()
+  find_examples_of_large_groups(floor_plans)
 
   var rng = random.new(2)
   moments = List.filled_by(40, _ => Int(rng.below(20)))
