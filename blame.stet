@@ -75,6 +75,8 @@ internal fn find(algebra: Algebra, facts: [Fact], whole: Grid, conclusion: Concl
 // Returns the positions of the facts that a contradiction's steps used, which may be more than it
 // needs. Unlike `find`, it does no more tightening.
 internal fn behind_contradiction(algebra: Algebra, whole: Grid) -> List<Size> {
+  proved require whole.is_explained(algebra), whole.is_contradictory
+
   cited_by(steps_behind(algebra, whole, :contradiction))
 }
 

@@ -82,3 +82,43 @@ pub proof fn survives_steps(algebra: Algebra, closed: Grid, steps: [Step]) {
   survives_step(algebra, closed, before, last)
   prove identical(before + [last], steps)
 }
+
+// If a finished grid has one relation left for each pair, the table is right about those.
+pub proof fn only_world_fits(algebra: Algebra, closed: Grid, world: World) {
+  spec cells = closed.cells
+
+  require laws.is_lawful(algebra), closed.is_closed(algebra, cells.size, closed.facts)
+  require every a in 0..cells.size {
+    every b in 0..cells.size {
+      world.at(a, b) < algebra.size and cells[a][b].has(world.at(a, b))
+    }
+  }
+
+  require every a in 0..cells.size {
+    every b in a + 1..cells.size { is_only(algebra, cells[a][b], world.at(a, b)) }
+  }
+
+  claim world.fits(algebra, cells.size)
+
+  prove every a in 0..cells.size { world.at(a, a) == algebra.identity }
+  prove every a in 0..cells.size {
+    every b in 0..cells.size {
+      is_only(algebra, cells[a][b], world.at(a, b))
+        and world.at(b, a) == algebra.reverses[world.at(a, b)]
+    }
+  } by {
+    laws.identity_is_its_own_reverse(algebra)
+    if a != b {
+      cells_mirror(algebra, closed, a, b)
+      cells_mirror(algebra, closed, b, a)
+    }
+  }
+
+  prove every a in 0..cells.size {
+    every b in 0..cells.size {
+      every c in 0..cells.size { world.fits_at(algebra, a, b, c) }
+    }
+  } by {
+    if a != b and b != c { closed_is_tight(algebra, closed, a, b, c) }
+  }
+}

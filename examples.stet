@@ -9,10 +9,16 @@ pub type Attempt<B: Key + Copy + Owned + Shown> = example(Example<B>) | no_examp
 // One basic relation for each pair, which agrees with the facts that stand and with the scheme's
 // table. A table may allow more than real things can do, so it needn't be a real arrangement.
 pub type Example<B: Key + Copy + Owned + Shown> { group: Group<B>, world: World }
+  claim @world.fits(@group.scheme.algebra, @group.things.size)
 
 // Searches until it finds an example, or that there's none. The same facts in the same order always
 // give the same answer. At worst, the work grows exponentially with the number of pairs.
 pub fn Tightened.example(self) -> Attempt<B> {
+  claim if result is :example(example) {
+    @has_example(@group.scheme, example)
+      and every position in @standing { example.satisfies(@group.facts[position]) }
+  }
+
   match guessing.search(@group.scheme.algebra, @grid, @group.facts.size) {
     :found(world) => :example(Example { group: @group, world })
     :impossible(positions) => :no_example(positions.list().map(position => @group.cited(position)))
@@ -27,7 +33,44 @@ pub fn Example.things(self) -> List<Text> { @group.things.keys() }
 
 // Returns the relation from one thing to another.
 pub fn Example.between(self, from: Str, to: Str) -> B fails UnknownThing {
+  claim succeeds == (@group.things.has(from) and @group.things.has(to))
+  claim if succeeds
+      and @group.things.position(from) is some(a)
+      and @group.things.position(to) is some(b) {
+    @group.scheme.basics.position(result) == @world.at(a, b)
+  }
+
   @at(@group.number(from), @group.number(to))
+}
+
+// The example is of the same things in this scheme, and has only relations that are left.
+pub spec fn Tightened.has_example(self, scheme: Scheme<B>, example: Example<B>) -> Bool {
+  identical(@group.scheme, scheme)
+    and identical(example.group, @group)
+    and @grid.keeps(example.world)
+}
+
+pub spec fn Example.satisfies(self, fact: Fact<B>) -> Bool {
+  a = @group.things.position(fact.from) else return false
+  b = @group.things.position(fact.to) else return false
+  @world.at(a, b) < @group.scheme.basics.size
+    and fact.relation.has(@group.scheme.basics.key_at(@world.at(a, b)))
+}
+
+// The table is right about any three things of an example.
+internal proof fn example_fits_at<B: Key + Copy + Owned + Shown>(
+  example: Example<B>,
+  a: Str,
+  b: Str,
+  c: Str,
+) {
+  spec things = example.group.things
+
+  claim if things.position(a) is some(from)
+      and things.position(b) is some(via)
+      and things.position(c) is some(to) {
+    example.world.fits_at(example.group.scheme.algebra, from, via, to)
+  }
 }
 
 fn Example.at(self, from: Size, to: Size) -> B {

@@ -126,7 +126,17 @@ internal fn Grid.along_with(take self, algebra: Algebra, facts: [Fact], chosen: 
 
 // Adds a new fact, whose position is after all the others, and tightens again.
 internal fn Grid.suppose(edit self, algebra: Algebra, position: Size, fact: Fact) {
+  proved require laws.is_lawful(algebra), @is_ready_for(algebra, @facts), position == @facts.size
+
+  claim @is_ready_for(algebra, old @facts + [fact]) and @leaves_no_more(algebra, old self)
+  claim @is_contradictory or @is_finished(algebra)
+  claim every cited: Size {
+    if reasons.cite(@steps, cited) { reasons.cite(old @steps, cited) or cited == position }
+  }
+
+  proof reasons.follow_with_more_facts(algebra, @cells.size, @facts, fact, @steps)
   @facts = proof_only(@facts + [fact])
+  prove @is_all_settled(algebra) and @is_in_order(algebra)
   @narrow(algebra, fact.from, fact.relation, fact.to, :fact(position))
   @chain_all_waiting(algebra)
 }

@@ -3,11 +3,14 @@
 // A guess is one more fact, after those that were given. So the steps behind a contradiction show
 // which guesses were at fault, and the search goes straight back to the latest of those.
 
+part guesses
+
 import bitset { BitSet }
 import ./algebra { Algebra }
 import ./blame
 import ./grid { Fact, Grid }
 import ./laws
+import ./reasons
 import ./worlds { World }
 
 // A relation for each pair, or the positions of some facts that can't all be true.
@@ -19,9 +22,17 @@ data Guess { fact: Fact, forced_by: BitSet? = none }
 
 // Carries on from a grid that has tightened some of `fact_count` facts.
 internal fn search(algebra: Algebra, start: Grid, fact_count: Size) -> Answer {
+  proved require laws.is_lawful(algebra), start.is_ready_for(algebra, start.facts)
+  proved require start.is_closed(algebra, start.cells.size, start.facts)
+  proved require fact_count == start.facts.size
+
+  claim if result is :found(world) { world.fits(algebra, start.cells.size) and start.keeps(world) }
+
   var known = copy start, guesses = List<Guess>()
   var weights = List.filled(start.cells.size, List.filled(start.cells.size, 1))
   loop {
+    invariant comes_from(algebra, known, start, guesses)
+
     if known.is_contradictory {
       add_weight(edit weights, known)
       var culprits = BitSet.of(blame.behind_contradiction(algebra, known))
@@ -32,7 +43,7 @@ internal fn search(algebra: Algebra, start: Grid, fact_count: Size) -> Answer {
       // Keeping a grid for each guess would take memory for every pair times every pair.
       known = replay(algebra, start, fact_count, guesses)
     } else {
-      fact = next_guess(known, weights) else return :found(only_world(known))
+      fact = next_guess(known, weights) else return :found(only_world(algebra, known))
       known.suppose(algebra, fact_count + guesses.size, fact)
       guesses.push(Guess { fact })
     }
@@ -62,8 +73,18 @@ fn back_up(
 }
 
 fn replay(algebra: Algebra, start: Grid, fact_count: Size, guesses: [Guess]) -> Grid {
+  proved require laws.is_lawful(algebra), comes_from(algebra, start, start, [])
+  proved require fact_count == start.facts.size
+
+  claim comes_from(algebra, result, start, guesses)
+
   var known = copy start
-  for at, guess in guesses { known.suppose(algebra, fact_count + at, guess.fact) }
+  for at, guess in guesses {
+    invariant comes_from(algebra, known, start, guesses[..at])
+
+    known.suppose(algebra, fact_count + at, guess.fact)
+  }
+
   known
 }
 
@@ -71,6 +92,8 @@ fn replay(algebra: Algebra, start: Grid, fact_count: Size, guesses: [Guess]) -> 
 // the pair with the fewest for its weight, so that a hard part is settled before the easy ones
 // multiply the ways to reach it. The earliest pair wins a tie.
 fn next_guess(known: Grid, weights: [List<Int>]) -> Fact? {
+  claim if result is none { is_decided(known) }
+
   var best: (Size, Size)? = none, best_count = 0, best_weight = 0
   for from, row in known.cells {
     for to in from + 1..row.size {
@@ -98,12 +121,23 @@ fn add_weight(edit weights: List<List<Int>>, dead_end: Grid) {
   }
 }
 
-fn has_several(cell: BitSet) -> Bool { cell.first_from(first(cell) + 1) is not none }
+fn has_several(cell: BitSet) -> Bool {
+  claim result == not has_one_at_most(cell)
+
+  cell.first_from(first(cell) + 1) is not none
+}
 
 fn first(cell: BitSet) -> Size {
   cell.first_from(0) else panic("each pair has a relation left")
 }
 
-fn only_world(known: Grid) -> World {
-  World { between: known.cells.map(row => row.map(cell => first(cell))) }
+fn only_world(algebra: Algebra, known: Grid) -> World {
+  proved require laws.is_lawful(algebra), known.is_closed(algebra, known.cells.size, known.facts)
+  proved require is_decided(known)
+
+  claim result.fits(algebra, known.cells.size) and known.keeps(result)
+
+  world = World { between: known.cells.map(row => row.map(cell => first(cell))) }
+  proof grid.only_world_fits(algebra, known, world)
+  world
 }

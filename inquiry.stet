@@ -71,7 +71,7 @@ fn Inquiry.positions(self) -> List<Size> { List.filled_by(@facts.size, position 
 
 // Tightens the facts that a choice leaves standing.
 pub fn Inquiry.tighten_without(self, choice: [Size]) -> Grid {
-  claim result.cells.size == @thing_count and result.is_explained(@algebra)
+  claim result.cells.size == @thing_count and result.is_ready_for(@algebra, @facts)
   claim every position: Size {
     if reasons.cite(result.steps, position) { @stands(choice, position) }
   }

@@ -65,7 +65,7 @@ pub type Tightened<B: Key + Copy + Owned + Shown> {
   grid: Grid,
 }
   claim @grid.cells.size == @group.things.size and not @grid.is_contradictory
-  claim @grid.is_explained(@group.scheme.algebra) and identical(@grid.facts, @group.numbered)
+  claim @grid.is_ready_for(@group.scheme.algebra, @group.numbered)
   claim @grid.is_finished(@group.scheme.algebra)
   claim every position in @standing { @grid.obeys(@group.scheme.algebra, position) }
   claim every position: Size {

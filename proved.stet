@@ -2,7 +2,7 @@
 // that makes the real calls, and returns whether the law held.
 
 import ./compass { Place }
-import ./network { Account, Allowance, Arrangement, Fact }
+import ./network { Account, Allowance, Arrangement, Example, Fact, Tightened }
 import ./points
 import ./proofs/shapes
 import ./proofs/tables
@@ -289,6 +289,96 @@ pub fn accounts_are_weighed(
     and times.is_weighed_rightly(allowance, trusted)
     and places.is_weighed_rightly(allowance, trusted)
     and zones.is_weighed_rightly(allowance, trusted)
+}
+
+// An example only has relations that are left, and agrees with itself about any three things.
+fn Question.is_fitted_by(self, left: Tightened<B>, example: Example<B>) -> Bool {
+  proved require left.has_example(@scheme, example)
+
+  claim if succeeds { result }
+
+  (ab, bc, ac) = (example.between(@a, @b), example.between(@b, @c), example.between(@a, @c))
+  proof network.example_fits_at(example, @a, @b, @c)
+  prove @scheme.allows(ab, bc, ac)
+  left.between(@a, @b).has(ab)
+    and example.between(@a, @a) == @scheme.identity()
+    and @scheme.reverse(Relation.of([ab])).has(example.between(@b, @a))
+    and @scheme.chain(Relation.of([ab]), Relation.of([bc])).has(ac)
+}
+
+// An example agrees with every fact, and with itself.
+fn Question.is_exemplified_rightly(self, position: Size) -> Bool {
+  claim if succeeds { result }
+
+  :no_contradiction_found(left) = network.tighten(@scheme, @facts) else return true
+  :example(example) = left.example() else return true
+  if @facts.get(position) is some(fact) {
+    basic = example.between(fact.from, fact.to) catch _ { return false }
+    if not fact.relation.has(basic) { return false }
+  }
+
+  @is_fitted_by(left, example)
+}
+
+// A way out's example has the things of every fact, and agrees with those that stand.
+fn Question.is_way_out_exemplified_rightly(
+  self,
+  allowance: Allowance,
+  trusted: [Text],
+  number: Size,
+  position: Size,
+) -> ProofOnly<Bool> {
+  claim if succeeds { result }
+
+  :some_choice_works(weighed) =
+    network.weigh(@scheme, @facts, allowance, trusted) else return proof_only(true)
+  ways = weighed.ways_out()
+  way = ways.get(number) else return proof_only(true)
+  :example(example) = way.example() else return proof_only(true)
+  is_fitted = @is_fitted_by(way.left, example)
+  fact = @facts.get(position) else return proof_only(is_fitted)
+  basic = example.between(fact.from, fact.to) catch _ { return proof_only(false) }
+  proof_only(is_fitted and (fact.relation.has(basic) or not fact.stands(position, way.accounts())))
+}
+
+fn Question.has_right_examples(
+  self,
+  allowance: Allowance,
+  trusted: [Text],
+  number: Size,
+  position: Size,
+) -> ProofOnly<Bool> {
+  claim if succeeds { result }
+
+  if not @is_exemplified_rightly(position) { return proof_only(false) }
+  @is_way_out_exemplified_rightly(allowance, trusted, number, position)
+}
+
+// This has all the claims about examples proved for the same types of name.
+pub fn examples_are_right(
+  texts: Question<Text>,
+  numbers: Question<Int>,
+  moments: Question<points.Basic>,
+  times: Question<spans.Basic>,
+  places: Question<compass.Basic>,
+  zones: Question<regions.Basic>,
+  allowance: Allowance,
+  trusted: [Text],
+  number: Size,
+  position: Size,
+) -> ProofOnly<Bool> {
+  claim if succeeds { result }
+
+  all = [
+    texts.has_right_examples(allowance, trusted, number, position),
+    numbers.has_right_examples(allowance, trusted, number, position),
+    moments.has_right_examples(allowance, trusted, number, position),
+    times.has_right_examples(allowance, trusted, number, position),
+    places.has_right_examples(allowance, trusted, number, position),
+    zones.has_right_examples(allowance, trusted, number, position),
+  ]
+
+  proof_only(all[0] and all[1] and all[2] and all[3] and all[4] and all[5])
 }
 
 // Chaining and reversing give what the user's table says, and so does the table that's shown.

@@ -151,6 +151,18 @@ pub proof fn one_more_follows(
   claim all_follow(algebra, thing_count, facts, steps + [step])
 }
 
+pub proof fn follow_with_more_facts(
+  algebra: Algebra,
+  thing_count: Int,
+  facts: [Fact],
+  fact: Fact,
+  steps: [Step],
+) {
+  require all_follow(algebra, thing_count, facts, steps)
+
+  claim all_follow(algebra, thing_count, facts + [fact], steps)
+}
+
 // Steps that hold all that was done to a pair leave it as the whole list does.
 pub proof fn picked_leave_the_same(
   algebra: Algebra,

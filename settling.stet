@@ -120,16 +120,19 @@ spec fn are_in_range(algebra: Algebra, cells: [List<BitSet>]) -> Bool {
 
 // Nothing has come back that was gone before.
 spec fn Grid.is_within(self, algebra: Algebra, before: Grid) -> Bool {
-  @cells.size == before.cells.size
+  @leaves_no_more(algebra, before)
     and identical(@facts, before.facts)
     and (@is_contradictory or not before.is_contradictory)
-    and every a in 0..@cells.size {
-      every b in 0..@cells.size {
-        every basic in 0..algebra.size {
-          if @cells[a][b].has(basic) { before.cells[a][b].has(basic) }
-        }
+}
+
+pub spec fn Grid.leaves_no_more(self, algebra: Algebra, other: Grid) -> Bool {
+  @cells.size == other.cells.size and every a in 0..@cells.size {
+    every b in 0..@cells.size {
+      every basic in 0..algebra.size {
+        if @cells[a][b].has(basic) { other.cells[a][b].has(basic) }
       }
     }
+  }
 }
 
 // Chaining uses no more facts, and loses nothing true.
