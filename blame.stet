@@ -77,7 +77,29 @@ internal fn find(algebra: Algebra, facts: [Fact], whole: Grid, conclusion: Concl
 internal fn behind_contradiction(algebra: Algebra, whole: Grid) -> List<Size> {
   proved require whole.is_explained(algebra), whole.is_contradictory
 
-  cited_by(steps_behind(algebra, whole, :contradiction))
+  claim every position in result { reasons.cite(whole.steps, position) }
+  claim every world: World {
+    if world.fits(algebra, whole.cells.size) {
+      any position in result {
+        whole.facts.get(position) is some(fact) and not fact.is_true_of(world)
+      }
+    }
+  }
+
+  steps = steps_behind(algebra, whole, :contradiction)
+  positions = cited_by(steps)
+  prove every world: World {
+    if world.fits(algebra, whole.cells.size)
+        and (every position in positions {
+          if whole.facts.get(position) is some(fact) { fact.is_true_of(world) }
+        }) {
+      false
+    }
+  } by {
+    reasons.steps_spare_the_truth(algebra, whole.cells.size, whole.facts, steps, world)
+  }
+
+  positions
 }
 
 // Given suspects that reach the conclusion along with what's known, returns some that still do and

@@ -19,9 +19,39 @@ pub fn Tightened.example(self) -> Attempt<B> {
       and every position in @standing { example.satisfies(@group.facts[position]) }
   }
 
+  // It cites facts that stand, and no arrangement satisfies all that it cites.
+  claim if result is :no_example(blamed) {
+    every cited in blamed {
+      cited.is_among(@group.facts) and @standing.has(cited.position)
+    }
+  }
+
+  claim if result is :no_example(blamed) {
+    every real: Arrangement<B> {
+      if @group.is_about(real) {
+        any cited in blamed { not real.satisfies(cited.fact) }
+      }
+    }
+  }
+
   match guessing.search(@group.scheme.algebra, @grid, @group.facts.size) {
     :found(world) => :example(Example { group: @group, world })
-    :impossible(positions) => :no_example(positions.list().map(position => @group.cited(position)))
+    :impossible(culprits) => {
+      positions = culprits.list()
+      prove every real: Arrangement<B> {
+        if @group.is_about(real)
+            and (every position in positions {
+              position < @group.facts.size and real.satisfies(@group.facts[position])
+            }) {
+          false
+        }
+      } by {
+        world_fits(@group, real)
+        facts_are_true(@group, real, positions)
+      }
+
+      :no_example(positions.map(position => @group.cited(position)))
+    }
   }
 }
 

@@ -61,6 +61,8 @@ pub spec fn agree(algebra: Algebra, cells: [List<BitSet>], steps: [Step]) -> Boo
   }
 }
 
+pub spec fn Fact.is_true_of(self, world: World) -> Bool { @relation.has(world.at(@from, @to)) }
+
 pub spec fn are_true(facts: [Fact], chosen: [Size], world: World) -> Bool {
   every position in chosen {
     facts.get(position) is some(fact) and fact.relation.has(world.at(fact.from, fact.to))

@@ -1,4 +1,5 @@
-// What the claims about the search mean by a grid that has some guesses. Nothing here is built.
+// What the claims about the search mean by a grid that has some guesses, and by the culprits of a
+// dead end. Nothing here is built.
 
 part of guessing
 
@@ -12,6 +13,52 @@ spec fn comes_from(algebra: Algebra, known: Grid, start: Grid, guesses: [Guess])
     and (every at, guess in guesses { identical(known.facts[start.facts.size + at], guess.fact) })
     and every position in 0..start.facts.size {
       if reasons.cite(known.steps, position) { reasons.cite(start.steps, position) }
+    }
+}
+
+// The facts and the guesses at these positions are all true of the world.
+spec fn are_true(start: Grid, guesses: [Guess], positions: BitSet, world: World) -> Bool {
+  (every position, fact in start.facts {
+    if positions.has(position) { fact.is_true_of(world) }
+  })
+    and every at, guess in guesses {
+      if positions.has(start.facts.size + at) { guess.fact.is_true_of(world) }
+    }
+}
+
+// Any facts at these positions are ones that the start has tightened.
+spec fn are_cited(start: Grid, positions: BitSet) -> Bool {
+  every position in 0..start.facts.size {
+    if positions.has(position) { reasons.cite(start.steps, position) }
+  }
+}
+
+// The facts and the guesses at these positions can't all be true.
+pub spec fn are_to_blame(
+  algebra: Algebra,
+  start: Grid,
+  guesses: [Guess],
+  culprits: BitSet,
+) -> Bool {
+  are_cited(start, culprits) and every world: World {
+    if world.fits(algebra, start.cells.size) { not are_true(start, guesses, culprits, world) }
+  }
+}
+
+// Each guess is about two of the things, and one that's forced follows from what forced it.
+spec fn are_in_order(algebra: Algebra, start: Grid, guesses: [Guess]) -> Bool {
+  every at, guess in guesses { guess.follows(algebra, start, guesses[..at]) }
+}
+
+spec fn Guess.follows(self, algebra: Algebra, start: Grid, before: [Guess]) -> Bool {
+  opaque
+  @fact.from < @fact.to < start.cells.size
+    and if @forced_by is some(earlier) {
+      are_cited(start, earlier) and every world: World {
+        if world.fits(algebra, start.cells.size) and are_true(start, before, earlier, world) {
+          @fact.is_true_of(world)
+        }
+      }
     }
 }
 

@@ -18,7 +18,7 @@ pub type Answer = found(World) | impossible(BitSet)
 
 // `forced_by` is none at first. If the guess turns out wrong, its opposite takes its place, with
 // the positions of the facts and earlier guesses that leave no other way.
-data Guess { fact: Fact, forced_by: BitSet? = none }
+pub data Guess { fact: Fact, forced_by: BitSet? = none }
 
 // Carries on from a grid that has tightened some of `fact_count` facts.
 internal fn search(algebra: Algebra, start: Grid, fact_count: Size) -> Answer {
@@ -27,16 +27,18 @@ internal fn search(algebra: Algebra, start: Grid, fact_count: Size) -> Answer {
   proved require fact_count == start.facts.size
 
   claim if result is :found(world) { world.fits(algebra, start.cells.size) and start.keeps(world) }
+  claim if result is :impossible(culprits) { are_to_blame(algebra, start, [], culprits) }
 
   var known = copy start, guesses = List<Guess>()
   var weights = List.filled(start.cells.size, List.filled(start.cells.size, 1))
   loop {
     invariant comes_from(algebra, known, start, guesses)
+    invariant are_in_order(algebra, start, guesses)
 
     if known.is_contradictory {
       add_weight(edit weights, known)
       var culprits = BitSet.of(blame.behind_contradiction(algebra, known))
-      if not back_up(algebra, fact_count, edit guesses, edit culprits) {
+      if not back_up(algebra, proof_only(start), fact_count, edit guesses, edit culprits) {
         return :impossible(culprits)
       }
 
@@ -54,11 +56,22 @@ internal fn search(algebra: Algebra, start: Grid, fact_count: Size) -> Answer {
 // false if no guess is left to change, and then the culprits are all facts that were given.
 fn back_up(
   algebra: Algebra,
+  start: ProofOnly<Grid>,
   fact_count: Size,
   edit guesses: List<Guess>,
   edit culprits: BitSet,
 ) -> Bool {
+  proved require fact_count == start.facts.size
+  proved require are_in_order(algebra, start, guesses),
+    are_to_blame(algebra, start, guesses, culprits)
+
+  claim are_in_order(algebra, start, guesses)
+  claim result or are_to_blame(algebra, start, [], culprits)
+
   while guesses.pop() is some(guess) {
+    invariant are_in_order(algebra, start, guesses)
+    invariant are_to_blame(algebra, start, guesses, culprits)
+
     if not culprits.remove(fact_count + guesses.size) { continue }
     if guess.forced_by is some(earlier) {
       culprits.add_all(earlier)
@@ -92,7 +105,11 @@ fn replay(algebra: Algebra, start: Grid, fact_count: Size, guesses: [Guess]) -> 
 // the pair with the fewest for its weight, so that a hard part is settled before the easy ones
 // multiply the ways to reach it. The earliest pair wins a tie.
 fn next_guess(known: Grid, weights: [List<Int>]) -> Fact? {
-  claim if result is none { is_decided(known) }
+  claim if result is some(fact) {
+    fact.from < fact.to < known.cells.size
+  } else {
+    is_decided(known)
+  }
 
   var best: (Size, Size)? = none, best_count = 0, best_weight = 0
   for from, row in known.cells {

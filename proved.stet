@@ -125,7 +125,7 @@ pub fn regions_are_kept(
 }
 
 // True accounts of real spans are never called a contradiction, and tightening them keeps the real
-// relation between any two things that they mention.
+// relation between any two things that they mention. Nor are they ever refused an example.
 pub fn true_accounts_are_kept(
   times: Map<Text, Span>,
   facts: [Fact<spans.Basic>],
@@ -154,6 +154,13 @@ pub fn true_accounts_are_kept(
 
   prove real.fits(spans.scheme)
   :no_contradiction_found(left) = network.tighten(spans.scheme, facts) else return false
+  if left.example() is :no_example(blamed) {
+    // These are all true of the real spans, so this can't happen.
+    prove every cited in blamed { real.satisfies(cited.fact) }
+    prove left.keeps(real)
+    return false
+  }
+
   times.get(a) is some(x) and times.get(b) is some(y) and left.between(a, b).has(spans.relate(x, y))
 }
 

@@ -3,6 +3,7 @@
 
 import ./algebra { Algebra }
 import ./grid { Fact, Reason, Step }
+import ./worlds { World }
 
 // The step removes this relation from a to b, or its reverse from b to a.
 pub spec fn removes(algebra: Algebra, step: Step, a: Int, basic: Int, b: Int) -> Bool {
@@ -161,6 +162,62 @@ pub proof fn follow_with_more_facts(
   require all_follow(algebra, thing_count, facts, steps)
 
   claim all_follow(algebra, thing_count, facts + [fact], steps)
+}
+
+// The steps remove nothing that's true of this world.
+pub spec fn spare(algebra: Algebra, thing_count: Int, steps: [Step], world: World) -> Bool {
+  every a in 0..thing_count {
+    every b in 0..thing_count { is_left(algebra, steps, a, world.at(a, b), b) }
+  }
+}
+
+proof fn step_spares_the_truth(
+  algebra: Algebra,
+  thing_count: Int,
+  facts: [Fact],
+  before: [Step],
+  step: Step,
+  world: World,
+) {
+  require world.fits(algebra, thing_count), spare(algebra, thing_count, before, world)
+  require follows(algebra, thing_count, facts, before, step)
+  require if step.reason is :fact(position) and facts.get(position) is some(fact) {
+    fact.is_true_of(world)
+  }
+
+  claim spare(algebra, thing_count, before + [step], world)
+
+  prove world.fits_at(algebra, step.from, step.to, step.from)
+  prove world.fits_at(algebra, step.to, step.from, step.to)
+
+  if step.reason is :chain(route) { prove world.fits_at(algebra, step.from, route.via, step.to) }
+  prove allows(algebra, facts, step.reason, world.at(step.from, step.to))
+  left_after(algebra, before, step)
+}
+
+// Steps that only cite true facts never lead to a contradiction.
+pub proof fn steps_spare_the_truth(
+  algebra: Algebra,
+  thing_count: Int,
+  facts: [Fact],
+  steps: [Step],
+  world: World,
+) {
+  require world.fits(algebra, thing_count), all_follow(algebra, thing_count, facts, steps)
+  require every step in steps {
+    if step.reason is :fact(position) and facts.get(position) is some(fact) {
+      fact.is_true_of(world)
+    }
+  }
+
+  claim spare(algebra, thing_count, steps, world) and not end_in_nothing(algebra, steps)
+
+  last = steps.last() else return
+  before = steps[..steps.size - 1]
+  steps_spare_the_truth(algebra, thing_count, facts, before, world)
+  step_spares_the_truth(algebra, thing_count, facts, before, last, world)
+  prove identical(before + [last], steps)
+  prove world.fits_at(algebra, last.from, last.to, last.from)
 }
 
 // Steps that hold all that was done to a pair leave it as the whole list does.
