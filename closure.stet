@@ -107,7 +107,6 @@ pub proof fn only_world_fits(algebra: Algebra, closed: Grid, world: World) {
         and world.at(b, a) == algebra.reverses[world.at(a, b)]
     }
   } by {
-    laws.identity_is_its_own_reverse(algebra)
     if a != b {
       cells_mirror(algebra, closed, a, b)
       cells_mirror(algebra, closed, b, a)

@@ -136,7 +136,6 @@ internal fn Grid.suppose(edit self, algebra: Algebra, position: Size, fact: Fact
     if reasons.cite(@steps, cited) { reasons.cite(old @steps, cited) or cited == position }
   }
 
-  proof reasons.follow_with_more_facts(algebra, @cells.size, @facts, fact, @steps)
   @facts = proof_only(@facts + [fact])
   prove @is_all_settled(algebra) and @is_in_order(algebra)
   @narrow(algebra, fact.from, fact.relation, fact.to, :fact(position))

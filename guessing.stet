@@ -30,9 +30,13 @@ internal fn search(algebra: Algebra, start: Grid, fact_count: Size) -> Answer {
   claim if result is :impossible(culprits) { are_to_blame(algebra, start, [], culprits) }
 
   var known = copy start, guesses = List<Guess>()
+
+  // A pair's weight grows with each dead end that it's part of.
   var weights = List.filled(start.cells.size, List.filled(start.cells.size, 1))
   loop {
     invariant comes_from(algebra, known, start, guesses)
+
+    // A guess is only turned round once it has been ruled out, so no example is passed over.
     invariant are_in_order(algebra, start, guesses)
 
     if known.is_contradictory {
@@ -92,12 +96,7 @@ fn replay(algebra: Algebra, start: Grid, fact_count: Size, guesses: [Guess]) -> 
   claim comes_from(algebra, result, start, guesses)
 
   var known = copy start
-  for at, guess in guesses {
-    invariant comes_from(algebra, known, start, guesses[..at])
-
-    known.suppose(algebra, fact_count + at, guess.fact)
-  }
-
+  for at, guess in guesses { known.suppose(algebra, fact_count + at, guess.fact) }
   known
 }
 

@@ -152,18 +152,6 @@ pub proof fn one_more_follows(
   claim all_follow(algebra, thing_count, facts, steps + [step])
 }
 
-pub proof fn follow_with_more_facts(
-  algebra: Algebra,
-  thing_count: Int,
-  facts: [Fact],
-  fact: Fact,
-  steps: [Step],
-) {
-  require all_follow(algebra, thing_count, facts, steps)
-
-  claim all_follow(algebra, thing_count, facts + [fact], steps)
-}
-
 // The steps remove nothing that's true of this world.
 pub spec fn spare(algebra: Algebra, thing_count: Int, steps: [Step], world: World) -> Bool {
   every a in 0..thing_count {
@@ -187,12 +175,7 @@ proof fn step_spares_the_truth(
 
   claim spare(algebra, thing_count, before + [step], world)
 
-  prove world.fits_at(algebra, step.from, step.to, step.from)
-  prove world.fits_at(algebra, step.to, step.from, step.to)
-
   if step.reason is :chain(route) { prove world.fits_at(algebra, step.from, route.via, step.to) }
-  prove allows(algebra, facts, step.reason, world.at(step.from, step.to))
-  left_after(algebra, before, step)
 }
 
 // Steps that only cite true facts never lead to a contradiction.
@@ -216,8 +199,6 @@ pub proof fn steps_spare_the_truth(
   before = steps[..steps.size - 1]
   steps_spare_the_truth(algebra, thing_count, facts, before, world)
   step_spares_the_truth(algebra, thing_count, facts, before, last, world)
-  prove identical(before + [last], steps)
-  prove world.fits_at(algebra, last.from, last.to, last.from)
 }
 
 // Steps that hold all that was done to a pair leave it as the whole list does.
