@@ -1,6 +1,6 @@
 # relations
 
-A Stet package for facts that come with no measurements, such as "during", "north of" and "inside". What's known about a pair is a set of basic relations, exactly one of which holds. Sets intersect, reverse and chain, and a small group of facts can be tightened together, with the reason for each elimination. Accounts that may be wrong can be weighed, to see what holds whoever is.
+A Stet package for facts that come with no measurements, such as "during", "north of" and "inside". What's known about a pair is a set of basic relations, exactly one of which holds. Sets intersect, reverse and chain, and a small group of facts can be tightened together, with the reason for each elimination. Accounts that may be wrong can be weighed, to see what holds whoever is. And you can ask for an example of how it all could have been.
 
 Add it to a program with `stet add DIR me/relations`, where DIR is this folder. demo/main.stet is a whole program to start from.
 
@@ -115,6 +115,50 @@ In a list of contradictions or explanations, every choice leaves all the facts o
 
 The other calls, and printing, search afresh each time. They skip a choice that an earlier explanation settles, but at worst work one out for every choice. With 12 accounts and an allowance of 3, they take from a few milliseconds to about a second. An allowance that covers every account is quick to weigh if little clashes, but each separate clash multiplies the ways out, and each of those holds its own copy of the scheme and the facts.
 
+## One way it could have been
+The relations that are left don't all fit together. `example` picks one for each pair so that they do.
+
+```stet
+import me/relations/network { Fact }
+import me/relations/spans
+
+fn main() {
+  facts: List<Fact<spans.Basic>> = [
+    Fact("crash", [:during], "dinner"),
+    Fact("dinner", [:before, :meets], "walk"),
+  ]
+
+  :no_contradiction_found(left) = network.tighten(spans.scheme, facts) else return
+  match left.example() {
+    :example(example) => {
+      Console.print("{example}")  // A line for each pair, such as crash [during] dinner
+      Console.print("{example.between("walk", "crash")}")  // after
+    }
+    :no_example(blamed) => Console.print("These can't all be true: {blamed}")
+  }
+}
+```
+
+| Call | What it gives |
+|-|-|
+| `left.example()` | `:example(example)`, or `:no_example(facts)` if there's none |
+| `way.example()` | The same for a way out. It has every thing mentioned, and only the facts that stand limit it |
+| `example.things()` | The things, in the order of first mention |
+| `example.between(a, b)` | The one basic relation from a to b |
+
+An example agrees with every fact that stands, and with the scheme's table about any three things. The same facts in the same order always give the same one. It's only one of the ways, and a table may allow more than real things can do, so it isn't a promise that an arrangement exists.
+
+**There may be no example, even though tightening found no contradiction.** Four spans can't each share time with their two neighbors in a ring and not with the one opposite, yet no three of them clash. `:no_example` has facts that can't all be true, each with its position in your list. Unlike an explanation's, they may have some to spare.
+
+**The cost usually grows with about the cube of the number of things, but at worst it's exponential.** The search guesses a relation, tightens again, and goes back if that ends in a contradiction. It has no limit and never gives up. These times include tightening, and are the slowest that we saw:
+
+| Facts | Spans | Time |
+|-|-|-|
+| 60 in everyday words | 12 | Under 1 ms, or 35 ms for groups that we made to be hard |
+| Up to five for each span, in everyday words, all true | 30, 100, 200, 400 | 4 ms, 0.1 s, 1 s, 12 s |
+| Each allows half of the relations, at random | 30, 50 | 60 ms, 2.5 s |
+| Talks that each fill a slot, with one slot too few | 12, 16, 18, 20 | 10 ms, 1 s, 11 s, 150 s |
+
 ## A scheme of your own
 Name its relations with a variant, with texts or with numbers. There's no limit on how many.
 
@@ -171,6 +215,12 @@ fn main() {
 - If no choice works, or a relation is gone, every choice leaves all the facts of one of the explanations standing. Each cites your own facts at their positions, and reaches what it says that it does.
 - `weigh` fails just for an unknown relation or source, and a question just for an unknown thing or relation.
 
+**Examples**
+- An example has the things of every fact, and agrees with each fact that stands, after tightening or in a way out. Each of its relations is one that's left.
+- It has the identity from a thing to itself, and the reverse the other way round. For any three things, chaining through the second allows its relation from the first to the third.
+- `:no_example` cites your own facts at their positions, all of which stand. They can't all be true of an arrangement that the table is right about, so facts that have an example are never told that there's none.
+- `example.between` fails just for an unknown thing.
+
 **Where the proofs stop**
 - They're about calls that return, and don't rule out a panic. In particular, that the search for an explanation's facts finds enough of them isn't proved. It's checked on every call, by tightening them alone, and a bug there would panic.
 - That `why_not` and `who_would_be_wrong` agree with a weighed `between` is also checked on every call that searches.
@@ -179,12 +229,13 @@ fn main() {
 
 A program that imports the package has nothing to prove. If claims of your own rest on the package's, your release proves those again for your types, which takes about a minute the first time.
 
-proved.stet has the laws that span several calls. The claims' terms are defined in written.stet, flaws.stet, sampled.stet, arrangements.stet, eliminations.stet and accounts.stet.
+proved.stet has the laws that span several calls. The claims' terms are defined in written.stet, flaws.stet, sampled.stet, arrangements.stet, eliminations.stet, accounts.stet and examples.stet.
 
 ## What's only tested
 - That an explanation needs each of its facts and lists them in order, and that what's left doesn't depend on the order of the facts. Tightening is compared with a slow, plain version in all four built-in schemes and in made-up ones, which have empty rows, aren't associative, or have up to 130 relations.
 - That weighing ends, that it only says that some choice works if one does, and that `between` has just what the working choices leave. That the ways out are in order with no repeats, that `who_would_be_wrong` gives the first working choice, and that a list of explanations has none to spare. Weighing is compared with a plain version that tries every choice, in the built-in schemes and in small made-up ones.
+- That the search for an example ends, that it gives the same answer each time, and that the facts of `:no_example` are in order. It's compared with a plain version that tries every relation, in the built-in schemes and in made-up ones.
 - That `derive` accepts good samples, and which `Flaw` it gives for bad ones. That `find_counterexample` only fails for a relation that the scheme doesn't have.
 - `implies`, `list` and `things()`, the name in an `UnknownBasic`, `UnknownThing` or `UnknownSource`, and how things print, including that finding no contradiction reads as only that.
 - That the table for regions allows no more than it has to.
-- That calls on large input take seconds and not minutes, and that a program which imports the package can be released.
+- That calls on large input take seconds and not minutes, that an example of twelve spans with 60 facts takes under a second, and that a program which imports the package can be released.

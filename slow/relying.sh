@@ -52,11 +52,22 @@ fn is_within_allowance(scheme: Scheme<Age>, facts: [Fact<Age>]) -> Bool {
     and (not weighed.between("a", "b").has(:older) or weighed.why_not("a", :older, "b").is_empty())
 }
 
+fn blamed_for_no_example(scheme: Scheme<Age>, facts: [Fact<Age>]) -> List<Size> {
+  claim if succeeds {
+    every position in result { position < facts.size }
+  }
+
+  :no_contradiction_found(left) = network.tighten(scheme, facts) else return []
+  :no_example(all) = left.example() else return []
+  all.map(cited => cited.position)
+}
+
 fn main() {
   ages = Scheme.derive(Age.all, [0, 1, 2], by_age)
   Console.print("{ages.reverse(Relation.of([:older]))} {is_misfit(ages, 7)}")
   Console.print("{is_explained(ages, [Fact("a", [:younger], "b")])}")
   Console.print("{is_within_allowance(ages, [Fact("a", [:younger], "b")])}")
+  Console.print("{blamed_for_no_example(ages, [Fact("a", [:younger], "b")])}")
   Console.print("{blamed([Fact("a", [:before], "a")])}")
 }
 END

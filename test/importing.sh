@@ -52,6 +52,8 @@ fn use_everything<B: Key + Copy + Owned + Shown, Thing>(
     :no_contradiction_found(left) => {
       Console.print("{left.things()} {left.between("a", "c")} {left.eliminations()}")
       if left.why_not("a", scheme.identity(), "b") is some(why) { Console.print("{why}") }
+      :example(example) = left.example() else panic("three things have an example")
+      Console.print("{example.things()} {example.between("a", "c")} {example}")
     }
   }
 
@@ -61,6 +63,7 @@ fn use_everything<B: Key + Copy + Owned + Shown, Thing>(
   :some_choice_works(weighed) = verdict else panic("the second fact can be set aside")
   Console.print("{weighed.things()} {weighed.between("a", "b")}")
   Console.print("{weighed.ways_out().map(way => way.left.between("a", "b"))}")
+  Console.print("{weighed.ways_out().map(way => way.example())}")
   Console.print("{weighed.why_not("a", scheme.identity(), "b")}")
   Console.print("{weighed.who_would_be_wrong("a", basic, "b") else []}")
 }
