@@ -191,40 +191,43 @@ fn main() {
 `Scheme.derive(basics, samples, relate)` works a table out instead, as the package does for points, spans and compass directions. `scheme.table()` shows the result. **Your samples have to show every way that three things can be arranged.** With too few you still get a scheme, but it rules out too much and can call true facts a contradiction, so try it on other samples with `find_counterexample`. Both calls look at every three samples, which takes about 2 s for 1,000.
 
 ## What's proved
+An **arrangement** is one way that your things could really be. A table is **right** about it if it allows the relations among any three of those things, and has the right identity and reverses. The built-in tables are proved right about all points, spans and places with whole-number coordinates, and all regions on a grid. Whether a table of your own is right is up to you.
+
 **Chaining and reversing**
 - They never rule out the real relation of any points, spans or places with whole-number coordinates, or of any regions drawn on a grid. `relate` gives each relation its usual name.
 - In any scheme, chaining gives exactly what the scheme's table allows, and reversing twice changes nothing.
 
 **Your tables and samples**
-- `from_table` accepts a table just if it has none of the flaws that are listed above, no unlisted name, and one reverse for each relation. The `Flaw` that it fails with is really there, at the relations that it names.
-- The scheme has just the relations, identity, reverses and rows that you wrote, and `table()` shows just those, with no row left out.
+- `from_table` accepts every table that has none of the flaws listed above, no unlisted name, and one reverse for each relation. It refuses any other. The `Flaw` that it fails with is really there, at the relations that it names.
+- The scheme has exactly the relations, identity, reverses and rows that you wrote, and `table()` shows exactly those, with no row left out.
 - If `derive` gives a scheme, it's right about your samples, and allows nothing that they don't show.
 - If `find_counterexample` returns none, the scheme is right about your samples. If it returns some samples, the scheme is wrong about those.
 
 **Tightening**
 - If a scheme's table is right about an arrangement, and your facts are true of it, then tightening finds no contradiction and keeps the real relation of every pair.
-- It ends, and so does `why_not`. If it finds no contradiction, every pair has a relation left, and none that's left is ruled out by a fact, by being the same thing, or by chaining among three different things.
+- Tightening always ends, and so does its `why_not`.
+- If it finds no contradiction, every pair has a relation left, and none that's left is ruled out by a fact, by being the same thing, or by chaining among three different things.
 - Each elimination follows from its reason and from the eliminations before it. Those of `eliminations()` account for all that's gone between different things, and for nothing that's left.
-- `why_not` gives an explanation just if the relation is gone.
+- `why_not` explains every relation that's gone, and none that's left.
 - An explanation cites your own facts, at their positions. Its eliminations use no other facts, and reach its conclusion. So a contradiction's facts can't all be true of an arrangement that the table is right about, and those that `why_not` cites do rule its relation out.
 
 **Weighing**
 - If a scheme's table is right about an arrangement, your trusted facts are true of it, and no more accounts are wrong than you allowed, then some choice works, and `between` keeps the real relation of every pair.
-- Each way out is within your allowance and sets no trusted account aside. Its `left` is a finished tightening of just the facts that stand. Each of its accounts has a contradiction that needs none of the others put back.
+- Each way out is within your allowance and sets no trusted account aside. Its `left` comes from fully tightening the facts that stand, and no others. Putting back any one of its accounts gives the contradiction that's shown for it.
 - No way out is missing: every choice that works sets aside all the accounts of one that's listed.
-- If no choice works, or a relation is gone, every choice leaves all the facts of one of the explanations standing. Each cites your own facts at their positions, and reaches what it says that it does.
-- `weigh` fails just for an unknown relation or source, and a question just for an unknown thing or relation.
+- When you're told that no choice works, or why a relation is gone, the explanations cover every choice: whoever is set aside, all the facts of at least one still stand. Each cites your own facts at their positions, and reaches its conclusion.
+- `weigh` fails for an unknown relation or source, and a question about its result fails for an unknown thing or relation. They fail for nothing else.
 
 **Examples**
 - An example has the things of every fact, and agrees with each fact that stands, after tightening or in a way out. Each of its relations is one that's left.
 - It has the identity from a thing to itself, and the reverse the other way round. For any three things, chaining through the second allows its relation from the first to the third.
-- `:no_example` cites your own facts at their positions, all of which stand. They can't all be true of an arrangement that the table is right about, so facts that have an example are never told that there's none.
-- `example.between` fails just for an unknown thing.
+- `:no_example` cites your own facts at their positions, all of which stand. They can't all be true of an arrangement that the table is right about, so you're never told that there's no example when there is one. For a way out, this is proved of `way.left.example()`. That `way.example()` gives the same answer is only tested.
+- `example.between` fails for an unknown thing, and for nothing else.
 
 **Where the proofs stop**
-- They're about calls that return, and don't rule out a panic. In particular, that the search for an explanation's facts finds enough of them isn't proved. It's checked on every call, by tightening them alone, and a bug there would panic.
-- That `why_not` and `who_would_be_wrong` agree with a weighed `between` is also checked on every call that searches.
-- They cover any table, but generic code is proved for particular types of name: Text, Int and the four built-in ones. `table()` is proved for Text and Int, and `Fact.new`, `intersect`, `union`, `without` and `complement` for Int. A variant of your own runs the same code.
+- They're about calls that return. They don't rule out a panic, or say how long a call takes. Even facts that have many examples can take minutes or more to get one.
+- Two rules hold because they're checked on every call, so a bug in either would panic. One is that an explanation's facts are enough for its conclusion. The other is that, after weighing, `why_not` and `who_would_be_wrong` agree with `between`.
+- They cover any table whose relations are named with Text, Int or one of the four built-in types. `table()` is only proved for Text and Int, and `Fact.new`, `intersect`, `union`, `without` and `complement` only for Int. Other types, such as a variant of your own, run the same code.
 - `derive` and `find_counterexample` are proved for names that are texts, with a `relate` that looks its answer up in any map. That stands for a `relate` of yours that always gives the same answer. `derive` is also proved as points, spans and compass directions use it.
 
 A program that imports the package has nothing to prove. If claims of your own rest on the package's, your release proves those again for your types, which takes about a minute the first time.
@@ -238,4 +241,4 @@ proved.stet has the laws that span several calls. The claims' terms are defined 
 - That `derive` accepts good samples, and which `Flaw` it gives for bad ones. That `find_counterexample` only fails for a relation that the scheme doesn't have.
 - `implies`, `list` and `things()`, the name in an `UnknownBasic`, `UnknownThing` or `UnknownSource`, and how things print, including that finding no contradiction reads as only that.
 - That the table for regions allows no more than it has to.
-- That calls on large input take seconds and not minutes, that an example of twelve spans with 60 facts takes under a second, and that a program which imports the package can be released.
+- That the large inputs in test/speed.stet take seconds and not minutes, that an example of twelve spans with 60 facts takes under a second, and that a program which imports the package can be released.
