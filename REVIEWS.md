@@ -53,3 +53,48 @@ README.md or NOTES.md names each of these, but they could hurt a user.
 2. **`:no_example` can blame many innocent facts.** With those six shuffled among 28 other facts, the worst of 400 tries cited 22 facts, where the six are enough. They print with their sources, and the text doesn't say that some are spare.
 3. **`weigh` itself can use gigabytes on a few dozen facts.** Take separate circles of four points, each before the next, with no sources and an allowance of 99, which covers every account. Eleven circles take 0.5 GB, and twelve (48 facts) take 2.1 GB and 5 s, without asking for the ways out. Thirteen had no answer after 20 s. README.md warns that the ways out multiply, but gives no figure for memory.
 4. **A tied vote is slow to refuse.** Twenty witnesses say that the crash was before dinner, and twenty say after. An allowance of 20 takes 25 ms, and 19 takes 89 s.
+
+## 2027-01-09, at aa79d51
+A second review, which looked where the one above didn't. I found no wrong answer, and one new bug, in the time that the ways out take. No code has changed, so the two bugs above are still open. Times are from optimized builds of a program that imports the package.
+
+**What I tried**
+- Weighing on larger groups: about 15,800 of six to nine spans, with up to ten accounts and allowances up to 4, against a plain version in Python that tries every choice. The ways out and their order, `between` and `who_would_be_wrong` all agreed. Each list of explanations covered every choice, with no explanation or fact to spare.
+- Witnesses who back each other up, the same facts in another order, and the same facts with another allowance.
+- Sixteen types of name, such as Bool, Char, Decimal, lists and a recursive variant. A program was released and ran with each. So was one with a constant scheme of 169 relations. Two whose own claims rest on the package's, with tuples and with a variant that holds a number, were released too.
+- The package's tests as JavaScript and as Wasm, which pass.
+- Chains and circles of 100 spans, examples for up to 60 points, places or rooms, derived schemes of up to 1,440 relations, and regions of a million tiles.
+
+### Bugs
+**1. With one liar and a generous allowance, printing the verdict takes minutes, though there are only a dozen ways out.** Three witnesses vouch for each leg of a journey, and one more says that it ended before it began:
+
+```stet
+var facts: List<Fact<points.Basic>> = []
+for leg in 0..legs {
+  for w in 0..3 {
+    facts.push(Fact("stop {leg}", [:before], "stop {leg + 1}", "witness {leg}.{w}"))
+  }
+}
+facts.push(Fact("stop {legs}", [:before], "stop 0", "the liar"))
+Console.print("{network.weigh(points.scheme, facts, 99)}")
+```
+
+The ways out are the liar, or the three witnesses of any one leg. The right answer is that list within seconds, since an allowance of 3 prints the same text in about 0.1 s. With 99, `weigh` returns in a few milliseconds, and then printing, which lists `ways_out()`, takes:
+
+| Legs | Facts | Ways out | Time | Memory |
+|-|-|-|-|-|
+| 8 | 25 | 9 | 1 s | 19 MB |
+| 9 | 28 | 10 | 8 s | 60 MB |
+| 10 | 31 | 11 | 60 s | 178 MB |
+| 11 | 34 | 12 | Nearly 9 minutes | 608 MB |
+
+Someone who can't say how many are wrong would give such an allowance, and the ticket for weighing permits it. README.md does say that the worst case is an explanation for every choice. But of an allowance that covers every account, it only warns that separate clashes multiply the ways out, and here one account is in every clash and the ways out are few. Unlike the twelve circles in the review above, the answer is small.
+
+### For the owner to decide
+README.md or NOTES.md allows each of these, or says nothing, but they could hurt a user.
+
+1. **The order of the facts can turn 23 ms into more than 9 minutes, even when nobody disagrees.** Twenty witnesses say that the crash was during dinner, twenty that dinner was before or met the walk, and twenty that the storm overlapped the walk. With an allowance of 10, `weigh` takes 23 ms if the three kinds of fact take turns. If they're listed one kind after another, I stopped it after 9 minutes, and an allowance of 7 takes 53 s. That's within README.md's bound, but it doesn't say that order matters.
+2. **`why_not` after weighing can give 715 explanations where five are enough.** Ten legs are each `[:before, :meets]` the next, by five witnesses of their own, and the allowance is 4. Asking why the first span isn't after the last takes 17 s and gives 715. Five that share no witness would cover every choice. NOTES.md says that a shorter list may exist, but nobody could read this one.
+3. **`who_would_be_wrong` can say that nobody has to be, for something impossible.** With points, a is before or equal to b and to c, both of those are before or equal to d, and b is before or after c. Then a can't equal d, but `between` leaves that, and `who_would_be_wrong("a", :equal, "d")` gives the empty list. This is README.md's "a relation that's left may still be impossible", in five facts of the simplest scheme.
+4. **Two of README.md's times are hopeful.** For 12 accounts, 150 facts about 30 spans and an allowance of 3, it gives at most about a second. With five witnesses for each link of one chain, `weigh` took up to 3.4 s and `why_not` 4.8 s, which still meets the ticket's "seconds". And its times for examples are all for spans: 30 headings in a scheme of 360 degrees, known only to differ, take 30 s.
+5. **A source's name can be mistaken for the package's own words.** Setting aside a source called "nobody" prints the same heading as when nothing clashes. A source called "fact 2" prints just like the fact at position 2 that has no source. The values that a program gets are right.
+6. **A very large allowance panics as JavaScript or Wasm.** With 10,000 witnesses who all say that a is before b, an allowance of 5,000 stops with `Depth`. 4,000 witnesses with 2,000 work, and so do 60,000 with 30,000 natively. That's far from a small group.
