@@ -4,6 +4,7 @@ import relations/network { Attempt, Example, Fact, UnknownThing, WayOut, tighten
 import relations/points
 import relations/regions
 import relations/spans
+import ./words { apart, together }
 
 fn attempt<B: Key + Copy + Owned + Shown>(scheme: Scheme<B>, facts: [Fact<B>]) -> Attempt<B> {
   :no_contradiction_found(left) = tighten(scheme, facts) else panic("found a contradiction")
@@ -92,9 +93,6 @@ test "four throws that don't tie have no example, though tightening finds no con
   pairs = [("a", "b"), ("a", "c"), ("a", "d"), ("b", "c"), ("b", "d"), ("c", "d")]
   expect blamed(attempt(game(), pairs.map(((a, b)) => no_tie(a, b)))) == [0, 1, 2, 3, 4, 5]
 }
-
-const apart: List<spans.Basic> = [:before, :meets, :met_by, :after]
-const together: List<spans.Basic> = spans.Basic.all.filter(basic => not apart.has(basic))
 
 // Each span shares time with its two neighbors, and not with the one opposite.
 const ring: List<Fact<spans.Basic>> = [
