@@ -1,12 +1,13 @@
 // A day is cut into slots, each talk fills one, and no two talks are at once. A search that keeps
 // to its first guesses takes hours over these, so each test has to end within its time limit.
 
-import random
+import random { Rng }
 import relations/network { Attempt, Fact, tighten }
-import relations/spans { Basic }
+import relations/spans { Basic, Span }
 import ./words { apart, within }
 
-fn timetable(talks: Size, slots: Size) -> List<Fact<Basic>> {
+// `fit` is the relation of a talk to its own slot.
+fn timetable(talks: Size, slots: Size, fit: Basic = :equal) -> List<Fact<Basic>> {
   var facts: List<Fact<Basic>> = [
     Fact("slot 0", [:starts], "day"),
     Fact("slot {slots - 1}", [:finishes], "day"),
@@ -15,7 +16,7 @@ fn timetable(talks: Size, slots: Size) -> List<Fact<Basic>> {
   for talk in 0..talks {
     facts.push(Fact("talk {talk}", within, "day"))
     for slot in 0..slots {
-      facts.push(Fact("talk {talk}", apart + [Basic.equal], "slot {slot}"))
+      facts.push(Fact("talk {talk}", apart + [fit], "slot {slot}"))
     }
 
     for other in 0..talk { facts.push(Fact("talk {talk}", apart, "talk {other}")) }
@@ -48,4 +49,50 @@ test "each of twelve talks gets a slot of its own, in whatever order the facts a
 test "six talks in five slots have no example" {
   set_time_limit(30s)
   expect attempt(timetable(6, 5)) is :no_example(_)
+}
+
+// Returns a timetable that's true of some real talks. Some of its facts also say that a talk isn't
+// in a slot, or which of two talks is first, and half are said the other way round.
+fn drawn_timetable(edit rng: Rng, talks: Size, slots: Size, fit: Basic) -> List<Fact<Basic>> {
+  var real = Map<Text, Span>(), starts = List.filled_by(slots, slot => Int(slot) * 2)
+  real["day"] = Span { start: 0, end: slots * 2 }
+  for slot, start in starts { real["slot {slot}"] = Span { start, end: start + 2 } }
+  rng.shuffle(edit starts)
+  for talk, start in starts[..talks] {
+    real["talk {talk}"] = Span {
+      start: start + if fit == :finishes { 1 } else { 0 },
+      end: start + if fit == :starts { 1 } else { 2 },
+    }
+  }
+
+  sharper: List<List<Basic>> = [apart, [:before, :meets], [:met_by, :after]]
+  percent_sharper = [0, 10, 30, 60][rng.below(4)]
+  var facts = timetable(talks, slots, fit)
+  for edit fact in facts {
+    truth = spans.relate(real[fact.from], real[fact.to])
+    if rng.below(100) < percent_sharper
+        and sharper.first_where(word => word.has(truth) and word.size < fact.relation.list().size)
+          is some(word) {
+      fact = Fact(fact.from, word, fact.to)
+    }
+
+    if rng.below(2) == 0 {
+      fact = Fact(fact.to, spans.scheme.reverse(fact.relation).list(), fact.from)
+    }
+  }
+
+  rng.shuffle(edit facts)
+  facts
+}
+
+test "a timetable that some real talks keep has an example, however little room it leaves" {
+  set_time_limit(60s)
+  fit: Basic = each(:equal, :starts, :finishes)
+  var rng = random.new(2)
+  for round in 0..12 {
+    talks = 10 + round % 6
+    facts = drawn_timetable(edit rng, talks, talks + [0, 0, 1, 6][round % 4], fit)
+    :example(example) = attempt(facts) else panic("the real talks are one")
+    expect facts.all(fact => fact.relation.has(example.between(fact.from, fact.to)))
+  }
 }
