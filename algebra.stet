@@ -41,6 +41,15 @@ pub fn Algebra.allows(self, first: Size, second: Size, third: Size) -> Bool {
   @rows[first][second].has(third)
 }
 
+pub fn Algebra.basics(self) -> List<Size> { List.filled_by(@size, basic => Size(basic)) }
+
+// Returns the relations in order of how much they leave open when they're chained, in either
+// direction. For spans, `equal` is first, and `meets` comes before `before`.
+pub fn Algebra.sharpest_first(self) -> List<Size> {
+  left_open = @rows.map(row => row.sum(cell => cell.count()))
+  @basics().sorted_by(basic => left_open[basic] + left_open[@reverses[basic]])
+}
+
 pub fn Algebra.reverse(self, set: BitSet) -> BitSet {
   claim every basic in 0..@size { result.has(basic) == set.has(@reverses[basic]) }
   claim every basic: Int {

@@ -2,6 +2,10 @@
 //
 // A guess is one more fact, after those that were given. So the steps behind a contradiction show
 // which guesses were at fault, and the search goes straight back to the latest of those.
+//
+// An early guess can leave too little room, in a way that takes very long to find out, as a gap
+// between two talks does in a full day. So after enough dead ends, the search starts again and
+// guesses differently. Each attempt is twice as patient as the last, so one of them finishes.
 
 part guesses
 
@@ -20,6 +24,9 @@ pub type Answer = found(World) | impossible(BitSet)
 // the positions of the facts and earlier guesses that leave no other way.
 pub data Guess { fact: Fact, forced_by: BitSet? = none }
 
+// The dead ends that the first attempt puts up with. Most searches meet fewer.
+const first_patience = 20
+
 // Carries on from a grid that has tightened some of `fact_count` facts.
 internal fn search(algebra: Algebra, start: Grid, fact_count: Size) -> Answer {
   proved require laws.is_lawful(algebra), start.is_ready_for(algebra, start.facts)
@@ -29,10 +36,41 @@ internal fn search(algebra: Algebra, start: Grid, fact_count: Size) -> Answer {
   claim if result is :found(world) { world.fits(algebra, start.cells.size) and start.keeps(world) }
   claim if result is :impossible(culprits) { are_to_blame(algebra, start, [], culprits) }
 
-  var known = copy start, guesses = List<Guess>()
-
-  // A pair's weight grows with each dead end that it's part of.
+  // A pair's weight grows with each dead end that it's part of, in any attempt.
   var weights = List.filled(start.cells.size, List.filled(start.cells.size, 1))
+  var patience = first_patience, is_packing = false
+  loop {
+    // The scheme's own order tends to keep things distinct, and the other packs them tightly.
+    order = if is_packing { algebra.sharpest_first() } else { algebra.basics() }
+    if attempt(algebra, start, fact_count, order, patience, edit weights) is some(answer) {
+      return answer
+    }
+
+    patience *= 2
+    is_packing = not is_packing
+  }
+}
+
+// Guesses relations in this order. Returns none if it meets more than `patience` dead ends.
+fn attempt(
+  algebra: Algebra,
+  start: Grid,
+  fact_count: Size,
+  order: [Size],
+  patience: Int,
+  edit weights: List<List<Int>>,
+) -> Answer? {
+  proved require laws.is_lawful(algebra), start.is_ready_for(algebra, start.facts)
+  proved require start.is_closed(algebra, start.cells.size, start.facts)
+  proved require fact_count == start.facts.size
+
+  claim if result is some(:found(world)) {
+    world.fits(algebra, start.cells.size) and start.keeps(world)
+  }
+
+  claim if result is some(:impossible(culprits)) { are_to_blame(algebra, start, [], culprits) }
+
+  var known = copy start, guesses = List<Guess>(), dead_ends = 0
   loop {
     invariant comes_from(algebra, known, start, guesses)
 
@@ -46,10 +84,13 @@ internal fn search(algebra: Algebra, start: Grid, fact_count: Size) -> Answer {
         return :impossible(culprits)
       }
 
+      dead_ends += 1
+      if dead_ends > patience { return none }
+
       // Keeping a grid for each guess would take memory for every pair times every pair.
       known = replay(algebra, start, fact_count, guesses)
     } else {
-      fact = next_guess(known, weights) else return :found(only_world(algebra, known))
+      fact = next_guess(known, order, weights) else return :found(only_world(algebra, known))
       known.suppose(algebra, fact_count + guesses.size, fact)
       guesses.push(Guess { fact })
     }
@@ -103,7 +144,7 @@ fn replay(algebra: Algebra, start: Grid, fact_count: Size, guesses: [Guess]) -> 
 // Guesses the first relation that's left for a pair that has several, if any pair does. It takes
 // the pair with the fewest for its weight, so that a hard part is settled before the easy ones
 // multiply the ways to reach it. The earliest pair wins a tie.
-fn next_guess(known: Grid, weights: [List<Int>]) -> Fact? {
+fn next_guess(known: Grid, order: [Size], weights: [List<Int>]) -> Fact? {
   claim if result is some(fact) {
     fact.from < fact.to < known.cells.size
   } else {
@@ -124,7 +165,9 @@ fn next_guess(known: Grid, weights: [List<Int>]) -> Fact? {
   }
 
   (from, to) = try best
-  Fact { from, relation: BitSet.of([first(known.cells[from][to])]), to }
+  basic = order.first_where(basic => known.cells[from][to].has(basic))
+    else panic("the order has every relation")
+  Fact { from, relation: BitSet.of([basic]), to }
 }
 
 // Adds weight to the pairs of the three things that a chain has found no relation for.
