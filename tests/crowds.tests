@@ -1,8 +1,10 @@
 // Many witnesses back each other up. There are far too many choices to try, and the answers are
 // short, so each test has to end within its time limit.
 
+import random { Rng }
 import relations/network { Fact, Verdict, Weighed, weigh }
 import relations/points
+import relations/spans { Basic }
 
 fn worked<B: Key + Copy + Owned + Shown>(verdict: Verdict<B>) -> Weighed<B> {
   :some_choice_works(weighed) = verdict else panic("no choice works")
@@ -28,4 +30,52 @@ test "with one liar, a generous allowance gives the same ways out as one that's 
   expect ways(weighed) == [["the liar"]] + legs
   expect weighed.between("stop 0", "stop 11") == points.scheme.anything()
   expect "{weighed}" == "{weigh(points.scheme, facts, 3)}"
+}
+
+// Returns a fact that's said one way round or the other.
+fn said(edit rng: Rng, from: Str, basics: [Basic], to: Str, source: Str) -> Fact<Basic> {
+  fact = Fact(from, basics, to, source)
+  if rng.below(2) == 0 { return fact }
+  Fact(to, spans.scheme.reverse(fact.relation).list(), from, source)
+}
+
+// Each group of witnesses vouches for one leg of a circle, in words of their own, so one group is
+// wrong. Each witness also makes a remark about some bystanders, which clashes with nothing.
+fn circle(edit rng: Rng, groups: [List<Text>]) -> List<Fact<Basic>> {
+  earlier: List<Basic> = [:before, :meets, :overlaps]
+  var facts = List<Fact<Basic>>()
+  for leg, witnesses in groups {
+    for name in witnesses {
+      words = earlier.filter(basic => basic == :before or rng.below(2) == 0)
+      facts.push(said(edit rng, "stop {leg}", words, "stop {(leg + 1) % groups.size}", name))
+      remark = rng.sample(Basic.all, 6) + [Basic.equal]
+      facts.push(said(edit rng, "guest {rng.below(3)}", remark, "host {rng.below(3)}", name))
+    }
+  }
+
+  rng.shuffle(edit facts)
+  facts
+}
+
+test "a few ways out are quickly found, however many witnesses back each other up" {
+  set_time_limit(60s)
+  var rng = random.new(1)
+  for fewest in [1, 1, 2, 4, 8] {
+    groups = List.filled_by(12 + rng.below(4), leg => {
+      List.filled_by(fewest + leg % 4, at => "witness {leg}.{at}")
+    })
+
+    facts = circle(edit rng, groups)
+    weighed = worked(weigh(spans.scheme, facts, 999))
+
+    accounts = Set.of(facts.map(fact => fact.source)).keys()
+    expected = groups
+      .map(group => accounts.filter(name => group.has(name)))
+      .sorted_by(group => (group.size, accounts.find(group[0]) else panic("each has a fact")))
+    expect ways(weighed) == expected
+
+    // Nobody but the witnesses of one leg has to be wrong for that leg to go backwards.
+    expect weighed.who_would_be_wrong("stop 3", :after, "stop 4").map(who => "{who}")
+      == "{accounts.filter(name => groups[3].has(name))}"
+  }
 }
