@@ -9,8 +9,9 @@ pub type Allowance = Int where it >= 0
 // The numbers of the accounts that are set aside, in rising order.
 pub type Choice = List<Size>
 
-// Some accounts that can't all stand. If it has none, no choice gets past it.
-pub type Obstacle = List<Size>
+// A choice only gets past an obstacle by setting aside the whole of one of its groups of accounts.
+// If it has no groups, no choice does.
+pub type Obstacle = List<List<Size>>
 
 // Each choice comes after its size, so that those with the fewest accounts are first.
 type Queue = SortedMap<(Size, Choice), ()>
@@ -49,10 +50,10 @@ pub spec fn contains(choice: [Size], part: [Size]) -> Bool {
   every account in part { choice.has(account) }
 }
 
-// The choice leaves all the accounts of some obstacle standing.
+// For some obstacle, the choice leaves an account of each group standing.
 pub spec fn blocks(obstacles: [Obstacle], choice: [Size]) -> Bool {
   any obstacle in obstacles {
-    every account in obstacle { not choice.has(account) }
+    every group in obstacle { not contains(choice, group) }
   }
 }
 
@@ -85,13 +86,12 @@ pub fn Search.next(edit self) -> Choice? {
 
   loop {
     first = copy (try @waiting.first()).key.1
-    if @accepted.any(way => way.all(account => first.has(account))) {
+    if @accepted.any(way => has_all(first, way)) {
       drop(edit @waiting, first)
       continue
     }
 
-    in_the_way = @obstacles.filter(obstacle => obstacle.all(account => not first.has(account)))
-    smallest = in_the_way.min_by(obstacle => obstacle.size) else {
+    smallest = smallest_in_the_way(@obstacles, first) else {
       prove every choice: Choice {
         if has_part_of(@waiting, choice) { first.size <= choice.size }
       } by {
@@ -101,7 +101,7 @@ pub fn Search.next(edit self) -> Choice? {
       return first
     }
 
-    extend(edit @waiting, first, smallest, @allowance)
+    extend(edit @waiting, first, @obstacles[smallest], @allowance)
   }
 }
 
@@ -127,39 +127,94 @@ pub fn needed_among(obstacles: [Obstacle], allowance: Allowance) -> List<Size> {
   needed
 }
 
+pub fn has_all(choice: [Size], group: [Size]) -> Bool {
+  claim result == contains(choice, group)
+
+  group.all(account => choice.has(account))
+}
+
+// Returns the choice that sets aside a group of accounts as well.
+pub fn joined(choice: [Size], group: [Size]) -> Choice {
+  claim every account: Size {
+    result.has(account) == (choice.has(account) or group.has(account))
+  }
+
+  claim result.all_distinct(one => one)
+
+  var accounts = (choice + group).sorted()
+  accounts.dedup()
+  accounts
+}
+
+// Returns the position of the obstacle with the fewest groups, of those that block the choice.
+fn smallest_in_the_way(obstacles: [Obstacle], choice: [Size]) -> Size? {
+  claim (result is none) == not blocks(obstacles, choice)
+  claim if result is some(at) {
+    at < obstacles.size and every group in obstacles[at] { not contains(choice, group) }
+  }
+
+  var smallest: Size? = none
+  for at, obstacle in obstacles {
+    if smallest is some(other) and obstacles[other].size <= obstacle.size { continue }
+    if not obstacle.any(group => has_all(choice, group)) { smallest = at }
+  }
+
+  smallest
+}
+
 // Replaces a choice that's blocked. A larger one can only get past the obstacle by setting one of
-// its accounts aside.
-fn extend(edit waiting: Queue, blocked: [Size], obstacle: [Size], allowance: Allowance) {
+// its groups aside.
+fn extend(edit waiting: Queue, blocked: [Size], obstacle: Obstacle, allowance: Allowance) {
   proved require is_in_order(waiting, allowance), blocked.all_distinct(one => one)
-  proved require every account in obstacle { not blocked.has(account) }
+  proved require every group in obstacle { not contains(blocked, group) }
 
   claim is_in_order(waiting, allowance)
   claim every choice: Choice {
     if choice.size <= allowance
         and has_part_of(old waiting, choice)
-        and (any account in obstacle { choice.has(account) }) {
+        and (any group in obstacle { contains(choice, group) }) {
       has_part_of(waiting, choice)
     }
   }
 
   drop(edit waiting, blocked)
-  prove every account in obstacle {
-    every choice: Choice {
-      if contains(choice, blocked) and choice.has(account) { blocked.size < choice.size }
+  prove every group in obstacle {
+    every account in group {
+      every choice: Choice {
+        if contains(choice, blocked) and choice.has(account) and not blocked.has(account) {
+          blocked.size < choice.size
+        }
+      }
     }
   } by {
     pigeonhole(blocked + [account], one => one, choice)
   }
 
   if blocked.size >= allowance { return }
-  for account in obstacle {
+  for at, group in obstacle {
+    invariant is_in_order(waiting, allowance)
     invariant every choice: Choice {
       if has_part_of(old waiting, choice) and not contains(choice, blocked) {
         has_part_of(waiting, choice)
       }
     }
 
-    add(edit waiting, (blocked + [account]).sorted())
+    invariant every choice: Choice {
+      if choice.size <= allowance
+          and contains(choice, blocked)
+          and (any done in obstacle[..at] { contains(choice, done) }) {
+        has_part_of(waiting, choice)
+      }
+    }
+
+    larger = joined(blocked, group)
+    prove every choice: Choice {
+      if contains(choice, larger) { larger.size <= choice.size }
+    } by {
+      pigeonhole(larger, one => one, choice)
+    }
+
+    if larger.size <= allowance { add(edit waiting, larger) }
   }
 }
 

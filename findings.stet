@@ -3,9 +3,18 @@
 
 part of inquiry
 
-// The fact at this position is trusted, or its account isn't in the choice.
+pub spec fn Backers.stand(self, choice: [Size]) -> Bool {
+  @is_trusted or not choices.contains(choice, @accounts)
+}
+
+pub spec fn Backers.is_just(self, owner: Size?) -> Bool {
+  account = owner else return @is_trusted
+  not @is_trusted and @accounts.size == 1 and @accounts[0] == account
+}
+
+// The fact at this position is trusted, or one of its accounts isn't in the choice.
 pub spec fn Inquiry.stands(self, choice: [Size], position: Int) -> Bool {
-  0 <= position < @owners.size and not (@owners[position] is some(account) and choice.has(account))
+  0 <= position < @backers.size and @backers[position].stand(choice)
 }
 
 // Every choice leaves all the facts of one of these standing.
@@ -49,13 +58,18 @@ pub spec fn Inquiry.is_needed(self, way: Choice, blames: [Blame]) -> Bool {
     and every account in way { @is_blocked(way.filter(other => other != account), blames) }
 }
 
-// The obstacle has the untrusted accounts of just the blame's facts.
-spec fn Inquiry.is_obstacle_of(self, found: Blame, obstacle: [Size]) -> Bool {
+// The obstacle has the backers of just the blame's untrusted facts.
+spec fn Inquiry.is_obstacle_of(self, found: Blame, obstacle: Obstacle) -> Bool {
   (every position in found.positions {
-    position < @owners.size and (if @owners[position] is some(account) { obstacle.has(account) })
+    position < @backers.size
+      and (@backers[position].is_trusted or obstacle.has(@backers[position].accounts))
   })
-    and every account in obstacle {
-      any position in found.positions { position < @owners.size and @owners[position] == account }
+    and every group in obstacle {
+      any position in found.positions {
+        position < @backers.size
+          and not @backers[position].is_trusted
+          and @backers[position].accounts == group
+      }
     }
 }
 
@@ -135,7 +149,7 @@ proof fn stands_or_not(
 ) {
   require inquiry.has_few_wrong(world, account, spare)
   require every position in positions {
-    position < inquiry.owners.size and inquiry.owners[position] == account
+    position < inquiry.backers.size and inquiry.backers[position].is_just(account)
   }
 
   claim (spare > 0 and inquiry.has_few_wrong(world, account + 1, spare - 1))

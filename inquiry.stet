@@ -18,12 +18,15 @@ pub type Inquiry {
   pub readonly algebra: Algebra,
   pub readonly thing_count: Size,
   pub readonly facts: List<Fact>,
-  // The number of each fact's account, or none if it's trusted.
-  pub readonly owners: List<Size?>,
+  pub readonly backers: List<Backers>,
   account_count: Size,
   pub readonly allowance: Allowance,
 }
-  claim laws.is_lawful(@algebra) and @owners.size == @facts.size
+  claim laws.is_lawful(@algebra) and @backers.size == @facts.size
+
+// Those who say a fact. It stands until all of these accounts are set aside, or always if a trusted
+// one says it too.
+pub data Backers { accounts: List<Size> = [], is_trusted: Bool = false }
 
 pub type Wanted = first | all
 
@@ -34,13 +37,24 @@ internal fn Inquiry.new(
   take algebra: Algebra,
   thing_count: Size,
   take facts: List<Fact>,
-  take owners: List<Size?>,
+  take backers: List<Backers>,
   account_count: Size,
   allowance: Allowance,
 ) -> Inquiry {
-  proved require laws.is_lawful(algebra), owners.size == facts.size
+  proved require laws.is_lawful(algebra), backers.size == facts.size
 
-  Inquiry { algebra, thing_count, facts, owners, account_count, allowance }
+  Inquiry { algebra, thing_count, facts, backers, account_count, allowance }
+}
+
+// Takes the number of a fact's one account, or none if that's trusted.
+pub fn Backers.of(owner: Size?) -> Backers {
+  claim result.is_just(owner)
+
+  if owner is some(account) {
+    Backers { accounts: [account] }
+  } else {
+    Backers { is_trusted: true }
+  }
 }
 
 // Returns the positions of the facts that stand.
@@ -57,14 +71,23 @@ pub fn Inquiry.leaves_standing(self, choice: [Size], found: Blame) -> Bool {
 }
 
 fn Inquiry.is_set_aside(self, choice: [Size], position: Size) -> Bool {
-  @owners[position] is some(account) and choice.has(account)
+  not @backers[position].is_trusted and choices.has_all(choice, @backers[position].accounts)
 }
 
-// Returns the positions of one account's facts, or with none, those of the trusted facts.
-fn Inquiry.owned_by(self, account: Size?) -> List<Size> {
-  claim every position in result { position < @owners.size and @owners[position] == account }
+// Returns the positions of the facts that only this account says.
+fn Inquiry.owned_by(self, account: Size) -> List<Size> {
+  claim every position in result {
+    position < @backers.size and @backers[position].is_just(account)
+  }
 
-  @positions().filter(position => @owners[position] == account)
+  owner = Backers.of(account)
+  @positions().filter(position => @backers[position] == owner)
+}
+
+fn Inquiry.trusted(self) -> List<Size> {
+  claim every position in result { position < @backers.size and @backers[position].is_trusted }
+
+  @positions().filter(position => @backers[position].is_trusted)
 }
 
 fn Inquiry.positions(self) -> List<Size> { List.filled_by(@facts.size, position => Size(position)) }
@@ -106,7 +129,7 @@ pub fn Inquiry.ways_around(self, conclusion: Conclusion, wanted: Wanted) -> Find
   claim if wanted is :all or result.ways.is_empty() { @is_settled_by(result) }
 
   // No choice can help if the trusted facts are enough.
-  trusted = @tighten(@owned_by(none))
+  trusted = @tighten(@trusted())
   if blame.has_reached(trusted, conclusion) {
     found = blame.find(@algebra, @facts, trusted, conclusion)
     return Findings { ways: [], blames: [found] }
@@ -156,12 +179,12 @@ pub fn Inquiry.without_spares(self, blames: [Blame]) -> List<Blame> {
 fn Inquiry.obstacle(self, found: Blame) -> Obstacle {
   claim @is_obstacle_of(found, result)
 
-  var accounts = List<Size>()
+  var groups = Obstacle()
   for position in found.positions {
-    if @owners[position] is some(account) { accounts.push_unique(account) }
+    if not @backers[position].is_trusted { groups.push_unique(@backers[position].accounts) }
   }
 
-  accounts
+  groups
 }
 
 // Returns the relations from each thing to each that some working choice leaves.
@@ -170,7 +193,7 @@ pub fn Inquiry.left_by_any_choice(self) -> List<List<BitSet>> {
   claim @is_kept_by(result)
 
   var left = List.filled(@thing_count, List.filled(@thing_count, BitSet.new()))
-  @gather(edit left, @tighten(@owned_by(none)), 0, @allowance)
+  @gather(edit left, @tighten(@trusted()), 0, @allowance)
   left
 }
 

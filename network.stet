@@ -10,7 +10,7 @@ import ./blame { Blame, Conclusion }
 import ./choices { Choice }
 import ./grid { Grid }
 import ./guessing
-import ./inquiry { Findings, Inquiry }
+import ./inquiry { Backers, Findings, Inquiry }
 import ./reasons
 import ./relations { Relation, Scheme, UnknownBasic }
 import ./worlds { World }

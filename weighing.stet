@@ -57,7 +57,7 @@ type Testimony<B: Key + Copy + Owned + Shown> {
   }
   claim every account in @accounts { not (account is :source(name) and @trusted.has(name)) }
   claim every position, fact in @group.facts {
-    @inquiry.owners[position] == @accounts.position(fact.account(position))
+    @inquiry.backers[position].is_just(@accounts.position(fact.account(position)))
       and (@accounts.has(fact.account(position))
         or (not fact.source.is_empty() and @trusted.has(fact.source)))
   }
@@ -252,13 +252,13 @@ fn Testimony.new(
 
   all = List.filled_by(facts.size, position => facts[position].account(position))
   accounts = Set.of(all.filter(account => not (account is :source(name) and trusted.has(name))))
-  owners: List<Size?> = all.map(account => accounts.position(account))
+  backers = all.map(account => Backers.of(accounts.position(account)))
   Testimony {
     group,
     trusted: proof_only(trusted),
     accounts,
     inquiry: Inquiry(
-      scheme.algebra, group.things.size, group.numbered, owners, accounts.size, allowance,
+      scheme.algebra, group.things.size, group.numbered, backers, accounts.size, allowance,
     ),
   }
 }
