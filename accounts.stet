@@ -218,8 +218,8 @@ proof fn no_way_out_is_missing<B: Key + Copy + Owned + Shown>(
 ) {
   spec testimony = weighed.testimony
 
-  require testimony.inquiry.all_show(findings.blames, :contradiction),
-    testimony.inquiry.is_settled_by(findings)
+  require testimony.pooled.all_show(findings.blames, :contradiction),
+    testimony.pooled.is_settled_by(findings)
   require ways.size == findings.ways.size,
     every at, way in ways { testimony.names(way, findings.ways[at]) }
 
@@ -234,7 +234,9 @@ proof fn no_way_out_is_missing<B: Key + Copy + Owned + Shown>(
       }
     }
   } by {
-    inquiry.blocked_fails(testimony.inquiry, findings.blames, testimony.numbered(choice), left.grid)
+    prove testimony.inquiry.works(testimony.numbered(choice), left.grid)
+    inquiry.the_same_choices_work(testimony.pooled, testimony.inquiry)
+    inquiry.blocked_fails(testimony.pooled, findings.blames, testimony.numbered(choice), left.grid)
     prove every at, way in findings.ways {
       if choices.contains(testimony.numbered(choice), way) {
         every one in ways[at].set_aside { choice.has(one.account) }

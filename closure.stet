@@ -39,13 +39,15 @@ proof fn closed_is_tight(algebra: Algebra, closed: Grid, a: Int, b: Int, c: Int)
   prove any basic in 0..algebra.size { cells[a][b].has(basic) }
 }
 
-proof fn survives_step(algebra: Algebra, closed: Grid, before: [Step], step: Step) {
+proof fn survives_step(algebra: Algebra, closed: Grid, facts: [Fact], before: [Step], step: Step) {
   spec cells = closed.cells
 
   require laws.is_lawful(algebra), closed.is_closed(algebra, cells.size, closed.facts)
   require closed.survives(algebra, before)
-  require reasons.follows(algebra, cells.size, closed.facts, before, step)
-  require if step.reason is :fact(position) { closed.obeys(algebra, position) }
+  require reasons.follows(algebra, cells.size, facts, before, step)
+  require if step.reason is :fact(position) and facts.get(position) is some(fact) {
+    closed.agrees_with(algebra, fact)
+  }
 
   claim closed.survives(algebra, before + [step])
 
@@ -67,19 +69,21 @@ proof fn survives_step(algebra: Algebra, closed: Grid, before: [Step], step: Ste
   if step.from != step.to { cells_mirror(algebra, closed, step.to, step.from) }
 }
 
-pub proof fn survives_steps(algebra: Algebra, closed: Grid, steps: [Step]) {
+pub proof fn survives_steps(algebra: Algebra, closed: Grid, facts: [Fact], steps: [Step]) {
   require laws.is_lawful(algebra), closed.is_closed(algebra, closed.cells.size, closed.facts)
-  require reasons.all_follow(algebra, closed.cells.size, closed.facts, steps)
+  require reasons.all_follow(algebra, closed.cells.size, facts, steps)
   require every step in steps {
-    if step.reason is :fact(position) { closed.obeys(algebra, position) }
+    if step.reason is :fact(position) and facts.get(position) is some(fact) {
+      closed.agrees_with(algebra, fact)
+    }
   }
 
   claim closed.survives(algebra, steps) and not reasons.end_in_nothing(algebra, steps)
 
   last = steps.last() else return
   before = steps[..steps.size - 1]
-  survives_steps(algebra, closed, before)
-  survives_step(algebra, closed, before, last)
+  survives_steps(algebra, closed, facts, before)
+  survives_step(algebra, closed, facts, before, last)
   prove identical(before + [last], steps)
 }
 

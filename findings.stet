@@ -44,11 +44,20 @@ pub spec fn Inquiry.all_show(self, blames: [Blame], conclusion: Conclusion) -> B
   }
 }
 
-// Tightening the facts that stand has finished in this grid, and found no contradiction.
+// Tightening has finished in this grid with no contradiction, and the facts that stand rule out
+// nothing that it has left.
 pub spec fn Inquiry.works(self, choice: [Size], tightened: Grid) -> Bool {
-  tightened.is_closed(@algebra, @thing_count, @facts) and every position in 0..@facts.size {
-    if @stands(choice, position) { tightened.obeys(@algebra, position) }
+  tightened.is_closed(@algebra, @thing_count, tightened.facts) and every position, fact in @facts {
+    if @stands(choice, position) { tightened.agrees_with(@algebra, fact) }
   }
+}
+
+pub spec fn Inquiry.can_work(self, choice: [Size]) -> Bool {
+  any tightened: Grid { @works(choice, tightened) }
+}
+
+pub spec fn Inquiry.has_none_to_spare(self, way: Choice) -> Bool {
+  every account in way { not @can_work(way.filter(other => other != account)) }
 }
 
 // The choice is within the allowance, and putting back any one account leaves a blame standing.
@@ -135,7 +144,7 @@ pub proof fn blocked_fails(inquiry: Inquiry, blames: [Blame], choice: Choice, ti
   prove every found in blames {
     if every position in found.positions { inquiry.stands(choice, position) } { false }
   } by {
-    grid.survives_steps(inquiry.algebra, tightened, found.steps)
+    grid.survives_steps(inquiry.algebra, tightened, inquiry.facts, found.steps)
   }
 }
 

@@ -3,7 +3,7 @@
 // Fewer facts never rule out more. So once some facts are found to lead to a conclusion, no choice
 // that leaves them standing has to be tried.
 
-part findings
+part pooling, findings, denials
 
 import bitset { BitSet }
 import ./algebra { Algebra, is_square }
@@ -23,6 +23,7 @@ pub type Inquiry {
   pub readonly allowance: Allowance,
 }
   claim laws.is_lawful(@algebra) and @backers.size == @facts.size
+  claim every fact in @facts { fact.from < @thing_count and fact.to < @thing_count }
 
 // Those who say a fact. It stands until all of these accounts are set aside, or always if a trusted
 // one says it too.
@@ -42,6 +43,7 @@ internal fn Inquiry.new(
   allowance: Allowance,
 ) -> Inquiry {
   proved require laws.is_lawful(algebra), backers.size == facts.size
+  proved require every fact in facts { fact.from < thing_count and fact.to < thing_count }
 
   Inquiry { algebra, thing_count, facts, backers, account_count, allowance }
 }
@@ -108,7 +110,7 @@ pub fn Inquiry.tighten_without(self, choice: [Size]) -> Grid {
   prove every other: Grid {
     if @works(choice, other) { not tightened.is_contradictory }
   } by {
-    grid.survives_steps(@algebra, other, tightened.steps)
+    grid.survives_steps(@algebra, other, @facts, tightened.steps)
   }
 
   tightened
@@ -122,10 +124,7 @@ fn Inquiry.tighten(self, chosen: [Size]) -> Grid {
 pub fn Inquiry.ways_around(self, conclusion: Conclusion, wanted: Wanted) -> Findings {
   claim @all_show(result.blames, conclusion)
   claim every way in result.ways { @is_needed(way, result.blames) }
-  claim every way in result.ways {
-    any tightened: Grid { @works(way, tightened) }
-  }
-
+  claim every way in result.ways { @can_work(way) }
   claim if wanted is :all or result.ways.is_empty() { @is_settled_by(result) }
 
   // No choice can help if the trusted facts are enough.
@@ -161,6 +160,27 @@ pub fn Inquiry.ways_around(self, conclusion: Conclusion, wanted: Wanted) -> Find
 
   proof blocks_the_same(self, blames, search.obstacles)
   Findings { ways: search.accepted, blames }
+}
+
+// Returns enough contradictions that putting back any one account of any way leaves one standing.
+internal fn Inquiry.blames_for(self, ways: [Choice]) -> List<Blame> {
+  proved require every way in ways { @has_none_to_spare(way) }
+
+  claim @all_show(result, :contradiction)
+  claim every way in ways {
+    every account in way { @is_blocked(way.filter(other => other != account), result) }
+  }
+
+  var blames = List<Blame>()
+  for way in ways {
+    for account in way {
+      others = way.filter(other => other != account)
+      if blames.any(found => @leaves_standing(others, found)) { continue }
+      blames.push(blame.find(@algebra, @facts, @tighten_without(others), :contradiction))
+    }
+  }
+
+  blames
 }
 
 // Given blames that block every choice between them, drops any that the others make needless.

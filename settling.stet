@@ -29,7 +29,10 @@ pub spec fn is_only(algebra: Algebra, cell: BitSet, only: Int) -> Bool {
 
 // The fact at this position rules out nothing that's left.
 pub spec fn Grid.obeys(self, algebra: Algebra, position: Int) -> Bool {
-  fact = @facts.get(position) else return false
+  @facts.get(position) is some(fact) and @agrees_with(algebra, fact)
+}
+
+pub spec fn Grid.agrees_with(self, algebra: Algebra, fact: Fact) -> Bool {
   fact.from < @cells.size and fact.to < @cells.size and every basic in 0..algebra.size {
     if @cells[fact.from][fact.to].has(basic) { fact.relation.has(basic) }
   }
@@ -223,11 +226,11 @@ proof fn anything_is_tight(algebra: Algebra, anything: BitSet) {
   prove every basic in 0..algebra.size { algebra.allows(algebra.identity, basic, basic) }
 }
 
-spec fn are_reverses(algebra: Algebra, one: BitSet, other: BitSet) -> Bool {
+pub spec fn are_reverses(algebra: Algebra, one: BitSet, other: BitSet) -> Bool {
   every basic, reverse in algebra.reverses { one.has(basic) == other.has(reverse) }
 }
 
-proof fn cells_mirror(algebra: Algebra, grid: Grid, a: Int, b: Int) {
+pub proof fn cells_mirror(algebra: Algebra, grid: Grid, a: Int, b: Int) {
   require grid.is_explained(algebra), 0 <= a < grid.cells.size, 0 <= b < grid.cells.size, a != b
 
   claim are_reverses(algebra, grid.cells[a][b], grid.cells[b][a])

@@ -48,7 +48,10 @@ type Testimony<B: Key + Copy + Owned + Shown> {
   // The untrusted accounts, in the order of their first facts.
   accounts: Set<Account>,
   inquiry: Inquiry,
+  // It's much quicker to search where witnesses agree, but its facts aren't the caller's to cite.
+  pooled: Inquiry,
 }
+  claim @pooled.says_the_same_as(@inquiry)
   claim identical(@inquiry.algebra, @group.scheme.algebra)
     and identical(@inquiry.facts, @group.numbered)
   claim @inquiry.thing_count == @group.things.size
@@ -96,10 +99,16 @@ pub fn weigh<B: Key + Copy + Owned + Shown>(
   }
 
   testimony = Testimony.new(scheme, facts, allowance, trusted)
-  findings = testimony.inquiry.ways_around(:contradiction, :first)
-  if findings.ways.is_empty() {
-    proof too_many_are_wrong(testimony, findings.blames)
-    return :no_choice_works(testimony.contradictions(findings.blames))
+
+  // A refusal takes a search of the facts as they were given, so with no agreement that's the only
+  // one.
+  pooled = testimony.pooled
+  if not pooled.has_agreement() or pooled.ways_around(:contradiction, :first).ways.is_empty() {
+    findings = testimony.inquiry.ways_around(:contradiction, :first)
+    if findings.ways.is_empty() {
+      proof too_many_are_wrong(testimony, findings.blames)
+      return :no_choice_works(testimony.contradictions(findings.blames))
+    }
   }
 
   weighed = Weighed { left: testimony.inquiry.left_by_any_choice(), testimony }
@@ -122,8 +131,15 @@ pub fn Weighed.ways_out(self) -> List<WayOut<B>> {
   // None is missing, since a choice that works and isn't listed has an account to spare.
   claim @has_every_way_in(result)
 
-  findings = @testimony.inquiry.ways_around(:contradiction, :all)
-  ways = findings.ways.map(way => @way_out(way, findings.blames))
+  findings = @testimony.pooled.ways_around(:contradiction, :all)
+  prove every way in findings.ways {
+    @testimony.inquiry.can_work(way) and @testimony.inquiry.has_none_to_spare(way)
+  } by {
+    inquiry.way_out_carries_over(@testimony.pooled, @testimony.inquiry, way, findings.blames)
+  }
+
+  blames = @testimony.inquiry.blames_for(findings.ways)
+  ways = findings.ways.map(way => @way_out(way, blames))
   proof no_way_out_is_missing(self, findings, ways)
   ways
 }
@@ -204,7 +220,7 @@ pub fn Weighed.who_would_be_wrong(self, from: Str, basic: B, to: Str) -> List<Ac
   (a, b, number) = (group.number(from), group.number(to), group.scheme.number(basic))
   if not @left[a][b].has(number) { return none }
 
-  findings = @testimony.inquiry.ways_around(:ruled_out(a, number, b), :first)
+  findings = @testimony.pooled.ways_around(:ruled_out(a, number, b), :first)
   way = findings.ways.first() else panic("some choice leaves a relation that's left")
   way.map(account => @testimony.accounts.key_at(account))
 }
@@ -212,7 +228,7 @@ pub fn Weighed.who_would_be_wrong(self, from: Str, basic: B, to: Str) -> List<Ac
 fn Weighed.way_out(self, way: Choice, blames: [Blame]) -> WayOut<B> {
   proved require @testimony.inquiry.all_show(blames, :contradiction),
     @testimony.inquiry.is_needed(way, blames)
-  proved require any tightened: Grid { @testimony.inquiry.works(way, tightened) }
+  proved require @testimony.inquiry.can_work(way)
 
   claim @testimony.names(result, way)
   claim @is_choice(result.accounts()) and @works(result.accounts(), result.left)
@@ -253,14 +269,9 @@ fn Testimony.new(
   all = List.filled_by(facts.size, position => facts[position].account(position))
   accounts = Set.of(all.filter(account => not (account is :source(name) and trusted.has(name))))
   backers = all.map(account => Backers.of(accounts.position(account)))
-  Testimony {
-    group,
-    trusted: proof_only(trusted),
-    accounts,
-    inquiry: Inquiry(
-      scheme.algebra, group.things.size, group.numbered, backers, accounts.size, allowance,
-    ),
-  }
+  inquiry =
+    Inquiry(scheme.algebra, group.things.size, group.numbered, backers, accounts.size, allowance)
+  Testimony { group, trusted: proof_only(trusted), accounts, pooled: inquiry.pooled(), inquiry }
 }
 
 fn Fact.account(self, position: Size) -> Account {

@@ -2,7 +2,7 @@
 // short, so each test has to end within its time limit.
 
 import random { Rng }
-import relations/network { Fact, Verdict, Weighed, weigh }
+import relations/network { Account, Fact, Verdict, Weighed, weigh }
 import relations/points
 import relations/spans { Basic }
 
@@ -75,7 +75,7 @@ test "a few ways out are quickly found, however many witnesses back each other u
     expect ways(weighed) == expected
 
     // Nobody but the witnesses of one leg has to be wrong for that leg to go backwards.
-    expect weighed.who_would_be_wrong("stop 3", :after, "stop 4").map(who => "{who}")
-      == "{accounts.filter(name => groups[3].has(name))}"
+    expect weighed.who_would_be_wrong("stop 3", :after, "stop 4")
+      == accounts.filter(name => groups[3].has(name)).map(name => Account.source(name))
   }
 }

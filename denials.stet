@@ -1,0 +1,135 @@
+// What the claims mean by pooled facts that say the same as those that were given, and why the same
+// choices then work. Nothing here is built.
+
+part of inquiry
+
+pub spec fn Denial.is_made_by(self, algebra: Algebra, fact: Fact) -> Bool {
+  if @basic >= algebra.size { return false }
+  if fact.from <= fact.to {
+    @from == fact.from and @to == fact.to and not fact.relation.has(@basic)
+  } else {
+    @from == fact.to and @to == fact.from and not fact.relation.has(algebra.reverses[@basic])
+  }
+}
+
+spec fn Denial.is_within(self, algebra: Algebra, thing_count: Int) -> Bool {
+  @from <= @to < thing_count and @basic < algebra.size
+}
+
+// One of the facts that this choice leaves standing makes the denial.
+pub spec fn Inquiry.denies(self, choice: [Size], denial: Denial) -> Bool {
+  any position, fact in @facts {
+    @stands(choice, position) and denial.is_made_by(@algebra, fact)
+  }
+}
+
+// Whoever is set aside, the facts that stand deny the same relations.
+pub spec fn Inquiry.says_the_same_as(self, other: Inquiry) -> Bool {
+  identical(@algebra, other.algebra)
+    and @thing_count == other.thing_count
+    and @allowance == other.allowance
+    and @denies_the_same_as(other)
+}
+
+pub spec fn Inquiry.denies_the_same_as(self, other: Inquiry) -> Bool {
+  opaque
+  every choice: Choice {
+    every denial: Denial { @denies(choice, denial) == other.denies(choice, denial) }
+  }
+}
+
+spec fn is_backed(deniers: Map<Denial, Backers>, choice: [Size], denial: Denial) -> Bool {
+  deniers.get(denial) is some(backers) and backers.stand(choice)
+}
+
+spec fn is_pooled(pools: Map<Pool, BitSet>, choice: [Size], denial: Denial) -> Bool {
+  any pool, denied in pools {
+    pool.from == denial.from
+      and pool.to == denial.to
+      and denied.has(denial.basic)
+      and pool.backers.stand(choice)
+  }
+}
+
+spec fn Denial.holds_in(self, tightened: Grid) -> Bool {
+  @from < tightened.cells.size
+    and @to < tightened.cells.size
+    and not tightened.cells[@from][@to].has(@basic)
+}
+
+proof fn agrees_by_denials(algebra: Algebra, tightened: Grid, fact: Fact) {
+  require tightened.is_explained(algebra),
+    fact.from < tightened.cells.size,
+    fact.to < tightened.cells.size
+
+  claim tightened.agrees_with(algebra, fact) == every denial: Denial {
+    if denial.is_made_by(algebra, fact) { denial.holds_in(tightened) }
+  }
+
+  if fact.from > fact.to { grid.cells_mirror(algebra, tightened, fact.from, fact.to) }
+
+  // Each relation that the fact doesn't allow has its denial.
+  prove every basic, reverse in algebra.reverses {
+    if tightened.cells[fact.from][fact.to].has(basic) and not fact.relation.has(basic) {
+      any denial: Denial {
+        denial.is_made_by(algebra, fact) and not denial.holds_in(tightened)
+      }
+    }
+  } by {
+    made = if fact.from <= fact.to {
+      Denial { from: fact.from, basic, to: fact.to }
+    } else {
+      Denial { from: fact.to, basic: reverse, to: fact.from }
+    }
+
+    prove made.is_made_by(algebra, fact) and not made.holds_in(tightened)
+  }
+}
+
+proof fn works_by_denials(inquiry: Inquiry, choice: Choice, tightened: Grid) {
+  require tightened.is_closed(inquiry.algebra, inquiry.thing_count, tightened.facts)
+
+  claim inquiry.works(choice, tightened) == every denial: Denial {
+    if inquiry.denies(choice, denial) { denial.holds_in(tightened) }
+  }
+
+  prove every fact in inquiry.facts {
+    tightened.agrees_with(inquiry.algebra, fact) == every denial: Denial {
+      if denial.is_made_by(inquiry.algebra, fact) { denial.holds_in(tightened) }
+    }
+  } by {
+    agrees_by_denials(inquiry.algebra, tightened, fact)
+  }
+}
+
+pub proof fn the_same_choices_work(pooled: Inquiry, given: Inquiry) {
+  require pooled.says_the_same_as(given)
+
+  claim every choice: Choice {
+    every tightened: Grid {
+      pooled.works(choice, tightened) == given.works(choice, tightened)
+    }
+  } by {
+    if tightened.is_closed(given.algebra, given.thing_count, tightened.facts) {
+      works_by_denials(pooled, choice, tightened)
+      works_by_denials(given, choice, tightened)
+    }
+  }
+}
+
+// A way out of the pooled facts is a way out of those that were given.
+pub proof fn way_out_carries_over(pooled: Inquiry, given: Inquiry, way: Choice, blames: [Blame]) {
+  require pooled.says_the_same_as(given), pooled.all_show(blames, :contradiction)
+  require pooled.can_work(way), pooled.is_needed(way, blames)
+
+  claim given.can_work(way) and given.has_none_to_spare(way)
+
+  the_same_choices_work(pooled, given)
+  prove every account in way {
+    every tightened: Grid {
+      if pooled.works(way.filter(other => other != account), tightened) { false }
+    }
+  } by {
+    blocked_fails(pooled, blames, way.filter(other => other != account), tightened)
+  }
+}
