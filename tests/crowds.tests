@@ -79,3 +79,35 @@ test "a few ways out are quickly found, however many witnesses back each other u
       == accounts.filter(name => groups[3].has(name)).map(name => Account.source(name))
   }
 }
+
+const three_things: List<Fact<Basic>> = [
+  Fact("crash", [:during], "dinner"),
+  Fact("dinner", [:before, :meets], "walk"),
+  Fact("storm", [:overlaps], "walk"),
+]
+
+fn sixty_witnesses(take_turns: Bool) -> List<Fact<Basic>> {
+  List.filled_by(60, at => Fact {
+    ..three_things[if take_turns { at % 3 } else { at / 20 }],
+    source: "witness {at}",
+  })
+}
+
+test "sixty witnesses who agree are weighed in either order" {
+  set_time_limit(30s)
+  weighed = worked(weigh(spans.scheme, sixty_witnesses(each(true, false)), 10))
+  expect ways(weighed) == [[]]
+  expect weighed.between("crash", "walk").list() == [:before]
+  expect weighed.between("storm", "walk").list() == [:overlaps]
+  expect weighed.between("storm", "dinner").list()
+    == [:contains, :started_by, :overlapped_by, :met_by, :after]
+}
+
+test "one witness against sixty is the only way out" {
+  set_time_limit(30s)
+  colonel = Fact<Basic>("crash", [:during], "walk", "colonel")
+  weighed = worked(weigh(spans.scheme, sixty_witnesses(false) + [colonel], 10))
+  expect ways(weighed) == [["colonel"]]
+  expect weighed.between("crash", "walk").list() == [:before]
+  expect weighed.who_would_be_wrong("crash", :before, "walk") == [:source("colonel")]
+}
