@@ -2,9 +2,11 @@
 // short, so each test has to end within its time limit.
 
 import random { Rng }
+import relations { Relation }
 import relations/network { Account, Fact, Verdict, Weighed, weigh }
 import relations/points
-import relations/spans { Basic }
+import relations/spans { Basic, Span }
+import ./model { Known, span_rules }
 
 fn worked<B: Key + Copy + Owned + Shown>(verdict: Verdict<B>) -> Weighed<B> {
   :some_choice_works(weighed) = verdict else panic("no choice works")
@@ -110,4 +112,80 @@ test "one witness against sixty is the only way out" {
   expect ways(weighed) == [["colonel"]]
   expect weighed.between("crash", "walk").list() == [:before]
   expect weighed.who_would_be_wrong("crash", :before, "walk") == [:source("colonel")]
+}
+
+// Some witnesses who all say the same, and nothing else.
+data Party { fact: Fact<Basic>, size: Size }
+
+// Returns what's left by each way to set whole parties aside that works. A party says as much as
+// ever until the last of it is gone, so no other choice could leave more.
+fn left_by_parties(
+  parties: [Party],
+  standing: [Fact<Basic>],
+  allowance: Int,
+) -> List<Known<Basic>> {
+  if allowance < 0 { return [] }
+  party = parties.first() else {
+    known = span_rules.tighten(standing)
+    return if model.has_empty_pair(known) { [] } else { [known] }
+  }
+
+  left_by_parties(parties[1..], standing + [party.fact], allowance)
+    + left_by_parties(parties[1..], standing, allowance - party.size)
+}
+
+// Returns parties of many sizes that tell the truth, and then a few liars.
+fn drawn_parties(edit rng: Rng) -> List<Party> {
+  real = List.filled_by(5, at => Span { start: at, end: at + 1 + rng.below(5) })
+  List.filled_by(9, at => {
+    (a, is_true) = (at % 5, at < 8)
+    b = (a + 1 + rng.below(4)) % 5
+    basics = rng.sample(Basic.all, 1) + if is_true { [spans.relate(real[a], real[b])] } else { [] }
+    Party {
+      fact: Fact(model.names[a], basics, model.names[b]),
+      size: if is_true { 5 + rng.below(12) } else { 1 + rng.below(6) },
+    }
+  })
+}
+
+test "parties of witnesses are weighed as the plain version says, in any order" {
+  set_time_limit(60s)
+  var rng = random.new(2)
+  for _ in 0..12 {
+    (parties, allowance) = (drawn_parties(edit rng), 8 + rng.below(8))
+    working = left_by_parties(parties, [], allowance)
+
+    // Each witness's place in its party comes first, so sorting makes the parties take turns.
+    by_subject = parties.flat_map(party => List.filled_by(party.size, at => {
+      (at, said(edit rng, party.fact.from, party.fact.relation.list(), party.fact.to, ""))
+    }))
+
+    var shuffled = copy by_subject
+    rng.shuffle(edit shuffled)
+    for order in [by_subject, by_subject.reversed(), by_subject.sorted_by(one => one.0), shuffled] {
+      weighed = worked(weigh(spans.scheme, order.map(one => one.1), allowance))
+      for a in model.names {
+        for b in model.names {
+          expect weighed.between(a, b)
+            == Relation.of(working.flat_map(known => model.at(known, a, b).list()))
+        }
+      }
+    }
+  }
+}
+
+test "witnesses who agree are quickly weighed, though no two say quite the same" {
+  set_time_limit(60s)
+  var rng = random.new(3), facts = List<Fact<Basic>>()
+  for at, fact in sixty_witnesses(each(true, false)) {
+    // Each has a doubt that few others share, and a remark that few others make.
+    doubt = Basic.all[at % 13]
+    facts.push(said(edit rng, fact.from, fact.relation.list() + [doubt], fact.to, fact.source))
+    facts.push(Fact("guest {at / 5}", [:before], "host", fact.source))
+  }
+
+  weighed = worked(weigh(spans.scheme, facts, 10))
+  expect ways(weighed) == [[]]
+  expect three_things.all(fact => weighed.between(fact.from, fact.to) == fact.relation)
+  expect weighed.between("guest 11", "host") == spans.scheme.anything()
 }
