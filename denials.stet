@@ -117,6 +117,42 @@ pub proof fn the_same_choices_work(pooled: Inquiry, given: Inquiry) {
   }
 }
 
+// The pooled facts that stand are true of a world if those that were given are.
+proof fn truth_is_pooled(pooled: Inquiry, given: Inquiry, choice: Choice, world: World) {
+  require pooled.says_the_same_as(given), given.is_true_of(world, choice)
+
+  claim pooled.is_true_of(world, choice)
+
+  prove every fact in given.facts { world.fits_at(given.algebra, fact.from, fact.to, fact.to) }
+  prove every denial: Denial {
+    if given.denies(choice, denial) { world.at(denial.from, denial.to) != denial.basic }
+  }
+
+  prove every position, fact in pooled.facts {
+    if pooled.stands(choice, position) { fact.is_true_of(world) }
+  } by {
+    (from, to) = grid.pair(fact.from, fact.to)
+    prove world.fits_at(given.algebra, from, to, to)
+    real = Denial { from, basic: world.at(from, to), to }
+    prove not pooled.denies(choice, real)
+    prove not real.is_made_by(pooled.algebra, fact)
+  }
+}
+
+pub proof fn keeping_carries_over(pooled: Inquiry, given: Inquiry, left: [List<BitSet>]) {
+  require pooled.says_the_same_as(given), pooled.is_kept_by(left)
+
+  claim given.is_kept_by(left)
+
+  prove every world: World {
+    every choice: Choice {
+      if given.is_true_of(world, choice) { pooled.is_true_of(world, choice) }
+    }
+  } by {
+    truth_is_pooled(pooled, given, choice, world)
+  }
+}
+
 // A way out of the pooled facts is a way out of those that were given.
 pub proof fn way_out_carries_over(pooled: Inquiry, given: Inquiry, way: Choice, blames: [Blame]) {
   require pooled.says_the_same_as(given), pooled.all_show(blames, :contradiction)

@@ -110,21 +110,27 @@ pub spec fn Inquiry.is_kept_by(self, left: [List<BitSet>]) -> Bool {
   }
 }
 
-// The grid keeps the world, and no more than `spare` accounts from `first` on are wrong about it.
-spec fn Inquiry.is_reachable(self, world: World, known: Grid, first: Int, spare: Int) -> Bool {
-  known.keeps(world) and @has_few_wrong(world, first, spare)
+// The grid keeps the world, which is true but for a choice within these limits.
+spec fn Inquiry.is_reachable(
+  self,
+  world: World,
+  known: Grid,
+  aside: [Size],
+  kept: [List<Size>],
+) -> Bool {
+  known.keeps(world) and @has_few_wrong(world, aside, kept)
 }
 
-spec fn Inquiry.has_few_wrong(self, world: World, first: Int, spare: Int) -> Bool {
+spec fn Inquiry.has_few_wrong(self, world: World, aside: [Size], kept: [List<Size>]) -> Bool {
   any choice: Choice {
-    @is_true_of(world, choice) and count_from(choice, first) <= spare
+    @is_within(choice, aside, kept) and @is_true_of(world, choice)
   }
 }
 
-spec fn count_from(choice: [Size], first: Int) -> Int {
-  claim 0 <= result <= choice.size
-
-  choice.count(account => account >= first)
+spec fn Inquiry.is_within(self, choice: [Size], aside: [Size], kept: [List<Size>]) -> Bool {
+  choice.size <= @allowance
+    and choices.contains(choice, aside)
+    and every group in kept { not choices.contains(choice, group) }
 }
 
 proof fn blocks_the_same(inquiry: Inquiry, blames: [Blame], obstacles: [Obstacle]) {
@@ -148,20 +154,32 @@ pub proof fn blocked_fails(inquiry: Inquiry, blames: [Blame], choice: Choice, ti
   }
 }
 
-// Either the next account is one of those that are wrong, or all of its facts are true.
-proof fn stands_or_not(
+// Either all of a fact's backers are among those who are wrong, or the fact is true.
+proof fn goes_or_stands(
   inquiry: Inquiry,
-  world: World,
-  account: Size,
-  spare: Int,
-  positions: [Size],
+  position: Size,
+  aside: [Size],
+  larger: [Size],
+  kept: [List<Size>],
 ) {
-  require inquiry.has_few_wrong(world, account, spare)
-  require every position in positions {
-    position < inquiry.backers.size and inquiry.backers[position].is_just(account)
+  require position < inquiry.backers.size
+  require every account in larger {
+    aside.has(account) or inquiry.backers[position].accounts.has(account)
   }
 
-  claim (spare > 0 and inquiry.has_few_wrong(world, account + 1, spare - 1))
-    or (grid.are_true(inquiry.facts, positions, world)
-      and inquiry.has_few_wrong(world, account + 1, spare))
+  claim every world: World {
+    if inquiry.has_few_wrong(world, aside, kept) {
+      inquiry.has_few_wrong(world, larger, kept)
+        or (inquiry.facts[position].is_true_of(world)
+          and inquiry.has_few_wrong(world, aside, kept + [inquiry.backers[position].accounts]))
+    }
+  }
+
+  group = inquiry.backers[position].accounts
+  prove every choice: Choice {
+    if inquiry.is_within(choice, aside, kept) {
+      inquiry.is_within(choice, larger, kept)
+        or (inquiry.stands(choice, position) and inquiry.is_within(choice, aside, kept + [group]))
+    }
+  }
 }

@@ -19,7 +19,6 @@ pub type Inquiry {
   pub readonly thing_count: Size,
   pub readonly facts: List<Fact>,
   pub readonly backers: List<Backers>,
-  account_count: Size,
   pub readonly allowance: Allowance,
 }
   claim laws.is_lawful(@algebra) and @backers.size == @facts.size
@@ -39,13 +38,12 @@ internal fn Inquiry.new(
   thing_count: Size,
   take facts: List<Fact>,
   take backers: List<Backers>,
-  account_count: Size,
   allowance: Allowance,
 ) -> Inquiry {
   proved require laws.is_lawful(algebra), backers.size == facts.size
   proved require every fact in facts { fact.from < thing_count and fact.to < thing_count }
 
-  Inquiry { algebra, thing_count, facts, backers, account_count, allowance }
+  Inquiry { algebra, thing_count, facts, backers, allowance }
 }
 
 // Takes the number of a fact's one account, or none if that's trusted.
@@ -74,16 +72,6 @@ pub fn Inquiry.leaves_standing(self, choice: [Size], found: Blame) -> Bool {
 
 fn Inquiry.is_set_aside(self, choice: [Size], position: Size) -> Bool {
   not @backers[position].is_trusted and choices.has_all(choice, @backers[position].accounts)
-}
-
-// Returns the positions of the facts that only this account says.
-fn Inquiry.owned_by(self, account: Size) -> List<Size> {
-  claim every position in result {
-    position < @backers.size and @backers[position].is_just(account)
-  }
-
-  owner = Backers.of(account)
-  @positions().filter(position => @backers[position] == owner)
 }
 
 fn Inquiry.trusted(self) -> List<Size> {
@@ -213,58 +201,91 @@ pub fn Inquiry.left_by_any_choice(self) -> List<List<BitSet>> {
   claim @is_kept_by(result)
 
   var left = List.filled(@thing_count, List.filled(@thing_count, BitSet.new()))
-  @gather(edit left, @tighten(@trusted()), 0, @allowance)
+  @gather(edit left, @tighten([]), [], [], @positions())
   left
 }
 
-// Adds what's left by each way to set aside `spare` more accounts, from `first` on. The grid has
-// the facts that stand among the earlier ones. Setting fewer aside would leave no more.
+// Adds what's left by each choice that has the accounts of `aside`, and not the whole of any group
+// that's `kept`. The grid has the facts that stand, apart from those that are undecided.
 fn Inquiry.gather(
   self,
   edit left: List<List<BitSet>>,
   take known: Grid,
-  first: Size,
-  spare: Allowance,
+  aside: Choice,
+  take kept: List<List<Size>>,
+  undecided: [Size],
 ) {
   proved require known.is_ready_for(@algebra, @facts), known.cells.size == @thing_count
   proved require is_square(left, @thing_count)
-  decreases spare
+  decreases undecided.size
 
   claim terminates
   claim is_square(left, @thing_count)
   claim every world: World {
-    if keep(old left, world) or @is_reachable(world, old known, first, spare) { keep(left, world) }
+    if keep(old left, world) or @is_reachable(world, old known, aside, old kept) {
+      keep(left, world)
+    }
   }
 
-  spec start = known
-  for account in first..@account_count {
+  spec (start, kept_at_start) = (known, kept)
+  var open = undecided.filter(position => not @is_set_aside(aside, position))
+  loop {
+    decreases open.size
+    invariant open.size <= undecided.size
+
     // A world that was within reach has been added, or still is within reach.
     invariant every world: World {
-      if keep(old left, world) or @is_reachable(world, start, first, spare) {
-        keep(left, world) or @is_reachable(world, known, account, spare)
+      if keep(old left, world) or @is_reachable(world, start, aside, kept_at_start) {
+        keep(left, world) or @is_reachable(world, known, aside, kept)
       }
     }
 
-    if @account_count - account <= spare { break }
+    // Adding these at once is what makes the order of the facts matter so little.
+    certain = open.filter(position => not @can_go(position, aside, kept))
+    open.retain(position => @can_go(position, aside, kept))
+    prove every world: World {
+      if @has_few_wrong(world, aside, kept) { grid.are_true(@facts, certain, world) }
+    }
 
-    // The later accounts could only narrow the grid further.
+    known = known.along_with(@algebra, @facts, certain)
+
+    // The open facts could only narrow the grid further.
     if known.is_contradictory or includes(left, known.cells) { return }
 
-    // allow(deep-input): each level sets an account aside, so it's no deeper than the allowance.
-    if spare > 0 { @gather(edit left, copy known, account + 1, spare - 1) }
-    spec before = known
-    positions = @owned_by(account)
-    known = known.along_with(@algebra, @facts, positions)
-    prove every world: World {
-      if @is_reachable(world, before, account, spare) {
-        keep(left, world) or @is_reachable(world, known, account + 1, spare)
-      }
-    } by {
-      stands_or_not(self, world, account, spare, positions)
+    // If they can all go together, setting fewer aside would leave no more.
+    all_backers = open.flat_map(position => @backers[position].accounts)
+    if open.is_empty() or choices.joined(aside, all_backers).size <= @allowance {
+      include(edit left, known.cells)
+      return
     }
+
+    next = open.remove(0)
+    group = @backers[next].accounts
+    larger = choices.joined(aside, group)
+    proof goes_or_stands(self, next, aside, larger, kept)
+
+    // allow(deep-input): each level sets an account aside, so it's no deeper than the allowance.
+    @gather(edit left, copy known, larger, copy kept, open)
+    known = known.along_with(@algebra, @facts, [next])
+    kept.push(group)
+  }
+}
+
+// Whether a fact's backers can be set aside as well, without the whole of a group that's kept.
+fn Inquiry.can_go(self, position: Size, aside: Choice, kept: [List<Size>]) -> Bool {
+  claim every choice: Choice {
+    if @is_within(choice, aside, kept) and not @stands(choice, position) { result }
   }
 
-  if not known.is_contradictory { include(edit left, known.cells) }
+  if @backers[position].is_trusted { return false }
+  larger = choices.joined(aside, @backers[position].accounts)
+  prove every choice: Choice {
+    if choices.contains(choice, larger) { larger.size <= choice.size }
+  } by {
+    pigeonhole(larger, one => one, choice)
+  }
+
+  larger.size <= @allowance and not kept.any(group => choices.has_all(larger, group))
 }
 
 fn includes(left: [List<BitSet>], cells: [List<BitSet>]) -> Bool {

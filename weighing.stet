@@ -111,7 +111,10 @@ pub fn weigh<B: Key + Copy + Owned + Shown>(
     }
   }
 
-  weighed = Weighed { left: testimony.inquiry.left_by_any_choice(), testimony }
+  weighed = Weighed { left: pooled.left_by_any_choice(), testimony }
+  proof inquiry.keeping_carries_over(
+    weighed.testimony.pooled, weighed.testimony.inquiry, weighed.left,
+  )
   proof truth_is_kept(weighed)
   :some_choice_works(weighed)
 }
@@ -269,8 +272,7 @@ fn Testimony.new(
   all = List.filled_by(facts.size, position => facts[position].account(position))
   accounts = Set.of(all.filter(account => not (account is :source(name) and trusted.has(name))))
   backers = all.map(account => Backers.of(accounts.position(account)))
-  inquiry =
-    Inquiry(scheme.algebra, group.things.size, group.numbered, backers, accounts.size, allowance)
+  inquiry = Inquiry(scheme.algebra, group.things.size, group.numbered, backers, allowance)
   Testimony { group, trusted: proof_only(trusted), accounts, pooled: inquiry.pooled(), inquiry }
 }
 
