@@ -67,11 +67,13 @@ pub spec fn Inquiry.is_needed(self, way: Choice, blames: [Blame]) -> Bool {
     and every account in way { @is_blocked(way.filter(other => other != account), blames) }
 }
 
-// The obstacle has the backers of just the blame's untrusted facts.
+// Each group backs one of the blame's untrusted facts, and each of those facts has all of some
+// group among its backers.
 spec fn Inquiry.is_obstacle_of(self, found: Blame, obstacle: Obstacle) -> Bool {
   (every position in found.positions {
     position < @backers.size
-      and (@backers[position].is_trusted or obstacle.has(@backers[position].accounts))
+      and (@backers[position].is_trusted
+        or (any group in obstacle { choices.contains(@backers[position].accounts, group) }))
   })
     and every group in obstacle {
       any position in found.positions {

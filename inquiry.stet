@@ -189,7 +189,15 @@ fn Inquiry.obstacle(self, found: Blame) -> Obstacle {
 
   var groups = Obstacle()
   for position in found.positions {
-    if not @backers[position].is_trusted { groups.push_unique(@backers[position].accounts) }
+    backers = @backers[position]
+
+    // Setting aside a group that contains another would only be a longer way past.
+    if backers.is_trusted or groups.any(group => choices.has_all(backers.accounts, group)) {
+      continue
+    }
+
+    groups.retain(group => not choices.has_all(group, backers.accounts))
+    groups.push(backers.accounts)
   }
 
   groups

@@ -82,6 +82,14 @@ test "a few ways out are quickly found, however many witnesses back each other u
   }
 }
 
+// Two who contradict each other both deny a third relation, but needn't both be set aside.
+test "separate quarrels take about as long as their ways out take to list" {
+  set_time_limit(30s)
+  facts =
+    List.filled_by(24, at => Fact("{at}", [points.Basic.before], "{at / 2 * 2 + (at + 1) % 2}"))
+  expect ways(worked(weigh(points.scheme, facts, 99))).size == 4096
+}
+
 const three_things: List<Fact<Basic>> = [
   Fact("crash", [:during], "dinner"),
   Fact("dinner", [:before, :meets], "walk"),
