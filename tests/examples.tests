@@ -208,3 +208,33 @@ test "a way out may have no example, and then blames only facts that stand" {
   expect blamed(ways[0].example()) == [1, 2, 3, 4, 5, 6]
   expect found(ways[1].example()).between("a", "b") == :before
 }
+
+// The last six are a ring, and the first two play no part.
+const ring_and_bystander: List<Fact<spans.Basic>> = [
+  Fact("e", apart, "d"),
+  Fact("e", together, "c"),
+  Fact("b", apart, "d"),
+  Fact("d", together, "a"),
+  Fact("a", apart, "c"),
+  Fact("a", together, "b"),
+  Fact("b", together, "c"),
+  Fact("c", together, "d"),
+]
+
+test "facts that play no part aren't blamed for there being no example" {
+  expect blamed(attempt(spans.scheme, ring_and_bystander)) == [2, 3, 4, 5, 6, 7]
+}
+
+test "nor are they blamed in a way out" {
+  zed = Fact<spans.Basic>("a", [:before], "a", "Zed")
+  ways = ways_out(spans.scheme, [zed].list() + ring_and_bystander)
+  expect ways.map(way => way.set_aside.map(one => "{one.account}")) == [["Zed"]]
+  expect blamed(ways[0].example()) == [3, 4, 5, 6, 7, 8]
+}
+
+test "a way out that has no example is still listed" {
+  facts = List.filled_by(6, at => Fact { ..ring_and_bystander[at + 2], source: "witness {at}" })
+  ways = ways_out(spans.scheme, facts)
+  expect ways.size == 1 and ways[0].set_aside.is_empty()
+  expect blamed(ways[0].example()) == [0, 1, 2, 3, 4, 5]
+}
