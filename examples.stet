@@ -3,7 +3,8 @@
 part of network
 
 // Tightening can miss a clash among four or more things, so there may be no example. Then these
-// facts, which all stand, can't all be true. They're in order, and may have some to spare.
+// facts, which all stand, can't all be true. They're in order, and without any one of them,
+// the rest have an example.
 pub type Attempt<B: Key + Copy + Owned + Shown> = example(Example<B>) | no_example(List<Cited<B>>)
 
 // One basic relation for each pair, which agrees with the facts that stand and with the scheme's
@@ -32,6 +33,11 @@ pub fn Tightened.example(self) -> Attempt<B> {
         any cited in blamed { not real.satisfies(cited.fact) }
       }
     }
+  }
+
+  // None of them is to spare.
+  claim if result is :no_example(blamed) {
+    every spared in blamed { @group.has_example_without(blamed, spared.position) }
   }
 
   match guessing.search(@group.scheme.algebra, @grid, @group.facts.size) {
@@ -85,6 +91,13 @@ pub spec fn Example.satisfies(self, fact: Fact<B>) -> Bool {
   b = @group.things.position(fact.to) else return false
   @world.at(a, b) < @group.scheme.basics.size
     and fact.relation.has(@group.scheme.basics.key_at(@world.at(a, b)))
+}
+
+// Some example agrees with all of these facts but the one at this position.
+spec fn Group.has_example_without(self, facts: [Cited<B>], position: Int) -> Bool {
+  any example: Example<B> {
+    identical(example.group, self) and every cited in facts { cited.position == position or example.satisfies(cited.fact) }
+  }
 }
 
 // The table is right about any three things of an example.

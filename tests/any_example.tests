@@ -9,7 +9,8 @@ import relations/points
 import relations/regions
 import relations/spans { Span }
 import ./made_up
-import ./model { Rules }
+import ./model { Rules, span_rules }
+import ./words { apart, together }
 
 // The relations that have been picked so far, from one thing to another.
 type Picks<B: Key + Copy + Owned + Shown> = Map<(Text, Text), B>
@@ -72,8 +73,8 @@ fn needs_another_try<B: Key + Copy + Owned + Shown>(scheme: Scheme<B>, facts: [F
   false
 }
 
-// Expects an example of the facts that stand, or else some of them that have none. Returns whether
-// there was an example.
+// Expects an example of the facts that stand, or else some of them that have none, with none to
+// spare. Returns whether there was an example.
 fn check<B: Key + Copy + Owned + Shown>(
   rules: Rules<B>,
   facts: [Fact<B>],
@@ -100,6 +101,10 @@ fn check<B: Key + Copy + Owned + Shown>(
       expect blamed.all(cited => cited.fact == facts[cited.position] and stands(cited.fact))
       expect every at in 1..blamed.size { blamed[at - 1].position < blamed[at].position }
       expect not can_finish(rules, things, blamed.map(cited => cited.fact), Picks<B>())
+      for spared in blamed {
+        others = blamed.filter(cited => cited != spared).map(cited => cited.fact)
+        expect can_finish(rules, things, others, Picks<B>())
+      }
     }
   }
 
@@ -236,6 +241,34 @@ test "facts that are true of some things always have an example" (seed: u64) {
 
   :no_contradiction_found(left) = tighten(dial, facts) else panic("the facts are all true")
   expect check(Rules.of(dial.table()), facts, _ => true, left)
+}
+
+test "if one of 60 facts about twelve spans is turned round, each that's blamed is needed" {
+  set_time_limit(120s)
+  var rng = random.new(4), refusals = 0
+  while refusals < 60 {
+    real = List.filled_by(12, _ => {
+      start = rng.below(300)
+      Span { start, end: start + 1 + rng.below(100) }
+    })
+
+    pairs = List.filled_by(12, a => List.filled_by(a, b => (a, b))).flat_map(row => row)
+    var facts = List<Fact<spans.Basic>>()
+    for at, (a, b) in rng.sample(pairs, 60) {
+      is_said_apart = apart.has(spans.relate(real[a], real[b])) != (at == 30)
+      facts.push(Fact("{a}", if is_said_apart { apart } else { together }, "{b}"))
+    }
+
+    :no_contradiction_found(left) = tighten(spans.scheme, facts) else continue
+    :no_example(blamed) = left.example() else continue
+    refusals += 1
+    expect blamed.any(cited => cited.position == 30)
+    for spared in blamed {
+      others = blamed.filter(cited => cited != spared).map(cited => cited.fact)
+      :no_contradiction_found(rest) = tighten(spans.scheme, others) else panic("fewer facts clash")
+      expect rest.example() is :example(_) and check(span_rules, others, _ => true, rest)
+    }
+  }
 }
 
 type Small = Int where 0 <= it < 6
