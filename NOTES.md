@@ -1,7 +1,7 @@
 # Notes
 
 ## Open questions
-- **What should asking for an example give when there isn't one?** The ticket expects one whenever tightening finds no contradiction, but rule 5 says that's no promise, and some facts have none. Four spans can't each share time with their two neighbors in a ring and not with the one opposite, yet no three of them clash. Any example would break rule 10, so for now the answer is `:no_example`, with facts that can't all be true, as rule 4 asks. A way out can get that answer too, and is still listed, since weighing keeps its answers.
+None.
 
 ## Rules that must always hold
 1. Chaining never rules out a relation that a real arrangement allows.
@@ -14,6 +14,7 @@
 8. If my trusted facts are true, and no more accounts are wrong than I allowed, some choice works, and the real relation of every pair is left, whoever is wrong.
 9. Every way out within my allowance is listed, and none sets an account aside needlessly.
 10. An example agrees with every fact that stands, and with itself.
+11. When I'm told that there's no example, the facts cited can't all be true, and none is to spare: without any one of them, the rest have an example.
 
 ## Other rules
 - Things are the same only if their names match exactly, so "Dinner" isn't "dinner". Two names may still turn out to be `equal`.
@@ -36,7 +37,8 @@
 - A printed result never says that the remaining accounts are true, or that an arrangement exists.
 
 ### Examples
+- Facts can have no example though tightening finds no contradiction. The answer is then `:no_example`, and a way out that gets it stays listed.
 - The search never gives up, so `:no_example` means that there's none, however long that takes to find out.
-- The facts of `:no_example` all stand, and are in the order that they were given. Unlike an explanation's, they may have some to spare, and come with no eliminations.
+- The facts of `:no_example` all stand, and are in the order that they were given. A different, smaller set may exist. They come with no eliminations.
 - The same facts in the same order always give the same example. Another order may give another.
 - An example only has to agree with the scheme's table, so it's never reported as a real arrangement. It prints as its pairs' lines and nothing else, which is an empty text for fewer than two things.

@@ -13,7 +13,8 @@ pub type Example<B: Key + Copy + Owned + Shown> { group: Group<B>, world: World 
   claim @world.fits(@group.scheme.algebra, @group.things.size)
 
 // Searches until it finds an example, or that there's none. The same facts in the same order always
-// give the same answer. At worst, the work grows exponentially with the number of pairs.
+// give the same answer. At worst, the work grows exponentially with the number of pairs, and it's
+// done again for each fact behind a refusal.
 pub fn Tightened.example(self) -> Attempt<B> {
   claim if result is :example(example) {
     @has_example(@group.scheme, example)
@@ -42,8 +43,13 @@ pub fn Tightened.example(self) -> Attempt<B> {
 
   match guessing.search(@group.scheme.algebra, @grid, @group.facts.size) {
     :found(world) => :example(Example { group: @group, world })
-    :impossible(culprits) => {
-      positions = culprits.list()
+    :impossible(suspects) => {
+      positions = culprits.needed_among(
+        @group.scheme.algebra,
+        @group.things.size,
+        @group.numbered,
+        suspects.list(),
+      )
       prove every real: Arrangement<B> {
         if @group.is_about(real)
             and (every position in positions {
@@ -56,7 +62,12 @@ pub fn Tightened.example(self) -> Attempt<B> {
         facts_are_true(@group, real, positions)
       }
 
-      :no_example(positions.map(position => @group.cited(position)))
+      blamed = positions.map(position => @group.cited(position))
+      prove every spared in positions { @group.has_example_without(blamed, spared) } by {
+        example_is_named(@group, positions, blamed, spared)
+      }
+
+      :no_example(blamed)
     }
   }
 }
@@ -96,7 +107,37 @@ pub spec fn Example.satisfies(self, fact: Fact<B>) -> Bool {
 // Some example agrees with all of these facts but the one at this position.
 spec fn Group.has_example_without(self, facts: [Cited<B>], position: Int) -> Bool {
   any example: Example<B> {
-    identical(example.group, self) and every cited in facts { cited.position == position or example.satisfies(cited.fact) }
+    identical(example.group, self)
+      and every cited in facts { cited.position == position or example.satisfies(cited.fact) }
+  }
+}
+
+proof fn example_is_named<B: Key + Copy + Owned + Shown>(
+  group: Group<B>,
+  positions: [Size],
+  blamed: [Cited<B>],
+  spared: Size,
+) {
+  require culprits.agree_without(
+    group.scheme.algebra, group.things.size, group.numbered, positions, spared,
+  )
+  require every cited in blamed {
+    positions.has(cited.position) and cited.is_among(group.facts)
+  }
+
+  claim group.has_example_without(blamed, spared)
+
+  prove every world: World {
+    if world.fits(group.scheme.algebra, group.things.size)
+        and (every position in positions {
+          position == spared
+            or (group.numbered.get(position) is some(fact) and fact.is_true_of(world))
+        }) {
+      group.has_example_without(blamed, spared)
+    }
+  } by {
+    example = Example { group, world }
+    prove every cited in blamed { cited.position == spared or example.satisfies(cited.fact) }
   }
 }
 

@@ -11,6 +11,11 @@ import ./worlds { World }
 
 pub data Fact { from: Size, relation: BitSet, to: Size }
 
+// Returns the fact that this one is false.
+pub fn Fact.opposite(self, algebra: Algebra) -> Fact {
+  Fact { ..self, relation: @relation.complement(algebra.size) }
+}
+
 // The relations to and from a third thing, as they stood when they were chained.
 pub data Route { first: BitSet, via: Size, second: BitSet }
 

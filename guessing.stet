@@ -121,8 +121,7 @@ fn back_up(
     if guess.forced_by is some(earlier) {
       culprits.add_all(earlier)
     } else {
-      opposite = Fact { ..guess.fact, relation: guess.fact.relation.complement(algebra.size) }
-      guesses.push(Guess { fact: opposite, forced_by: culprits })
+      guesses.push(Guess { fact: guess.fact.opposite(algebra), forced_by: culprits })
       return true
     }
   }

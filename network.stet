@@ -8,6 +8,7 @@ import bitset { BitSet }
 import ./algebra { is_square }
 import ./blame { Blame, Conclusion }
 import ./choices { Choice }
+import ./culprits
 import ./grid { Grid }
 import ./guessing
 import ./inquiry { Backers, Findings, Inquiry }

@@ -27,3 +27,28 @@ pub spec fn World.fits_at(self, algebra: Algebra, a: Int, b: Int, c: Int) -> Boo
     and @at(b, a) == algebra.reverses[@at(a, b)]
     and algebra.allows(@at(a, b), @at(b, c), @at(a, c))
 }
+
+// The world of just these things, numbered by their positions. One may be picked several times.
+pub spec fn World.of(self, picked: [Size]) -> World {
+  opaque
+
+  claim every a, from in picked {
+    every b, to in picked { result.at(a, b) == @at(from, to) }
+  }
+
+  World { between: picked.map(from => picked.map(to => @at(from, to))) }
+}
+
+pub proof fn picked_fit(algebra: Algebra, thing_count: Int, world: World, picked: [Size]) {
+  require world.fits(algebra, thing_count), every thing in picked { thing < thing_count }
+
+  claim world.of(picked).fits(algebra, picked.size)
+
+  prove every a in 0..picked.size {
+    every b in 0..picked.size {
+      every c in 0..picked.size { world.of(picked).fits_at(algebra, a, b, c) }
+    }
+  } by {
+    prove world.fits_at(algebra, picked[a], picked[b], picked[c])
+  }
+}

@@ -4,7 +4,7 @@
 import random { Rng }
 import relations { Scheme }
 import relations/compass
-import relations/network { Fact, Tightened, tighten, weigh }
+import relations/network { Cited, Example, Fact, Tightened, tighten, weigh }
 import relations/points
 import relations/regions
 import relations/spans { Span }
@@ -73,9 +73,33 @@ fn needs_another_try<B: Key + Copy + Owned + Shown>(scheme: Scheme<B>, facts: [F
   false
 }
 
+fn picks_of<B: Key + Copy + Owned + Shown>(example: Example<B>) -> Picks<B> {
+  var picks = Picks<B>()
+  for a in example.things() {
+    for b in example.things() { picks[(a, b)] = example.between(a, b) }
+  }
+
+  picks
+}
+
+// The plain version would be slow to find these examples, so it only checks them.
+fn check_none_to_spare<B: Key + Copy + Owned + Shown>(
+  scheme: Scheme<B>,
+  rules: Rules<B>,
+  blamed: [Cited<B>],
+) {
+  for spared in blamed {
+    others = blamed.filter(cited => cited != spared).map(cited => cited.fact)
+    :no_contradiction_found(left) = tighten(scheme, others) else panic("fewer facts clash")
+    :example(example) = left.example() else panic("fact {spared.position} is to spare")
+    expect agree(rules, left.things(), others, picks_of(example))
+  }
+}
+
 // Expects an example of the facts that stand, or else some of them that have none, with none to
 // spare. Returns whether there was an example.
 fn check<B: Key + Copy + Owned + Shown>(
+  scheme: Scheme<B>,
   rules: Rules<B>,
   facts: [Fact<B>],
   stands: fn(Fact<B>) -> Bool,
@@ -87,24 +111,15 @@ fn check<B: Key + Copy + Owned + Shown>(
   match answer {
     :example(example) => {
       expect example.things() == things
-      var picks = Picks<B>()
-      for a in things {
-        for b in things {
-          expect left.between(a, b).has(example.between(a, b))
-          picks[(a, b)] = example.between(a, b)
-        }
-      }
-
+      picks = picks_of(example)
+      expect picks.all(((a, b), basic) => left.between(a, b).has(basic))
       expect agree(rules, things, facts.filter(stands), picks)
     }
     :no_example(blamed) => {
       expect blamed.all(cited => cited.fact == facts[cited.position] and stands(cited.fact))
       expect every at in 1..blamed.size { blamed[at - 1].position < blamed[at].position }
       expect not can_finish(rules, things, blamed.map(cited => cited.fact), Picks<B>())
-      for spared in blamed {
-        others = blamed.filter(cited => cited != spared).map(cited => cited.fact)
-        expect can_finish(rules, things, others, Picks<B>())
-      }
+      check_none_to_spare(scheme, rules, blamed)
     }
   }
 
@@ -120,7 +135,7 @@ fn Met.compare<B: Key + Copy + Owned + Shown>(
   facts: [Fact<B>],
 ) {
   :no_contradiction_found(left) = tighten(scheme, facts) else return
-  if check(rules, facts, _ => true, left) {
+  if check(scheme, rules, facts, _ => true, left) {
     @examples += 1
     if needs_another_try(scheme, facts) { @after_a_dead_end += 1 }
   } else {
@@ -211,11 +226,12 @@ test "the example of a way out is limited by just the facts that stand" {
 
     rng.shuffle(edit facts)
 
-    :some_choice_works(weighed) = weigh(Scheme.from_table(table), facts, 2) else continue
+    scheme = Scheme.from_table(table)
+    :some_choice_works(weighed) = weigh(scheme, facts, 2) else continue
     for way in weighed.ways_out().filter(way => not way.set_aside.is_empty()) {
       wrong = way.set_aside.map(one => "{one.account}")
       expect "{way.example()}" == "{way.left.example()}"
-      if check(Rules.of(table), facts, fact => not wrong.has(fact.source), way.left) {
+      if check(scheme, Rules.of(table), facts, fact => not wrong.has(fact.source), way.left) {
         met.examples += 1
       } else {
         met.without_example += 1
@@ -240,7 +256,7 @@ test "facts that are true of some things always have an example" (seed: u64) {
   }
 
   :no_contradiction_found(left) = tighten(dial, facts) else panic("the facts are all true")
-  expect check(Rules.of(dial.table()), facts, _ => true, left)
+  expect check(dial, Rules.of(dial.table()), facts, _ => true, left)
 }
 
 test "if one of 60 facts about twelve spans is turned round, each that's blamed is needed" {
@@ -263,11 +279,7 @@ test "if one of 60 facts about twelve spans is turned round, each that's blamed 
     :no_example(blamed) = left.example() else continue
     refusals += 1
     expect blamed.any(cited => cited.position == 30)
-    for spared in blamed {
-      others = blamed.filter(cited => cited != spared).map(cited => cited.fact)
-      :no_contradiction_found(rest) = tighten(spans.scheme, others) else panic("fewer facts clash")
-      expect rest.example() is :example(_) and check(span_rules, others, _ => true, rest)
-    }
+    check_none_to_spare(spans.scheme, span_rules, blamed)
   }
 }
 

@@ -1,0 +1,197 @@
+// Narrows down the facts that leave no example, until none is to spare.
+
+import ./algebra { Algebra }
+import ./blame
+import ./grid { Fact }
+import ./guessing
+import ./laws
+import ./worlds { World }
+
+// The table is right about no world that all the facts at these positions are true of.
+pub spec fn clash(algebra: Algebra, thing_count: Int, facts: [Fact], positions: [Size]) -> Bool {
+  every world: World {
+    if world.fits(algebra, thing_count) { not grid.are_true(facts, positions, world) }
+  }
+}
+
+// The table is right about some world that they're all true of, but for the one that's spared.
+pub spec fn agree_without(
+  algebra: Algebra,
+  thing_count: Int,
+  facts: [Fact],
+  positions: [Size],
+  spared: Int,
+) -> Bool {
+  any world: World {
+    world.fits(algebra, thing_count) and every position in positions {
+      position == spared or (facts.get(position) is some(fact) and fact.is_true_of(world))
+    }
+  }
+}
+
+spec fn are_about(thing_count: Int, facts: [Fact]) -> Bool {
+  thing_count <= Size.max_items()
+    and every fact in facts { fact.from < thing_count and fact.to < thing_count }
+}
+
+// Given suspects that can't all be true, returns some that still can't and have none to spare. It
+// searches again for each suspect, unless an earlier search has cleared it.
+internal fn needed_among(
+  algebra: Algebra,
+  thing_count: Size,
+  facts: [Fact],
+  suspects: [Size],
+) -> List<Size> {
+  proved require laws.is_lawful(algebra), are_about(thing_count, facts)
+  proved require clash(algebra, thing_count, facts, suspects)
+
+  claim every position in result { suspects.has(position) }
+  claim clash(algebra, thing_count, facts, result)
+  claim every spared in result { agree_without(algebra, thing_count, facts, result, spared) }
+
+  var needed = copy suspects
+  for at, doubted in suspects {
+    invariant every position in needed { suspects.has(position) }
+    invariant clash(algebra, thing_count, facts, needed)
+    invariant every spared in suspects[..at] {
+      if needed.has(spared) { agree_without(algebra, thing_count, facts, needed, spared) }
+    }
+
+    if needed.has(doubted)
+        and clashing_without(algebra, thing_count, facts, needed, doubted) is some(fewer) {
+      needed = fewer
+    }
+  }
+
+  needed
+}
+
+// Returns some of the other suspects that can't all be true, or none if the others have an example.
+fn clashing_without(
+  algebra: Algebra,
+  thing_count: Size,
+  facts: [Fact],
+  suspects: [Size],
+  doubted: Size,
+) -> List<Size>? {
+  proved require laws.is_lawful(algebra), are_about(thing_count, facts)
+  proved require clash(algebra, thing_count, facts, suspects)
+
+  claim if result is some(fewer) {
+    clash(algebra, thing_count, facts, fewer)
+      and every position in fewer { suspects.has(position) and position != doubted }
+  } else {
+    agree_without(algebra, thing_count, facts, suspects, doubted)
+  }
+
+  // Any example of the others has to break the doubted fact, and saying so saves most of the
+  // search.
+  others = suspects.filter(position => position != doubted)
+  trial = others.map(position => facts[position]) + [facts[doubted].opposite(algebra)]
+  culprits = try search_alone(algebra, thing_count, trial)
+  rest = culprits.filter(at => at != others.size).map(at => others[at])
+  prove every world: World {
+    if world.fits(algebra, thing_count) and grid.are_true(facts, others, world) { false }
+  } by {
+    prove world.fits_at(algebra, facts[doubted].from, facts[doubted].to, facts[doubted].to)
+    prove not facts[doubted].is_true_of(world)
+    prove every fact in trial { fact.is_true_of(world) }
+  }
+
+  if culprits.has(others.size) { others } else { rest }
+}
+
+// Returns the positions of some facts that can't all be true, or none if they have an example. It
+// leaves out the things that they don't mention, which may be most of a large group.
+fn search_alone(algebra: Algebra, thing_count: Size, facts: [Fact]) -> List<Size>? {
+  proved require laws.is_lawful(algebra), are_about(thing_count, facts), not facts.is_empty()
+
+  claim if result is some(culprits) {
+    clash(algebra, thing_count, facts, culprits)
+  } else {
+    any world: World {
+      world.fits(algebra, thing_count) and every fact in facts { fact.is_true_of(world) }
+    }
+  }
+
+  things = Set.of(facts.flat_map(fact => [fact.from, fact.to]))
+  renumbered = facts.map(fact => Fact {
+    from: things.position(fact.from) else panic("each fact's things were added"),
+    relation: fact.relation,
+    to: things.position(fact.to) else panic("each fact's things were added"),
+  })
+
+  start = grid.tighten(
+    algebra,
+    things.size,
+    renumbered,
+    List.filled_by(facts.size, position => Size(position)),
+  )
+  culprits = if start.is_contradictory {
+    blame.behind_contradiction(algebra, start)
+  } else {
+    match guessing.search(algebra, start, facts.size) {
+      :impossible(positions) => positions.list()
+      :found(world) => {
+        prove every fact in renumbered { fact.is_true_of(world) }
+        proof example_extends(algebra, thing_count, facts, things, renumbered, world)
+        return none
+      }
+    }
+  }
+
+  proof clash_extends(algebra, thing_count, facts, things, renumbered, culprits)
+  culprits
+}
+
+// They're the same facts, with each thing's position among `things` in place of its number.
+spec fn are_renumbered(facts: [Fact], things: Set<Size>, renumbered: [Fact]) -> Bool {
+  renumbered.size == facts.size and every position, fact in facts {
+    things.position(fact.from) == renumbered[position].from
+      and things.position(fact.to) == renumbered[position].to
+      and identical(fact.relation, renumbered[position].relation)
+  }
+}
+
+// Each thing that the facts don't mention can be the same as one that they do.
+proof fn example_extends(
+  algebra: Algebra,
+  thing_count: Size,
+  facts: [Fact],
+  things: Set<Size>,
+  renumbered: [Fact],
+  world: World,
+) {
+  require are_about(thing_count, facts), are_renumbered(facts, things, renumbered), things.size > 0
+  require world.fits(algebra, things.size), every fact in renumbered { fact.is_true_of(world) }
+
+  claim any whole: World {
+    whole.fits(algebra, thing_count) and every fact in facts { fact.is_true_of(whole) }
+  }
+
+  picked = range_list(0, thing_count).map(thing => things.position(thing) else 0)
+  worlds.picked_fit(algebra, things.size, world, picked)
+  prove every fact in facts { fact.is_true_of(world.of(picked)) }
+}
+
+// Facts that were true of all the things would be true of those that they mention.
+proof fn clash_extends(
+  algebra: Algebra,
+  thing_count: Size,
+  facts: [Fact],
+  things: Set<Size>,
+  renumbered: [Fact],
+  culprits: [Size],
+) {
+  require are_renumbered(facts, things, renumbered), every thing in things { thing < thing_count }
+  require clash(algebra, things.size, renumbered, culprits)
+
+  claim clash(algebra, thing_count, facts, culprits)
+
+  prove every world: World {
+    if world.fits(algebra, thing_count) and grid.are_true(facts, culprits, world) { false }
+  } by {
+    worlds.picked_fit(algebra, thing_count, world, things.keys())
+    prove grid.are_true(renumbered, culprits, world.of(things.keys()))
+  }
+}
