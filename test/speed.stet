@@ -361,6 +361,25 @@ fn find_examples_of_large_groups(floor_plans: Scheme<Text>) {
   if without_example > 0 { panic("the facts are all true") }
 }
 
+// Each thing has one fact, so nothing can clash, and nearly every pair has to be guessed.
+fn all_related_to<B: Key + Copy + Owned + Shown>(
+  whole: Str,
+  basics: [B],
+  count: Size,
+) -> List<Fact<B>> {
+  List.filled_by(count, at => Fact("{at}", basics, whole))
+}
+
+fn find_example_of_parts<B: Key + Copy + Owned + Shown>(name: Str, scheme: Scheme<B>, basics: [B]) {
+  facts = all_related_to("whole", basics, 400)
+  :no_contradiction_found(left) = tighten(scheme, facts) else panic("nothing can clash")
+  :example(example) = timed("an example of {name}", () => left.example()) else panic("found none")
+  if example.things().size != 401
+      or not facts.all(fact => basics.has(example.between(fact.from, "whole"))) {
+    panic("the example doesn't agree with the facts")
+  }
+}
+
 // Makes each call that takes samples or a table. Someone who can't tell how many samples are enough
 // gives plenty.
 fn derive_and_check<B: Key + Copy + Owned + Shown, Thing>(
@@ -405,6 +424,8 @@ fn main() {
   explain_a_long_circle()
   find_examples_of_twelve_spans()
   find_examples_of_large_groups(floor_plans)
+  find_example_of_parts("400 spans in a day", spans.scheme, within)
+  find_example_of_parts("400 rooms in a house", regions.scheme, [:inside, :inside_at_edge])
 
   var rng = random.new(2)
   moments = List.filled_by(40, _ => Int(rng.below(20)))
