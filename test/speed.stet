@@ -380,6 +380,41 @@ fn find_example_of_parts<B: Key + Copy + Owned + Shown>(name: Str, scheme: Schem
   }
 }
 
+// Tightening a line of things settles every pair, in about the cube of their number. An example of
+// easy facts has no more to settle, so it should take only some times as long, on any machine.
+fn compare_with_a_line<B: Key + Copy + Owned + Shown>(
+  name: Str,
+  scheme: Scheme<B>,
+  next: B,
+  facts: [Fact<B>],
+  has_example: Bool = true,
+) {
+  count = Set.of(facts.flat_map(fact => [fact.from, fact.to])).size
+  line = List.filled_by(count - 1, at => Fact("{at}", [next], "{at + 1}"))
+  start = Clock.monotonic()
+  _ = timed("a line as long as {name}", () => tighten(scheme, line))
+  without_example = time_examples(name, scheme, [facts], (Clock.monotonic() - start) * 15)
+  if (without_example == 0) != has_example { panic("the answer is wrong") }
+}
+
+fn find_examples_in_about_the_cube() {
+  moments = all_related_to("noon", [points.Basic.before, :after], 400)
+  compare_with_a_line("400 moments", points.scheme, :before, moments)
+  places = all_related_to("well", [compass.Basic.north_west, :north, :north_east], 400)
+  compare_with_a_line("400 places", compass.scheme, :north, places)
+
+  // The easy pairs are guessed first, and a dead end mustn't mean settling them all again.
+  var rng = random.new(8)
+  crowded = all_related_to("week", [spans.Basic.starts], 250) + too_many_talks(edit rng)
+  compare_with_a_line(
+    "250 spans and some dead ends",
+    spans.scheme,
+    :before,
+    crowded,
+    has_example: false,
+  )
+}
+
 // Makes each call that takes samples or a table. Someone who can't tell how many samples are enough
 // gives plenty.
 fn derive_and_check<B: Key + Copy + Owned + Shown, Thing>(
@@ -424,6 +459,7 @@ fn main() {
   explain_a_long_circle()
   find_examples_of_twelve_spans()
   find_examples_of_large_groups(floor_plans)
+  find_examples_in_about_the_cube()
   find_example_of_parts("400 spans in a day", spans.scheme, within)
   find_example_of_parts("400 rooms in a house", regions.scheme, [:inside, :inside_at_edge])
 
