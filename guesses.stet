@@ -63,9 +63,32 @@ spec fn Guess.follows(self, algebra: Algebra, start: Grid, before: [Guess]) -> B
 }
 
 // No pair has two relations left.
-spec fn is_decided(known: Grid) -> Bool {
-  every from, row in known.cells {
-    every to in from + 1..row.size { has_one_at_most(row[to]) }
+spec fn is_decided(algebra: Algebra, known: Grid) -> Bool {
+  every from in 0..known.cells.size { is_row_decided(algebra, known, from) }
+}
+
+spec fn is_row_decided(algebra: Algebra, known: Grid, from: Int) -> Bool {
+  row = known.cells.get(from) else return false
+  every to in from + 1..row.size {
+    every one in 0..algebra.size {
+      every other in 0..algebra.size {
+        if row[to].has(one) and row[to].has(other) { one == other }
+      }
+    }
+  }
+}
+
+// A row only lacks a candidate if it's decided, which it stays as the grid is narrowed.
+spec fn Shortlist.covers(self, algebra: Algebra, known: Grid) -> Bool {
+  @rows.size == known.cells.size
+    and every from, best in @rows { is_from_row(algebra, known, from, best) }
+}
+
+spec fn is_from_row(algebra: Algebra, known: Grid, from: Int, best: Candidate?) -> Bool {
+  if best is some(pair) {
+    pair.from < pair.to < known.cells.size
+  } else {
+    is_row_decided(algebra, known, from)
   }
 }
 

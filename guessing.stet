@@ -7,7 +7,7 @@
 // between two talks does in a full day. So after enough dead ends, the search starts again and
 // guesses differently. Each attempt is twice as patient as the last, so one of them finishes.
 
-part guesses
+part shortlist, guesses
 
 import bitset { BitSet }
 import ./algebra { Algebra }
@@ -71,8 +71,9 @@ fn attempt(
   claim if result is some(:impossible(culprits)) { are_to_blame(algebra, start, [], culprits) }
 
   var known = copy start, guesses = List<Guess>(), dead_ends = 0
+  var shortlist = Shortlist(algebra, known, weights)
   loop {
-    invariant comes_from(algebra, known, start, guesses)
+    invariant comes_from(algebra, known, start, guesses) and shortlist.covers(algebra, known)
 
     // A guess is only turned round once it has been ruled out, so no example is passed over.
     invariant are_in_order(algebra, start, guesses)
@@ -89,8 +90,10 @@ fn attempt(
 
       // Keeping a grid for each guess would take memory for every pair times every pair.
       known = replay(algebra, start, fact_count, guesses)
+      shortlist = Shortlist(algebra, known, weights)
     } else {
-      fact = next_guess(known, order, weights) else return :found(only_world(algebra, known))
+      pair = shortlist.best(algebra, known, weights) else return :found(only_world(algebra, known))
+      fact = guess_for(known, pair, order)
       known.suppose(algebra, fact_count + guesses.size, fact)
       guesses.push(Guess { fact })
     }
@@ -140,49 +143,11 @@ fn replay(algebra: Algebra, start: Grid, fact_count: Size, guesses: [Guess]) -> 
   known
 }
 
-// Guesses the first relation that's left for a pair that has several, if any pair does. It takes
-// the pair with the fewest for its weight, so that a hard part is settled before the easy ones
-// multiply the ways to reach it. The earliest pair wins a tie.
-fn next_guess(known: Grid, order: [Size], weights: [List<Int>]) -> Fact? {
-  claim if result is some(fact) {
-    fact.from < fact.to < known.cells.size
-  } else {
-    is_decided(known)
-  }
-
-  var best: (Size, Size)? = none, best_count = 0, best_weight = 0
-  for from, row in known.cells {
-    for to in from + 1..row.size {
-      if not has_several(row[to]) { continue }
-      (count, weight) = (row[to].count(), weights[from][to])
-      if best is none or count * best_weight < best_count * weight {
-        best = (from, to)
-        best_count = count
-        best_weight = weight
-      }
-    }
-  }
-
-  (from, to) = try best
-  basic = order.first_where(basic => known.cells[from][to].has(basic))
+// Guesses the first relation in this order that's left for the pair.
+fn guess_for(known: Grid, pair: Candidate, order: [Size]) -> Fact {
+  basic = order.first_where(basic => known.cells[pair.from][pair.to].has(basic))
     else panic("the order has every relation")
-  Fact { from, relation: BitSet.of([basic]), to }
-}
-
-// Adds weight to the pairs of the three things that a chain has found no relation for.
-fn add_weight(edit weights: List<List<Int>>, dead_end: Grid) {
-  last = dead_end.steps.last() else panic("a contradiction has its step")
-  :chain(route) = last.reason else return
-  for (one, other) in [(last.from, last.to), (last.from, route.via), (route.via, last.to)] {
-    (from, to) = grid.pair(one, other)
-    weights[from][to] += 1
-  }
-}
-
-fn has_several(cell: BitSet) -> Bool {
-  claim result == not has_one_at_most(cell)
-
-  cell.first_from(first(cell) + 1) is not none
+  Fact { from: pair.from, relation: BitSet.of([basic]), to: pair.to }
 }
 
 fn first(cell: BitSet) -> Size {
@@ -191,7 +156,7 @@ fn first(cell: BitSet) -> Size {
 
 fn only_world(algebra: Algebra, known: Grid) -> World {
   proved require laws.is_lawful(algebra), known.is_closed(algebra, known.cells.size, known.facts)
-  proved require is_decided(known)
+  proved require is_decided(algebra, known)
 
   claim result.fits(algebra, known.cells.size) and known.keeps(result)
 
