@@ -1,7 +1,7 @@
 // Tightens facts about numbered things, by chaining through every third thing until nothing more
 // can be ruled out. This is known as path consistency.
 
-part settling, closure
+part marks, settling, closure
 
 import bitset { BitSet }
 import ./algebra { Algebra, is_square }
@@ -136,7 +136,7 @@ internal fn Grid.suppose(edit self, algebra: Algebra, position: Size, fact: Fact
   proved require laws.is_lawful(algebra), @is_ready_for(algebra, @facts), position == @facts.size
 
   claim @is_ready_for(algebra, old @facts + [fact]) and @leaves_no_more(algebra, old self)
-  claim @is_contradictory or @is_finished(algebra)
+  claim @continues(old self) and (@is_contradictory or @is_finished(algebra))
   claim every cited: Size {
     if reasons.cite(@steps, cited) { reasons.cite(old @steps, cited) or cited == position }
   }
@@ -303,7 +303,7 @@ fn Grid.chain_through(edit self, algebra: Algebra, from: Size, via: Size, to: Si
   @narrow(algebra, from, allowed, to, :chain(route))
 }
 
-// Rules out whatever isn't allowed. Every change to a cell is made here, so each has its step.
+// Rules out whatever isn't allowed. Every cell is narrowed here, so each loss has its step.
 fn Grid.narrow(
   edit self,
   algebra: Algebra,

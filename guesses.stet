@@ -16,6 +16,22 @@ spec fn comes_from(algebra: Algebra, known: Grid, start: Grid, guesses: [Guess])
     }
 }
 
+// Each mark is of a grid that this one has carried on from, with the guesses before the mark's own.
+spec fn are_marked(
+  algebra: Algebra,
+  known: Grid,
+  start: Grid,
+  guesses: [Guess],
+  marks: [Mark],
+) -> Bool {
+  marks.size == guesses.size and every at, mark in marks {
+    comes_from(algebra, mark.grid, start, guesses[..at])
+      and not mark.grid.is_contradictory
+      and known.continues(mark.grid)
+      and every sooner in 0..at { marks[sooner].step_count <= mark.step_count }
+  }
+}
+
 // The facts and the guesses at these positions are all true of the world.
 spec fn are_true(start: Grid, guesses: [Guess], positions: BitSet, world: World) -> Bool {
   (every position, fact in start.facts {

@@ -12,7 +12,7 @@ part shortlist, guesses
 import bitset { BitSet }
 import ./algebra { Algebra }
 import ./blame
-import ./grid { Fact, Grid }
+import ./grid { Fact, Grid, Mark }
 import ./laws
 import ./reasons
 import ./worlds { World }
@@ -70,77 +70,73 @@ fn attempt(
 
   claim if result is some(:impossible(culprits)) { are_to_blame(algebra, start, [], culprits) }
 
-  var known = copy start, guesses = List<Guess>(), dead_ends = 0
+  // marks[at] is the grid as it stood before guesses[at].
+  var known = copy start, guesses = List<Guess>(), marks = List<Mark>(), dead_ends = 0
   var shortlist = Shortlist(algebra, known, weights)
   loop {
     invariant comes_from(algebra, known, start, guesses) and shortlist.covers(algebra, known)
+    invariant are_marked(algebra, known, start, guesses, marks)
 
     // A guess is only turned round once it has been ruled out, so no example is passed over.
     invariant are_in_order(algebra, start, guesses)
 
-    if known.is_contradictory {
+    guess = if known.is_contradictory {
       add_weight(edit weights, known)
       var culprits = BitSet.of(blame.behind_contradiction(algebra, known))
-      if not back_up(algebra, proof_only(start), fact_count, edit guesses, edit culprits) {
-        return :impossible(culprits)
-      }
+      forced = back_up(algebra, proof_only(start), fact_count, edit guesses, edit culprits)
+        else return :impossible(culprits)
 
       dead_ends += 1
       if dead_ends > patience { return none }
 
-      // Keeping a grid for each guess would take memory for every pair times every pair.
-      known = replay(algebra, start, fact_count, guesses)
+      known.go_back(algebra, marks[guesses.size])
+      marks.truncate(guesses.size)
       shortlist = Shortlist(algebra, known, weights)
+      forced
     } else {
       pair = shortlist.best(algebra, known, weights) else return :found(only_world(algebra, known))
-      fact = guess_for(known, pair, order)
-      known.suppose(algebra, fact_count + guesses.size, fact)
-      guesses.push(Guess { fact })
+      Guess { fact: guess_for(known, pair, order) }
     }
+
+    marks.push(known.mark())
+    known.suppose(algebra, fact_count + guesses.size, guess.fact)
+    guesses.push(guess)
   }
 }
 
-// Turns the latest guess among the culprits into its opposite, and drops those after it. Returns
-// false if no guess is left to change, and then the culprits are all facts that were given.
+// Drops the latest guess among the culprits and those after it, and returns its opposite. Returns
+// none if no guess is left to change, and then the culprits are all facts that were given.
 fn back_up(
   algebra: Algebra,
   start: ProofOnly<Grid>,
   fact_count: Size,
   edit guesses: List<Guess>,
   edit culprits: BitSet,
-) -> Bool {
+) -> Guess? {
   proved require fact_count == start.facts.size
   proved require are_in_order(algebra, start, guesses),
     are_to_blame(algebra, start, guesses, culprits)
 
   claim are_in_order(algebra, start, guesses)
-  claim result or are_to_blame(algebra, start, [], culprits)
+  claim if result is some(forced) {
+    forced.follows(algebra, start, guesses)
+      and guesses.size < old guesses.size
+      and identical(guesses, (old guesses)[..guesses.size])
+  } else {
+    are_to_blame(algebra, start, [], culprits)
+  }
 
   while guesses.pop() is some(guess) {
     invariant are_in_order(algebra, start, guesses)
     invariant are_to_blame(algebra, start, guesses, culprits)
 
     if not culprits.remove(fact_count + guesses.size) { continue }
-    if guess.forced_by is some(earlier) {
-      culprits.add_all(earlier)
-    } else {
-      guesses.push(Guess { fact: guess.fact.opposite(algebra), forced_by: culprits })
-      return true
-    }
+    earlier = guess.forced_by
+      else return Guess { fact: guess.fact.opposite(algebra), forced_by: culprits }
+    culprits.add_all(earlier)
   }
 
-  false
-}
-
-fn replay(algebra: Algebra, start: Grid, fact_count: Size, guesses: [Guess]) -> Grid {
-  proved require laws.is_lawful(algebra), comes_from(algebra, start, start, [])
-  proved require fact_count == start.facts.size
-
-  claim comes_from(algebra, result, start, guesses)
-
-  var known = copy start
-  for at, guess in guesses { known.suppose(algebra, fact_count + at, guess.fact) }
-  known
+  none
 }
 
 // Guesses the first relation in this order that's left for the pair.

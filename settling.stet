@@ -125,6 +125,7 @@ spec fn are_in_range(algebra: Algebra, cells: [List<BitSet>]) -> Bool {
 spec fn Grid.is_within(self, algebra: Algebra, before: Grid) -> Bool {
   @leaves_no_more(algebra, before)
     and identical(@facts, before.facts)
+    and @continues(before)
     and (@is_contradictory or not before.is_contradictory)
 }
 
