@@ -29,6 +29,7 @@ pub spec fn agree_without(
   }
 }
 
+// The facts are about these things, and a list could hold them all.
 spec fn are_about(thing_count: Int, facts: [Fact]) -> Bool {
   thing_count <= Size.max_items()
     and every fact in facts { fact.from < thing_count and fact.to < thing_count }
@@ -89,7 +90,10 @@ fn clashing_without(
   others = suspects.filter(position => position != doubted)
   trial = others.map(position => facts[position]) + [facts[doubted].opposite(algebra)]
   culprits = try search_alone(algebra, thing_count, trial)
-  rest = culprits.filter(at => at != others.size).map(at => others[at])
+  used = culprits.filter(at => at != others.size).map(at => others[at])
+
+  // The doubted fact is true of a world or its opposite is, so the others clash by themselves. If
+  // the opposite was a culprit, that's all that's known.
   prove every world: World {
     if world.fits(algebra, thing_count) and grid.are_true(facts, others, world) { false }
   } by {
@@ -98,7 +102,7 @@ fn clashing_without(
     prove every fact in trial { fact.is_true_of(world) }
   }
 
-  if culprits.has(others.size) { others } else { rest }
+  if culprits.has(others.size) { others } else { used }
 }
 
 // Returns the positions of some facts that can't all be true, or none if they have an example. It

@@ -104,10 +104,11 @@ pub spec fn Example.satisfies(self, fact: Fact<B>) -> Bool {
     and fact.relation.has(@group.scheme.basics.key_at(@world.at(a, b)))
 }
 
-// Some example agrees with all of these facts but the one at this position.
+// Some example agrees with the table, and with all of these facts but the one at this position.
 spec fn Group.has_example_without(self, facts: [Cited<B>], position: Int) -> Bool {
   any example: Example<B> {
     identical(example.group, self)
+      and example.world.fits(@scheme.algebra, @things.size)
       and every cited in facts { cited.position == position or example.satisfies(cited.fact) }
   }
 }

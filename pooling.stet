@@ -131,7 +131,7 @@ fn Backers.add(edit self, more: Backers) {
   @is_trusted = @is_trusted or more.is_trusted
 }
 
-// Returns the same backers in the one form that they have, whichever facts they came from.
+// Sorts the accounts and drops repeats, so that the same backers always make the same pool.
 fn Backers.in_order(self) -> Backers {
   claim every choice: Choice { result.stand(choice) == @stand(choice) }
 
