@@ -103,17 +103,27 @@ In a list of contradictions or explanations, every choice leaves all the facts o
 
 **A choice that works doesn't show that the other accounts are true,** or that an arrangement exists.
 
-**The cost grows with the number of choices.** With n untrusted accounts and an allowance of k, `weigh` tightens up to about once for each way to pick k of the n. That's 220 times for 3 of 12, and 19,600 for 3 of 50. After that, `between` only looks its answer up. These times are for 150 facts about 30 spans:
+**The cost grows with the number of choices that leave different facts standing.** Witnesses who rule out the same relations of a pair only count as a group, in whatever order they're listed. So 60 who each say one of three things take a few milliseconds. So do the ways out of a journey of eleven legs, with three witnesses for each and one liar, whatever the allowance. After `weigh`, `between` only looks its answer up.
+
+**Many accounts that each say something different are still slow.** With n of those and an allowance of k, `weigh` tightens up to about once for each way to pick k of the n. That's 220 times for 3 of 12, and 19,600 for 3 of 50. These times are for 150 facts about 30 spans:
 
 | Accounts | Allowance | `weigh` |
 |-|-|-|
-| 12 | 3 | 0.2 s, or about 1 s if the contradictions are long |
-| 30 | 3 | 2 s |
-| 50 | 3 | 12 s |
-| 30 | 5 | 50 s |
+| 12 | 3 | 0.2 s, or more if the contradictions are long |
+| 30 | 3 | 3 s |
+| 50 | 3 | 17 s |
+| 30 | 5 | 40 s |
 | 150, as when no fact has a source | 2 | 8 s |
 
-The other calls, and printing, search afresh each time. They skip a choice that an earlier explanation settles, but at worst work one out for every choice. With 12 accounts and an allowance of 3, they take from a few milliseconds to about a second. An allowance that covers every account is quick to weigh if little clashes, but each separate clash multiplies the ways out, and each of those holds its own copy of the scheme and the facts.
+The other calls, and printing, search afresh each time. They skip a choice that an earlier explanation settles, but at worst work one out for every choice. With 12 accounts and an allowance of 3, they take from a few milliseconds to a few seconds. These kinds of input are slow too:
+
+| Kind | For example | Time |
+|-|-|-|
+| Very many ways out, each of which holds its own copy of the scheme and the facts | One liar among 50 accounts that may all be wrong, with 2,245 ways out | 45 s to list them |
+| Many separate clashes, which multiply the ways out | 10, 11 or 12 circles of four facts that may all be wrong | 0.3 s, 1.5 s or 6 s to weigh |
+| Witnesses who back each other up, but not about the same pair | A liar, and 6 or 8 legs whose three witnesses each go by a stop of their own | 1 s or 20 s to list the ways out |
+| A refusal that has to cover many witnesses, since it cites them one by one | Twenty against twenty, with an allowance of 19 | 70 s |
+| A `why_not` that has to do the same | Ten legs with five witnesses each, and an allowance of 4 | 7 s, for 715 explanations |
 
 ## One way it could have been
 The relations that are left don't all fit together. `example` picks one for each pair so that they do.
@@ -148,16 +158,25 @@ fn main() {
 
 An example agrees with every fact that stands, and with the scheme's table about any three things. The same facts in the same order always give the same one. It's only one of the ways, and a table may allow more than real things can do, so it isn't a promise that an arrangement exists.
 
-**There may be no example, even though tightening found no contradiction.** Four spans can't each share time with their two neighbors in a ring and not with the one opposite, yet no three of them clash. `:no_example` has facts that can't all be true, each with its position in your list. Unlike an explanation's, they may have some to spare.
+**There may be no example, even though tightening found no contradiction.** Four spans can't each share time with their two neighbors in a ring and not with the one opposite, yet no three of them clash. `:no_example` has facts that can't all be true, each with its position in your list. None is to spare: without any one of them, the rest have an example. A different, smaller set may exist.
 
-**The cost usually grows with about the cube of the number of things, but at worst it's exponential.** The search guesses a relation, tightens again, and goes back if that ends in a contradiction. It has no limit and never gives up. These times include tightening, and are the slowest that we saw:
+**For easy facts, the cost grows with about the cube of the number of things. At worst it's exponential.** The search guesses a relation, tightens again, and goes back if that ends in a contradiction. After many dead ends it starts again, with different guesses and more patience, so it never gives up. A refusal searches again for each fact that it might cite. These times include tightening, and are the slowest that we saw:
 
-| Facts | Spans | Time |
+| Facts | Things | Time |
 |-|-|-|
-| 60 in everyday words | 12 | Under 1 ms, or 35 ms for groups that we made to be hard |
-| Up to five for each span, in everyday words, all true | 30, 100, 200, 400 | 4 ms, 0.1 s, 1 s, 12 s |
-| Each allows half of the relations, at random | 30, 50 | 60 ms, 2.5 s |
-| Talks that each fill a slot, with one slot too few | 12, 16, 18, 20 | 10 ms, 1 s, 11 s, 150 s |
+| 60 in everyday words, with an example or without | 12 spans | 7 ms, or 60 ms for groups that we made to be hard |
+| One each, that a span is within the day or a room is inside the house | 100, 200, 400 | 0.1 s, 1 s, 7 s |
+| Five for each span, in a mix of everyday words, all true | 100, 200, 400 spans | 0.2 s, 1.3 s, 14 s |
+| Talks that each fill a slot, with enough slots, in any order | 12, 20, 40 talks | 25 ms, 35 ms, 0.5 s |
+
+**These kinds of input are still slow:**
+
+| Facts | Things | Time |
+|-|-|-|
+| Talks that each fill a slot, with one slot too few | 7, 8, 9, 10 talks | 0.3 s, 2 s, 14 s, over 2 minutes |
+| Five for each span, all true, which only say that two are apart or share time | 100, 200, 400 spans | 1 s, 11 s, over 100 s |
+| Five for each span, which each allow half of the relations at random | 30, 50 spans | 1 s, and from under a second to minutes |
+| A scheme of hundreds of relations | 30 headings in 360 degrees, known only to differ | 25 s |
 
 ## A scheme of your own
 Name its relations with a variant, with texts or with numbers. There's no limit on how many.
@@ -221,11 +240,11 @@ An **arrangement** is one way that your things could really be. A table is **rig
 **Examples**
 - An example has the things of every fact, and agrees with each fact that stands, after tightening or in a way out. Each of its relations is one that's left.
 - It has the identity from a thing to itself, and the reverse the other way round. For any three things, chaining through the second allows its relation from the first to the third.
-- `:no_example` cites your own facts at their positions, all of which stand. They can't all be true of an arrangement that the table is right about, so you're never told that there's no example when there is one. For a way out, this is proved of `way.left.example()`. That `way.example()` gives the same answer is only tested.
+- `:no_example` cites your own facts at their positions, all of which stand. They can't all be true of an arrangement that the table is right about, so you're never told that there's no example when there is one. Without any one of them, some example agrees with the rest. For a way out, all this is proved of `way.left.example()`. That `way.example()` gives the same answer is only tested.
 - `example.between` fails for an unknown thing, and for nothing else.
 
 **Where the proofs stop**
-- They're about calls that return. They don't rule out a panic, or say how long a call takes. Even facts that have many examples can take minutes or more to get one.
+- They're about calls that return. They don't rule out a panic, or say how long a call takes. Even facts that have an example can take minutes or more to get one.
 - Two rules hold because they're checked on every call, so a bug in either would panic. One is that an explanation's facts are enough for its conclusion. The other is that, after weighing, `why_not` and `who_would_be_wrong` agree with `between`.
 - They cover any table whose relations are named with Text, Int or one of the four built-in types. `table()` is only proved for Text and Int, and `Fact.new`, `intersect`, `union`, `without` and `complement` only for Int. Other types, such as a variant of your own, run the same code.
 - `derive` and `find_counterexample` are proved for names that are texts, with a `relate` that looks its answer up in any map. That stands for a `relate` of yours that always gives the same answer. `derive` is also proved as points, spans and compass directions use it.
@@ -241,4 +260,4 @@ proved.stet has the laws that span several calls. The claims' terms are defined 
 - That `derive` accepts good samples, and which `Flaw` it gives for bad ones. That `find_counterexample` only fails for a relation that the scheme doesn't have.
 - `implies`, `list` and `things()`, the name in an `UnknownBasic`, `UnknownThing` or `UnknownSource`, and how things print, including that finding no contradiction reads as only that.
 - That the table for regions allows no more than it has to.
-- That the large inputs in test/speed.stet take seconds and not minutes, that an example of twelve spans with 60 facts takes under a second, and that a program which imports the package can be released.
+- That the large inputs in test/speed.stet, the timetables in tests/timetables.tests and the crowds of witnesses in tests/crowds.tests take seconds and not minutes. That an example or a refusal for twelve spans with 60 facts takes under a second, that an example of a large, easy group takes at most 15 times as long as tightening a line of that many things, and that a program which imports the package can be released.
