@@ -192,7 +192,6 @@ fn extend(edit waiting: Queue, blocked: [Size], obstacle: Obstacle, allowance: A
 
   if blocked.size >= allowance { return }
   for at, group in obstacle {
-    invariant is_in_order(waiting, allowance)
     invariant every choice: Choice {
       if has_part_of(old waiting, choice) and not contains(choice, blocked) {
         has_part_of(waiting, choice)

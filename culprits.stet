@@ -52,7 +52,7 @@ internal fn needed_among(
 
   var needed = copy suspects
   for at, doubted in suspects {
-    invariant every position in needed { suspects.has(position) }
+    // What's left always clashes, and a fact that was needed still is when others have gone.
     invariant clash(algebra, thing_count, facts, needed)
     invariant every spared in suspects[..at] {
       if needed.has(spared) { agree_without(algebra, thing_count, facts, needed, spared) }
@@ -96,10 +96,6 @@ fn clashing_without(
   // the opposite was a culprit, that's all that's known.
   prove every world: World {
     if world.fits(algebra, thing_count) and grid.are_true(facts, others, world) { false }
-  } by {
-    prove world.fits_at(algebra, facts[doubted].from, facts[doubted].to, facts[doubted].to)
-    prove not facts[doubted].is_true_of(world)
-    prove every fact in trial { fact.is_true_of(world) }
   }
 
   if culprits.has(others.size) { others } else { used }
@@ -137,7 +133,6 @@ fn search_alone(algebra: Algebra, thing_count: Size, facts: [Fact]) -> List<Size
     match guessing.search(algebra, start, facts.size) {
       :impossible(positions) => positions.list()
       :found(world) => {
-        prove every fact in renumbered { fact.is_true_of(world) }
         proof example_extends(algebra, thing_count, facts, things, renumbered, world)
         return none
       }
@@ -175,7 +170,6 @@ proof fn example_extends(
 
   picked = range_list(0, thing_count).map(thing => things.position(thing) else 0)
   worlds.picked_fit(algebra, things.size, world, picked)
-  prove every fact in facts { fact.is_true_of(world.of(picked)) }
 }
 
 // Facts that were true of all the things would be true of those that they mention.
@@ -196,6 +190,5 @@ proof fn clash_extends(
     if world.fits(algebra, thing_count) and grid.are_true(facts, culprits, world) { false }
   } by {
     worlds.picked_fit(algebra, thing_count, world, things.keys())
-    prove grid.are_true(renumbered, culprits, world.of(things.keys()))
   }
 }

@@ -66,6 +66,7 @@ proof fn agrees_by_denials(algebra: Algebra, tightened: Grid, fact: Fact) {
     if denial.is_made_by(algebra, fact) { denial.holds_in(tightened) }
   }
 
+  // A fact from the higher number makes its denials about the reversed pair.
   if fact.from > fact.to { grid.cells_mirror(algebra, tightened, fact.from, fact.to) }
 
   // Each relation that the fact doesn't allow has its denial.
@@ -111,6 +112,7 @@ pub proof fn the_same_choices_work(pooled: Inquiry, given: Inquiry) {
     }
   } by {
     if tightened.is_closed(given.algebra, given.thing_count, tightened.facts) {
+      // For each of the two, working only depends on what's denied.
       works_by_denials(pooled, choice, tightened)
       works_by_denials(given, choice, tightened)
     }

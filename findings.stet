@@ -176,12 +176,4 @@ proof fn goes_or_stands(
           and inquiry.has_few_wrong(world, aside, kept + [inquiry.backers[position].accounts]))
     }
   }
-
-  group = inquiry.backers[position].accounts
-  prove every choice: Choice {
-    if inquiry.is_within(choice, aside, kept) {
-      inquiry.is_within(choice, larger, kept)
-        or (inquiry.stands(choice, position) and inquiry.is_within(choice, aside, kept + [group]))
-    }
-  }
 }

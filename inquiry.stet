@@ -124,6 +124,7 @@ pub fn Inquiry.ways_around(self, conclusion: Conclusion, wanted: Wanted) -> Find
 
   var search = Search(@allowance, []), blames = List<Blame>()
   while search.next() is some(choice) {
+    // Each obstacle stands for the blame at the same position.
     invariant search.allowance == @allowance and @match_up(blames, search.obstacles)
     invariant every way in search.accepted { @is_needed(way, blames) }
 
@@ -239,7 +240,6 @@ fn Inquiry.gather(
   var open = undecided.filter(position => not @is_set_aside(aside, position))
   loop {
     decreases open.size
-    invariant open.size <= undecided.size
 
     // A world that was within reach has been added, or still is within reach.
     invariant every world: World {

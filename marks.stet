@@ -83,8 +83,6 @@ fn put_back(
     every basic, reverse in algebra.reverses {
       reasons.is_left(algebra, before, step.to, basic, step.from) == restored.has(reverse)
     }
-  } by {
-    reasons.left_both_ways(algebra, before, step.to, step.from)
   }
 
   cells[step.to][step.from] = algebra.reverse(restored)

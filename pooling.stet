@@ -46,7 +46,6 @@ fn Inquiry.deniers(self) -> Map<Denial, Backers> {
 
   var deniers = Map<Denial, Backers>()
   for position, fact in @facts {
-    invariant every denial, _ in deniers { denial.is_within(@algebra, @thing_count) }
     invariant every choice: Choice {
       every denial: Denial {
         is_backed(deniers, choice, denial) == any done in 0..position {

@@ -43,12 +43,4 @@ pub proof fn picked_fit(algebra: Algebra, thing_count: Int, world: World, picked
   require world.fits(algebra, thing_count), every thing in picked { thing < thing_count }
 
   claim world.of(picked).fits(algebra, picked.size)
-
-  prove every a in 0..picked.size {
-    every b in 0..picked.size {
-      every c in 0..picked.size { world.of(picked).fits_at(algebra, a, b, c) }
-    }
-  } by {
-    prove world.fits_at(algebra, picked[a], picked[b], picked[c])
-  }
 }
