@@ -235,7 +235,7 @@ proof fn no_way_out_is_missing<B: Key + Copy + Owned + Shown>(
     }
   } by {
     prove testimony.inquiry.works(testimony.numbered(choice), left.grid)
-    inquiry.the_same_choices_work(testimony.pooled, testimony.inquiry)
+    inquiry.works_alike(testimony.pooled, testimony.inquiry, testimony.numbered(choice), left.grid)
     inquiry.blocked_fails(testimony.pooled, findings.blames, testimony.numbered(choice), left.grid)
     prove every at, way in findings.ways {
       if choices.contains(testimony.numbered(choice), way) {

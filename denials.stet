@@ -1,5 +1,7 @@
 // What the claims mean by pooled facts that say the same as those that were given, and why the same
 // choices then work. Nothing here is built.
+//
+// The lemmas limit a choice's size, which a program that proves them again can't take for granted.
 
 part of inquiry
 
@@ -18,6 +20,7 @@ spec fn Denial.is_within(self, algebra: Algebra, thing_count: Int) -> Bool {
 
 // One of the facts that this choice leaves standing makes the denial.
 pub spec fn Inquiry.denies(self, choice: [Size], denial: Denial) -> Bool {
+  opaque
   any position, fact in @facts {
     @stands(choice, position) and denial.is_made_by(@algebra, fact)
   }
@@ -28,14 +31,9 @@ pub spec fn Inquiry.says_the_same_as(self, other: Inquiry) -> Bool {
   identical(@algebra, other.algebra)
     and @thing_count == other.thing_count
     and @allowance == other.allowance
-    and @denies_the_same_as(other)
-}
-
-pub spec fn Inquiry.denies_the_same_as(self, other: Inquiry) -> Bool {
-  opaque
-  every choice: Choice {
-    every denial: Denial { @denies(choice, denial) == other.denies(choice, denial) }
-  }
+    and every choice: Choice {
+      every denial: Denial { @denies(choice, denial) == other.denies(choice, denial) }
+    }
 }
 
 spec fn is_backed(deniers: Map<Denial, Backers>, choice: [Size], denial: Denial) -> Bool {
@@ -103,25 +101,23 @@ proof fn works_by_denials(inquiry: Inquiry, choice: Choice, tightened: Grid) {
   }
 }
 
-pub proof fn the_same_choices_work(pooled: Inquiry, given: Inquiry) {
-  require pooled.says_the_same_as(given)
+pub proof fn works_alike(pooled: Inquiry, given: Inquiry, choice: Choice, tightened: Grid) {
+  require pooled.says_the_same_as(given), choice.size <= Size.max_items()
 
-  claim every choice: Choice {
-    every tightened: Grid {
-      pooled.works(choice, tightened) == given.works(choice, tightened)
-    }
-  } by {
-    if tightened.is_closed(given.algebra, given.thing_count, tightened.facts) {
-      // For each of the two, working only depends on what's denied.
-      works_by_denials(pooled, choice, tightened)
-      works_by_denials(given, choice, tightened)
-    }
-  }
+  claim pooled.works(choice, tightened) == given.works(choice, tightened)
+
+  if not tightened.is_closed(given.algebra, given.thing_count, tightened.facts) { return }
+
+  // For each of the two, working only depends on what's denied.
+  works_by_denials(pooled, choice, tightened)
+  works_by_denials(given, choice, tightened)
 }
 
 // The pooled facts that stand are true of a world if those that were given are.
 proof fn truth_is_pooled(pooled: Inquiry, given: Inquiry, choice: Choice, world: World) {
-  require pooled.says_the_same_as(given), given.is_true_of(world, choice)
+  require pooled.says_the_same_as(given),
+    given.is_true_of(world, choice),
+    choice.size <= Size.max_items()
 
   claim pooled.is_true_of(world, choice)
 
@@ -158,16 +154,32 @@ pub proof fn keeping_carries_over(pooled: Inquiry, given: Inquiry, left: [List<B
 // A way out of the pooled facts is a way out of those that were given.
 pub proof fn way_out_carries_over(pooled: Inquiry, given: Inquiry, way: Choice, blames: [Blame]) {
   require pooled.says_the_same_as(given), pooled.all_show(blames, :contradiction)
-  require pooled.can_work(way), pooled.is_needed(way, blames)
+  require pooled.can_work(way), pooled.is_needed(way, blames), way.size <= Size.max_items()
 
   claim given.can_work(way) and given.has_none_to_spare(way)
 
-  the_same_choices_work(pooled, given)
-  prove every account in way {
-    every tightened: Grid {
-      if pooled.works(way.filter(other => other != account), tightened) { false }
+  can_work_alike(pooled, given, way)
+  prove every account in way { not given.can_work(way.filter(other => other != account)) } by {
+    others = way.filter(other => other != account)
+    can_work_alike(pooled, given, others)
+    prove every tightened: Grid {
+      if pooled.works(others, tightened) { false }
+    } by {
+      blocked_fails(pooled, blames, others, tightened)
+    }
+  }
+}
+
+proof fn can_work_alike(pooled: Inquiry, given: Inquiry, choice: Choice) {
+  require pooled.says_the_same_as(given), choice.size <= Size.max_items()
+
+  claim pooled.can_work(choice) == given.can_work(choice)
+
+  prove every tightened: Grid {
+    if pooled.works(choice, tightened) or given.works(choice, tightened) {
+      pooled.can_work(choice) and given.can_work(choice)
     }
   } by {
-    blocked_fails(pooled, blames, way.filter(other => other != account), tightened)
+    works_alike(pooled, given, choice, tightened)
   }
 }

@@ -32,15 +32,18 @@ pub spec fn World.fits_at(self, algebra: Algebra, a: Int, b: Int, c: Int) -> Boo
 pub spec fn World.of(self, picked: [Size]) -> World {
   opaque
 
-  claim every a, from in picked {
+  claim picked.size > Size.max_items() or every a, from in picked {
     every b, to in picked { result.at(a, b) == @at(from, to) }
   }
 
+  // A proof's list may be longer than a world can hold.
+  if picked.size > Size.max_items() { return self }
   World { between: picked.map(from => picked.map(to => @at(from, to))) }
 }
 
 pub proof fn picked_fit(algebra: Algebra, thing_count: Int, world: World, picked: [Size]) {
   require world.fits(algebra, thing_count), every thing in picked { thing < thing_count }
+  require picked.size <= Size.max_items()
 
   claim world.of(picked).fits(algebra, picked.size)
 }
