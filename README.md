@@ -249,7 +249,7 @@ An **arrangement** is one way that your things could really be. A table is **rig
 - They cover any table whose relations are named with Text, Int or one of the four built-in types. `table()` is only proved for Text and Int, and `Fact.new`, `intersect`, `union`, `without` and `complement` only for Int. Other types, such as a variant of your own, run the same code.
 - `derive` and `find_counterexample` are proved for names that are texts, with a `relate` that looks its answer up in any map. That stands for a `relate` of yours that always gives the same answer. `derive` is also proved as points, spans and compass directions use it.
 
-A program that imports the package has nothing to prove. If claims of your own rest on the package's, your release proves those again for your types, which takes about a minute the first time.
+A program that imports the package has nothing to prove. If claims of your own rest on the package's, your release proves those again for your types, which takes a minute or two the first time.
 
 proved.stet has the laws that span several calls. The claims' terms are defined in written.stet, flaws.stet, sampled.stet, arrangements.stet, eliminations.stet, accounts.stet and examples.stet.
 
