@@ -238,3 +238,16 @@ test "a way out that has no example is still listed" {
   expect ways.size == 1 and ways[0].set_aside.is_empty()
   expect blamed(ways[0].example()) == [0, 1, 2, 3, 4, 5]
 }
+
+test "a fact that only repeats one that's blamed isn't blamed too" {
+  answer = attempt(spans.scheme, ring + [Fact("b", together, "a", "Bob")])
+  expect blamed(answer) == [0, 1, 2, 3, 4, 5]
+  expect "{answer}".lines()[5] == "  fact 4: a [before or meets or met_by or after] c (Ann)"
+}
+
+test "of two rings, only the first is blamed" {
+  first = ring.map(fact => Fact { ..fact, source: "" })
+  second =
+    first.map(fact => Fact { ..fact, from: fact.from.upper_ascii(), to: fact.to.upper_ascii() })
+  expect blamed(attempt(spans.scheme, first + second)) == [0, 1, 2, 3, 4, 5]
+}

@@ -1,8 +1,10 @@
 import relations { Scheme, UnknownBasic }
 import relations/network {
-  Account, Explanation, Fact, Objection, UnknownSource, UnknownThing, Verdict, Weighed, weigh,
+  Account, Explanation, Fact, Objection, UnknownSource, UnknownThing, Verdict, Weighed, tighten,
+  weigh,
 }
 import relations/points
+import relations/regions
 import relations/spans
 
 const evening: List<Fact<spans.Basic>> = [
@@ -60,7 +62,7 @@ fn ways<B: Key + Copy + Owned + Shown>(verdict: Verdict<B>) -> List<List<(Accoun
     .map(way => way.set_aside.map(one => (one.account, positions(one.contradiction))))
 }
 
-fn kinds(objections: [Objection<points.Basic>]) -> List<Text> {
+fn kinds<B: Key + Copy + Owned + Shown>(objections: [Objection<B>]) -> List<Text> {
   objections.map(objection => match objection {
     :rules_out(why) => "rules out {positions(why)}"
     :contradiction(why) => "contradiction {positions(why)}"
@@ -209,4 +211,74 @@ test "that nobody has to be wrong differs from there being no such choice" {
   expect weighed.who_would_be_wrong("b", :after, "d") == [:source("Ann")]
   expect weighed.who_would_be_wrong("b", :before, "d") is some([])
   expect weighed.who_would_be_wrong("a", :after, "b") is none
+}
+
+fn set_aside<B: Key + Copy + Owned + Shown>(weighed: Weighed<B>) -> List<List<Text>> {
+  weighed.ways_out().map(way => way.set_aside.map(one => "{one.account}"))
+}
+
+test "if a trusted witness says the same as another, her fact is cited as she said it" {
+  facts: List<Fact<points.Basic>> = [
+    Fact("a", [:before], "b", "Bob"),
+    Fact("b", [:after], "a", "Ann"),
+    Fact("a", [:after], "b", "Cy"),
+  ]
+
+  weighed = worked(weigh(points.scheme, facts, 9, ["Ann"]))
+  expect set_aside(weighed) == [["Cy"]]
+  expect "{weighed.between("a", "b")}" == "before"
+  expect weighed.who_would_be_wrong("a", :before, "b") == [:source("Cy")]
+
+  [:rules_out(why)] = weighed.why_not("a", :after, "b") else panic("one fact rules it out")
+  expect why.facts.map(cited => (cited.position, "{cited}")) == [(1, "b [after] a (Ann)")]
+}
+
+test "witnesses who partly agree are set aside in pairs that overlap" {
+  facts: List<Fact<points.Basic>> = [
+    Fact("a", [:before, :equal], "b", "Ann"),
+    Fact("b", [:after], "a", "Bob"),
+    Fact("a", [:after], "b", "Cy"),
+    Fact("a", [:equal, :after], "b", "Di"),
+  ]
+
+  weighed = worked(weigh(points.scheme, facts, 2))
+  expect set_aside(weighed) == [["Ann", "Bob"], ["Bob", "Cy"], ["Cy", "Di"]]
+  expect weighed.between("a", "b") == points.scheme.anything()
+  expect weighed.who_would_be_wrong("a", :before, "b") == [:source("Cy"), :source("Di")]
+  expect weighed.who_would_be_wrong("a", :equal, "b") == [:source("Bob"), :source("Cy")]
+  expect weighed.who_would_be_wrong("a", :after, "b") == [:source("Ann"), :source("Bob")]
+  expect contradictions(weigh(points.scheme, facts, 1)) == [[0, 2], [1, 3]]
+}
+
+test "witnesses who rule out the same relation, each way round, are cited one by one" {
+  facts: List<Fact<regions.Basic>> = [
+    Fact("safe", [:inside], "study", "Ann"),
+    Fact("study", [:touches], "hall", "Bob"),
+    Fact("safe", [:overlaps], "hall", "Cy"),
+    Fact("hall", [:overlaps, :contains], "safe", "Di"),
+  ]
+
+  weighed = worked(weigh(regions.scheme, facts, 1))
+  expect set_aside(weighed) == [["Ann"], ["Bob"]]
+  expect "{weighed.between("safe", "hall")}" == "overlaps"
+  expect weighed.who_would_be_wrong("safe", :overlaps, "hall") == [:source("Ann")]
+  expect kinds(weighed.why_not("safe", :apart, "hall")) == ["rules out [2]", "rules out [3]"]
+}
+
+test "nobody may have to be wrong for a relation that's impossible" {
+  facts: List<Fact<points.Basic>> = [
+    Fact("a", [:before, :equal], "b"),
+    Fact("a", [:before, :equal], "c"),
+    Fact("b", [:before, :equal], "d"),
+    Fact("c", [:before, :equal], "d"),
+    Fact("b", [:before, :after], "c"),
+  ]
+
+  weighed = worked(weigh(points.scheme, facts, 0))
+  expect "{weighed.between("a", "d")}" == "before or equal"
+  expect weighed.who_would_be_wrong("a", :equal, "d") is some([])
+
+  outcome = tighten(points.scheme, facts + [Fact("a", [:equal], "d")])
+  :contradiction(why) = outcome else panic("found no contradiction")
+  expect positions(why) == [0, 1, 2, 3, 4, 5]
 }

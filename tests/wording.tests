@@ -97,3 +97,16 @@ test "an objection says whether it rules the relation out or is a contradiction"
       step: a [before] b with b [before] c rules out a [equal or after] c
     """
 }
+
+test "a source called nobody reads like the word, but is still an account that's set aside" {
+  facts: List<Fact<points.Basic>> = [
+    Fact("a", [:before], "b", "nobody"),
+    Fact("a", [:before], "a", "nobody"),
+  ]
+
+  :some_choice_works(weighed) = weigh(points.scheme, facts, 1) else panic("no choice works")
+  [way] = weighed.ways_out() else panic("there's one way out")
+  expect way.set_aside.map(one => one.account) == [:source("nobody")]
+  expect "{way}".lines()[..2]
+    == ["no contradiction found with nobody set aside", "putting back nobody gives a contradiction"]
+}
