@@ -8,8 +8,8 @@ import relations/network { Account, Explanation, Fact, Weighed, tighten, weigh }
 import relations/points
 import relations/regions
 import relations/spans
-import ./made_up
-import ./model { Known, Rules }
+import ./helpers/made_up
+import ./helpers/model { Known, Rules }
 
 data Case<B: Key + Copy + Owned + Shown> {
   rules: Rules<B>,

@@ -8,9 +8,9 @@ import relations/network { Cited, Example, Fact, Tightened, tighten, weigh }
 import relations/points
 import relations/regions
 import relations/spans { Span }
-import ./made_up
-import ./model { Rules, span_rules }
-import ./words { apart, together }
+import ./helpers/made_up
+import ./helpers/model { Rules, span_rules }
+import ./helpers/words { apart, together }
 
 // The relations that have been picked so far, from one thing to another.
 type Picks<B: Key + Copy + Owned + Shown> = Map<(Text, Text), B>

@@ -7,8 +7,8 @@ import relations/compass
 import relations/network { Fact, Tightened, tighten }
 import relations/points
 import relations/regions
-import ./made_up
-import ./model { Rules }
+import ./helpers/made_up
+import ./helpers/model { Rules }
 
 // How many explanations of each kind needed a chain.
 data Met { contradictions: Int = 0, exclusions: Int = 0 }

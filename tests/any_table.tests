@@ -2,8 +2,8 @@
 
 import random { Rng }
 import relations { Flaw, Relation, Scheme, Table }
-import ./made_up
-import ./model { Rules }
+import ./helpers/made_up
+import ./helpers/model { Rules }
 
 fn check_read_as_written(edit rng: Rng, scheme: Scheme<Int>, table: Table<Int>) {
   rules = Rules.of(table)

@@ -6,16 +6,8 @@ import relations { Relation }
 import relations/network { Account, Fact, Verdict, Weighed, weigh }
 import relations/points
 import relations/spans { Basic, Span }
-import ./model { Known, span_rules }
-
-fn worked<B: Key + Copy + Owned + Shown>(verdict: Verdict<B>) -> Weighed<B> {
-  :some_choice_works(weighed) = verdict else panic("no choice works")
-  weighed
-}
-
-fn ways<B: Key + Copy + Owned + Shown>(weighed: Weighed<B>) -> List<List<Text>> {
-  weighed.ways_out().map(way => way.set_aside.map(one => "{one.account}"))
-}
+import ./helpers/answers { set_aside, worked }
+import ./helpers/model { Known, span_rules }
 
 test "with one liar, a generous allowance gives the same ways out as one that's just enough" {
   set_time_limit(30s)
@@ -29,7 +21,7 @@ test "with one liar, a generous allowance gives the same ways out as one that's 
 
   facts.push(Fact("stop 11", [:before], "stop 0", "the liar"))
   weighed = worked(weigh(points.scheme, facts, 99))
-  expect ways(weighed) == [["the liar"]] + legs
+  expect set_aside(weighed) == [["the liar"]] + legs
   expect weighed.between("stop 0", "stop 11") == points.scheme.anything()
   expect "{weighed}" == "{weigh(points.scheme, facts, 3)}"
 }
@@ -74,7 +66,7 @@ test "a few ways out are quickly found, however many witnesses back each other u
     expected = groups
       .map(group => accounts.filter(name => group.has(name)))
       .sorted_by(group => (group.size, accounts.find(group[0]) else panic("each has a fact")))
-    expect ways(weighed) == expected
+    expect set_aside(weighed) == expected
 
     // Nobody but the witnesses of one leg has to be wrong for that leg to go backwards.
     expect weighed.who_would_be_wrong("stop 3", :after, "stop 4")
@@ -87,7 +79,7 @@ test "separate quarrels take about as long as their ways out take to list" {
   set_time_limit(30s)
   facts =
     List.filled_by(24, at => Fact("{at}", [points.Basic.before], "{at / 2 * 2 + (at + 1) % 2}"))
-  expect ways(worked(weigh(points.scheme, facts, 99))).size == 4096
+  expect set_aside(worked(weigh(points.scheme, facts, 99))).size == 4096
 }
 
 const three_things: List<Fact<Basic>> = [
@@ -106,7 +98,7 @@ fn sixty_witnesses(take_turns: Bool) -> List<Fact<Basic>> {
 test "sixty witnesses who agree are weighed in either order" {
   set_time_limit(30s)
   weighed = worked(weigh(spans.scheme, sixty_witnesses(each(true, false)), 10))
-  expect ways(weighed) == [[]]
+  expect set_aside(weighed) == [[]]
   expect weighed.between("crash", "walk").list() == [:before]
   expect weighed.between("storm", "walk").list() == [:overlaps]
   expect weighed.between("storm", "dinner").list()
@@ -117,7 +109,7 @@ test "one witness against sixty is the only way out" {
   set_time_limit(30s)
   colonel = Fact<Basic>("crash", [:during], "walk", "colonel")
   weighed = worked(weigh(spans.scheme, sixty_witnesses(false) + [colonel], 10))
-  expect ways(weighed) == [["colonel"]]
+  expect set_aside(weighed) == [["colonel"]]
   expect weighed.between("crash", "walk").list() == [:before]
   expect weighed.who_would_be_wrong("crash", :before, "walk") == [:source("colonel")]
 }
@@ -193,7 +185,7 @@ test "witnesses who agree are quickly weighed, though no two say quite the same"
   }
 
   weighed = worked(weigh(spans.scheme, facts, 10))
-  expect ways(weighed) == [[]]
+  expect set_aside(weighed) == [[]]
   expect three_things.all(fact => weighed.between(fact.from, fact.to) == fact.relation)
   expect weighed.between("guest 11", "host") == spans.scheme.anything()
 }

@@ -4,17 +4,9 @@ import relations/network { Attempt, Example, Fact, UnknownThing, WayOut, tighten
 import relations/points
 import relations/regions
 import relations/spans
-import ./words { apart, together }
-
-fn attempt<B: Key + Copy + Owned + Shown>(scheme: Scheme<B>, facts: [Fact<B>]) -> Attempt<B> {
-  :no_contradiction_found(left) = tighten(scheme, facts) else panic("found a contradiction")
-  left.example()
-}
-
-fn found<B: Key + Copy + Owned + Shown>(answer: Attempt<B>) -> Example<B> {
-  :example(example) = answer else panic("found no example")
-  example
-}
+import ./helpers/answers { attempt, found, worked }
+import ./helpers/scenes { evening, ring }
+import ./helpers/words { apart, together }
 
 fn blamed<B: Key + Copy + Owned + Shown>(answer: Attempt<B>) -> List<Size> {
   :no_example(facts) = answer else panic("found an example")
@@ -94,20 +86,11 @@ test "four throws that don't tie have no example, though tightening finds no con
   expect blamed(attempt(game(), pairs.map(((a, b)) => no_tie(a, b)))) == [0, 1, 2, 3, 4, 5]
 }
 
-// Each span shares time with its two neighbors, and not with the one opposite.
-const ring: List<Fact<spans.Basic>> = [
-  Fact("a", together, "b", "Ann"),
-  Fact("b", together, "c", "Ann"),
-  Fact("c", together, "d", "Ann"),
-  Fact("d", together, "a", "Ann"),
-  Fact("a", apart, "c", "Ann"),
-  Fact("b", apart, "d", "Ann"),
-]
-
 test "a ring of four spans has no example, and a guess about other things isn't blamed for it" {
-  expect blamed(attempt(spans.scheme, [Fact("x", apart, "y")].list() + ring)) == [1, 2, 3, 4, 5, 6]
+  expect blamed(attempt(spans.scheme, [Fact("x", apart, "y")].list() + ring("Ann")))
+    == [1, 2, 3, 4, 5, 6]
 
-  var broken = copy ring
+  var broken = ring("Ann")
   _ = broken.remove(each(0..6))
   expect attempt(spans.scheme, broken) is :example(_)
 }
@@ -160,18 +143,11 @@ test "having no example reads as that, and then its facts" {
 }
 
 fn ways_out<B: Key + Copy + Owned + Shown>(scheme: Scheme<B>, facts: [Fact<B>]) -> List<WayOut<B>> {
-  :some_choice_works(weighed) = weigh(scheme, facts, 1) else panic("no choice works")
-  weighed.ways_out()
+  worked(weigh(scheme, facts, 1)).ways_out()
 }
 
 test "each way out has its own example" {
-  ways = ways_out(spans.scheme, [
-    Fact("crash", [:during], "dinner", "cook"),
-    Fact("storm", [:overlaps, :contains], "dinner", "maid"),
-    Fact("dinner", [:before, :meets], "walk", "butler"),
-    Fact("crash", [:during], "walk", "colonel"),
-  ])
-
+  ways = ways_out(spans.scheme, evening)
   examples = ways.map(way => found(way.example()))
   expect ways.map(way => "{way.set_aside[0].account}") == ["cook", "butler", "colonel"]
   expect examples.map(one => one.between("crash", "dinner")) == [:after, :during, :during]
@@ -203,51 +179,44 @@ test "a way out's example has the things that only the facts set aside mention" 
 }
 
 test "a way out may have no example, and then blames only facts that stand" {
-  ways = ways_out(spans.scheme, [Fact<spans.Basic>("a", [:before], "b", "Bob")].list() + ring)
+  ways =
+    ways_out(spans.scheme, [Fact<spans.Basic>("a", [:before], "b", "Bob")].list() + ring("Ann"))
   expect ways.map(way => "{way.set_aside[0].account}") == ["Bob", "Ann"]
   expect blamed(ways[0].example()) == [1, 2, 3, 4, 5, 6]
   expect found(ways[1].example()).between("a", "b") == :before
 }
 
-// The last six are a ring, and the first two play no part.
-const ring_and_bystander: List<Fact<spans.Basic>> = [
-  Fact("e", apart, "d"),
-  Fact("e", together, "c"),
-  Fact("b", apart, "d"),
-  Fact("d", together, "a"),
-  Fact("a", apart, "c"),
-  Fact("a", together, "b"),
-  Fact("b", together, "c"),
-  Fact("c", together, "d"),
-]
+// The first two play no part, and the rest are the ring in another order.
+fn ring_and_bystander() -> List<Fact<spans.Basic>> {
+  [Fact("e", apart, "d"), Fact("e", together, "c")].list()
+    + [5, 3, 4, 0, 1, 2].map(at => ring()[at])
+}
 
 test "facts that play no part aren't blamed for there being no example" {
-  expect blamed(attempt(spans.scheme, ring_and_bystander)) == [2, 3, 4, 5, 6, 7]
+  expect blamed(attempt(spans.scheme, ring_and_bystander())) == [2, 3, 4, 5, 6, 7]
 }
 
 test "nor are they blamed in a way out" {
   zed = Fact<spans.Basic>("a", [:before], "a", "Zed")
-  ways = ways_out(spans.scheme, [zed].list() + ring_and_bystander)
+  ways = ways_out(spans.scheme, [zed].list() + ring_and_bystander())
   expect ways.map(way => way.set_aside.map(one => "{one.account}")) == [["Zed"]]
   expect blamed(ways[0].example()) == [3, 4, 5, 6, 7, 8]
 }
 
 test "a way out that has no example is still listed" {
-  facts = List.filled_by(6, at => Fact { ..ring_and_bystander[at + 2], source: "witness {at}" })
+  facts = List.filled_by(6, at => Fact { ..ring_and_bystander()[at + 2], source: "witness {at}" })
   ways = ways_out(spans.scheme, facts)
   expect ways.size == 1 and ways[0].set_aside.is_empty()
   expect blamed(ways[0].example()) == [0, 1, 2, 3, 4, 5]
 }
 
 test "a fact that only repeats one that's blamed isn't blamed too" {
-  answer = attempt(spans.scheme, ring + [Fact("b", together, "a", "Bob")])
+  answer = attempt(spans.scheme, ring("Ann") + [Fact("b", together, "a", "Bob")])
   expect blamed(answer) == [0, 1, 2, 3, 4, 5]
   expect "{answer}".lines()[5] == "  fact 4: a [before or meets or met_by or after] c (Ann)"
 }
 
 test "of two rings, only the first is blamed" {
-  first = ring.map(fact => Fact { ..fact, source: "" })
-  second =
-    first.map(fact => Fact { ..fact, from: fact.from.upper_ascii(), to: fact.to.upper_ascii() })
-  expect blamed(attempt(spans.scheme, first + second)) == [0, 1, 2, 3, 4, 5]
+  facts = ring() + ring(names: ["A", "B", "C", "D"])
+  expect blamed(attempt(spans.scheme, facts)) == [0, 1, 2, 3, 4, 5]
 }

@@ -1,6 +1,6 @@
 import relations/network { Fact, UnknownThing, tighten }
 import relations/spans { Basic }
-import ./model { Sketch, Thing, span_rules }
+import ./helpers/model { Sketch, Thing, span_rules }
 
 fn blamed(facts: [Fact<Basic>]) -> List<Size> {
   :contradiction(why) = tighten(spans.scheme, facts) else panic("found no contradiction")

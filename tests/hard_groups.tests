@@ -4,7 +4,7 @@
 import random
 import relations/network { Fact, tighten }
 import relations/spans { Basic, Span }
-import ./model { span_rules }
+import ./helpers/model { span_rules }
 
 fn vague_facts(seed: u64) -> List<Fact<Basic>> {
   var rng = random.new(seed), facts = List<Fact<Basic>>()

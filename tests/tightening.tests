@@ -3,12 +3,9 @@ import relations/compass
 import relations/network { Fact, Tightened, UnknownThing, tighten }
 import relations/regions
 import relations/spans { Basic, Span }
-import ./model { Sketch, Thing, span_rules }
-
-fn tightened<B: Key + Copy + Owned + Shown>(scheme: Scheme<B>, facts: [Fact<B>]) -> Tightened<B> {
-  :no_contradiction_found(left) = tighten(scheme, facts) else panic("found a contradiction")
-  left
-}
+import ./helpers/answers { tightened }
+import ./helpers/model { Sketch, Thing, span_rules }
+import ./helpers/scenes { same_or_other }
 
 test "facts are chained, in both directions" {
   left = tightened(spans.scheme, [
@@ -53,13 +50,7 @@ test "one fact can be a contradiction" {
 }
 
 test "a fact with an unknown relation is refused, even after a contradiction" {
-  scheme = Scheme<Text>.derive(["same", "other"], [0, 1, 2], (a, b) => if a == b {
-    "same"
-  } else {
-    "other"
-  })
-
-  expect tighten(scheme, [
+  expect tighten(same_or_other(), [
     Fact.new("a", [], "b"),
     Fact.new("a", ["ohter"], "b"),
   ]) fails UnknownBasic { name: "ohter" }

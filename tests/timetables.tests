@@ -4,7 +4,8 @@
 import random { Rng }
 import relations/network { Attempt, Fact, tighten }
 import relations/spans { Basic, Span }
-import ./words { apart, within }
+import ./helpers/answers { attempt }
+import ./helpers/words { apart, within }
 
 // `fit` is the relation of a talk to its own slot.
 fn timetable(talks: Size, slots: Size, fit: Basic = :equal) -> List<Fact<Basic>> {
@@ -25,17 +26,12 @@ fn timetable(talks: Size, slots: Size, fit: Basic = :equal) -> List<Fact<Basic>>
   facts
 }
 
-fn attempt(facts: [Fact<Basic>]) -> Attempt<Basic> {
-  :no_contradiction_found(left) = tighten(spans.scheme, facts) else panic("found a contradiction")
-  left.example()
-}
-
 test "each of twelve talks gets a slot of its own, in whatever order the facts are" {
   set_time_limit(30s)
   slots = each(12, 24)
   var facts = timetable(12, slots), rng = random.new(1)
   if each(false, true) { rng.shuffle(edit facts) }
-  :example(example) = attempt(facts) else panic("found no example")
+  :example(example) = attempt(spans.scheme, facts) else panic("found no example")
 
   var taken = Set<Int>()
   for talk in 0..12 {
@@ -48,7 +44,7 @@ test "each of twelve talks gets a slot of its own, in whatever order the facts a
 
 test "six talks in five slots have no example" {
   set_time_limit(30s)
-  expect attempt(timetable(6, 5)) is :no_example(_)
+  expect attempt(spans.scheme, timetable(6, 5)) is :no_example(_)
 }
 
 // Returns a timetable that's true of some real talks. Some of its facts also say that a talk isn't
@@ -92,7 +88,7 @@ test "a timetable that some real talks keep has an example, however little room 
   for round in 0..12 {
     talks = 10 + round % 6
     facts = drawn_timetable(edit rng, talks, talks + [0, 0, 1, 6][round % 4], fit)
-    :example(example) = attempt(facts) else panic("the real talks are one")
+    :example(example) = attempt(spans.scheme, facts) else panic("the real talks are one")
     expect facts.all(fact => fact.relation.has(example.between(fact.from, fact.to)))
   }
 }

@@ -6,13 +6,8 @@ import relations/network {
 import relations/points
 import relations/regions
 import relations/spans
-
-const evening: List<Fact<spans.Basic>> = [
-  Fact("crash", [:during], "dinner", "cook"),
-  Fact("storm", [:overlaps, :contains], "dinner", "maid"),
-  Fact("dinner", [:before, :meets], "walk", "butler"),
-  Fact("crash", [:during], "walk", "colonel"),
-]
+import ./helpers/answers { positions, set_aside, worked }
+import ./helpers/scenes { evening, same_or_other }
 
 const in_agreement: List<Fact<points.Basic>> = [
   Fact("a", [:before], "b", "Ann"),
@@ -40,15 +35,6 @@ const at_odds_with_herself: List<Fact<points.Basic>> = [
   Fact("x", [:before], "a", "Ann"),
   Fact("b", [:before], "c", "Bob"),
 ]
-
-fn worked<B: Key + Copy + Owned + Shown>(verdict: Verdict<B>) -> Weighed<B> {
-  :some_choice_works(weighed) = verdict else panic("no choice works")
-  weighed
-}
-
-fn positions<B: Key + Copy + Owned + Shown>(why: Explanation<B>) -> List<Size> {
-  why.facts.map(cited => cited.position)
-}
 
 fn contradictions<B: Key + Copy + Owned + Shown>(verdict: Verdict<B>) -> List<List<Size>> {
   :no_choice_works(all) = verdict else panic("some choice works")
@@ -104,12 +90,7 @@ test "only the source of some fact can be trusted" {
 }
 
 test "an unknown relation is refused, even in an account that would be set aside" {
-  scheme = Scheme<Text>.derive(["same", "other"], [0, 1, 2], (a, b) => if a == b {
-    "same"
-  } else {
-    "other"
-  })
-
+  scheme = same_or_other()
   facts: List<Fact<Text>> = [Fact("a", [], "b", "Ann"), Fact("a", ["ohter"], "b", "Ann")]
   expect weigh(scheme, facts, 1) fails UnknownBasic { name: "ohter" }
 
@@ -211,10 +192,6 @@ test "that nobody has to be wrong differs from there being no such choice" {
   expect weighed.who_would_be_wrong("b", :after, "d") == [:source("Ann")]
   expect weighed.who_would_be_wrong("b", :before, "d") is some([])
   expect weighed.who_would_be_wrong("a", :after, "b") is none
-}
-
-fn set_aside<B: Key + Copy + Owned + Shown>(weighed: Weighed<B>) -> List<List<Text>> {
-  weighed.ways_out().map(way => way.set_aside.map(one => "{one.account}"))
 }
 
 test "if a trusted witness says the same as another, her fact is cited as she said it" {
