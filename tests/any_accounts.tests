@@ -8,7 +8,7 @@ import relations/network { Account, Explanation, Fact, Weighed, tighten, weigh }
 import relations/points
 import relations/regions
 import relations/spans
-import ./helpers/made_up
+import ./helpers/made_up { Thing, Times }
 import ./helpers/model { Known, Rules }
 
 data Case<B: Key + Copy + Owned + Shown> {
@@ -217,15 +217,14 @@ test "accounts are weighed as the plain version says, however odd the table is" 
   expect met.size == 5 and met.all((_, count) => count >= 3)
 }
 
-type Small = Int where 0 <= it < 6
 type Witness = Int where 0 <= it < 4
 
 test "if few enough witnesses lie, what happened is left" (
-  times: [(Small, Small); 5],
-  said: List<(Witness, model.Thing, List<spans.Basic>, model.Thing)>,
+  times: Times,
+  said: List<(Witness, Thing, List<spans.Basic>, Thing)>,
   liars: [Witness; 2],
 ) {
-  real = times.map(((start, length)) => spans.Span { start, end: start + length + 1 })
+  real = made_up.real_spans(times)
   facts = said.map(((witness, a, doubts, b)) => {
     basics = if liars.has(witness) { doubts } else { doubts + [spans.relate(real[a], real[b])] }
     Fact(model.names[a], basics, model.names[b], "{witness}")

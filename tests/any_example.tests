@@ -8,7 +8,7 @@ import relations/network { Cited, Example, Fact, Tightened, tighten, weigh }
 import relations/points
 import relations/regions
 import relations/spans { Span }
-import ./helpers/made_up
+import ./helpers/made_up { Thing, Times, vague_facts }
 import ./helpers/model { Rules, span_rules }
 import ./helpers/words { apart, together }
 
@@ -143,28 +143,12 @@ fn Met.compare<B: Key + Copy + Owned + Shown>(
   }
 }
 
-// Returns a fact for each pair of some things, which allows `width` relations.
-fn vague_facts<B: Key + Copy + Owned + Shown>(
-  edit rng: Rng,
-  basics: [B],
-  thing_count: Size,
-  width: Size,
-) -> List<Fact<B>> {
-  var facts = List<Fact<B>>()
-  for a in 0..thing_count {
-    for b in 0..a { facts.push(Fact("{a}", rng.sample(basics, width), "{b}")) }
-  }
-
-  rng.shuffle(edit facts)
-  facts
-}
-
 fn compare_built_in<B: Key + Copy + Owned + Shown>(scheme: Scheme<B>, width: Size) -> Met {
   rules = Rules.of(scheme.table())
   var rng = random.new(1), met = Met {}
   for round in 0..150 {
     met.compare(scheme, rules, made_up.facts(edit rng, rules.basics, round % 8, width))
-    met.compare(scheme, rules, vague_facts(edit rng, rules.basics, 6, width))
+    met.compare(scheme, rules, vague_facts(edit rng, rules.basics, model.names + ["f"], width))
   }
 
   met
@@ -194,7 +178,11 @@ test "examples are as the plain version says, however odd the table is" {
 
     // If no two things are the same, a sparse table soon runs out of ways to relate them.
     others = table.basics.filter(basic => basic != table.identity)
-    met.compare(scheme, rules, vague_facts(edit rng, others, 5, max(others.size - round % 2, 0)))
+    met.compare(
+      scheme,
+      rules,
+      vague_facts(edit rng, others, model.names, max(others.size - round % 2, 0)),
+    )
   }
 
   expect met.after_a_dead_end >= 20 and met.without_example >= 20
@@ -207,7 +195,7 @@ test "examples are found in tables of about one and two machine words" {
   table = made_up.table(edit rng, size, size * size / 2)
   (scheme, rules) = (Scheme.from_table(table), Rules.of(table))
   for _ in 0..8 {
-    met.compare(scheme, rules, vague_facts(edit rng, table.basics, 4, size / 6))
+    met.compare(scheme, rules, vague_facts(edit rng, table.basics, model.names[..4], size / 6))
   }
 
   expect met.after_a_dead_end >= 1
@@ -219,7 +207,8 @@ test "the example of a way out is limited by just the facts that stand" {
   for _ in 0..200 {
     table = made_up.table(edit rng, 4, 1 + rng.below(4))
     others = table.basics.filter(basic => basic != table.identity)
-    var facts = vague_facts(edit rng, others, 5, 3) + made_up.facts(edit rng, table.basics, 4, 1)
+    var facts =
+      vague_facts(edit rng, others, model.names, 3) + made_up.facts(edit rng, table.basics, 4, 1)
     for at, edit fact in facts {
       fact.source = if at < 10 { "Ann" } else { "witness {at % 2}" }
     }
@@ -283,16 +272,12 @@ test "if one of 60 facts about twelve spans is turned round, each that's blamed 
   }
 }
 
-type Small = Int where 0 <= it < 6
-
 test "the example of some true facts about spans can be drawn on a line" (
-  times: [(Small, Small); 5],
-  said: List<(model.Thing, List<spans.Basic>, model.Thing)>,
+  times: Times,
+  said: List<(Thing, List<spans.Basic>, Thing)>,
 ) {
-  real = times.map(((start, length)) => Span { start, end: start + length + 1 })
-  facts = said.map(((a, doubts, b)) => {
-    Fact(model.names[a], doubts + [spans.relate(real[a], real[b])], model.names[b])
-  })
+  real = made_up.real_spans(times)
+  facts = said.map(((a, doubts, b)) => made_up.true_fact(real, a, doubts, b))
 
   :no_contradiction_found(left) = tighten(spans.scheme, facts) else panic("the facts are all true")
   :example(example) = left.example() else panic("what happened is one")

@@ -1,6 +1,7 @@
 import relations/network { Fact, UnknownThing, tighten }
 import relations/spans { Basic }
-import ./helpers/model { Sketch, Thing, span_rules }
+import ./helpers/made_up { Sketch, Thing }
+import ./helpers/model { span_rules }
 
 fn blamed(facts: [Fact<Basic>]) -> List<Size> {
   :contradiction(why) = tighten(spans.scheme, facts) else panic("found no contradiction")
@@ -36,7 +37,7 @@ test "a long circle needs all of its facts" {
 }
 
 test "a contradiction's facts are enough, and each is needed" (sketches: List<Sketch>) {
-  facts = model.facts_from(sketches)
+  facts = made_up.facts_from(sketches)
   if tighten(spans.scheme, facts) is :contradiction(why) {
     span_rules.check_explanation(facts, why, model.has_empty_pair)
   }
@@ -82,7 +83,7 @@ test "each relation is either left or explained" (
   basic: Basic,
   b: Thing,
 ) {
-  facts = model.facts_from(sketches)
+  facts = made_up.facts_from(sketches)
   :no_contradiction_found(left) = tighten(spans.scheme, facts) else return
   (from, to) = (model.names[a], model.names[b])
   if not left.things().has(from) or not left.things().has(to) { return }

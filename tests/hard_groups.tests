@@ -4,26 +4,15 @@
 import random
 import relations/network { Fact, tighten }
 import relations/spans { Basic, Span }
+import ./helpers/made_up
 import ./helpers/model { span_rules }
-
-fn vague_facts(seed: u64) -> List<Fact<Basic>> {
-  var rng = random.new(seed), facts = List<Fact<Basic>>()
-  for at, a in model.names {
-    for b in model.names[..at] {
-      basics = List.filled_by(3 + Int(seed % 3), _ => Basic.all[rng.below(13)])
-      facts.push(if rng.below(2) == 0 { Fact(a, basics, b) } else { Fact(b, basics, a) })
-    }
-  }
-
-  rng.shuffle(edit facts)
-  facts
-}
 
 test "vague groups are tightened and explained as the plain version says" {
   set_time_limit(120s)
   var long_contradictions = 0, long_explanations = 0
-  for seed in 0..150 {
-    facts = vague_facts(u64(seed))
+  for seed in 0..200 {
+    var rng = random.new(seed)
+    facts = made_up.vague_facts(edit rng, Basic.all, model.names, 3 + seed % 3)
     expected = span_rules.tighten(facts)
     match tighten(spans.scheme, facts) {
       :contradiction(why) => {

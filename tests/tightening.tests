@@ -4,7 +4,8 @@ import relations/network { Fact, Tightened, UnknownThing, tighten }
 import relations/regions
 import relations/spans { Basic, Span }
 import ./helpers/answers { tightened }
-import ./helpers/model { Sketch, Thing, span_rules }
+import ./helpers/made_up { Sketch, Thing, Times }
+import ./helpers/model { span_rules }
 import ./helpers/scenes { same_or_other }
 
 test "facts are chained, in both directions" {
@@ -59,7 +60,7 @@ test "a fact with an unknown relation is refused, even after a contradiction" {
 test "it rules out just what the plain version does, with a reason each time" (
   sketches: List<Sketch>,
 ) {
-  facts = model.facts_from(sketches)
+  facts = made_up.facts_from(sketches)
   expected = span_rules.tighten(facts)
   match tighten(spans.scheme, facts) {
     :contradiction(why) => {
@@ -79,24 +80,14 @@ test "it rules out just what the plain version does, with a reason each time" (
   }
 }
 
-type Small = Int where 0 <= it < 6
-
 test "true accounts never rule out what happened" (
-  times: [(Small, Small); 5],
-  accounts: List<(Thing, List<Basic>, Thing)>,
+  times: Times,
+  said: List<(Thing, List<Basic>, Thing)>,
 ) {
-  real = times.map(((start, length)) => Span { start, end: start + length + 1 })
+  real = made_up.real_spans(times)
   truth = Map.of_pairs(List.filled_by(5, at => (model.names[at], real[at])))
-  left = tightened(
-    spans.scheme,
-    accounts.map(
-      ((a, doubts, b)) => Fact.new(
-        model.names[a],
-        doubts + [spans.relate(real[a], real[b])],
-        model.names[b],
-      )
-    ),
-  )
+  left =
+    tightened(spans.scheme, said.map(((a, doubts, b)) => made_up.true_fact(real, a, doubts, b)))
   for a, a_span in truth {
     for b, b_span in truth {
       if left.things().has(a) and left.things().has(b) {

@@ -1,8 +1,9 @@
-// Makes up tables that agree with themselves, and vague facts for any scheme.
+// Makes up tables that agree with themselves, vague facts for any scheme, and real spans.
 
 import random { Rng }
 import relations { Table }
 import relations/network { Fact }
+import relations/spans { Basic, Span }
 import ./model
 
 // Returns a good table for the numbers below `size`, in a shuffled order. It tries `triangle_count`
@@ -59,4 +60,56 @@ pub fn facts<B: Key + Copy + Owned + Shown>(
       Fact(b, relation, a)
     }
   })
+}
+
+// Returns a fact for each pair of the things, which allows `width` relations.
+pub fn vague_facts<B: Key + Copy + Owned + Shown>(
+  edit rng: Rng,
+  basics: [B],
+  things: [Text],
+  width: Size,
+) -> List<Fact<B>> {
+  var facts = List<Fact<B>>()
+  for at, a in things {
+    for b in things[..at] { facts.push(Fact(a, rng.sample(basics, width), b)) }
+  }
+
+  rng.shuffle(edit facts)
+  facts
+}
+
+// The position of one of the model's things.
+pub type Thing = Int where 0 <= it < 5
+
+// What a generated test makes a fact from.
+pub data Sketch { from: Thing, first: Basic, others: List<Basic>, to: Thing }
+
+// A fact about one thing alone nearly always contradicts itself, so few of those are kept.
+pub fn facts_from(sketches: [Sketch]) -> List<Fact<Basic>> {
+  sketches
+    .filter(
+      sketch => sketch.from != sketch.to or sketch.others.has(:equal) or sketch.first == :after
+    )
+    .map(
+      sketch => Fact.new(
+        model.names[sketch.from],
+        [sketch.first] + sketch.others,
+        model.names[sketch.to],
+      )
+    )
+}
+
+// With so few to choose from, spans often share an end.
+pub type Small = Int where 0 <= it < 6
+
+// What a generated test makes a real span from, for each of the model's things.
+pub type Times = [(Small, Small); 5]
+
+pub fn real_spans(times: Times) -> List<Span> {
+  times.map(((start, length)) => Span { start, end: start + length + 1 })
+}
+
+// Returns a fact that allows the real relation of two things, and some others.
+pub fn true_fact(real: [Span], a: Thing, doubts: [Basic], b: Thing) -> Fact<Basic> {
+  Fact(model.names[a], doubts + [spans.relate(real[a], real[b])], model.names[b])
 }

@@ -10,20 +10,6 @@ pub type Known<B: Key + Copy + Owned + Shown> = Map<(Text, Text), Relation<B>>
 
 pub const names: List<Text> = ["a", "b", "c", "d", "e"]
 
-pub type Thing = Int where 0 <= it < 5
-
-// What a generated test makes a fact from.
-pub data Sketch { from: Thing, first: Basic, others: List<Basic>, to: Thing }
-
-// A fact about one thing alone nearly always contradicts itself, so few of those are kept.
-pub fn facts_from(sketches: [Sketch]) -> List<Fact<Basic>> {
-  sketches
-    .filter(
-      sketch => sketch.from != sketch.to or sketch.others.has(:equal) or sketch.first == :after
-    )
-    .map(sketch => Fact.new(names[sketch.from], [sketch.first] + sketch.others, names[sketch.to]))
-}
-
 // A good table, with the entries that may be left out filled in.
 pub data Rules<B: Key + Copy + Owned + Shown> {
   basics: List<B>,
