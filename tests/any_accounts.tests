@@ -8,6 +8,7 @@ import relations/network { Account, Explanation, Fact, Weighed, tighten, weigh }
 import relations/points
 import relations/regions
 import relations/spans
+import ./helpers/comparing { check_left }
 import ./helpers/made_up { Thing, Times }
 import ./helpers/model { Known, Rules }
 
@@ -86,13 +87,8 @@ fn Case.check_ways_out(self, scheme: Scheme<B>, weighed: Weighed<B>) {
       @rules.check_explanation(@facts, one.contradiction, left => model.has_empty_pair(left))
     }
 
-    replayed = @rules.replay(@facts, way.left.eliminations())
-    for a in weighed.things() {
-      for b in weighed.things() {
-        expect way.left.between(a, b) == model.at(known, a, b)
-        if a != b { expect way.left.between(a, b) == model.at(replayed, a, b) }
-      }
-    }
+    expect way.left.things() == weighed.things()
+    check_left(@rules, @facts, way.left, known)
 
     last = way.left.eliminations().last() else continue
     basic = last.removed.list()[0]

@@ -7,6 +7,7 @@ import relations/compass
 import relations/network { Fact, Tightened, tighten }
 import relations/points
 import relations/regions
+import ./helpers/comparing { checked_tighten }
 import ./helpers/made_up
 import ./helpers/model { Rules }
 
@@ -20,23 +21,11 @@ fn Met.compare<B: Key + Copy + Owned + Shown>(
   rules: Rules<B>,
   facts: [Fact<B>],
 ) {
-  expected = rules.tighten(facts)
-  match tighten(scheme, facts) {
+  match checked_tighten(scheme, rules, facts) {
     :contradiction(why) => {
-      expect model.has_empty_pair(expected)
-      rules.check_explanation(facts, why, known => model.has_empty_pair(known))
       if why.eliminations.any(step => step.reason is :chain(_)) { @contradictions += 1 }
     }
     :no_contradiction_found(left) => {
-      expect not model.has_empty_pair(expected)
-      replayed = rules.replay(facts, left.eliminations())
-      for a in left.things() {
-        for b in left.things() {
-          expect left.between(a, b) == model.at(expected, a, b)
-          if a != b { expect left.between(a, b) == model.at(replayed, a, b) }
-        }
-      }
-
       for _ in 0..3 { @ask_why_not(edit rng, rules, facts, left) }
     }
   }

@@ -4,6 +4,7 @@
 import random
 import relations/network { Fact, tighten }
 import relations/spans { Basic, Span }
+import ./helpers/comparing { checked_tighten }
 import ./helpers/made_up
 import ./helpers/model { span_rules }
 
@@ -13,16 +14,9 @@ test "vague groups are tightened and explained as the plain version says" {
   for seed in 0..200 {
     var rng = random.new(seed)
     facts = made_up.vague_facts(edit rng, Basic.all, model.names, 3 + seed % 3)
-    expected = span_rules.tighten(facts)
-    match tighten(spans.scheme, facts) {
-      :contradiction(why) => {
-        span_rules.check_explanation(facts, why, model.has_empty_pair)
-        if why.facts.size > 3 { long_contradictions += 1 }
-      }
+    match checked_tighten(spans.scheme, span_rules, facts) {
+      :contradiction(why) => if why.facts.size > 3 { long_contradictions += 1 }
       :no_contradiction_found(left) => {
-        expect model.names.all(
-          a => model.names.all(b => left.between(a, b) == model.at(expected, a, b))
-        )
         for basic in Basic.all {
           why = left.why_not("a", basic, "e") else continue
           span_rules.check_explanation(

@@ -4,6 +4,7 @@ import relations/network { Fact, Tightened, UnknownThing, tighten }
 import relations/regions
 import relations/spans { Basic, Span }
 import ./helpers/answers { tightened }
+import ./helpers/comparing { checked_tighten }
 import ./helpers/made_up { Sketch, Thing, Times }
 import ./helpers/model { span_rules }
 import ./helpers/scenes { same_or_other }
@@ -60,24 +61,7 @@ test "a fact with an unknown relation is refused, even after a contradiction" {
 test "it rules out just what the plain version does, with a reason each time" (
   sketches: List<Sketch>,
 ) {
-  facts = made_up.facts_from(sketches)
-  expected = span_rules.tighten(facts)
-  match tighten(spans.scheme, facts) {
-    :contradiction(why) => {
-      expect model.has_empty_pair(expected)
-      expect model.has_empty_pair(span_rules.replay(facts, why.eliminations))
-    }
-    :no_contradiction_found(left) => {
-      expect not model.has_empty_pair(expected)
-      replayed = span_rules.replay(facts, left.eliminations())
-      for a in left.things() {
-        for b in left.things() {
-          expect left.between(a, b) == model.at(expected, a, b)
-          if a != b { expect left.between(a, b) == model.at(replayed, a, b) }
-        }
-      }
-    }
-  }
+  _ = checked_tighten(spans.scheme, span_rules, made_up.facts_from(sketches))
 }
 
 test "true accounts never rule out what happened" (
