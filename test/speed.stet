@@ -7,6 +7,9 @@ import relations/network { Fact, Weighed, tighten, weigh }
 import relations/points
 import relations/regions { Region, Tile }
 import relations/spans { Span }
+import ../tests/helpers/drawn { all_pairs, some_span }
+import ../tests/helpers/puzzles { ring, timetable }
+import ../tests/helpers/words { all_but, apart, everyday_words, together, within }
 
 // No call here should need more than a few seconds. The rest is room for a slower machine.
 const limit = 30s
@@ -24,11 +27,6 @@ fn timed<T: Owned, E>(call: Str, work: fn() -> T fails E) -> T {
   Console.print("{call}: {time}")
   if time > limit { fail TooSlow { call, time } }
   answer
-}
-
-fn some_span(edit rng: Rng) -> Span {
-  start = rng.below(300)
-  Span { start, end: start + 1 + rng.below(100) }
 }
 
 fn some_place(edit rng: Rng) -> Place { Place { east: rng.below(20), north: rng.below(20) } }
@@ -189,26 +187,6 @@ fn weigh_many_circles() {
   weigh_and_ask("12 accounts with many that close a circle", steps + back, 3)
 }
 
-fn all_but(basics: [spans.Basic]) -> List<spans.Basic> {
-  spans.Basic.all.filter(basic => not basics.has(basic))
-}
-
-const apart: List<spans.Basic> = [:before, :meets, :met_by, :after]
-const together: List<spans.Basic> = all_but(apart)
-const within: List<spans.Basic> = [:starts, :during, :finishes, :equal]
-
-// What a witness could mean by "not at the same time", "while", "during", "before" and so on.
-const everyday_words: List<List<spans.Basic>> = [
-  apart,
-  together,
-  within,
-  all_but(within),
-  [:before, :meets],
-  [:before, :meets, :overlaps, :finished_by, :contains],
-  [:overlaps, :overlapped_by],
-  [:meets, :met_by],
-]
-
 // Returns facts about different pairs of spans, all but `lies` of which are true.
 fn in_words(
   edit rng: Rng,
@@ -218,7 +196,7 @@ fn in_words(
   lies: Size,
 ) -> List<Fact<spans.Basic>> {
   times = List.filled_by(span_count, _ => some_span(edit rng))
-  var pairs = List.filled_by(span_count, a => List.filled_by(a, b => (a, b))).flat_map(row => row)
+  var pairs = all_pairs(span_count)
   rng.shuffle(edit pairs)
   List.filled_by(fact_count, at => {
     (a, b) = pairs[at]
@@ -230,22 +208,7 @@ fn in_words(
 // Six talks, no two at once, each of which fills one of a day's five slots. There's no example, and
 // no short way to see that.
 fn too_many_talks(edit rng: Rng) -> List<Fact<spans.Basic>> {
-  var facts: List<Fact<spans.Basic>> = [
-    Fact("slot 0", [:starts], "day"),
-    Fact("slot 4", [:finishes], "day"),
-  ]
-
-  apart_or_equal = apart + [spans.Basic.equal]
-  for slot in 0..4 { facts.push(Fact("slot {slot}", [:meets], "slot {slot + 1}")) }
-  for talk in 0..6 {
-    facts.push(Fact("talk {talk}", within, "day"))
-    for slot in 0..5 {
-      facts.push(Fact("talk {talk}", apart_or_equal, "slot {slot}"))
-    }
-
-    for other in 0..talk { facts.push(Fact("talk {talk}", apart, "talk {other}")) }
-  }
-
+  var facts = timetable(6, 5)
   rng.shuffle(edit facts)
   facts
 }
@@ -253,16 +216,9 @@ fn too_many_talks(edit rng: Rng) -> List<Fact<spans.Basic>> {
 // Eight spans that can go in any order, and then a ring of four that can't be drawn at all. A
 // search that blamed the wrong guesses would try the ring again for each order.
 fn ring_after_a_crowd() -> List<Fact<spans.Basic>> {
-  var facts = List<Fact<spans.Basic>>()
-  for a in 0..12 {
-    for b in 0..a {
-      is_in_ring = b >= 8 and a - b != 2
-      facts.push(Fact("{b}", if is_in_ring { together } else { apart }, "{a}"))
-    }
-  }
-
   // Leaving out six about the last span and the crowd makes 60.
-  facts[..55] + facts[61..]
+  pairs = all_pairs(12).filter(((a, b)) => b < 8 and not (a == 11 and b < 6))
+  pairs.map(((a, b)) => Fact("{b}", apart, "{a}")) + ring(names: ["8", "9", "10", "11"])
 }
 
 // These facts were bred to be slow for a search that takes the pairs in order, and took it 3 s.

@@ -8,6 +8,7 @@ import relations/network { Cited, Example, Fact, Tightened, tighten, weigh }
 import relations/points
 import relations/regions
 import relations/spans { Span }
+import ./helpers/drawn { all_pairs, some_span }
 import ./helpers/made_up { Thing, Times, vague_facts }
 import ./helpers/model { Rules, span_rules }
 import ./helpers/words { apart, together }
@@ -252,14 +253,9 @@ test "if one of 60 facts about twelve spans is turned round, each that's blamed 
   set_time_limit(120s)
   var rng = random.new(4), refusals = 0
   while refusals < 60 {
-    real = List.filled_by(12, _ => {
-      start = rng.below(300)
-      Span { start, end: start + 1 + rng.below(100) }
-    })
-
-    pairs = List.filled_by(12, a => List.filled_by(a, b => (a, b))).flat_map(row => row)
+    real = List.filled_by(12, _ => some_span(edit rng))
     var facts = List<Fact<spans.Basic>>()
-    for at, (a, b) in rng.sample(pairs, 60) {
+    for at, (a, b) in rng.sample(all_pairs(12), 60) {
       is_said_apart = apart.has(spans.relate(real[a], real[b])) != (at == 30)
       facts.push(Fact("{a}", if is_said_apart { apart } else { together }, "{b}"))
     }

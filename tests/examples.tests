@@ -5,7 +5,8 @@ import relations/points
 import relations/regions
 import relations/spans
 import ./helpers/answers { attempt, found, worked }
-import ./helpers/scenes { evening, ring }
+import ./helpers/puzzles { ring }
+import ./helpers/scenes { evening }
 import ./helpers/words { apart, together }
 
 fn blamed<B: Key + Copy + Owned + Shown>(answer: Attempt<B>) -> List<Size> {

@@ -1,30 +1,12 @@
-// A day is cut into slots, each talk fills one, and no two talks are at once. A search that keeps
-// to its first guesses takes hours over these, so each test has to end within its time limit.
+// A search that keeps to its first guesses takes hours over these timetables, so each test has to
+// end within its time limit.
 
 import random { Rng }
 import relations/network { Attempt, Fact, tighten }
 import relations/spans { Basic, Span }
 import ./helpers/answers { attempt }
-import ./helpers/words { apart, within }
-
-// `fit` is the relation of a talk to its own slot.
-fn timetable(talks: Size, slots: Size, fit: Basic = :equal) -> List<Fact<Basic>> {
-  var facts: List<Fact<Basic>> = [
-    Fact("slot 0", [:starts], "day"),
-    Fact("slot {slots - 1}", [:finishes], "day"),
-  ]
-  for slot in 1..slots { facts.push(Fact("slot {slot - 1}", [:meets], "slot {slot}")) }
-  for talk in 0..talks {
-    facts.push(Fact("talk {talk}", within, "day"))
-    for slot in 0..slots {
-      facts.push(Fact("talk {talk}", apart + [fit], "slot {slot}"))
-    }
-
-    for other in 0..talk { facts.push(Fact("talk {talk}", apart, "talk {other}")) }
-  }
-
-  facts
-}
+import ./helpers/puzzles { timetable }
+import ./helpers/words { apart }
 
 test "each of twelve talks gets a slot of its own, in whatever order the facts are" {
   set_time_limit(30s)
