@@ -25,12 +25,12 @@ pub fn timetable(talks: Size, slots: Size, fit: Basic = :equal) -> List<Fact<Bas
     Fact("slot 0", [:starts], "day"),
     Fact("slot {slots - 1}", [:finishes], "day"),
   ]
+
+  apart_or_fit = apart + [fit]
   for slot in 1..slots { facts.push(Fact("slot {slot - 1}", [:meets], "slot {slot}")) }
   for talk in 0..talks {
     facts.push(Fact("talk {talk}", within, "day"))
-    for slot in 0..slots {
-      facts.push(Fact("talk {talk}", apart + [fit], "slot {slot}"))
-    }
+    for slot in 0..slots { facts.push(Fact("talk {talk}", apart_or_fit, "slot {slot}")) }
 
     for other in 0..talk { facts.push(Fact("talk {talk}", apart, "talk {other}")) }
   }
