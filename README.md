@@ -251,7 +251,7 @@ An **arrangement** is one way that your things could really be. A table is **rig
 
 A program that imports the package has nothing to prove. If claims of your own rest on the package's, your release proves those again for your types, which takes a minute or two the first time.
 
-proved.stet has the laws that span several calls. The claims' terms are defined in written.stet, flaws.stet, sampled.stet, arrangements.stet, eliminations.stet, accounts.stet and examples.stet.
+proved.stet has the laws that span several calls. The claims' terms are defined in proofs/.
 
 ## What's only tested
 - That an explanation needs each of its facts and lists them in order, and that what's left doesn't depend on the order of the facts. Tightening is compared with a slow, plain version in all four built-in schemes and in made-up ones, which have empty rows, aren't associative, or have up to 130 relations.

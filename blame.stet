@@ -3,7 +3,7 @@
 import ./algebra { Algebra }
 import ./grid { Fact, Grid, Step }
 import ./laws
-import ./reasons
+import ./proofs/grid/reasons
 import ./worlds { World }
 
 // The positions of some facts, in rising order, and the steps from them to a conclusion.

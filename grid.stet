@@ -1,12 +1,13 @@
 // Tightens facts about numbered things, by chaining through every third thing until nothing more
 // can be ruled out. This is known as path consistency.
 
-part marks, settling, closure
+part marks
+part proofs/grid/settling, proofs/grid/closure
 
 import bitset { BitSet }
 import ./algebra { Algebra, is_square }
 import ./laws
-import ./reasons
+import ./proofs/grid/reasons
 import ./worlds { World }
 
 pub data Fact { from: Size, relation: BitSet, to: Size }

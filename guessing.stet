@@ -7,14 +7,15 @@
 // between two talks does in a full day. So after enough dead ends, the search starts again and
 // guesses differently. Each attempt is twice as patient as the last, so one of them finishes.
 
-part shortlist, guesses
+part shortlist
+part proofs/guessing
 
 import bitset { BitSet }
 import ./algebra { Algebra }
 import ./blame
 import ./grid { Fact, Grid, Mark }
 import ./laws
-import ./reasons
+import ./proofs/grid/reasons
 import ./worlds { World }
 
 // A relation for each pair, or the positions of some facts that can't all be true.

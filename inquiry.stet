@@ -3,7 +3,8 @@
 // Fewer facts never rule out more. So once some facts are found to lead to a conclusion, no choice
 // that leaves them standing has to be tried.
 
-part pooling, findings, denials
+part pooling
+part proofs/inquiry, proofs/pooling
 
 import bitset { BitSet }
 import ./algebra { Algebra, is_square }
@@ -11,7 +12,7 @@ import ./blame { Blame, Conclusion }
 import ./choices { Allowance, Choice, Obstacle, Search }
 import ./grid { Fact, Grid }
 import ./laws
-import ./reasons
+import ./proofs/grid/reasons
 import ./worlds { World }
 
 pub type Inquiry {

@@ -2,7 +2,8 @@
 
 pub module
 
-part weighing, examples, accounts, arrangements, eliminations, wording
+part weighing, examples, wording
+part proofs/network/arrangements, proofs/network/eliminations, proofs/weighing
 
 import bitset { BitSet }
 import ./algebra { is_square }
@@ -12,7 +13,7 @@ import ./culprits
 import ./grid { Grid }
 import ./guessing
 import ./inquiry { Backers, Findings, Inquiry }
-import ./reasons
+import ./proofs/grid/reasons
 import ./relations { Relation, Scheme, UnknownBasic }
 import ./worlds { World }
 

@@ -4,8 +4,8 @@
 import ./compass { Place }
 import ./network { Account, Allowance, Arrangement, Example, Fact, Tightened }
 import ./points
-import ./proofs/shapes
-import ./proofs/tables
+import ./proofs/proved/derived_tables
+import ./proofs/proved/region_table
 import ./regions { Region }
 import ./relations { Relation, Scheme, Table }
 import ./spans { Span }
@@ -68,7 +68,7 @@ pub fn points_are_kept(
 
   claim succeeds and result
 
-  proof tables.points_fit(a, b, c)
+  proof derived_tables.points_fit(a, b, c)
   points.scheme.reverse(ab).has(points.relate(b, a))
     and points.scheme.chain(ab, bc).has(points.relate(a, c))
 }
@@ -84,8 +84,8 @@ pub fn spans_are_kept(
 
   claim succeeds and result
 
-  proof tables.spans_fit(a, b, c)
-  proof tables.spans_fit(b, a, c)
+  proof derived_tables.spans_fit(a, b, c)
+  proof derived_tables.spans_fit(b, a, c)
   spans.scheme.reverse(ab).has(spans.relate(b, a))
     and spans.scheme.chain(ab, bc).has(spans.relate(a, c))
 }
@@ -101,8 +101,8 @@ pub fn places_are_kept(
 
   claim succeeds and result
 
-  proof tables.places_fit(a, b, c)
-  proof tables.places_fit(b, a, c)
+  proof derived_tables.places_fit(a, b, c)
+  proof derived_tables.places_fit(b, a, c)
   compass.scheme.reverse(ab).has(compass.relate(b, a))
     and compass.scheme.chain(ab, bc).has(compass.relate(a, c))
 }
@@ -118,8 +118,8 @@ pub fn regions_are_kept(
 
   claim succeeds and result
 
-  proof shapes.regions_fit(a, b, c)
-  proof shapes.regions_fit(b, a, c)
+  proof region_table.regions_fit(a, b, c)
+  proof region_table.regions_fit(b, a, c)
   regions.scheme.reverse(ab).has(regions.relate(b, a))
     and regions.scheme.chain(ab, bc).has(regions.relate(a, c))
 }
@@ -149,7 +149,7 @@ pub fn true_accounts_are_kept(
       every r, z in times { real.fits_at(spans.scheme, p, q, r) }
     }
   } by {
-    tables.spans_fit(x, y, z)
+    derived_tables.spans_fit(x, y, z)
   }
 
   prove real.fits(spans.scheme)

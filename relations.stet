@@ -5,7 +5,8 @@
 
 pub module
 
-part tables, samples, written, flaws, sampled
+part tables, samples
+part proofs/tables/written, proofs/tables/flaws, proofs/samples
 
 import bitset { BitSet }
 import ./algebra { Algebra, is_pairing, is_square }

@@ -1,9 +1,9 @@
 // Each built-in table is right for all of its things, and not just for the samples that it was
 // derived from.
 
-import ../compass { Place }
-import ../points
-import ../spans { Span }
+import ../../compass { Place }
+import ../../points
+import ../../spans { Span }
 
 pub proof fn points_fit(a: Int, b: Int, c: Int) {
   claim points.scheme.identity() == points.relate(a, a)

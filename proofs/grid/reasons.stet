@@ -1,9 +1,9 @@
 // What the claims about tightening mean by a step that follows from its reason. Nothing here is
 // built.
 
-import ./algebra { Algebra }
-import ./grid { Fact, Reason, Step }
-import ./worlds { World }
+import ../../algebra { Algebra }
+import ../../grid { Fact, Reason, Step }
+import ../../worlds { World }
 
 // The step removes this relation from a to b, or its reverse from b to a.
 pub spec fn removes(algebra: Algebra, step: Step, a: Int, basic: Int, b: Int) -> Bool {

@@ -3,7 +3,7 @@
 // Real regions obey a few simple laws, such as that a part of a part is a part. The table allows
 // every triangle that obeys them.
 
-import ../regions {
+import ../../regions {
   Basic, Region, relate, scheme, is_part, shares_tile, is_adjacent, is_clear_inside,
 }
 
