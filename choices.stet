@@ -1,6 +1,8 @@
 // Goes through the choices of accounts to set aside, in order, and skips all that can't be needed.
 // It knows nothing of facts: its caller tries each choice, and says what's in the way.
 
+part proofs/choices
+
 import sorted { SortedMap }
 
 // The most accounts that may be wrong.
@@ -28,40 +30,6 @@ pub type Search {
   claim every choice: Choice {
     choice.size > @allowance or @has_settled(choice) or has_part_of(@waiting, choice)
   }
-
-spec fn is_in_order(waiting: Queue, allowance: Int) -> Bool {
-  waiting.is_valid() and every key: (Size, Choice) {
-    if waiting.has(key) {
-      key.0 == key.1.size <= allowance and key.1.all_distinct(one => one)
-    }
-  }
-}
-
-spec fn has_part_of(waiting: Queue, choice: [Size]) -> Bool {
-  any key: (Size, Choice) { waiting.has(key) and contains(choice, key.1) }
-}
-
-// The choice is blocked, or would be no better than one that was accepted.
-pub spec fn Search.has_settled(self, choice: [Size]) -> Bool {
-  blocks(@obstacles, choice) or any way in @accepted { contains(choice, way) }
-}
-
-pub spec fn contains(choice: [Size], part: [Size]) -> Bool {
-  every account in part { choice.has(account) }
-}
-
-// For some obstacle, the choice leaves an account of each group standing.
-pub spec fn blocks(obstacles: [Obstacle], choice: [Size]) -> Bool {
-  any obstacle in obstacles {
-    every group in obstacle { not contains(choice, group) }
-  }
-}
-
-pub spec fn block_all(obstacles: [Obstacle], allowance: Int) -> Bool {
-  every choice: Choice {
-    if choice.size <= allowance { blocks(obstacles, choice) }
-  }
-}
 
 pub fn Search.new(allowance: Allowance, take obstacles: List<Obstacle>) -> Search {
   var waiting = Queue.new()
@@ -247,16 +215,4 @@ fn drop(edit waiting: Queue, dropped: [Size]) {
   }
 
   _ = waiting.remove((dropped.size, copy dropped))
-}
-
-proof fn first_is_smallest(waiting: Queue, allowance: Int, choice: Choice) {
-  require is_in_order(waiting, allowance), has_part_of(waiting, choice)
-
-  claim waiting.first() is some(first) and first.key.0 <= choice.size
-
-  prove every key: (Size, Choice) {
-    if waiting.has(key) and contains(choice, key.1) { key.0 <= choice.size }
-  } by {
-    pigeonhole(key.1, one => one, choice)
-  }
 }

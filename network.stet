@@ -3,7 +3,7 @@
 pub module
 
 part weighing, examples, wording
-part proofs/network/arrangements, proofs/network/eliminations, proofs/weighing
+part proofs/network/arrangements, proofs/network/eliminations, proofs/weighing, proofs/examples
 
 import bitset { BitSet }
 import ./algebra { is_square }
