@@ -12,7 +12,7 @@ import ./choices { Choice }
 import ./culprits
 import ./grid { Grid }
 import ./guessing
-import ./inquiry { Backers, Findings, Inquiry }
+import ./evidence { Backers, Findings, Evidence }
 import ./proofs/grid/reasons
 import ./relations { Relation, Scheme, UnknownBasic }
 import ./worlds { World }

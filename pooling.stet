@@ -4,7 +4,7 @@
 // among the facts as they were given would still try each nineteen. The pooled facts say it once,
 // with all twenty as its backers, and every choice leaves just what it left before.
 
-part of inquiry
+part of evidence
 
 // That a basic relation doesn't hold from one thing to another, whose number is no lower.
 pub data Denial { from: Size, basic: Size, to: Size }
@@ -12,8 +12,8 @@ pub data Denial { from: Size, basic: Size, to: Size }
 // A pair of things, and those who deny some of its relations.
 data Pool { from: Size, to: Size, backers: Backers }
 
-// Returns an inquiry that has one fact for all that the same backers deny of a pair.
-pub fn Inquiry.pooled(self) -> Inquiry {
+// Returns evidence that has one fact for all that the same backers deny of a pair.
+pub fn Evidence.pooled(self) -> Evidence {
   claim result.says_the_same_as(self)
 
   deniers = @deniers()
@@ -24,7 +24,7 @@ pub fn Inquiry.pooled(self) -> Inquiry {
     to: pool.key.to,
   })
 
-  pooled = Inquiry { ..self, facts, backers: pools.keys().map(pool => pool.backers) }
+  pooled = Evidence { ..self, facts, backers: pools.keys().map(pool => pool.backers) }
   prove every choice: Choice {
     every denial: Denial {
       pooled.denies(choice, denial) == is_pooled(pools, choice, denial)
@@ -35,10 +35,10 @@ pub fn Inquiry.pooled(self) -> Inquiry {
 }
 
 // Whether several accounts back the same fact.
-pub fn Inquiry.has_agreement(self) -> Bool { @backers.any(backers => backers.accounts.size > 1) }
+pub fn Evidence.has_agreement(self) -> Bool { @backers.any(backers => backers.accounts.size > 1) }
 
 // Returns all that any fact denies, with the backers of each fact that does.
-fn Inquiry.deniers(self) -> Map<Denial, Backers> {
+fn Evidence.deniers(self) -> Map<Denial, Backers> {
   claim every denial, _ in result { denial.is_within(@algebra, @thing_count) }
   claim every choice: Choice {
     every denial: Denial { is_backed(result, choice, denial) == @denies(choice, denial) }

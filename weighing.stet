@@ -47,9 +47,9 @@ type Testimony<B: Key + Copy + Owned + Shown> {
   trusted: ProofOnly<List<Text>>,
   // The untrusted accounts, in the order of their first facts.
   accounts: Set<Account>,
-  inquiry: Inquiry,
+  inquiry: Evidence,
   // It's much quicker to search where witnesses agree, but its facts aren't the caller's to cite.
-  pooled: Inquiry,
+  pooled: Evidence,
 }
   claim @pooled.says_the_same_as(@inquiry)
   claim identical(@inquiry.algebra, @group.scheme.algebra)
@@ -112,7 +112,7 @@ pub fn weigh<B: Key + Copy + Owned + Shown>(
   }
 
   weighed = Weighed { left: pooled.left_by_any_choice(), testimony }
-  proof inquiry.keeping_carries_over(
+  proof evidence.keeping_carries_over(
     weighed.testimony.pooled, weighed.testimony.inquiry, weighed.left,
   )
   proof truth_is_kept(weighed)
@@ -138,7 +138,7 @@ pub fn Weighed.ways_out(self) -> List<WayOut<B>> {
   prove every way in findings.ways {
     @testimony.inquiry.can_work(way) and @testimony.inquiry.has_none_to_spare(way)
   } by {
-    inquiry.way_out_carries_over(@testimony.pooled, @testimony.inquiry, way, findings.blames)
+    evidence.way_out_carries_over(@testimony.pooled, @testimony.inquiry, way, findings.blames)
   }
 
   blames = @testimony.inquiry.blames_for(findings.ways)
@@ -272,7 +272,7 @@ fn Testimony.new(
   all = List.filled_by(facts.size, position => facts[position].account(position))
   accounts = Set.of(all.filter(account => not (account is :source(name) and trusted.has(name))))
   backers = all.map(account => Backers.of(accounts.position(account)))
-  inquiry = Inquiry(scheme.algebra, group.things.size, group.numbered, backers, allowance)
+  inquiry = Evidence(scheme.algebra, group.things.size, group.numbered, backers, allowance)
   Testimony { group, trusted: proof_only(trusted), accounts, pooled: inquiry.pooled(), inquiry }
 }
 

@@ -3,7 +3,7 @@
 //
 // The lemmas limit a choice's size, which a program that proves them again can't take for granted.
 
-part of inquiry
+part of evidence
 
 pub spec fn Denial.is_made_by(self, algebra: Algebra, fact: Fact) -> Bool {
   if @basic >= algebra.size { return false }
@@ -19,7 +19,7 @@ spec fn Denial.is_within(self, algebra: Algebra, thing_count: Int) -> Bool {
 }
 
 // One of the facts that this choice leaves standing makes the denial.
-pub spec fn Inquiry.denies(self, choice: [Size], denial: Denial) -> Bool {
+pub spec fn Evidence.denies(self, choice: [Size], denial: Denial) -> Bool {
   opaque
   any position, fact in @facts {
     @stands(choice, position) and denial.is_made_by(@algebra, fact)
@@ -27,7 +27,7 @@ pub spec fn Inquiry.denies(self, choice: [Size], denial: Denial) -> Bool {
 }
 
 // Whoever is set aside, the facts that stand deny the same relations.
-pub spec fn Inquiry.says_the_same_as(self, other: Inquiry) -> Bool {
+pub spec fn Evidence.says_the_same_as(self, other: Evidence) -> Bool {
   identical(@algebra, other.algebra)
     and @thing_count == other.thing_count
     and @allowance == other.allowance
@@ -85,23 +85,23 @@ proof fn agrees_by_denials(algebra: Algebra, tightened: Grid, fact: Fact) {
   }
 }
 
-proof fn works_by_denials(inquiry: Inquiry, choice: Choice, tightened: Grid) {
-  require tightened.is_closed(inquiry.algebra, inquiry.thing_count, tightened.facts)
+proof fn works_by_denials(evidence: Evidence, choice: Choice, tightened: Grid) {
+  require tightened.is_closed(evidence.algebra, evidence.thing_count, tightened.facts)
 
-  claim inquiry.works(choice, tightened) == every denial: Denial {
-    if inquiry.denies(choice, denial) { denial.holds_in(tightened) }
+  claim evidence.works(choice, tightened) == every denial: Denial {
+    if evidence.denies(choice, denial) { denial.holds_in(tightened) }
   }
 
-  prove every fact in inquiry.facts {
-    tightened.agrees_with(inquiry.algebra, fact) == every denial: Denial {
-      if denial.is_made_by(inquiry.algebra, fact) { denial.holds_in(tightened) }
+  prove every fact in evidence.facts {
+    tightened.agrees_with(evidence.algebra, fact) == every denial: Denial {
+      if denial.is_made_by(evidence.algebra, fact) { denial.holds_in(tightened) }
     }
   } by {
-    agrees_by_denials(inquiry.algebra, tightened, fact)
+    agrees_by_denials(evidence.algebra, tightened, fact)
   }
 }
 
-pub proof fn works_alike(pooled: Inquiry, given: Inquiry, choice: Choice, tightened: Grid) {
+pub proof fn works_alike(pooled: Evidence, given: Evidence, choice: Choice, tightened: Grid) {
   require pooled.says_the_same_as(given), choice.size <= Size.max_items()
 
   claim pooled.works(choice, tightened) == given.works(choice, tightened)
@@ -114,7 +114,7 @@ pub proof fn works_alike(pooled: Inquiry, given: Inquiry, choice: Choice, tighte
 }
 
 // The pooled facts that stand are true of a world if those that were given are.
-proof fn truth_is_pooled(pooled: Inquiry, given: Inquiry, choice: Choice, world: World) {
+proof fn truth_is_pooled(pooled: Evidence, given: Evidence, choice: Choice, world: World) {
   require pooled.says_the_same_as(given),
     given.is_true_of(world, choice),
     choice.size <= Size.max_items()
@@ -137,7 +137,7 @@ proof fn truth_is_pooled(pooled: Inquiry, given: Inquiry, choice: Choice, world:
   }
 }
 
-pub proof fn keeping_carries_over(pooled: Inquiry, given: Inquiry, left: [List<BitSet>]) {
+pub proof fn keeping_carries_over(pooled: Evidence, given: Evidence, left: [List<BitSet>]) {
   require pooled.says_the_same_as(given), pooled.is_kept_by(left)
 
   claim given.is_kept_by(left)
@@ -152,7 +152,7 @@ pub proof fn keeping_carries_over(pooled: Inquiry, given: Inquiry, left: [List<B
 }
 
 // A way out of the pooled facts is a way out of those that were given.
-pub proof fn way_out_carries_over(pooled: Inquiry, given: Inquiry, way: Choice, blames: [Blame]) {
+pub proof fn way_out_carries_over(pooled: Evidence, given: Evidence, way: Choice, blames: [Blame]) {
   require pooled.says_the_same_as(given), pooled.all_show(blames, :contradiction)
   require pooled.can_work(way), pooled.is_needed(way, blames), way.size <= Size.max_items()
 
@@ -170,7 +170,7 @@ pub proof fn way_out_carries_over(pooled: Inquiry, given: Inquiry, way: Choice, 
   }
 }
 
-proof fn can_work_alike(pooled: Inquiry, given: Inquiry, choice: Choice) {
+proof fn can_work_alike(pooled: Evidence, given: Evidence, choice: Choice) {
   require pooled.says_the_same_as(given), choice.size <= Size.max_items()
 
   claim pooled.can_work(choice) == given.can_work(choice)

@@ -110,7 +110,7 @@ pub spec fn Weighed.has_every_way_in(self, ways: [WayOut<B>]) -> Bool {
 
 // Nothing that's true of this arrangement has been ruled out.
 pub spec fn Weighed.keeps(self, real: Arrangement<B>) -> Bool {
-  @testimony.group.is_about(real) and inquiry.keep(@left, @testimony.group.world(real))
+  @testimony.group.is_about(real) and evidence.keep(@left, @testimony.group.world(real))
 }
 
 spec fn Group.has_names(self, from: Str, basic: B, to: Str) -> Bool {
@@ -235,8 +235,8 @@ proof fn no_way_out_is_missing<B: Key + Copy + Owned + Shown>(
     }
   } by {
     prove testimony.inquiry.works(testimony.numbered(choice), left.grid)
-    inquiry.works_alike(testimony.pooled, testimony.inquiry, testimony.numbered(choice), left.grid)
-    inquiry.blocked_fails(testimony.pooled, findings.blames, testimony.numbered(choice), left.grid)
+    evidence.works_alike(testimony.pooled, testimony.inquiry, testimony.numbered(choice), left.grid)
+    evidence.blocked_fails(testimony.pooled, findings.blames, testimony.numbered(choice), left.grid)
     prove every at, way in findings.ways {
       if choices.contains(testimony.numbered(choice), way) {
         every one in ways[at].set_aside { choice.has(one.account) }
