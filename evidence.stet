@@ -1,8 +1,8 @@
 // Facts about numbered things, with the accounts that back each, and what stands when some of those
 // are set aside. It has two searches among the choices, in ways.stet and gathering.stet.
 
-part ways, gathering, pooling
-part proofs/evidence, proofs/ways, proofs/gathering, proofs/pooling
+part ways, gathering
+part proofs/evidence, proofs/ways, proofs/gathering
 
 import bitset { BitSet }
 import ./algebra { Algebra, is_square }
@@ -49,6 +49,22 @@ pub fn Backers.of(owner: Size?) -> Backers {
   } else {
     Backers { is_trusted: true }
   }
+}
+
+pub fn Backers.add(edit self, more: Backers) {
+  claim every choice: Choice {
+    @stand(choice) == ((old self).stand(choice) or more.stand(choice))
+  }
+
+  @accounts.extend(more.accounts)
+  @is_trusted = @is_trusted or more.is_trusted
+}
+
+// Sorts the accounts and drops repeats, so that the same backers always make the same pool.
+pub fn Backers.in_order(self) -> Backers {
+  claim every choice: Choice { result.stand(choice) == @stand(choice) }
+
+  if @is_trusted { Backers.of(none) } else { Backers { accounts: choices.joined(@accounts, []) } }
 }
 
 // Returns the positions of the facts that stand.

@@ -10,9 +10,10 @@ import ./algebra { is_square }
 import ./blame { Blame, Conclusion }
 import ./choices { Choice }
 import ./culprits
+import ./evidence { Backers, Evidence }
 import ./grid { Grid }
 import ./guessing
-import ./evidence { Backers, Findings, Evidence }
+import ./pooling { Pooled }
 import ./proofs/grid/reasons
 import ./relations { Relation, Scheme, UnknownBasic }
 import ./worlds { World }

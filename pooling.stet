@@ -4,57 +4,111 @@
 // among the facts as they were given would still try each nineteen. The pooled facts say it once,
 // with all twenty as its backers, and every choice leaves just what it left before.
 
-part of evidence
+part proofs/pooling
+
+import bitset { BitSet }
+import ./algebra { Algebra, is_square }
+import ./blame { Blame, Conclusion }
+import ./choices { Choice }
+import ./evidence { Backers, Evidence }
+import ./grid { Fact, Grid }
+import ./worlds { World }
+
+// Facts that say the same as those that were given, and are much quicker to search where witnesses
+// agree. Nobody said them, so they mustn't be cited, and no method lets one out.
+pub type Pooled { evidence: Evidence, pub readonly given: ProofOnly<Evidence> }
+  claim say_the_same(@evidence, @given)
 
 // That a basic relation doesn't hold from one thing to another, whose number is no lower.
-pub data Denial { from: Size, basic: Size, to: Size }
+data Denial { from: Size, basic: Size, to: Size }
 
 // A pair of things, and those who deny some of its relations.
 data Pool { from: Size, to: Size, backers: Backers }
 
-// Returns evidence that has one fact for all that the same backers deny of a pair.
-pub fn Evidence.pooled(self) -> Evidence {
-  claim result.says_the_same_as(self)
+pub fn Pooled.new(given: Evidence) -> Pooled {
+  claim identical(result.given, given)
 
-  deniers = @deniers()
-  pools = pools_of(deniers)
+  Pooled { evidence: pooled_from(given), given: proof_only(given) }
+}
+
+// Whether several accounts back the same fact.
+pub fn Pooled.has_agreement(self) -> Bool {
+  @evidence.backers.any(backers => backers.accounts.size > 1)
+}
+
+// Returns each choice that works and has no account to spare, in order.
+pub fn Pooled.ways_out(self) -> List<Choice> {
+  claim every way in result { @given.is_way_out(way) }
+  claim @given.has_every_way_in(result)
+
+  findings = @evidence.ways_around(:contradiction, :all)
+  prove every way in findings.ways { @given.is_way_out(way) } by {
+    way_out_carries_over(@evidence, @given, way, findings.blames)
+  }
+
+  proof every_way_carries_over(@evidence, @given, findings)
+  findings.ways
+}
+
+// Returns the first choice that works without reaching the conclusion, if there is one.
+pub fn Pooled.first_way_around(self, conclusion: Conclusion) -> Choice? {
+  claim if result is some(way) { way.size <= @given.allowance }
+
+  findings = @evidence.ways_around(conclusion, :first)
+  findings.ways.first()
+}
+
+// Returns the relations from each thing to each that some working choice leaves.
+pub fn Pooled.left_by_any_choice(self) -> List<List<BitSet>> {
+  claim is_square(result, @given.thing_count) and @given.is_kept_by(result)
+
+  left = @evidence.left_by_any_choice()
+  proof keeping_carries_over(@evidence, @given, left)
+  left
+}
+
+// Returns one fact for all that the same backers deny of a pair.
+fn pooled_from(given: Evidence) -> Evidence {
+  claim say_the_same(result, given)
+
+  pools = pools_of(deniers_in(given))
   facts = pools.entry_list().map(pool => Fact {
     from: pool.key.from,
-    relation: pool.value.complement(@algebra.size),
+    relation: pool.value.complement(given.algebra.size),
     to: pool.key.to,
   })
 
-  pooled = Evidence { ..self, facts, backers: pools.keys().map(pool => pool.backers) }
+  backers = pools.keys().map(pool => pool.backers)
+  pooled = Evidence(given.algebra, given.thing_count, facts, backers, given.allowance)
   prove every choice: Choice {
     every denial: Denial {
-      pooled.denies(choice, denial) == is_pooled(pools, choice, denial)
+      denies(pooled, choice, denial) == is_pooled(pools, choice, denial)
     }
   }
 
   pooled
 }
 
-// Whether several accounts back the same fact.
-pub fn Evidence.has_agreement(self) -> Bool { @backers.any(backers => backers.accounts.size > 1) }
-
 // Returns all that any fact denies, with the backers of each fact that does.
-fn Evidence.deniers(self) -> Map<Denial, Backers> {
-  claim every denial, _ in result { denial.is_within(@algebra, @thing_count) }
+fn deniers_in(given: Evidence) -> Map<Denial, Backers> {
+  claim every denial, _ in result { denial.is_within(given.algebra, given.thing_count) }
   claim every choice: Choice {
-    every denial: Denial { is_backed(result, choice, denial) == @denies(choice, denial) }
+    every denial: Denial {
+      is_backed(result, choice, denial) == denies(given, choice, denial)
+    }
   }
 
   var deniers = Map<Denial, Backers>()
-  for position, fact in @facts {
+  for position, fact in given.facts {
     invariant every choice: Choice {
       every denial: Denial {
         is_backed(deniers, choice, denial) == any done in 0..position {
-          @stands(choice, done) and denial.is_made_by(@algebra, @facts[done])
+          given.stands(choice, done) and denial.is_made_by(given.algebra, given.facts[done])
         }
       }
     }
 
-    add_backers(edit deniers, denials(@algebra, fact), @backers[position])
+    add_backers(edit deniers, denials(given.algebra, fact), given.backers[position])
   }
 
   deniers
@@ -119,20 +173,4 @@ fn add_to_pool(edit pools: Map<Pool, BitSet>, denial: Denial, backers: Backers) 
 
   pool = Pool { from: denial.from, to: denial.to, backers: backers.in_order() }
   pools.get_or_insert(pool, BitSet.new()).add(denial.basic)
-}
-
-fn Backers.add(edit self, more: Backers) {
-  claim every choice: Choice {
-    @stand(choice) == ((old self).stand(choice) or more.stand(choice))
-  }
-
-  @accounts.extend(more.accounts)
-  @is_trusted = @is_trusted or more.is_trusted
-}
-
-// Sorts the accounts and drops repeats, so that the same backers always make the same pool.
-fn Backers.in_order(self) -> Backers {
-  claim every choice: Choice { result.stand(choice) == @stand(choice) }
-
-  if @is_trusted { Backers.of(none) } else { Backers { accounts: choices.joined(@accounts, []) } }
 }

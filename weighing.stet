@@ -48,10 +48,9 @@ type Testimony<B: Key + Copy + Owned + Shown> {
   // The untrusted accounts, in the order of their first facts.
   accounts: Set<Account>,
   inquiry: Evidence,
-  // It's much quicker to search where witnesses agree, but its facts aren't the caller's to cite.
-  pooled: Evidence,
+  pooled: Pooled,
 }
-  claim @pooled.says_the_same_as(@inquiry)
+  claim identical(@pooled.given, @inquiry)
   claim identical(@inquiry.algebra, @group.scheme.algebra)
     and identical(@inquiry.facts, @group.numbered)
   claim @inquiry.thing_count == @group.things.size
@@ -103,7 +102,7 @@ pub fn weigh<B: Key + Copy + Owned + Shown>(
   // A refusal takes a search of the facts as they were given, so with no agreement that's the only
   // one.
   pooled = testimony.pooled
-  if not pooled.has_agreement() or pooled.ways_around(:contradiction, :first).ways.is_empty() {
+  if not pooled.has_agreement() or pooled.first_way_around(:contradiction) is none {
     findings = testimony.inquiry.ways_around(:contradiction, :first)
     if findings.ways.is_empty() {
       proof too_many_are_wrong(testimony, findings.blames)
@@ -112,9 +111,6 @@ pub fn weigh<B: Key + Copy + Owned + Shown>(
   }
 
   weighed = Weighed { left: pooled.left_by_any_choice(), testimony }
-  proof evidence.keeping_carries_over(
-    weighed.testimony.pooled, weighed.testimony.inquiry, weighed.left,
-  )
   proof truth_is_kept(weighed)
   :some_choice_works(weighed)
 }
@@ -134,16 +130,10 @@ pub fn Weighed.ways_out(self) -> List<WayOut<B>> {
   // None is missing, since a choice that works and isn't listed has an account to spare.
   claim @has_every_way_in(result)
 
-  findings = @testimony.pooled.ways_around(:contradiction, :all)
-  prove every way in findings.ways {
-    @testimony.inquiry.can_work(way) and @testimony.inquiry.has_none_to_spare(way)
-  } by {
-    evidence.way_out_carries_over(@testimony.pooled, @testimony.inquiry, way, findings.blames)
-  }
-
-  blames = @testimony.inquiry.blames_for(findings.ways)
-  ways = findings.ways.map(way => @way_out(way, blames))
-  proof no_way_out_is_missing(self, findings, ways)
+  numbered = @testimony.pooled.ways_out()
+  blames = @testimony.inquiry.blames_for(numbered)
+  ways = numbered.map(way => @way_out(way, blames))
+  proof no_way_out_is_missing(self, numbered, ways)
   ways
 }
 
@@ -223,8 +213,8 @@ pub fn Weighed.who_would_be_wrong(self, from: Str, basic: B, to: Str) -> List<Ac
   (a, b, number) = (group.number(from), group.number(to), group.scheme.number(basic))
   if not @left[a][b].has(number) { return none }
 
-  findings = @testimony.pooled.ways_around(:ruled_out(a, number, b), :first)
-  way = findings.ways.first() else panic("some choice leaves a relation that's left")
+  way = @testimony.pooled.first_way_around(:ruled_out(a, number, b))
+    else panic("some choice leaves a relation that's left")
   way.map(account => @testimony.accounts.key_at(account))
 }
 
@@ -273,7 +263,7 @@ fn Testimony.new(
   accounts = Set.of(all.filter(account => not (account is :source(name) and trusted.has(name))))
   backers = all.map(account => Backers.of(accounts.position(account)))
   inquiry = Evidence(scheme.algebra, group.things.size, group.numbered, backers, allowance)
-  Testimony { group, trusted: proof_only(trusted), accounts, pooled: inquiry.pooled(), inquiry }
+  Testimony { group, trusted: proof_only(trusted), accounts, pooled: Pooled(inquiry), inquiry }
 }
 
 fn Fact.account(self, position: Size) -> Account {

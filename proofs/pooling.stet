@@ -3,9 +3,9 @@
 //
 // The lemmas limit a choice's size, which a program that proves them again can't take for granted.
 
-part of evidence
+part of pooling
 
-pub spec fn Denial.is_made_by(self, algebra: Algebra, fact: Fact) -> Bool {
+spec fn Denial.is_made_by(self, algebra: Algebra, fact: Fact) -> Bool {
   if @basic >= algebra.size { return false }
   if fact.from <= fact.to {
     @from == fact.from and @to == fact.to and not fact.relation.has(@basic)
@@ -19,20 +19,20 @@ spec fn Denial.is_within(self, algebra: Algebra, thing_count: Int) -> Bool {
 }
 
 // One of the facts that this choice leaves standing makes the denial.
-pub spec fn Evidence.denies(self, choice: [Size], denial: Denial) -> Bool {
+spec fn denies(said: Evidence, choice: [Size], denial: Denial) -> Bool {
   opaque
-  any position, fact in @facts {
-    @stands(choice, position) and denial.is_made_by(@algebra, fact)
+  any position, fact in said.facts {
+    said.stands(choice, position) and denial.is_made_by(said.algebra, fact)
   }
 }
 
 // Whoever is set aside, the facts that stand deny the same relations.
-pub spec fn Evidence.says_the_same_as(self, other: Evidence) -> Bool {
-  identical(@algebra, other.algebra)
-    and @thing_count == other.thing_count
-    and @allowance == other.allowance
+spec fn say_the_same(one: Evidence, other: Evidence) -> Bool {
+  identical(one.algebra, other.algebra)
+    and one.thing_count == other.thing_count
+    and one.allowance == other.allowance
     and every choice: Choice {
-      every denial: Denial { @denies(choice, denial) == other.denies(choice, denial) }
+      every denial: Denial { denies(one, choice, denial) == denies(other, choice, denial) }
     }
 }
 
@@ -85,24 +85,24 @@ proof fn agrees_by_denials(algebra: Algebra, tightened: Grid, fact: Fact) {
   }
 }
 
-proof fn works_by_denials(evidence: Evidence, choice: Choice, tightened: Grid) {
-  require tightened.is_closed(evidence.algebra, evidence.thing_count, tightened.facts)
+proof fn works_by_denials(said: Evidence, choice: Choice, tightened: Grid) {
+  require tightened.is_closed(said.algebra, said.thing_count, tightened.facts)
 
-  claim evidence.works(choice, tightened) == every denial: Denial {
-    if evidence.denies(choice, denial) { denial.holds_in(tightened) }
+  claim said.works(choice, tightened) == every denial: Denial {
+    if denies(said, choice, denial) { denial.holds_in(tightened) }
   }
 
-  prove every fact in evidence.facts {
-    tightened.agrees_with(evidence.algebra, fact) == every denial: Denial {
-      if denial.is_made_by(evidence.algebra, fact) { denial.holds_in(tightened) }
+  prove every fact in said.facts {
+    tightened.agrees_with(said.algebra, fact) == every denial: Denial {
+      if denial.is_made_by(said.algebra, fact) { denial.holds_in(tightened) }
     }
   } by {
-    agrees_by_denials(evidence.algebra, tightened, fact)
+    agrees_by_denials(said.algebra, tightened, fact)
   }
 }
 
-pub proof fn works_alike(pooled: Evidence, given: Evidence, choice: Choice, tightened: Grid) {
-  require pooled.says_the_same_as(given), choice.size <= Size.max_items()
+proof fn works_alike(pooled: Evidence, given: Evidence, choice: Choice, tightened: Grid) {
+  require say_the_same(pooled, given), choice.size <= Size.max_items()
 
   claim pooled.works(choice, tightened) == given.works(choice, tightened)
 
@@ -115,7 +115,7 @@ pub proof fn works_alike(pooled: Evidence, given: Evidence, choice: Choice, tigh
 
 // The pooled facts that stand are true of a world if those that were given are.
 proof fn truth_is_pooled(pooled: Evidence, given: Evidence, choice: Choice, world: World) {
-  require pooled.says_the_same_as(given),
+  require say_the_same(pooled, given),
     given.is_true_of(world, choice),
     choice.size <= Size.max_items()
 
@@ -123,7 +123,7 @@ proof fn truth_is_pooled(pooled: Evidence, given: Evidence, choice: Choice, worl
 
   prove every fact in given.facts { world.fits_at(given.algebra, fact.from, fact.to, fact.to) }
   prove every denial: Denial {
-    if given.denies(choice, denial) { world.at(denial.from, denial.to) != denial.basic }
+    if denies(given, choice, denial) { world.at(denial.from, denial.to) != denial.basic }
   }
 
   prove every position, fact in pooled.facts {
@@ -132,13 +132,13 @@ proof fn truth_is_pooled(pooled: Evidence, given: Evidence, choice: Choice, worl
     (from, to) = grid.pair(fact.from, fact.to)
     prove world.fits_at(given.algebra, from, to, to)
     real = Denial { from, basic: world.at(from, to), to }
-    prove not pooled.denies(choice, real)
+    prove not denies(pooled, choice, real)
     prove not real.is_made_by(pooled.algebra, fact)
   }
 }
 
-pub proof fn keeping_carries_over(pooled: Evidence, given: Evidence, left: [List<BitSet>]) {
-  require pooled.says_the_same_as(given), pooled.is_kept_by(left)
+proof fn keeping_carries_over(pooled: Evidence, given: Evidence, left: [List<BitSet>]) {
+  require say_the_same(pooled, given), pooled.is_kept_by(left)
 
   claim given.is_kept_by(left)
 
@@ -152,11 +152,11 @@ pub proof fn keeping_carries_over(pooled: Evidence, given: Evidence, left: [List
 }
 
 // A way out of the pooled facts is a way out of those that were given.
-pub proof fn way_out_carries_over(pooled: Evidence, given: Evidence, way: Choice, blames: [Blame]) {
-  require pooled.says_the_same_as(given), pooled.all_show(blames, :contradiction)
+proof fn way_out_carries_over(pooled: Evidence, given: Evidence, way: Choice, blames: [Blame]) {
+  require say_the_same(pooled, given), pooled.all_show(blames, :contradiction)
   require pooled.can_work(way), pooled.is_needed(way, blames), way.size <= Size.max_items()
 
-  claim given.can_work(way) and given.has_none_to_spare(way)
+  claim given.is_way_out(way)
 
   can_work_alike(pooled, given, way)
   prove every account in way { not given.can_work(way.filter(other => other != account)) } by {
@@ -165,13 +165,30 @@ pub proof fn way_out_carries_over(pooled: Evidence, given: Evidence, way: Choice
     prove every tightened: Grid {
       if pooled.works(others, tightened) { false }
     } by {
-      blocked_fails(pooled, blames, others, tightened)
+      evidence.blocked_fails(pooled, blames, others, tightened)
     }
   }
 }
 
+// A choice that works for the given facts does for the pooled ones, so it isn't blocked there.
+proof fn every_way_carries_over(pooled: Evidence, given: Evidence, findings: evidence.Findings) {
+  require say_the_same(pooled, given), pooled.all_show(findings.blames, :contradiction)
+  require pooled.is_settled_by(findings)
+
+  claim given.has_every_way_in(findings.ways)
+
+  prove every choice: Choice {
+    every tightened: Grid {
+      if given.works(choice, tightened) { not pooled.is_blocked(choice, findings.blames) }
+    }
+  } by {
+    works_alike(pooled, given, choice, tightened)
+    evidence.blocked_fails(pooled, findings.blames, choice, tightened)
+  }
+}
+
 proof fn can_work_alike(pooled: Evidence, given: Evidence, choice: Choice) {
-  require pooled.says_the_same_as(given), choice.size <= Size.max_items()
+  require say_the_same(pooled, given), choice.size <= Size.max_items()
 
   claim pooled.can_work(choice) == given.can_work(choice)
 

@@ -34,6 +34,25 @@ pub spec fn Evidence.has_none_to_spare(self, way: Choice) -> Bool {
   every account in way { not @can_work(way.filter(other => other != account)) }
 }
 
+// The choice is within the allowance and works, and has no account to spare.
+pub spec fn Evidence.is_way_out(self, way: Choice) -> Bool {
+  way.size <= @allowance
+    and way.all_distinct(account => account)
+    and @can_work(way)
+    and @has_none_to_spare(way)
+}
+
+// Every choice that works contains one of these.
+pub spec fn Evidence.has_every_way_in(self, ways: [Choice]) -> Bool {
+  every choice: Choice {
+    every tightened: Grid {
+      if choice.size <= @allowance and @works(choice, tightened) {
+        any way in ways { choices.contains(choice, way) }
+      }
+    }
+  }
+}
+
 // The choice is within the allowance, and putting back any one account leaves a blame standing.
 pub spec fn Evidence.is_needed(self, way: Choice, blames: [Blame]) -> Bool {
   way.size <= @allowance

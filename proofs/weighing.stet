@@ -213,15 +213,13 @@ proof fn truth_is_kept<B: Key + Copy + Owned + Shown>(weighed: Weighed<B>) {
 
 proof fn no_way_out_is_missing<B: Key + Copy + Owned + Shown>(
   weighed: Weighed<B>,
-  findings: Findings,
+  numbered: [Choice],
   ways: [WayOut<B>],
 ) {
   spec testimony = weighed.testimony
 
-  require testimony.pooled.all_show(findings.blames, :contradiction),
-    testimony.pooled.is_settled_by(findings)
-  require ways.size == findings.ways.size,
-    every at, way in ways { testimony.names(way, findings.ways[at]) }
+  require testimony.inquiry.has_every_way_in(numbered)
+  require ways.size == numbered.size, every at, way in ways { testimony.names(way, numbered[at]) }
 
   claim weighed.has_every_way_in(ways)
 
@@ -235,9 +233,7 @@ proof fn no_way_out_is_missing<B: Key + Copy + Owned + Shown>(
     }
   } by {
     prove testimony.inquiry.works(testimony.numbered(choice), left.grid)
-    evidence.works_alike(testimony.pooled, testimony.inquiry, testimony.numbered(choice), left.grid)
-    evidence.blocked_fails(testimony.pooled, findings.blames, testimony.numbered(choice), left.grid)
-    prove every at, way in findings.ways {
+    prove every at, way in numbered {
       if choices.contains(testimony.numbered(choice), way) {
         every one in ways[at].set_aside { choice.has(one.account) }
       }
