@@ -13,7 +13,7 @@ import ./culprits
 import ./evidence { Backers, Evidence }
 import ./grid { Grid }
 import ./guessing
-import ./pooling { Pooled }
+import ./inquiry { Inquiry }
 import ./proofs/grid/reasons
 import ./relations { Relation, Scheme, UnknownBasic }
 import ./worlds { World }

@@ -47,25 +47,24 @@ type Testimony<B: Key + Copy + Owned + Shown> {
   trusted: ProofOnly<List<Text>>,
   // The untrusted accounts, in the order of their first facts.
   accounts: Set<Account>,
-  inquiry: Evidence,
-  pooled: Pooled,
+  inquiry: Inquiry,
 }
-  claim identical(@pooled.given, @inquiry)
-  claim identical(@inquiry.algebra, @group.scheme.algebra)
-    and identical(@inquiry.facts, @group.numbered)
-  claim @inquiry.thing_count == @group.things.size
+  claim identical(@inquiry.evidence.algebra, @group.scheme.algebra)
+    and identical(@inquiry.evidence.facts, @group.numbered)
+  claim @inquiry.evidence.thing_count == @group.things.size
   claim every thing in @group.things {
     any fact in @group.facts { thing == fact.from or thing == fact.to }
   }
   claim every account in @accounts { not (account is :source(name) and @trusted.has(name)) }
   claim every position, fact in @group.facts {
-    @inquiry.backers[position].is_just(@accounts.position(fact.account(position)))
+    @inquiry.evidence.backers[position].is_just(@accounts.position(fact.account(position)))
       and (@accounts.has(fact.account(position))
         or (not fact.source.is_empty() and @trusted.has(fact.source)))
   }
 
 // Tries setting aside up to `allowance` accounts, but never those from the `trusted` sources. The
-// work grows with the number of ways to pick that many accounts.
+// work grows with the number of choices that leave different facts standing, so witnesses who rule
+// out the same relations of a pair only count as one group.
 pub fn weigh<B: Key + Copy + Owned + Shown>(
   scheme: Scheme<B>,
   facts: [Fact<B>],
@@ -98,19 +97,12 @@ pub fn weigh<B: Key + Copy + Owned + Shown>(
   }
 
   testimony = Testimony.new(scheme, facts, allowance, trusted)
-
-  // A refusal takes a search of the facts as they were given, so with no agreement that's the only
-  // one.
-  pooled = testimony.pooled
-  if not pooled.has_agreement() or pooled.first_way_around(:contradiction) is none {
-    findings = testimony.inquiry.ways_around(:contradiction, :first)
-    if findings.ways.is_empty() {
-      proof too_many_are_wrong(testimony, findings.blames)
-      return :no_choice_works(testimony.contradictions(findings.blames))
-    }
+  if testimony.inquiry.refusal() is some(blames) {
+    proof too_many_are_wrong(testimony, blames)
+    return :no_choice_works(testimony.contradictions(blames))
   }
 
-  weighed = Weighed { left: pooled.left_by_any_choice(), testimony }
+  weighed = Weighed { left: testimony.inquiry.left_by_any_choice(), testimony }
   proof truth_is_kept(weighed)
   :some_choice_works(weighed)
 }
@@ -130,10 +122,9 @@ pub fn Weighed.ways_out(self) -> List<WayOut<B>> {
   // None is missing, since a choice that works and isn't listed has an account to spare.
   claim @has_every_way_in(result)
 
-  numbered = @testimony.pooled.ways_out()
-  blames = @testimony.inquiry.blames_for(numbered)
-  ways = numbered.map(way => @way_out(way, blames))
-  proof no_way_out_is_missing(self, numbered, ways)
+  findings = @testimony.inquiry.ways_out()
+  ways = findings.ways.map(way => @way_out(way, findings.blames))
+  proof no_way_out_is_missing(self, findings.ways, ways)
   ways
 }
 
@@ -192,10 +183,9 @@ pub fn Weighed.why_not(self, from: Str, basic: B, to: Str) -> List<Objection<B>>
   (a, b, number) = (group.number(from), group.number(to), group.scheme.number(basic))
   if @left[a][b].has(number) { return [] }
 
-  findings = @testimony.inquiry.ways_around(:ruled_out(a, number, b), :first)
-  if not findings.ways.is_empty() { panic("no choice leaves a relation that's gone") }
-  blames = @testimony.inquiry.without_spares(findings.blames)
-  prove @testimony.inquiry.all_show(blames, :ruled_out(a, number, b))
+  blames = @testimony.inquiry.blames_for_every_choice(:ruled_out(a, number, b))
+    else panic("no choice leaves a relation that's gone")
+  prove @testimony.inquiry.evidence.all_show(blames, :ruled_out(a, number, b))
   objections = blames.map(found => @testimony.objection(found))
   proof cover_is_named(@testimony, blames, objections.map(objection => objection.why()))
   objections
@@ -213,15 +203,15 @@ pub fn Weighed.who_would_be_wrong(self, from: Str, basic: B, to: Str) -> List<Ac
   (a, b, number) = (group.number(from), group.number(to), group.scheme.number(basic))
   if not @left[a][b].has(number) { return none }
 
-  way = @testimony.pooled.first_way_around(:ruled_out(a, number, b))
+  way = @testimony.inquiry.first_way_around(:ruled_out(a, number, b))
     else panic("some choice leaves a relation that's left")
   way.map(account => @testimony.accounts.key_at(account))
 }
 
 fn Weighed.way_out(self, way: Choice, blames: [Blame]) -> WayOut<B> {
-  proved require @testimony.inquiry.all_show(blames, :contradiction),
-    @testimony.inquiry.is_needed(way, blames)
-  proved require @testimony.inquiry.can_work(way)
+  proved require @testimony.inquiry.evidence.all_show(blames, :contradiction),
+    @testimony.inquiry.evidence.is_needed(way, blames)
+  proved require @testimony.inquiry.evidence.can_work(way)
 
   claim @testimony.names(result, way)
   claim @is_choice(result.accounts()) and @works(result.accounts(), result.left)
@@ -236,8 +226,8 @@ fn Weighed.way_out(self, way: Choice, blames: [Blame]) -> WayOut<B> {
     set_aside,
     left: Tightened {
       group: @testimony.group,
-      standing: proof_only(@testimony.inquiry.standing(way)),
-      grid: @testimony.inquiry.tighten_without(way),
+      standing: proof_only(@testimony.inquiry.evidence.standing(way)),
+      grid: @testimony.inquiry.evidence.tighten_without(way),
     },
   }
 }
@@ -262,8 +252,8 @@ fn Testimony.new(
   all = List.filled_by(facts.size, position => facts[position].account(position))
   accounts = Set.of(all.filter(account => not (account is :source(name) and trusted.has(name))))
   backers = all.map(account => Backers.of(accounts.position(account)))
-  inquiry = Evidence(scheme.algebra, group.things.size, group.numbered, backers, allowance)
-  Testimony { group, trusted: proof_only(trusted), accounts, pooled: Pooled(inquiry), inquiry }
+  given = Evidence(scheme.algebra, group.things.size, group.numbered, backers, allowance)
+  Testimony { group, trusted: proof_only(trusted), accounts, inquiry: Inquiry(given) }
 }
 
 fn Fact.account(self, position: Size) -> Account {
@@ -271,7 +261,8 @@ fn Fact.account(self, position: Size) -> Account {
 }
 
 fn Testimony.contradictions(self, blames: [Blame]) -> List<Explanation<B>> {
-  proved require @inquiry.all_show(blames, :contradiction), @inquiry.is_covered_by(blames)
+  proved require @inquiry.evidence.all_show(blames, :contradiction),
+    @inquiry.evidence.is_covered_by(blames)
 
   claim every why in result { why.is_contradiction(@group.scheme, @group.facts) }
   claim every choice: List<Account> {
@@ -280,17 +271,16 @@ fn Testimony.contradictions(self, blames: [Blame]) -> List<Explanation<B>> {
     }
   }
 
-  needed = @inquiry.without_spares(blames)
-  all = needed.map(found => @group.explanation(found))
-  proof cover_is_named(self, needed, all)
+  all = blames.map(found => @group.explanation(found))
+  proof cover_is_named(self, blames, all)
   all
 }
 
 fn Testimony.set_aside(self, way: [Size], account: Size, blames: [Blame]) -> SetAside<B> {
-  proved require @inquiry.all_show(blames, :contradiction)
+  proved require @inquiry.evidence.all_show(blames, :contradiction)
 
   // The search never accepts a needless account, so there's a contradiction to find.
-  proved require @inquiry.is_blocked(way.filter(other => other != account), blames)
+  proved require @inquiry.evidence.is_blocked(way.filter(other => other != account), blames)
 
   claim @accounts.position(result.account) == account
   claim result.contradiction.is_contradiction(@group.scheme, @group.facts)
@@ -305,7 +295,7 @@ fn Testimony.set_aside(self, way: [Size], account: Size, blames: [Blame]) -> Set
   }
 
   others = way.filter(other => other != account)
-  found = blames.first_where(found => @inquiry.leaves_standing(others, found))
+  found = blames.first_where(found => @inquiry.evidence.leaves_standing(others, found))
     else panic("a way out has no account to spare")
 
   SetAside { account: @accounts.key_at(account), contradiction: @group.explanation(found) }

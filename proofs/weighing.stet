@@ -126,12 +126,12 @@ spec fn Testimony.is_of(
 ) -> Bool {
   identical(@group.scheme, scheme)
     and identical(@group.facts, facts)
-    and @inquiry.allowance == allowance
+    and @inquiry.evidence.allowance == allowance
     and @trusted == trusted
 }
 
 spec fn Testimony.is_choice(self, choice: [Account]) -> Bool {
-  is_choice(choice, @inquiry.allowance, @trusted)
+  is_choice(choice, @inquiry.evidence.allowance, @trusted)
 }
 
 // An account that has no facts gets a number that has none.
@@ -142,7 +142,7 @@ spec fn Testimony.numbered(self, choice: [Account]) -> [Size] {
 // The same facts stand under a choice as under these numbers.
 spec fn Testimony.agree(self, choice: [Account], numbers: [Size]) -> Bool {
   every position, fact in @group.facts {
-    fact.stands(position, choice) == @inquiry.stands(numbers, position)
+    fact.stands(position, choice) == @inquiry.evidence.stands(numbers, position)
   }
 }
 
@@ -166,11 +166,11 @@ proof fn truth_is_numbered<B: Key + Copy + Owned + Shown>(
   require testimony.allows(real, wrong)
 
   claim group.is_about(real) and testimony.numbered(wrong).size == wrong.size
-  claim testimony.inquiry.is_true_of(group.world(real), testimony.numbered(wrong))
+  claim testimony.inquiry.evidence.is_true_of(group.world(real), testimony.numbered(wrong))
 
   world_fits(group, real)
   prove every position, fact in group.numbered {
-    if testimony.inquiry.stands(testimony.numbered(wrong), position) {
+    if testimony.inquiry.evidence.stands(testimony.numbered(wrong), position) {
       fact.relation.has(group.world(real).at(fact.from, fact.to))
     }
   } by {
@@ -187,8 +187,8 @@ proof fn too_many_are_wrong<B: Key + Copy + Owned + Shown>(
   testimony: Testimony<B>,
   blames: [Blame],
 ) {
-  require testimony.inquiry.all_show(blames, :contradiction),
-    testimony.inquiry.is_covered_by(blames)
+  require testimony.inquiry.evidence.all_show(blames, :contradiction),
+    testimony.inquiry.evidence.is_covered_by(blames)
 
   claim every real: Arrangement<B> {
     every wrong: List<Account> {
@@ -200,7 +200,7 @@ proof fn too_many_are_wrong<B: Key + Copy + Owned + Shown>(
 }
 
 proof fn truth_is_kept<B: Key + Copy + Owned + Shown>(weighed: Weighed<B>) {
-  require weighed.testimony.inquiry.is_kept_by(weighed.left)
+  require weighed.testimony.inquiry.evidence.is_kept_by(weighed.left)
 
   claim every real: Arrangement<B> {
     every wrong: List<Account> {
@@ -218,7 +218,7 @@ proof fn no_way_out_is_missing<B: Key + Copy + Owned + Shown>(
 ) {
   spec testimony = weighed.testimony
 
-  require testimony.inquiry.has_every_way_in(numbered)
+  require testimony.inquiry.evidence.has_every_way_in(numbered)
   require ways.size == numbered.size, every at, way in ways { testimony.names(way, numbered[at]) }
 
   claim weighed.has_every_way_in(ways)
@@ -232,7 +232,7 @@ proof fn no_way_out_is_missing<B: Key + Copy + Owned + Shown>(
       }
     }
   } by {
-    prove testimony.inquiry.works(testimony.numbered(choice), left.grid)
+    prove testimony.inquiry.evidence.works(testimony.numbered(choice), left.grid)
     prove every at, way in numbered {
       if choices.contains(testimony.numbered(choice), way) {
         every one in ways[at].set_aside { choice.has(one.account) }
@@ -251,7 +251,7 @@ proof fn cover_is_named<B: Key + Copy + Owned + Shown>(
   blames: [Blame],
   all: [Explanation<B>],
 ) {
-  require testimony.inquiry.is_covered_by(blames), all.size == blames.size
+  require testimony.inquiry.evidence.is_covered_by(blames), all.size == blames.size
   require every at, found in blames { testimony.cites(all[at], found) }
 
   claim every choice: List<Account> {
