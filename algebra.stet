@@ -2,6 +2,7 @@
 // one of these, whatever it calls its relations.
 
 import bitset { BitSet }
+import ./counting { numbers_below }
 import ./laws
 
 pub type Algebra {
@@ -41,7 +42,7 @@ pub fn Algebra.allows(self, first: Size, second: Size, third: Size) -> Bool {
   @rows[first][second].has(third)
 }
 
-pub fn Algebra.basics(self) -> List<Size> { List.filled_by(@size, basic => Size(basic)) }
+pub fn Algebra.basics(self) -> List<Size> { numbers_below(@size) }
 
 // Returns the relations in order of how much they leave open when they're chained, in either
 // direction. For spans, `equal` is first, and `meets` comes before `before`.

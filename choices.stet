@@ -4,6 +4,7 @@
 part proofs/choices
 
 import sorted { SortedMap }
+import ./counting { numbers_below }
 
 // The most accounts that may be wrong.
 pub type Allowance = Int where it >= 0
@@ -85,7 +86,7 @@ pub fn needed_among(obstacles: [Obstacle], allowance: Allowance) -> List<Size> {
     block_all(result.map(position => obstacles[position]), allowance)
   }
 
-  var needed = List.filled_by(obstacles.size, position => Size(position))
+  var needed = numbers_below(obstacles.size)
   for doubted in 0..obstacles.size {
     others = needed.filter(position => position != doubted)
     var search = Search(allowance, others.map(position => obstacles[position]))
@@ -109,9 +110,17 @@ pub fn joined(choice: [Size], group: [Size]) -> Choice {
 
   claim result.all_distinct(one => one)
 
-  var accounts = (choice + group).sorted()
-  accounts.dedup()
-  accounts
+  in_order(choice + group)
+}
+
+// Sorts the accounts and drops repeats, so that the same accounts always make the same list.
+pub fn in_order(accounts: [Size]) -> Choice {
+  claim every account: Size { result.has(account) == accounts.has(account) }
+  claim result.all_distinct(one => one)
+
+  var choice = accounts.sorted()
+  choice.dedup()
+  choice
 }
 
 // Returns the position of the obstacle with the fewest groups, of those that block the choice.

@@ -4,6 +4,7 @@ part proofs/culprits
 
 import ./algebra { Algebra }
 import ./blame
+import ./counting { numbers_below }
 import ./grid { Fact }
 import ./guessing
 import ./laws
@@ -95,12 +96,7 @@ fn search_alone(algebra: Algebra, thing_count: Size, facts: [Fact]) -> List<Size
     to: things.position(fact.to) else panic("each fact's things were added"),
   })
 
-  start = grid.tighten(
-    algebra,
-    things.size,
-    renumbered,
-    List.filled_by(facts.size, position => Size(position)),
-  )
+  start = grid.tighten(algebra, things.size, renumbered, numbers_below(facts.size))
   culprits = if start.is_contradictory {
     blame.behind_contradiction(algebra, start)
   } else {

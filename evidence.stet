@@ -8,6 +8,7 @@ import bitset { BitSet }
 import ./algebra { Algebra, is_square }
 import ./blame { Blame, Conclusion }
 import ./choices { Allowance, Choice, Obstacle, Search }
+import ./counting { numbers_below }
 import ./grid { Fact, Grid }
 import ./laws
 import ./proofs/grid/reasons
@@ -60,11 +61,11 @@ pub fn Backers.add(edit self, more: Backers) {
   @is_trusted = @is_trusted or more.is_trusted
 }
 
-// Sorts the accounts and drops repeats, so that the same backers always make the same pool.
+// Returns the one way to write these backers, so that the same ones always make the same pool.
 pub fn Backers.in_order(self) -> Backers {
   claim every choice: Choice { result.stand(choice) == @stand(choice) }
 
-  if @is_trusted { Backers.of(none) } else { Backers { accounts: choices.joined(@accounts, []) } }
+  if @is_trusted { Backers.of(none) } else { Backers { accounts: choices.in_order(@accounts) } }
 }
 
 // Returns the positions of the facts that stand.
@@ -84,9 +85,7 @@ fn Evidence.is_set_aside(self, choice: [Size], position: Size) -> Bool {
   not @backers[position].is_trusted and choices.has_all(choice, @backers[position].accounts)
 }
 
-fn Evidence.positions(self) -> List<Size> {
-  List.filled_by(@facts.size, position => Size(position))
-}
+fn Evidence.positions(self) -> List<Size> { numbers_below(@facts.size) }
 
 // Tightens the facts that a choice leaves standing.
 pub fn Evidence.tighten_without(self, choice: [Size]) -> Grid {

@@ -9,6 +9,7 @@ import bitset { BitSet }
 import ./algebra { is_square }
 import ./blame { Blame, Conclusion }
 import ./choices { Choice }
+import ./counting { numbers_below }
 import ./culprits
 import ./evidence { Backers, Evidence }
 import ./grid { Grid }
@@ -141,7 +142,7 @@ pub fn tighten<B: Key + Copy + Owned + Shown>(scheme: Scheme<B>, facts: [Fact<B>
   }
 
   group = Group.new(scheme, facts)
-  all = List.filled_by(facts.size, position => Size(position))
+  all = numbers_below(facts.size)
   tightened = grid.tighten(scheme.algebra, group.things.size, group.numbered, all)
   if tightened.is_contradictory {
     found = blame.find(scheme.algebra, group.numbered, tightened, :contradiction)

@@ -38,9 +38,15 @@ fn Explanation.lines(self, show: fn(Cited<B>) -> Text) -> List<Text> {
   @facts.map(show) + inferred.map(step => "step: {step}")
 }
 
-// An account with no source is only known by its position, so weighing shows each fact's.
 fn Explanation.under(self, heading: Str) -> Text {
-  lines = @lines(cited => "fact {cited.position}: {cited}")
+  indented_under(heading, @lines(cited => cited.numbered_line()))
+}
+
+// An account with no source is only known by its position, so weighing and examples show each
+// fact's.
+fn Cited.numbered_line(self) -> Text { "fact {@position}: {@fact}" }
+
+fn indented_under(heading: Str, lines: [Text]) -> Text {
   "{heading}\n{lines.map(line => "  {line}").join("\n")}"
 }
 
@@ -123,8 +129,9 @@ Attempt<B> is Shown {
   fn text(self) -> Text {
     match self {
       :example(example) => "{example}"
-      :no_example(facts) => Explanation { facts, eliminations: [] }.under(
-        "no example, since these facts can't all be true"
+      :no_example(facts) => indented_under(
+        "no example, since these facts can't all be true",
+        facts.map(cited => cited.numbered_line()),
       )
     }
   }
