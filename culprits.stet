@@ -100,7 +100,7 @@ fn search_alone(algebra: Algebra, thing_count: Size, facts: [Fact]) -> List<Size
   culprits = if start.is_contradictory {
     blame.behind_contradiction(algebra, start)
   } else {
-    match guessing.search(algebra, start, facts.size) {
+    match guessing.search(algebra, start) {
       :impossible(positions) => positions.list()
       :found(world) => {
         proof example_extends(algebra, thing_count, facts, things, renumbered, world)

@@ -41,7 +41,7 @@ pub fn Tightened.example(self) -> Attempt<B> {
     every spared in blamed { @group.has_example_without(blamed, spared.position) }
   }
 
-  match guessing.search(@group.scheme.algebra, @grid, @group.facts.size) {
+  match guessing.search(@group.scheme.algebra, @grid) {
     :found(world) => :example(Example { group: @group, world })
     :impossible(suspects) => {
       positions = culprits.needed_among(

@@ -29,8 +29,10 @@ pub type Grid {
   // cells[a][b] has the relations that are still possible from a to b.
   pub readonly cells: List<List<BitSet>>,
   pub readonly steps: List<Step> = [],
-  // The facts that the steps refer to by position.
+  // The facts that the steps refer to by position. Only proofs read them, and a running program
+  // just counts them, to know the position of the next.
   pub readonly facts: ProofOnly<List<Fact>>,
+  pub readonly fact_count: Size,
   // Whether the last step left its pair with no relation at all.
   pub readonly is_contradictory: Bool = false,
   // The pairs that have changed since they were last chained, oldest first, so that the reasons
@@ -38,7 +40,7 @@ pub type Grid {
   waiting: Deque<(Size, Size)> = Deque(),
   is_waiting: Set<(Size, Size)> = Set(),
 }
-  claim is_square(@cells, @cells.size)
+  claim is_square(@cells, @cells.size) and @fact_count == @facts.size
 
 // Nothing that's true of this world has been ruled out.
 pub spec fn Grid.keeps(self, world: World) -> Bool {
@@ -133,16 +135,18 @@ internal fn Grid.along_with(take self, algebra: Algebra, facts: [Fact], chosen: 
 }
 
 // Adds a new fact, whose position is after all the others, and tightens again.
-internal fn Grid.suppose(edit self, algebra: Algebra, position: Size, fact: Fact) {
-  proved require laws.is_lawful(algebra), @is_ready_for(algebra, @facts), position == @facts.size
+internal fn Grid.suppose(edit self, algebra: Algebra, fact: Fact) {
+  proved require laws.is_lawful(algebra), @is_ready_for(algebra, @facts)
 
   claim @is_ready_for(algebra, old @facts + [fact]) and @leaves_no_more(algebra, old self)
   claim @continues(old self) and (@is_contradictory or @is_finished(algebra))
   claim every cited: Size {
-    if reasons.cite(@steps, cited) { reasons.cite(old @steps, cited) or cited == position }
+    if reasons.cite(@steps, cited) { reasons.cite(old @steps, cited) or cited == old @fact_count }
   }
 
+  position = @fact_count
   @facts = proof_only(@facts + [fact])
+  @fact_count += 1
   prove @is_all_settled(algebra) and @is_in_order(algebra)
   @narrow(algebra, fact.from, fact.relation, fact.to, :fact(position))
   @chain_all_waiting(algebra)
@@ -162,6 +166,7 @@ fn Grid.new(algebra: Algebra, thing_count: Size, facts: [Fact]) -> Grid {
   var grid = Grid {
     cells: List.filled(thing_count, List.filled(thing_count, anything)),
     facts: proof_only(facts),
+    fact_count: facts.size,
   }
 
   prove every world: World {

@@ -28,11 +28,10 @@ pub data Guess { fact: Fact, forced_by: BitSet? = none }
 // The dead ends that the first attempt puts up with. Most searches meet fewer.
 const first_patience = 20
 
-// Carries on from a grid that has tightened some of `fact_count` facts.
-internal fn search(algebra: Algebra, start: Grid, fact_count: Size) -> Answer {
+// Carries on from a grid that has tightened some of its facts.
+internal fn search(algebra: Algebra, start: Grid) -> Answer {
   proved require laws.is_lawful(algebra), start.is_ready_for(algebra, start.facts)
   proved require start.is_closed(algebra, start.cells.size, start.facts)
-  proved require fact_count == start.facts.size
 
   claim if result is :found(world) { world.fits(algebra, start.cells.size) and start.keeps(world) }
   claim if result is :impossible(culprits) { are_to_blame(algebra, start, [], culprits) }
@@ -43,9 +42,7 @@ internal fn search(algebra: Algebra, start: Grid, fact_count: Size) -> Answer {
   loop {
     // The scheme's own order tends to keep things distinct, and the other packs them tightly.
     order = if is_packing { algebra.sharpest_first() } else { algebra.basics() }
-    if attempt(algebra, start, fact_count, order, patience, edit weights) is some(answer) {
-      return answer
-    }
+    if attempt(algebra, start, order, patience, edit weights) is some(answer) { return answer }
 
     patience *= 2
     is_packing = not is_packing
@@ -56,14 +53,12 @@ internal fn search(algebra: Algebra, start: Grid, fact_count: Size) -> Answer {
 fn attempt(
   algebra: Algebra,
   start: Grid,
-  fact_count: Size,
   order: [Size],
   patience: Int,
   edit weights: List<List<Int>>,
 ) -> Answer? {
   proved require laws.is_lawful(algebra), start.is_ready_for(algebra, start.facts)
   proved require start.is_closed(algebra, start.cells.size, start.facts)
-  proved require fact_count == start.facts.size
 
   claim if result is some(:found(world)) {
     world.fits(algebra, start.cells.size) and start.keeps(world)
@@ -84,8 +79,8 @@ fn attempt(
     guess = if known.is_contradictory {
       add_weight(edit weights, known)
       var culprits = BitSet.of(blame.behind_contradiction(algebra, known))
-      forced = back_up(algebra, proof_only(start), fact_count, edit guesses, edit culprits)
-        else return :impossible(culprits)
+      forced =
+        back_up(algebra, start, edit guesses, edit culprits) else return :impossible(culprits)
 
       dead_ends += 1
       if dead_ends > patience { return none }
@@ -100,7 +95,7 @@ fn attempt(
     }
 
     marks.push(known.mark())
-    known.suppose(algebra, fact_count + guesses.size, guess.fact)
+    known.suppose(algebra, guess.fact)
     guesses.push(guess)
   }
 }
@@ -109,12 +104,10 @@ fn attempt(
 // none if no guess is left to change, and then the culprits are all facts that were given.
 fn back_up(
   algebra: Algebra,
-  start: ProofOnly<Grid>,
-  fact_count: Size,
+  start: Grid,
   edit guesses: List<Guess>,
   edit culprits: BitSet,
 ) -> Guess? {
-  proved require fact_count == start.facts.size
   proved require are_in_order(algebra, start, guesses),
     are_to_blame(algebra, start, guesses, culprits)
 
@@ -131,7 +124,7 @@ fn back_up(
     invariant are_in_order(algebra, start, guesses)
     invariant are_to_blame(algebra, start, guesses, culprits)
 
-    if not culprits.remove(fact_count + guesses.size) { continue }
+    if not culprits.remove(start.fact_count + guesses.size) { continue }
     earlier = guess.forced_by
       else return Guess { fact: guess.fact.opposite(algebra), forced_by: culprits }
     culprits.add_all(earlier)

@@ -3,13 +3,17 @@
 part of grid
 
 // A moment at which tightening had finished with no contradiction.
-pub type Mark { pub readonly step_count: Size, pub readonly grid: ProofOnly<Grid> }
-  claim @step_count == @grid.steps.size
+pub type Mark {
+  pub readonly step_count: Size,
+  fact_count: Size,
+  pub readonly grid: ProofOnly<Grid>,
+}
+  claim @step_count == @grid.steps.size and @fact_count == @grid.facts.size
 
 pub fn Grid.mark(self) -> Mark {
   claim identical(result.grid, self)
 
-  Mark { step_count: @steps.size, grid: proof_only(self) }
+  Mark { step_count: @steps.size, fact_count: @fact_count, grid: proof_only(self) }
 }
 
 // The grid began with the other one's steps.
@@ -44,6 +48,7 @@ internal fn Grid.go_back(edit self, algebra: Algebra, mark: Mark) {
   }
 
   @facts = proof_only(earlier.facts)
+  @fact_count = mark.fact_count
   @is_contradictory = false
   @waiting = Deque()
   @is_waiting = Set()
