@@ -62,7 +62,7 @@ internal fn find(algebra: Algebra, facts: [Fact], whole: Grid, conclusion: Concl
   reached: Conclusion = if whole.is_contradictory { :contradiction } else { conclusion }
   suspects = cited_by(steps_behind(algebra, whole, reached))
   nothing_known = grid.tighten(algebra, thing_count, facts, [])
-  positions = needed_among(algebra, facts, nothing_known, suspects, conclusion)
+  positions = facts_needed(algebra, facts, nothing_known, suspects, conclusion)
 
   // Starting again from just these facts shows that they're enough, and gives steps that use no
   // others.
@@ -105,7 +105,7 @@ internal fn behind_contradiction(algebra: Algebra, whole: Grid) -> List<Size> {
 // Given suspects that reach the conclusion along with what's known, returns some that still do and
 // have none to spare. Halving clears many suspects at once, and each trial carries on from what's
 // known, so the work depends on how many are needed more than on how many there are.
-fn needed_among(
+fn facts_needed(
   algebra: Algebra,
   facts: [Fact],
   take known: Grid,
@@ -122,9 +122,9 @@ fn needed_among(
 
   (early, late) = (suspects[..suspects.size / 2], suspects[suspects.size / 2..])
   with_late = known.along_with(algebra, facts, late)
-  early_needed = needed_among(algebra, facts, with_late, early, conclusion)
+  early_needed = facts_needed(algebra, facts, with_late, early, conclusion)
   with_early = known.along_with(algebra, facts, early_needed)
-  early_needed + needed_among(algebra, facts, with_early, late, conclusion)
+  early_needed + facts_needed(algebra, facts, with_early, late, conclusion)
 }
 
 // Returns the position of the step that reached the conclusion.

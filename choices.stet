@@ -80,7 +80,7 @@ pub fn Search.block(edit self, take obstacle: Obstacle) { @obstacles.push(obstac
 
 // Given obstacles that block every choice between them, returns the positions of some that still
 // do, and have none to spare.
-pub fn needed_among(obstacles: [Obstacle], allowance: Allowance) -> List<Size> {
+pub fn obstacles_needed(obstacles: [Obstacle], allowance: Allowance) -> List<Size> {
   claim every position in result { position < obstacles.size }
   claim if block_all(obstacles, allowance) {
     block_all(result.map(position => obstacles[position]), allowance)

@@ -40,7 +40,7 @@ test "an obstacle can be added along the way" {
 }
 
 test "an obstacle is dropped if the others block every choice without it" {
-  expect needed_among(singly([[0, 1], [1, 2], [0, 2]]), 1) == [0, 1, 2]
-  expect needed_among(singly([[0, 1], [1], [2], [2]]), 1) == [1, 3]
-  expect needed_among(singly([[0], [], [1]]), 5) == [1]
+  expect obstacles_needed(singly([[0, 1], [1, 2], [0, 2]]), 1) == [0, 1, 2]
+  expect obstacles_needed(singly([[0, 1], [1], [2], [2]]), 1) == [1, 3]
+  expect obstacles_needed(singly([[0], [], [1]]), 5) == [1]
 }

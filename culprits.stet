@@ -1,4 +1,5 @@
-// Narrows down the facts that leave no example, until none is to spare.
+// Narrows the suspects of a search that found no example down to the culprits, which are facts that
+// can't all be true and have none to spare.
 
 part proofs/culprits
 
@@ -10,9 +11,9 @@ import ./guessing
 import ./laws
 import ./worlds { World }
 
-// Given suspects that can't all be true, returns some that still can't and have none to spare. It
-// searches again for each suspect, unless an earlier search has cleared it.
-internal fn needed_among(
+// Returns the culprits among some suspects. It searches again for each suspect, unless an earlier
+// search has cleared it.
+internal fn among(
   algebra: Algebra,
   thing_count: Size,
   facts: [Fact],
@@ -64,16 +65,16 @@ fn clashing_without(
   // search.
   others = suspects.filter(position => position != doubted)
   trial = others.map(position => facts[position]) + [facts[doubted].opposite(algebra)]
-  culprits = try search_alone(algebra, thing_count, trial)
-  used = culprits.filter(at => at != others.size).map(at => others[at])
+  in_trial = try search_alone(algebra, thing_count, trial)
+  used = in_trial.filter(at => at != others.size).map(at => others[at])
 
   // The doubted fact is true of a world or its opposite is, so the others clash by themselves. If
-  // the opposite was a culprit, that's all that's known.
+  // the opposite was part of the clash, that's all that's known.
   prove every world: World {
     if world.fits(algebra, thing_count) and grid.are_true(facts, others, world) { false }
   }
 
-  if culprits.has(others.size) { others } else { used }
+  if in_trial.has(others.size) { others } else { used }
 }
 
 // Returns the positions of some facts that can't all be true, or none if they have an example. It
@@ -81,8 +82,8 @@ fn clashing_without(
 fn search_alone(algebra: Algebra, thing_count: Size, facts: [Fact]) -> List<Size>? {
   proved require laws.is_lawful(algebra), are_about(thing_count, facts), not facts.is_empty()
 
-  claim if result is some(culprits) {
-    clash(algebra, thing_count, facts, culprits)
+  claim if result is some(suspects) {
+    clash(algebra, thing_count, facts, suspects)
   } else {
     any world: World {
       world.fits(algebra, thing_count) and every fact in facts { fact.is_true_of(world) }
@@ -97,7 +98,7 @@ fn search_alone(algebra: Algebra, thing_count: Size, facts: [Fact]) -> List<Size
   })
 
   start = grid.tighten(algebra, things.size, renumbered, numbers_below(facts.size))
-  culprits = if start.is_contradictory {
+  suspects = if start.is_contradictory {
     blame.behind_contradiction(algebra, start)
   } else {
     match guessing.search(algebra, start) {
@@ -109,6 +110,6 @@ fn search_alone(algebra: Algebra, thing_count: Size, facts: [Fact]) -> List<Size
     }
   }
 
-  proof clash_extends(algebra, thing_count, facts, things, renumbered, culprits)
-  culprits
+  proof clash_extends(algebra, thing_count, facts, things, renumbered, suspects)
+  suspects
 }

@@ -44,12 +44,8 @@ pub fn Tightened.example(self) -> Attempt<B> {
   match guessing.search(@group.scheme.algebra, @grid) {
     :found(world) => :example(Example { group: @group, world })
     :impossible(suspects) => {
-      positions = culprits.needed_among(
-        @group.scheme.algebra,
-        @group.things.size,
-        @group.numbered,
-        suspects.list(),
-      )
+      positions =
+        culprits.among(@group.scheme.algebra, @group.things.size, @group.numbered, suspects.list())
       prove every real: Arrangement<B> {
         if @group.is_about(real)
             and (every position in positions {

@@ -5,7 +5,7 @@
 //
 // An early guess can leave too little room, in a way that takes very long to find out, as a gap
 // between two talks does in a full day. So after enough dead ends, the search starts again and
-// guesses differently. Each attempt is twice as patient as the last, so one of them finishes.
+// guesses differently. Each round is twice as patient as the last, so one of them finishes.
 
 part shortlist
 part proofs/guessing
@@ -18,14 +18,15 @@ import ./laws
 import ./proofs/grid/reasons
 import ./worlds { World }
 
-// A relation for each pair, or the positions of some facts that can't all be true.
+// A relation for each pair, or the suspects: the positions of some facts that can't all be true,
+// though not all of them need be at fault.
 pub type Answer = found(World) | impossible(BitSet)
 
 // `forced_by` is none at first. If the guess turns out wrong, its opposite takes its place, with
 // the positions of the facts and earlier guesses that leave no other way.
 pub data Guess { fact: Fact, forced_by: BitSet? = none }
 
-// The dead ends that the first attempt puts up with. Most searches meet fewer.
+// The dead ends that the first round puts up with. Most searches meet fewer.
 const first_patience = 20
 
 // Carries on from a grid that has tightened some of its facts.
@@ -34,15 +35,15 @@ internal fn search(algebra: Algebra, start: Grid) -> Answer {
   proved require start.is_closed(algebra, start.cells.size, start.facts)
 
   claim if result is :found(world) { world.fits(algebra, start.cells.size) and start.keeps(world) }
-  claim if result is :impossible(culprits) { are_to_blame(algebra, start, [], culprits) }
+  claim if result is :impossible(suspects) { are_to_blame(algebra, start, [], suspects) }
 
-  // A pair's weight grows with each dead end that it's part of, in any attempt.
+  // A pair's weight grows with each dead end that it's part of, in any round.
   var weights = List.filled(start.cells.size, List.filled(start.cells.size, 1))
   var patience = first_patience, is_packing = false
   loop {
     // The scheme's own order tends to keep things distinct, and the other packs them tightly.
     order = if is_packing { algebra.sharpest_first() } else { algebra.basics() }
-    if attempt(algebra, start, order, patience, edit weights) is some(answer) { return answer }
+    if search_round(algebra, start, order, patience, edit weights) is some(answer) { return answer }
 
     patience *= 2
     is_packing = not is_packing
@@ -50,7 +51,7 @@ internal fn search(algebra: Algebra, start: Grid) -> Answer {
 }
 
 // Guesses relations in this order. Returns none if it meets more than `patience` dead ends.
-fn attempt(
+fn search_round(
   algebra: Algebra,
   start: Grid,
   order: [Size],
@@ -64,7 +65,7 @@ fn attempt(
     world.fits(algebra, start.cells.size) and start.keeps(world)
   }
 
-  claim if result is some(:impossible(culprits)) { are_to_blame(algebra, start, [], culprits) }
+  claim if result is some(:impossible(suspects)) { are_to_blame(algebra, start, [], suspects) }
 
   // marks[at] is the grid as it stood before guesses[at].
   var known = copy start, guesses = List<Guess>(), marks = List<Mark>(), dead_ends = 0
@@ -78,9 +79,9 @@ fn attempt(
 
     guess = if known.is_contradictory {
       add_weight(edit weights, known)
-      var culprits = BitSet.of(blame.behind_contradiction(algebra, known))
+      var suspects = BitSet.of(blame.behind_contradiction(algebra, known))
       forced =
-        back_up(algebra, start, edit guesses, edit culprits) else return :impossible(culprits)
+        back_up(algebra, start, edit guesses, edit suspects) else return :impossible(suspects)
 
       dead_ends += 1
       if dead_ends > patience { return none }
@@ -100,16 +101,16 @@ fn attempt(
   }
 }
 
-// Drops the latest guess among the culprits and those after it, and returns its opposite. Returns
-// none if no guess is left to change, and then the culprits are all facts that were given.
+// Drops the latest guess among the suspects and those after it, and returns its opposite. Returns
+// none if no guess is left to change, and then the suspects are all facts that were given.
 fn back_up(
   algebra: Algebra,
   start: Grid,
   edit guesses: List<Guess>,
-  edit culprits: BitSet,
+  edit suspects: BitSet,
 ) -> Guess? {
   proved require are_in_order(algebra, start, guesses),
-    are_to_blame(algebra, start, guesses, culprits)
+    are_to_blame(algebra, start, guesses, suspects)
 
   claim are_in_order(algebra, start, guesses)
   claim if result is some(forced) {
@@ -117,17 +118,17 @@ fn back_up(
       and guesses.size < old guesses.size
       and identical(guesses, (old guesses)[..guesses.size])
   } else {
-    are_to_blame(algebra, start, [], culprits)
+    are_to_blame(algebra, start, [], suspects)
   }
 
   while guesses.pop() is some(guess) {
     invariant are_in_order(algebra, start, guesses)
-    invariant are_to_blame(algebra, start, guesses, culprits)
+    invariant are_to_blame(algebra, start, guesses, suspects)
 
-    if not culprits.remove(start.fact_count + guesses.size) { continue }
+    if not suspects.remove(start.fact_count + guesses.size) { continue }
     earlier = guess.forced_by
-      else return Guess { fact: guess.fact.opposite(algebra), forced_by: culprits }
-    culprits.add_all(earlier)
+      else return Guess { fact: guess.fact.opposite(algebra), forced_by: suspects }
+    suspects.add_all(earlier)
   }
 
   none

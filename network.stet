@@ -1,4 +1,6 @@
-// Tightens a small group of facts together, and gives the reason for all that it rules out.
+// Reasons about a small group of facts together. This file tightens them, and gives the reason for
+// all that it rules out. weighing.stet weighs accounts that may be wrong, examples.stet picks one
+// way that it all could have been, and wording.stet says how the answers print.
 
 pub module
 

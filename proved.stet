@@ -124,9 +124,9 @@ pub fn regions_are_kept(
     and regions.scheme.chain(ab, bc).has(regions.relate(a, c))
 }
 
-// True accounts of real spans are never called a contradiction, and tightening them keeps the real
+// True facts about real spans are never called a contradiction, and tightening them keeps the real
 // relation between any two things that they mention. Nor are they ever refused an example.
-pub fn true_accounts_are_kept(
+pub fn true_facts_are_kept(
   times: Map<Text, Span>,
   facts: [Fact<spans.Basic>],
   a: Text,

@@ -1,7 +1,8 @@
 // Reasons about relations that are known only roughly, such as "before or during".
 //
 // A Relation is a set of possibilities, and a Scheme reverses and chains them. The modules points,
-// spans, compass and regions each have a scheme, and network tightens a group of facts.
+// spans, compass and regions each have a scheme. The module network tightens a group of facts,
+// weighs accounts that may be wrong, and finds examples.
 
 pub module
 

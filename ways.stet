@@ -83,7 +83,7 @@ pub fn Evidence.without_spares(self, blames: [Blame]) -> List<Blame> {
   claim if @is_covered_by(blames) { @is_covered_by(result) }
 
   obstacles = blames.map(found => @obstacle(found))
-  positions = choices.needed_among(obstacles, @allowance)
+  positions = choices.obstacles_needed(obstacles, @allowance)
   positions.map(position => blames[position])
 }
 

@@ -67,15 +67,15 @@ proof fn clash_extends(
   facts: [Fact],
   things: Set<Size>,
   renumbered: [Fact],
-  culprits: [Size],
+  suspects: [Size],
 ) {
   require are_renumbered(facts, things, renumbered), every thing in things { thing < thing_count }
-  require clash(algebra, things.size, renumbered, culprits)
+  require clash(algebra, things.size, renumbered, suspects)
 
-  claim clash(algebra, thing_count, facts, culprits)
+  claim clash(algebra, thing_count, facts, suspects)
 
   prove every world: World {
-    if world.fits(algebra, thing_count) and grid.are_true(facts, culprits, world) { false }
+    if world.fits(algebra, thing_count) and grid.are_true(facts, suspects, world) { false }
   } by {
     worlds.picked_fit(algebra, thing_count, world, things.keys())
   }

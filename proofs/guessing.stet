@@ -1,4 +1,4 @@
-// What the claims about the search mean by a grid that has some guesses, and by the culprits of a
+// What the claims about the search mean by a grid that has some guesses, and by the suspects of a
 // dead end. Nothing here is built.
 
 part of guessing
@@ -54,10 +54,10 @@ pub spec fn are_to_blame(
   algebra: Algebra,
   start: Grid,
   guesses: [Guess],
-  culprits: BitSet,
+  suspects: BitSet,
 ) -> Bool {
-  are_cited(start, culprits) and every world: World {
-    if world.fits(algebra, start.cells.size) { not are_true(start, guesses, culprits, world) }
+  are_cited(start, suspects) and every world: World {
+    if world.fits(algebra, start.cells.size) { not are_true(start, guesses, suspects, world) }
   }
 }
 

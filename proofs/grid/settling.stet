@@ -151,17 +151,19 @@ spec fn Grid.is_chained_from(self, algebra: Algebra, before: Grid) -> Bool {
 }
 
 // A pair only waits again when it has lost a relation, so this runs out.
-spec fn Grid.work_left(self, algebra: Algebra) -> Int { weight(algebra, @cells) + @waiting.size }
+spec fn Grid.work_left(self, algebra: Algebra) -> Int {
+  relations_left(algebra, @cells) + @waiting.size
+}
 
-spec fn weight(algebra: Algebra, cells: [List<BitSet>]) -> Int {
+spec fn relations_left(algebra: Algebra, cells: [List<BitSet>]) -> Int {
   opaque
 
   claim result >= 0
 
-  cells.sum(row => row_weight(algebra, row))
+  cells.sum(row => relations_in_row(algebra, row))
 }
 
-spec fn row_weight(algebra: Algebra, row: [BitSet]) -> Int {
+spec fn relations_in_row(algebra: Algebra, row: [BitSet]) -> Int {
   opaque
 
   claim result >= 0
@@ -185,13 +187,13 @@ proof fn less_is_left(algebra: Algebra, before: Grid, after: Grid, from: Size, t
     before.cells[from][to].has(basic) and not after.cells[from][to].has(basic)
   }
 
-  claim weight(algebra, after.cells) < weight(algebra, before.cells)
+  claim relations_left(algebra, after.cells) < relations_left(algebra, before.cells)
 
   prove every a in 0..after.cells.size {
-    row_weight(algebra, after.cells[a]) <= row_weight(algebra, before.cells[a])
+    relations_in_row(algebra, after.cells[a]) <= relations_in_row(algebra, before.cells[a])
   }
 
-  prove row_weight(algebra, after.cells[from]) < row_weight(algebra, before.cells[from])
+  prove relations_in_row(algebra, after.cells[from]) < relations_in_row(algebra, before.cells[from])
 }
 
 proof fn narrowing_stays_settled(
