@@ -2,7 +2,7 @@ type Age = younger | twin | older
 
 fn age(basics: [Age]) -> Relation<Age> { Relation.of(basics) }
 
-test "two accounts of a pair are combined" {
+test "two facts about a pair are combined" {
   not_older = age([:younger, :twin])
   not_younger = age([:twin, :older])
   expect not_older.intersect(not_younger) == age([:twin])

@@ -1,4 +1,5 @@
-// A program that uses the package. It weighs some witnesses' accounts of one evening.
+// A program that uses the package. It chains some relations, and then tightens what some witnesses
+// say about one evening.
 
 import relations { Relation }
 import relations/compass
@@ -6,10 +7,10 @@ import relations/network { Fact }
 import relations/regions
 import relations/spans
 
-fn weigh(accounts: [Fact<spans.Basic>]) {
-  match network.tighten(spans.scheme, accounts) {
+fn tighten_and_report(facts: [Fact<spans.Basic>]) {
+  match network.tighten(spans.scheme, facts) {
     :contradiction(why) => {
-      Console.print("These accounts can't all be true:")
+      Console.print("These facts can't all be true:")
       for cited in why.facts { Console.print("  {cited.fact}") }
     }
     :no_contradiction_found(left) => {
@@ -31,13 +32,13 @@ fn main() {
   shed_to_house = compass.scheme.chain(Relation.of([:north_east]), Relation.of([:north_west]))
   Console.print("House to shed: {compass.scheme.reverse(shed_to_house)}")
 
-  var accounts: List<Fact<spans.Basic>> = [
+  var facts: List<Fact<spans.Basic>> = [
     Fact("crash", [:during], "dinner", "the cook"),
     Fact("storm", [:overlaps, :contains], "dinner", "the maid"),
     Fact("dinner", [:before, :meets], "walk", "the butler"),
   ]
 
-  weigh(accounts)
-  accounts.push(Fact("crash", [:during, :finishes], "walk", "the colonel"))
-  weigh(accounts)
+  tighten_and_report(facts)
+  facts.push(Fact("crash", [:during, :finishes], "walk", "the colonel"))
+  tighten_and_report(facts)
 }

@@ -1,6 +1,6 @@
 import system { FakeLog, FakeStdout }
 
-test "the colonel's account clashes with two others, but not with the maid's" {
+test "the colonel's fact clashes with two others, but not with the maid's" {
   var stdout = FakeStdout.new()
   code = with Console = edit stdout, Log = FakeLog.new() { main() }
   expect code == 0
@@ -11,7 +11,7 @@ test "the colonel's account clashes with two others, but not with the maid's" {
     The crash wasn't during the walk, because:
       crash [during] dinner (the cook)
       dinner [before or meets] walk (the butler)
-    These accounts can't all be true:
+    These facts can't all be true:
       crash [during] dinner (the cook)
       dinner [before or meets] walk (the butler)
       crash [during or finishes] walk (the colonel)

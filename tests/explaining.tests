@@ -18,7 +18,7 @@ test "a contradiction leaves out the facts that have no part in it" {
   ]) == [0, 2, 4]
 }
 
-test "a vague account isn't blamed along with a sharper one" {
+test "a vague fact isn't blamed along with a sharper one" {
   expect blamed([
     Fact.new("a", [:before, :meets], "b"),
     Fact.new("b", [:after], "a"),

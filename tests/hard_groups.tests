@@ -33,7 +33,7 @@ test "vague groups are tightened and explained as the plain version says" {
   expect long_contradictions >= 10 and long_explanations >= 10
 }
 
-test "one false account among many true ones is blamed" {
+test "one false fact among many true ones is blamed" {
   var rng = random.new(1)
   real = List.filled_by(40, at => Span { start: at * 3, end: at * 3 + 1 + rng.below(9) })
   var facts =

@@ -64,7 +64,7 @@ test "it rules out just what the plain version does, with a reason each time" (
   _ = checked_tighten(spans.scheme, span_rules, made_up.facts_from(sketches))
 }
 
-test "true accounts never rule out what happened" (
+test "true facts never rule out what happened" (
   times: Times,
   said: List<(Thing, List<Basic>, Thing)>,
 ) {
