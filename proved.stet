@@ -1,8 +1,11 @@
 // The laws that span several calls. This file is only here for its proofs. Each law is a function
-// that makes the real calls, and returns whether the law held.
+// that makes the real calls, and returns whether the law held. The generic ones are proved for each
+// type that proofs/proved/each_type.stet gives them, so a new one has to be called there.
+
+part proofs/proved/each_type
 
 import ./compass { Place }
-import ./network { Account, Allowance, Arrangement, Example, Fact, Tightened }
+import ./network { Allowance, Arrangement, Example, Fact, Tightened }
 import ./points
 import ./proofs/proved/derived_tables
 import ./proofs/proved/region_table
@@ -10,33 +13,9 @@ import ./regions { Region }
 import ./relations { Relation, Scheme, Table }
 import ./spans { Span }
 
+// Reversing and chaining
+
 // Reversing twice changes nothing, in any scheme that a table could give.
-pub fn reverses_back(scheme: Scheme<Text>, relation: Relation<Text>) -> Bool {
-  claim if scheme.knows(relation) { succeeds and result }
-
-  is_reversed_back(scheme, relation)
-}
-
-pub fn numbers_reverse_back(scheme: Scheme<Int>, relation: Relation<Int>) -> Bool {
-  claim if scheme.knows(relation) { succeeds and result }
-
-  is_reversed_back(scheme, relation)
-}
-
-pub fn built_in_schemes_reverse_back(
-  point: Relation<points.Basic>,
-  span: Relation<spans.Basic>,
-  direction: Relation<compass.Basic>,
-  region: Relation<regions.Basic>,
-) -> Bool {
-  claim succeeds and result
-
-  is_reversed_back(points.scheme, point)
-    and is_reversed_back(spans.scheme, span)
-    and is_reversed_back(compass.scheme, direction)
-    and is_reversed_back(regions.scheme, region)
-}
-
 fn is_reversed_back<B: Key + Copy + Owned + Shown>(
   scheme: Scheme<B>,
   relation: Relation<B>,
@@ -53,6 +32,21 @@ fn is_reversed_back<B: Key + Copy + Owned + Shown>(
 
   prove every basic: B { back.has(basic) == relation.has(basic) }
   back == relation
+}
+
+// In a built-in scheme it can't fail either, whatever the relation.
+pub fn built_in_schemes_reverse_back(
+  point: Relation<points.Basic>,
+  span: Relation<spans.Basic>,
+  direction: Relation<compass.Basic>,
+  region: Relation<regions.Basic>,
+) -> Bool {
+  claim succeeds and result
+
+  is_reversed_back(points.scheme, point)
+    and is_reversed_back(spans.scheme, span)
+    and is_reversed_back(compass.scheme, direction)
+    and is_reversed_back(regions.scheme, region)
 }
 
 // Whatever is truly known about a to b and about b to c, reversing the first keeps the real
@@ -124,6 +118,52 @@ pub fn regions_are_kept(
     and regions.scheme.chain(ab, bc).has(regions.relate(a, c))
 }
 
+// Tables and samples
+
+// A table that a user wrote, and three relations to look up in it.
+pub data TableQuestion<B: Key + Copy + Owned + Shown> { table: Table<B>, a: B, b: B, c: B }
+
+// Chaining and reversing give what the user's table says, and so does the table that's shown.
+fn TableQuestion.chains_as_written(self) -> ProofOnly<Bool> {
+  claim if succeeds { result }
+
+  TableQuestion { table, a, b, c } = self
+  if not [a, b, c].all(basic => table.basics.has(basic)) { return proof_only(true) }
+  scheme = Scheme.from_table(table)
+  prove scheme.allows(a, b, c) == table.allows(a, b, c)
+  prove (scheme.reverse_of(b) == a) == table.pairs(b, a)
+  is_chained = scheme.chain(Relation.of([a]), Relation.of([b])).has(c)
+  is_reversed = scheme.reverse(Relation.of([a])).has(b)
+  prove is_chained == scheme.allows(a, b, c)
+  prove is_reversed == (scheme.reverse_of(b) == a)
+  shown = scheme.table()
+  prove scheme.allows(a, b, c) == shown.allows(a, b, c)
+  prove (scheme.reverse_of(b) == a) == shown.pairs(b, a)
+  proof_only(
+    is_chained == table.allows(a, b, c)
+      and is_reversed == table.pairs(b, a)
+      and shown.allows(a, b, c) == is_chained
+      and shown.pairs(b, a) == is_reversed
+  )
+}
+
+// A scheme that's derived from some samples is right about all of them. The relation between two
+// is looked up here, so that it may be anything.
+pub fn derived_scheme_fits_its_samples(
+  basics: [Text],
+  samples: [Int],
+  between: Map<(Int, Int), Text>,
+) -> Bool {
+  claim if succeeds { result }
+
+  scheme = Scheme.derive(basics, samples, (a, b) => look_up(between, a, b))
+  scheme.find_counterexample(samples, (a, b) => look_up(between, a, b)) is none
+}
+
+fn look_up(between: Map<(Int, Int), Text>, a: Int, b: Int) -> Text { between.get((a, b)) else "" }
+
+// Tightening, weighing and examples
+
 // True facts about real spans are never called a contradiction, and tightening them keeps the real
 // relation between any two things that they mention. Nor are they ever refused an example.
 pub fn true_facts_are_kept(
@@ -178,14 +218,23 @@ fn arrangement_of(times: Map<Text, Span>) -> Arrangement<spans.Basic> {
   Arrangement { things: Set.of(times.keys()), relations }
 }
 
-// Some facts to tighten, and a relation from a to c to ask about.
+// A scheme and some facts, and all that a law may ask about them.
 pub data Question<B: Key + Copy + Owned + Shown> {
   scheme: Scheme<B>,
   facts: List<Fact<B>>,
+  // Three things, and a relation from a to c.
   a: Text,
   b: Text,
   c: Text,
   basic: B,
+  // How to weigh the facts, and which way out to look at.
+  allowance: Allowance,
+  trusted: List<Text>,
+  way_number: Size,
+  // Which fact to compare an example with.
+  position: Size,
+  // A relation to reverse.
+  relation: Relation<B>,
 }
 
 // Tightening leaves no work undone. Neither a fact nor a chain through a third thing rules out a
@@ -213,7 +262,6 @@ fn Question.is_fully_tightened(self) -> Bool {
 fn Question.is_answered_rightly(self) -> ProofOnly<Bool> {
   claim if succeeds { result }
 
-  if not @is_fully_tightened() { return proof_only(false) }
   :no_contradiction_found(left) = network.tighten(@scheme, @facts) else return proof_only(true)
   is_possible = left.between(@a, @c).has(@basic)
   is_explained = left.why_not(@a, @basic, @c) is not none
@@ -225,77 +273,47 @@ fn Question.is_answered_rightly(self) -> ProofOnly<Bool> {
   )
 }
 
-// Generic code is only proved for the types that something calls it with. So these have all the
-// claims about tightening proved for each built-in type of name, and for texts and numbers.
-
-pub fn texts_are_tightened(question: Question<Text>) -> ProofOnly<Bool> {
-  claim if succeeds { result }
-
-  question.is_answered_rightly()
-}
-
-pub fn numbers_are_tightened(question: Question<Int>) -> ProofOnly<Bool> {
-  claim if succeeds { result }
-
-  question.is_answered_rightly()
-}
-
-pub fn points_are_tightened(question: Question<points.Basic>) -> ProofOnly<Bool> {
-  claim if succeeds { result }
-
-  question.is_answered_rightly()
-}
-
-pub fn spans_are_tightened(question: Question<spans.Basic>) -> ProofOnly<Bool> {
-  claim if succeeds { result }
-
-  question.is_answered_rightly()
-}
-
-pub fn places_are_tightened(question: Question<compass.Basic>) -> ProofOnly<Bool> {
-  claim if succeeds { result }
-
-  question.is_answered_rightly()
-}
-
-pub fn regions_are_tightened(question: Question<regions.Basic>) -> ProofOnly<Bool> {
-  claim if succeeds { result }
-
-  question.is_answered_rightly()
-}
-
 // A relation is either left, and then some choice is named for it, or gone, and then explained.
-fn Question.is_weighed_rightly(self, allowance: Allowance, trusted: [Text]) -> Bool {
+fn Question.is_weighed_rightly(self) -> Bool {
   claim if succeeds { result }
 
-  :some_choice_works(weighed) = network.weigh(@scheme, @facts, allowance, trusted) else return true
+  :some_choice_works(weighed) =
+    network.weigh(@scheme, @facts, @allowance, @trusted) else return true
   is_possible = weighed.between(@a, @c).has(@basic)
   objections = weighed.why_not(@a, @basic, @c)
   prove weighed.is_choice([])
   (weighed.who_would_be_wrong(@a, @basic, @c) is not none) == is_possible
     and objections.is_empty() == is_possible
-    and weighed.ways_out().all(way => way.set_aside.size <= allowance)
+    and weighed.ways_out().all(way => way.set_aside.size <= @allowance)
 }
 
-// This has all the claims about weighing proved for the same types of name.
-pub fn accounts_are_weighed(
-  texts: Question<Text>,
-  numbers: Question<Int>,
-  moments: Question<points.Basic>,
-  times: Question<spans.Basic>,
-  places: Question<compass.Basic>,
-  zones: Question<regions.Basic>,
-  allowance: Allowance,
-  trusted: [Text],
-) -> Bool {
+// An example agrees with every fact, and with itself.
+fn Question.is_exemplified_rightly(self) -> Bool {
   claim if succeeds { result }
 
-  texts.is_weighed_rightly(allowance, trusted)
-    and numbers.is_weighed_rightly(allowance, trusted)
-    and moments.is_weighed_rightly(allowance, trusted)
-    and times.is_weighed_rightly(allowance, trusted)
-    and places.is_weighed_rightly(allowance, trusted)
-    and zones.is_weighed_rightly(allowance, trusted)
+  :no_contradiction_found(left) = network.tighten(@scheme, @facts) else return true
+  :example(example) = left.example() else return true
+  if @facts.get(@position) is some(fact) {
+    basic = example.between(fact.from, fact.to) catch _ { return false }
+    if not fact.relation.has(basic) { return false }
+  }
+
+  @is_fitted_by(left, example)
+}
+
+// A way out's example has the things of every fact, and agrees with those that stand.
+fn Question.is_way_out_exemplified_rightly(self) -> ProofOnly<Bool> {
+  claim if succeeds { result }
+
+  :some_choice_works(weighed) =
+    network.weigh(@scheme, @facts, @allowance, @trusted) else return proof_only(true)
+  ways = weighed.ways_out()
+  way = ways.get(@way_number) else return proof_only(true)
+  :example(example) = way.example() else return proof_only(true)
+  is_fitted = @is_fitted_by(way.left, example)
+  fact = @facts.get(@position) else return proof_only(is_fitted)
+  basic = example.between(fact.from, fact.to) catch _ { return proof_only(false) }
+  proof_only(is_fitted and (fact.relation.has(basic) or not fact.stands(@position, way.accounts())))
 }
 
 // An example only has relations that are left, and agrees with itself about any three things.
@@ -312,133 +330,3 @@ fn Question.is_fitted_by(self, left: Tightened<B>, example: Example<B>) -> Bool 
     and @scheme.reverse(Relation.of([ab])).has(example.between(@b, @a))
     and @scheme.chain(Relation.of([ab]), Relation.of([bc])).has(ac)
 }
-
-// An example agrees with every fact, and with itself.
-fn Question.is_exemplified_rightly(self, position: Size) -> Bool {
-  claim if succeeds { result }
-
-  :no_contradiction_found(left) = network.tighten(@scheme, @facts) else return true
-  :example(example) = left.example() else return true
-  if @facts.get(position) is some(fact) {
-    basic = example.between(fact.from, fact.to) catch _ { return false }
-    if not fact.relation.has(basic) { return false }
-  }
-
-  @is_fitted_by(left, example)
-}
-
-// A way out's example has the things of every fact, and agrees with those that stand.
-fn Question.is_way_out_exemplified_rightly(
-  self,
-  allowance: Allowance,
-  trusted: [Text],
-  number: Size,
-  position: Size,
-) -> ProofOnly<Bool> {
-  claim if succeeds { result }
-
-  :some_choice_works(weighed) =
-    network.weigh(@scheme, @facts, allowance, trusted) else return proof_only(true)
-  ways = weighed.ways_out()
-  way = ways.get(number) else return proof_only(true)
-  :example(example) = way.example() else return proof_only(true)
-  is_fitted = @is_fitted_by(way.left, example)
-  fact = @facts.get(position) else return proof_only(is_fitted)
-  basic = example.between(fact.from, fact.to) catch _ { return proof_only(false) }
-  proof_only(is_fitted and (fact.relation.has(basic) or not fact.stands(position, way.accounts())))
-}
-
-fn Question.has_right_examples(
-  self,
-  allowance: Allowance,
-  trusted: [Text],
-  number: Size,
-  position: Size,
-) -> ProofOnly<Bool> {
-  claim if succeeds { result }
-
-  if not @is_exemplified_rightly(position) { return proof_only(false) }
-  @is_way_out_exemplified_rightly(allowance, trusted, number, position)
-}
-
-// This has all the claims about examples proved for the same types of name.
-pub fn examples_are_right(
-  texts: Question<Text>,
-  numbers: Question<Int>,
-  moments: Question<points.Basic>,
-  times: Question<spans.Basic>,
-  places: Question<compass.Basic>,
-  zones: Question<regions.Basic>,
-  allowance: Allowance,
-  trusted: [Text],
-  number: Size,
-  position: Size,
-) -> ProofOnly<Bool> {
-  claim if succeeds { result }
-
-  all = [
-    texts.has_right_examples(allowance, trusted, number, position),
-    numbers.has_right_examples(allowance, trusted, number, position),
-    moments.has_right_examples(allowance, trusted, number, position),
-    times.has_right_examples(allowance, trusted, number, position),
-    places.has_right_examples(allowance, trusted, number, position),
-    zones.has_right_examples(allowance, trusted, number, position),
-  ]
-
-  proof_only(all[0] and all[1] and all[2] and all[3] and all[4] and all[5])
-}
-
-// Chaining and reversing give what the user's table says, and so does the table that's shown.
-fn chains_as_written<B: Key + Copy + Owned + Shown>(
-  table: Table<B>,
-  a: B,
-  b: B,
-  c: B,
-) -> ProofOnly<Bool> {
-  claim if succeeds { result }
-
-  if not [a, b, c].all(basic => table.basics.has(basic)) { return proof_only(true) }
-  scheme = Scheme.from_table(table)
-  prove scheme.allows(a, b, c) == table.allows(a, b, c)
-  prove (scheme.reverse_of(b) == a) == table.pairs(b, a)
-  is_chained = scheme.chain(Relation.of([a]), Relation.of([b])).has(c)
-  is_reversed = scheme.reverse(Relation.of([a])).has(b)
-  prove is_chained == scheme.allows(a, b, c)
-  prove is_reversed == (scheme.reverse_of(b) == a)
-  shown = scheme.table()
-  prove scheme.allows(a, b, c) == shown.allows(a, b, c)
-  prove (scheme.reverse_of(b) == a) == shown.pairs(b, a)
-  proof_only(
-    is_chained == table.allows(a, b, c)
-      and is_reversed == table.pairs(b, a)
-      and shown.allows(a, b, c) == is_chained
-      and shown.pairs(b, a) == is_reversed
-  )
-}
-
-pub fn texts_chain_as_written(table: Table<Text>, a: Text, b: Text, c: Text) -> ProofOnly<Bool> {
-  claim if succeeds { result }
-
-  chains_as_written(table, a, b, c)
-}
-
-pub fn numbers_chain_as_written(table: Table<Int>, a: Int, b: Int, c: Int) -> ProofOnly<Bool> {
-  claim if succeeds { result }
-
-  chains_as_written(table, a, b, c)
-}
-
-// A scheme that's derived from some samples is right about all of them. The relation between two
-// is looked up here, so that it may be anything.
-pub fn derived_scheme_fits_its_samples(
-  basics: [Text],
-  samples: [Int],
-  between: Map<(Int, Int), Text>,
-) -> Bool {
-  claim if succeeds { result }
-
-  scheme = Scheme.derive(basics, samples, (a, b) => look_up(between, a, b))
-  scheme.find_counterexample(samples, (a, b) => look_up(between, a, b)) is none
-}
-
-fn look_up(between: Map<(Int, Int), Text>, a: Int, b: Int) -> Text { between.get((a, b)) else "" }
