@@ -1,35 +1,48 @@
 # relations
 
-A Stet package for facts that come with no measurements, such as "during", "north of" and "inside". What's known about a pair is a set of basic relations, exactly one of which holds. Sets intersect, reverse and chain, and a small group of facts can be tightened together, with the reason for each elimination. Accounts that may be wrong can be weighed, to see what holds whoever is. And you can ask for an example of how it all could have been.
+This Stet package reasons about facts that come with no measurements, such as "during", "north of" and "inside". It works out what follows from them, and shows which facts clash. It can also weigh witnesses who may be wrong, and give an example of how it all could have been.
 
-Add it to a program with `stet add DIR me/relations`, where DIR is this folder. demo/main.stet is a whole program to start from.
+Add it to a program with `stet add DIR me/relations`, where DIR is this folder. To work on the package itself, start with AGENTS.md.
+
+## Finding what follows from some facts
+A fact lists the **basic relations** that may hold from one thing to another, exactly one of which does. `network.tighten` rules out all that it can, and tells you what's left.
 
 ```stet
-import me/relations { Relation }
 import me/relations/network { Fact }
 import me/relations/spans
 
 fn main() {
-  // The crash was during dinner, which ended by the time that the walk began.
-  crash_to_walk = spans.scheme.chain(Relation.of([:during]), Relation.of([:before, :meets]))
-  Console.print("{crash_to_walk}")  // before
-
-  facts: List<Fact<spans.Basic>> = [
+  var facts: List<Fact<spans.Basic>> = [
     Fact("crash", [:during], "dinner", "the cook"),
     Fact("storm", [:overlaps, :contains], "dinner", "the maid"),
     Fact("dinner", [:before, :meets], "walk", "the butler"),
-    Fact("crash", [:during], "walk", "the colonel"),
   ]
 
-  match network.tighten(spans.scheme, facts) {
-    :contradiction(why) => Console.print("{why}")  // It cites everyone but the maid.
-    :no_contradiction_found(left) => Console.print("{left.between("storm", "walk")}")
-  }
+  :no_contradiction_found(left) = network.tighten(spans.scheme, facts) else return
+  Console.print("The crash was {left.between("crash", "walk")} the walk.")
+
+  facts.push(Fact("crash", [:during], "walk", "the colonel"))
+  :contradiction(why) = network.tighten(spans.scheme, facts) else return
+  Console.print("These can't all be true:")
+  for cited in why.facts { Console.print("  {cited.fact}") }
 }
 ```
+```text
+The crash was before the walk.
+These can't all be true:
+  crash [during] dinner (the cook)
+  dinner [before or meets] walk (the butler)
+  crash [during] walk (the colonel)
+```
 
-## Schemes
-Each of these modules has a `scheme`, its `Basic` relations, and `relate(a, b)` for things that you can measure. A relation reads from the first thing to the second.
+`left.why_not(a, basic, b)` explains why a relation is gone, and `left.eliminations()` lists all that was ruled out between different things, with the reasons. An explanation has the `facts` that it needs, each with its position in your list counting from 0, and the `eliminations` that lead from them to the conclusion. No fact is to spare, though a different, smaller explanation may exist.
+
+Asking about a thing that no fact mentions fails with `UnknownThing`, and using a relation that the scheme doesn't have fails with `UnknownBasic`.
+
+**Finding no contradiction doesn't mean that an arrangement exists,** and a relation that's left may still be impossible. Tightening looks at three things at a time, and some facts only clash four or more at once.
+
+## Choosing a scheme
+A **scheme** is a family of basic relations. Each of these modules has a `scheme`, its `Basic` relations, and `relate(a, b)` for things that you can measure.
 
 | Module | Basic relations |
 |-|-|
@@ -38,28 +51,12 @@ Each of these modules has a `scheme`, its `Basic` relations, and `relate(a, b)` 
 | `compass` | north, north_east, east, south_east, south, south_west, west, north_west, same_place |
 | `regions` | apart, touches, overlaps, inside_at_edge, inside, contains_at_edge, contains, equal |
 
-**Basic relations are narrower than the everyday words.** `north` is due north, so a loose "north of" is `[:north_west, :north, :north_east]`. A loose "during" is `[:starts, :during, :finishes, :equal]`, and a loose "inside" is `[:inside, :inside_at_edge]`. List all that the speaker could have meant.
+**Basic relations are narrower than the everyday words,** so list all that the speaker could have meant. `north` is due north, and a loose "north of" is `[:north_west, :north, :north_east]`. A loose "during" is `[:starts, :during, :finishes, :equal]`, and a loose "inside" is `[:inside, :inside_at_edge]`.
 
-## Calls
-| Call | What it gives |
-|-|-|
-| `Relation.of(basics)` | A set, with `intersect`, `union`, `without`, `implies`, `has`, `is_empty` and `list` |
-| `scheme.reverse(ab)` | The relation from B to A |
-| `scheme.chain(ab, bc)` | What follows about A to C |
-| `scheme.complement(ab)`, `scheme.anything()` | All the other relations, or all of them |
-| `network.tighten(scheme, facts)` | `:contradiction(why)` or `:no_contradiction_found(left)` |
-| `left.between(a, b)` | The relations that haven't been ruled out |
-| `left.why_not(a, basic, b)` | Why one was ruled out, or none if it wasn't |
-| `left.eliminations()` | All that was ruled out between different things, each with its reason |
-
-An explanation has the `facts` that it needs, each with its position in your list, and the `eliminations` that lead from them to the conclusion. Without any one of those facts, tightening the rest wouldn't reach it.
-
-**Finding no contradiction doesn't mean that an arrangement exists,** and a relation that's left may still be impossible. Tightening looks at three things at a time, and some facts only clash four or more at once.
-
-Tightening is for small groups. With spans, 30 things take up to about 5 ms and 100 about 0.2 s. An explanation tightens again for each fact that it cites, so a long one is slow. A contradiction that needs a circle of 30 facts takes 20 ms, one of 100 about a second, and one of 200 up to 20 s. Where every pair has a vague fact, an explanation may cite 100 facts or more, and the worst that we've seen among 100 spans took half a minute. A scheme with many relations is slower: with 169, the worst among 30 things took 9 s.
+You can also work with one pair at a time, as demo/main.stet does. `Relation.of(basics)` makes a set, which has `intersect`, `union`, `without`, `implies`, `has`, `is_empty` and `list`. `scheme.reverse(ab)` gives the relation from B to A, and `scheme.chain(ab, bc)` gives what follows about A to C. `scheme.complement(ab)` gives all the other relations, and `scheme.anything()` gives them all.
 
 ## Weighing accounts that disagree
-`network.weigh` takes the facts, your **allowance**, which is the most accounts that may be wrong, and any sources that you trust.
+Facts whose sources match exactly are one **account**, and a fact with no source is an account by itself. `network.weigh` takes your **allowance**, which is the most accounts that may be wrong, and any sources that you trust. A **choice** sets aside untrusted accounts, from none up to the allowance, and it **works** if tightening the facts that stand finds no contradiction.
 
 ```stet
 import me/relations/network { Fact }
@@ -68,118 +65,45 @@ import me/relations/spans
 fn main() {
   facts: List<Fact<spans.Basic>> = [
     Fact("crash", [:during], "dinner", "the cook"),
-    Fact("storm", [:overlaps, :contains], "dinner", "the maid"),
     Fact("dinner", [:before, :meets], "walk", "the butler"),
     Fact("crash", [:during], "walk", "the colonel"),
   ]
 
   verdict = network.weigh(spans.scheme, facts, allowance: 1, trusted: ["the butler"])
-  Console.print("{verdict}")  // The ways out are the cook and the colonel.
   :some_choice_works(weighed) = verdict else return
-
-  Console.print("{weighed.between("crash", "walk")}")  // before or during
-  if weighed.who_would_be_wrong("crash", :before, "walk") is some(accounts) {
-    Console.print("{accounts}")  // [the colonel]
+  for way in weighed.ways_out() {
+    Console.print("Without {way.set_aside[0].account}: {way.left.between("crash", "walk")}")
   }
 
-  // The maid rules this out. If she's the one who's wrong, the others still clash.
-  for objection in weighed.why_not("storm", :after, "dinner") { Console.print("{objection}") }
+  Console.print("Whoever is wrong: {weighed.between("crash", "walk")}")
 }
 ```
+```text
+Without the cook: during
+Without the colonel: before
+Whoever is wrong: before or during
+```
 
-Facts whose sources match exactly are one **account**, which stands or is set aside as a whole. A fact with no source is an account by itself, known by its position. A **choice** sets aside untrusted accounts, from none up to the allowance, and it **works** if tightening the facts that stand finds no contradiction. Choices are ordered by fewest accounts, and then by where their accounts' first facts are.
+- `ways_out()` lists each choice that works and has no account to spare. They're ordered by fewest accounts, and then by where their accounts' first facts are. Each account in a way's `set_aside` comes with the `contradiction` from putting just that one back, and its `left` is what tightening the other facts gives.
+- `between(a, b)` gives each relation that some working choice leaves. A witness can be wrong without clashing with anyone, so that's often more than the ways out leave.
+- `who_would_be_wrong(a, basic, b)` gives the first working choice that leaves a relation. That's an empty list for nobody, and none if the relation is gone.
+- `why_not(a, basic, b)` lists the explanations of a relation that's gone, each of which is `:rules_out(why)` or `:contradiction(why)`.
 
-| Call | What it gives |
-|-|-|
-| `network.weigh(scheme, facts, allowance, trusted)` | `:some_choice_works(weighed)`, or `:no_choice_works(contradictions)` if more accounts are wrong than you allowed, or a trusted one is |
-| `weighed.ways_out()` | Each choice that works and has no account to spare, in order |
-| `way.set_aside` | Each `account` of a way out, with a `contradiction` from putting just that one back |
-| `way.left` | All that tightening answers, about the facts that stand |
-| `weighed.between(a, b)` | Each relation that some working choice leaves. A witness can be wrong without clashing with anyone, so that's often more than the ways out leave |
-| `weighed.why_not(a, basic, b)` | Explanations of a relation that's gone, each of which is `:rules_out(why)` or `:contradiction(why)`. One that's left has none |
-| `weighed.who_would_be_wrong(a, basic, b)` | The first working choice that leaves a relation. That's an empty list for nobody, and none if the relation is gone |
+The other verdict is `:no_choice_works(contradictions)`, which means that more accounts are wrong than you allowed, or a trusted one is. In that list, and in `why_not`'s, every choice leaves all the facts of one explanation standing. None is to spare, though a shorter list may exist.
 
-In a list of contradictions or explanations, every choice leaves all the facts of at least one standing, and there's none to spare. Facts keep their positions in your whole list, and you can ask about all of `weighed.things()`, whoever is set aside. Trusting a source that no fact has, or the empty one, fails with `UnknownSource`.
+Facts keep their positions, and you can ask about all of `weighed.things()`, whoever is set aside. Trusting a source that no fact has, or the empty one, fails with `UnknownSource`.
 
 **A choice that works doesn't show that the other accounts are true,** or that an arrangement exists.
 
-**The cost grows with the number of choices that leave different facts standing.** Witnesses who rule out the same relations of a pair only count as a group, in whatever order they're listed. So 60 who each say one of three things take a few milliseconds. So do the ways out of a journey of eleven legs, with three witnesses for each and one liar, whatever the allowance. After `weigh`, `between` only looks its answer up.
+## Finding one way it could have been
+The relations that are left don't all fit together. `left.example()` picks one for each pair so that they do, and returns `:example(example)`. You can print that, or ask it for `between(a, b)` and for its `things()`, in the order of first mention. `way.example()` does the same for a way out, where only the facts that stand limit it. The same facts in the same order always give the same example.
 
-**Many accounts that each say something different are still slow.** With n of those and an allowance of k, `weigh` tightens up to about once for each way to pick k of the n. That's 220 times for 3 of 12, and 19,600 for 3 of 50. These times are for 150 facts about 30 spans:
+**An example isn't a promise that an arrangement exists.** It's only one of the ways, and a scheme's table may allow more than real things can do.
 
-| Accounts | Allowance | `weigh` |
-|-|-|-|
-| 12 | 3 | 0.2 s, or more if the contradictions are long |
-| 30 | 3 | 3 s |
-| 50 | 3 | 17 s |
-| 30 | 5 | 40 s |
-| 150, as when no fact has a source | 2 | 8 s |
+**There may be no example, even though tightening found no contradiction.** Four spans can't each share time with their two neighbors in a ring and not with the one opposite, yet no three of them clash. The answer is then `:no_example(facts)`, which lists facts that can't all be true, in order and with no eliminations. None is to spare, though a different, smaller set may exist.
 
-The other calls, and printing, search afresh each time. They skip a choice that an earlier explanation settles, but at worst work one out for every choice. With 12 accounts and an allowance of 3, they take from a few milliseconds to a few seconds. These kinds of input are slow too:
-
-| Kind | For example | Time |
-|-|-|-|
-| Very many ways out, each of which holds its own copy of the scheme and the facts | One liar among 50 accounts that may all be wrong, with 2,245 ways out | 45 s to list them |
-| Many separate clashes, which multiply the ways out | 10, 11 or 12 circles of four facts that may all be wrong | 0.3 s, 1.5 s or 6 s to weigh |
-| Witnesses who back each other up, but not about the same pair | A liar, and 6 or 8 legs whose three witnesses each go by a stop of their own | 1 s or 20 s to list the ways out |
-| A refusal that has to cover many witnesses, since it cites them one by one | Twenty against twenty, with an allowance of 19 | 70 s |
-| A `why_not` that has to do the same | Ten legs with five witnesses each, and an allowance of 4 | 7 s, for 715 explanations |
-
-## One way it could have been
-The relations that are left don't all fit together. `example` picks one for each pair so that they do.
-
-```stet
-import me/relations/network { Fact }
-import me/relations/spans
-
-fn main() {
-  facts: List<Fact<spans.Basic>> = [
-    Fact("crash", [:during], "dinner"),
-    Fact("dinner", [:before, :meets], "walk"),
-  ]
-
-  :no_contradiction_found(left) = network.tighten(spans.scheme, facts) else return
-  match left.example() {
-    :example(example) => {
-      Console.print("{example}")  // A line for each pair, such as crash [during] dinner
-      Console.print("{example.between("walk", "crash")}")  // after
-    }
-    :no_example(blamed) => Console.print("These can't all be true: {blamed}")
-  }
-}
-```
-
-| Call | What it gives |
-|-|-|
-| `left.example()` | `:example(example)`, or `:no_example(facts)` if there's none |
-| `way.example()` | The same for a way out. It has every thing mentioned, and only the facts that stand limit it |
-| `example.things()` | The things, in the order of first mention |
-| `example.between(a, b)` | The one basic relation from a to b |
-
-An example agrees with every fact that stands, and with the scheme's table about any three things. The same facts in the same order always give the same one. It's only one of the ways, and a table may allow more than real things can do, so it isn't a promise that an arrangement exists.
-
-**There may be no example, even though tightening found no contradiction.** Four spans can't each share time with their two neighbors in a ring and not with the one opposite, yet no three of them clash. `:no_example` has facts that can't all be true, each with its position in your list. None is to spare: without any one of them, the rest have an example. A different, smaller set may exist.
-
-**For easy facts, the cost grows with about the cube of the number of things. At worst it's exponential.** The search guesses a relation, tightens again, and goes back if that ends in a contradiction. After many dead ends it starts again, with different guesses and more patience, so it never gives up. A refusal searches again for each fact that it might cite. These times include tightening, and are the slowest that we saw:
-
-| Facts | Things | Time |
-|-|-|-|
-| 60 in everyday words, with an example or without | 12 spans | 7 ms, or 60 ms for groups that we made to be hard |
-| One each, that a span is within the day or a room is inside the house | 100, 200, 400 | 0.1 s, 1 s, 7 s |
-| Five for each span, in a mix of everyday words, all true | 100, 200, 400 spans | 0.2 s, 1.3 s, 14 s |
-| Talks that each fill a slot, with enough slots, in any order | 12, 20, 40 talks | 25 ms, 35 ms, 0.5 s |
-
-**These kinds of input are still slow:**
-
-| Facts | Things | Time |
-|-|-|-|
-| Talks that each fill a slot, with one slot too few | 7, 8, 9, 10 talks | 0.3 s, 2 s, 14 s, over 2 minutes |
-| Five for each span, all true, which only say that two are apart or share time | 100, 200, 400 spans | 1 s, 11 s, over 100 s |
-| Five for each span, which each allow half of the relations at random | 30, 50 spans | 1 s, and from under a second to minutes |
-| A scheme of hundreds of relations | 30 headings in 360 degrees, known only to differ | 25 s |
-
-## A scheme of your own
-Name its relations with a variant, with texts or with numbers. There's no limit on how many.
+## Making a scheme of your own
+You can name its relations with a variant, with texts or with numbers, and have as many as you like.
 
 ```stet
 import me/relations { Relation, Scheme, Table }
@@ -201,63 +125,82 @@ fn main() {
   })
 
   beats = Relation.of([Game.beats])
-  Console.print("{scheme.chain(beats, beats)}")  // loses_to
+  Console.print("{scheme.chain(beats, beats)}")
 }
 ```
+```text
+loses_to
+```
 
-`from_table` fails with a `Flaw` that says where, if an entry is missing or given two ways, if chaining with the identity changes something, or if the table allows three things in one order but not in another. A table can pass and still be wrong about your things, so try it on real ones with `scheme.find_counterexample(samples, relate)`.
+`from_table` fails with a `Flaw` that says where, if an entry is missing or given two ways, if chaining with the identity changes something, or if the table allows three things in one order but not in another. **A table can pass and still be wrong about your things,** so try it on real ones with `scheme.find_counterexample(samples, relate)`.
 
-`Scheme.derive(basics, samples, relate)` works a table out instead, as the package does for points, spans and compass directions. `scheme.table()` shows the result. **Your samples have to show every way that three things can be arranged.** With too few you still get a scheme, but it rules out too much and can call true facts a contradiction, so try it on other samples with `find_counterexample`. Both calls look at every three samples, which takes about 2 s for 1,000.
+`Scheme.derive(basics, samples, relate)` works a table out instead, and `scheme.table()` shows it. **Your samples have to show every way that three things can be arranged.** With too few you still get a scheme, but it can call true facts a contradiction, so try it on other samples too.
+
+## Costs and limits
+The package is for small groups. Tightening 30 spans takes up to about 5 ms, and 100 take about 0.2 s. Weighing a dozen accounts, with an allowance of 3, takes from milliseconds to a few seconds, and an example of a dozen spans usually takes milliseconds.
+
+- **Tightening** grows with the cube of the number of things, and is done again for each fact that an explanation cites. `derive` and `find_counterexample` grow with the cube of the number of samples.
+- **Weighing** grows with the number of choices that leave different facts standing. Witnesses who rule out the same relations of a pair only count as a group, so sixty who each say one of three things take milliseconds. Afterward `between` only looks its answer up, but the other calls, and printing, search afresh each time.
+- **An example** of easy facts grows with about the cube of the number of things, and takes 7 to 14 s for 400. At worst it's exponential, and the search never gives up. `:no_example` searches again for each fact that it might cite.
+
+These kinds of input are slow:
+
+| Call | Kind of input | For example |
+|-|-|-|
+| Explaining | The explanation is long | A circle of 200 facts takes up to 20 s, and vague facts about every pair of 100 spans up to 30 s |
+| Explaining, or an example | The scheme has hundreds of relations | For 30 things, an explanation takes up to 9 s with 169, and an example 25 s with 360 |
+| `weigh` | Many accounts each say something different | With 150 facts, allowing 3 of 50 takes 17 s, and 5 of 30 takes 40 s |
+| `weigh` | Separate clashes multiply the ways out | Twelve separate circles of four facts, which may all be wrong, take 6 s and **2.1 GB** |
+| `ways_out` | There are very many, and each holds a copy of the scheme and the facts | One liar among 50 accounts that may all be wrong gives 2,245, in 45 s |
+| `ways_out` | Witnesses back each other up, but not about the same pair | A liar, and a journey of eight legs with three such witnesses each, take 20 s |
+| `weigh` or `why_not` | The answer has to cite many witnesses, one by one | Refusing twenty against twenty, with 19 allowed, takes 70 s, and a `why_not` among fifty witnesses can give 715 explanations |
+| An example | It takes many tries to see that there's none | Nine talks in eight slots take 14 s, and ten in nine over two minutes |
+| An example | Many facts are vague | 400 spans that are only known to be apart or to share time take over 100 s, and 50 whose facts allow half of the relations at random can take minutes |
+
+Two answers can mislead:
+- **`who_would_be_wrong` only tightens, so it can say nobody for a relation that's impossible.** Suppose that point a is no later than b and c, those are no later than d, and b isn't equal to c. Then a can't equal d, yet it says that nobody would have to be wrong for that.
+- **A source called "nobody" or "fact 2" prints like the package's own words,** for a way out that sets nobody aside or for a fact that has no source. The values that your program gets are still right.
 
 ## What's proved
-An **arrangement** is one way that your things could really be. A table is **right** about it if it allows the relations among any three of those things, and has the right identity and reverses. The built-in tables are proved right about all points, spans and places with whole-number coordinates, and all regions on a grid. Whether a table of your own is right is up to you.
+An **arrangement** is one way that your things could really be. A table is **right** about it if it has the right identity and reverses, and allows the relations among any three of those things. The built-in tables are proved right about all points, spans and places with whole-number coordinates, and all regions on a grid. Whether your own is right is up to you.
 
-**Chaining and reversing**
-- They never rule out the real relation of any points, spans or places with whole-number coordinates, or of any regions drawn on a grid. `relate` gives each relation its usual name.
-- In any scheme, chaining gives exactly what the scheme's table allows, and reversing twice changes nothing.
-
-**Your tables and samples**
-- `from_table` accepts every table that has none of the flaws listed above, no unlisted name, and one reverse for each relation. It refuses any other. The `Flaw` that it fails with is really there, at the relations that it names.
-- The scheme has exactly the relations, identity, reverses and rows that you wrote, and `table()` shows exactly those, with no row left out.
-- If `derive` gives a scheme, it's right about your samples, and allows nothing that they don't show.
-- If `find_counterexample` returns none, the scheme is right about your samples. If it returns some samples, the scheme is wrong about those.
+**Schemes**
+- In the built-in schemes, chaining and reversing never rule out the real relation, and `relate` gives each relation its usual name. In any scheme, chaining gives exactly what the table allows, and reversing twice changes nothing.
+- `from_table` accepts just those tables that have none of the flaws above, no unlisted name, and one reverse for each relation. The `Flaw` that it fails with is really there. The scheme has exactly what you wrote, and `table()` shows all of it.
+- A derived scheme is right about your samples, and allows nothing that they don't show. If `find_counterexample` returns none, the scheme is right about your samples, and otherwise it's wrong about those that are returned.
 
 **Tightening**
-- If a scheme's table is right about an arrangement, and your facts are true of it, then tightening finds no contradiction and keeps the real relation of every pair.
-- Tightening always ends, and so does its `why_not`.
-- If it finds no contradiction, every pair has a relation left, and none that's left is ruled out by a fact, by being the same thing, or by chaining among three different things.
-- Each elimination follows from its reason and from the eliminations before it. Those of `eliminations()` account for all that's gone between different things, and for nothing that's left.
-- `why_not` explains every relation that's gone, and none that's left.
-- An explanation cites your own facts, at their positions. Its eliminations use no other facts, and reach its conclusion. So a contradiction's facts can't all be true of an arrangement that the table is right about, and those that `why_not` cites do rule its relation out.
+- If the table is right about an arrangement, and your facts are true of it, tightening finds no contradiction and keeps the real relation of every pair.
+- Tightening always ends, and so does its `why_not`, which explains every relation that's gone and none that's left.
+- If it finds no contradiction, every pair has a relation left. None of those is ruled out by a fact, by being the same thing, or by chaining among three different things.
+- Each elimination follows from its reason and from those before it, and `eliminations()` accounts for just what's gone between different things.
+- An explanation cites your own facts at their positions, and its eliminations reach its conclusion from those alone. So where the table is right, a contradiction's facts can't all be true, and those of `why_not` do rule its relation out.
 
 **Weighing**
-- If a scheme's table is right about an arrangement, your trusted facts are true of it, and no more accounts are wrong than you allowed, then some choice works, and `between` keeps the real relation of every pair.
-- Each way out is within your allowance and sets no trusted account aside. Its `left` comes from fully tightening the facts that stand, and no others. Putting back any one of its accounts gives the contradiction that's shown for it.
+- If the table is right about an arrangement, your trusted facts are true of it, and no more accounts are wrong than you allowed, some choice works, and `between` keeps the real relation of every pair.
+- Each way out is within your allowance and sets no trusted account aside. Its `left` comes from fully tightening just the facts that stand, and putting back any one account gives the contradiction that's shown for it.
 - No way out is missing: every choice that works sets aside all the accounts of one that's listed.
-- When you're told that no choice works, or why a relation is gone, the explanations cover every choice: whoever is set aside, all the facts of at least one still stand. Each cites your own facts at their positions, and reaches its conclusion.
-- `weigh` fails for an unknown relation or source, and a question about its result fails for an unknown thing or relation. They fail for nothing else.
+- The explanations of why no choice works, or why a relation is gone, cover every choice. Each cites your own facts at their positions, and reaches its conclusion.
+- `weigh` fails just for an unknown relation or source, and a question about its result just for an unknown thing or relation.
 
 **Examples**
-- An example has the things of every fact, and agrees with each fact that stands, after tightening or in a way out. Each of its relations is one that's left.
-- It has the identity from a thing to itself, and the reverse the other way round. For any three things, chaining through the second allows its relation from the first to the third.
-- `:no_example` cites your own facts at their positions, all of which stand. They can't all be true of an arrangement that the table is right about, so you're never told that there's no example when there is one. Without any one of them, some example agrees with the rest. For a way out, all this is proved of `way.left.example()`. That `way.example()` gives the same answer is only tested.
-- `example.between` fails for an unknown thing, and for nothing else.
+- An example has the things of every fact, agrees with each fact that stands, and only has relations that are left. It agrees with the table about the identity, the reverses and any three things. Its `between` fails just for an unknown thing.
+- `:no_example` cites your own facts at their positions, all of which stand. They can't all be true of an arrangement that the table is right about, and without any one of them the rest have an example. For a way out, this is proved of `way.left.example()`.
 
 **Where the proofs stop**
-- They're about calls that return. They don't rule out a panic, or say how long a call takes. Even facts that have an example can take minutes or more to get one.
+- They're about calls that return. They don't rule out a panic, or say how long a call takes.
 - Two rules hold because they're checked on every call, so a bug in either would panic. One is that an explanation's facts are enough for its conclusion. The other is that, after weighing, `why_not` and `who_would_be_wrong` agree with `between`.
-- They cover any table whose relations are named with Text, Int or one of the four built-in types. `table()` is only proved for Text and Int, and `Fact.new`, `intersect`, `union`, `without` and `complement` only for Int. Other types, such as a variant of your own, run the same code.
-- `derive` and `find_counterexample` are proved for names that are texts, with a `relate` that looks its answer up in any map. That stands for a `relate` of yours that always gives the same answer. `derive` is also proved as points, spans and compass directions use it.
+- They cover relations that are named with Text, Int or one of the four built-in types. `table()` is only proved for Text and Int, and `Fact.new`, `intersect`, `union`, `without` and `complement` only for Int. Other types run the same code.
+- `derive` and `find_counterexample` are proved for names that are texts, with any `relate` that looks its answer up in a map, which stands for one that always gives the same answer. `derive` is also proved as points, spans and compass directions use it.
 
 A program that imports the package has nothing to prove. If claims of your own rest on the package's, your release proves those again for your types, which takes a minute or two the first time.
 
-proved.stet has the laws that span several calls. The claims' terms are defined in proofs/.
-
 ## What's only tested
-- That an explanation needs each of its facts and lists them in order, and that what's left doesn't depend on the order of the facts. Tightening is compared with a slow, plain version in all four built-in schemes and in made-up ones, which have empty rows, aren't associative, or have up to 130 relations.
-- That weighing ends, that it only says that some choice works if one does, and that `between` has just what the working choices leave. That the ways out are in order with no repeats, that `who_would_be_wrong` gives the first working choice, and that a list of explanations has none to spare. Weighing is compared with a plain version that tries every choice, in the built-in schemes and in small made-up ones.
-- That the search for an example ends, that it gives the same answer each time, and that the facts of `:no_example` are in order. It's compared with a plain version that tries every relation, in the built-in schemes and in made-up ones.
-- That `derive` accepts good samples, and which `Flaw` it gives for bad ones. That `find_counterexample` only fails for a relation that the scheme doesn't have.
-- `implies`, `list` and `things()`, the name in an `UnknownBasic`, `UnknownThing` or `UnknownSource`, and how things print, including that finding no contradiction reads as only that.
-- That the table for regions allows no more than it has to.
-- That the large inputs in test/speed.stet, the timetables in tests/timetables.tests and the crowds of witnesses in tests/crowds.tests take seconds and not minutes. That an example or a refusal for twelve spans with 60 facts takes under a second, that an example of a large, easy group takes at most 15 times as long as tightening a line of that many things, and that a program which imports the package can be released.
+Tightening, weighing and examples are each compared with a slow, plain version, in the built-in schemes and in made-up ones. The tests alone check these things:
+- An explanation needs each of its facts and lists them in order, and what's left doesn't depend on the order of the facts.
+- Weighing ends, and only says that some choice works if one does. `between` has just what the working choices leave, the ways out are in order with no repeats, `who_would_be_wrong` gives the first working choice, and a list of explanations has none to spare.
+- The search for an example ends, and gives the same answer each time. The facts of `:no_example` are in order, and `way.example()` gives what `way.left.example()` does.
+- `derive` accepts good samples and gives the right `Flaw` for bad ones, and `find_counterexample` only fails for an unknown relation. The table for regions allows no more than it has to.
+- `implies`, `list` and `things()` are right, failures name what's unknown, and answers print as they should. In particular, finding no contradiction reads as only that.
+- The tests' large groups, timetables and crowds of witnesses take seconds and not minutes. Twelve spans with 60 facts get an example or a refusal within a second, and a large, easy group gets an example in at most 15 times as long as tightening a line of as many things.
+- A program that imports the package can be released, and those on this page print what's shown.

@@ -18,13 +18,19 @@ release() {
     exit 1
   fi
 
-  out/main > /dev/null
+  out/main > printed.txt
+}
+
+# Prints one of README.md's blocks, given its language and its number among those.
+block() {
+  awk -v fence="\`\`\`$1" -v number="$2" \
+    '/^```/ { inside = $0 == fence && ++count == number; next } inside' "$package/README.md"
 }
 
 for number in $(seq "$(grep -c '^```stet' "$package/README.md")"); do
-  awk -v number="$number" '/^```/ { inside = /stet/ && ++count == number; next } inside' \
-    "$package/README.md" > src/main.stet
+  block stet "$number" > src/main.stet
   release "README.md's example $number"
+  block text "$number" | diff - printed.txt
 done
 
 cat > src/main.stet << 'END'
