@@ -114,13 +114,13 @@ pub fn joined(choice: [Size], group: [Size]) -> Choice {
 }
 
 // Sorts the accounts and drops repeats, so that the same accounts always make the same list.
-pub fn in_order(accounts: [Size]) -> Choice {
-  claim every account: Size { result.has(account) == accounts.has(account) }
+pub fn in_order(take accounts: List<Size>) -> Choice {
+  claim every account: Size { result.has(account) == (old accounts).has(account) }
   claim result.all_distinct(one => one)
 
-  var choice = accounts.sorted()
-  choice.dedup()
-  choice
+  accounts.sort()
+  accounts.dedup()
+  accounts
 }
 
 // Returns the position of the obstacle with the fewest groups, of those that block the choice.
