@@ -27,7 +27,7 @@ pub fn Inquiry.refusal(self) -> List<Blame>? {
 
   // Where witnesses agree, the pooled facts show much sooner that some choice works. Where none do,
   // that would only be the same search twice.
-  if @pooled.has_agreement() and @first_way_around(:contradiction) is not none { return none }
+  if @pooled.has_agreement() and @pooled.has_working_choice() { return none }
   @blames_for_every_choice(:contradiction)
 }
 

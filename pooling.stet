@@ -36,6 +36,8 @@ pub fn Pooled.has_agreement(self) -> Bool {
   @evidence.backers.any(backers => backers.accounts.size > 1)
 }
 
+pub fn Pooled.has_working_choice(self) -> Bool { @first_way_around(:contradiction) is not none }
+
 // Returns each choice that works and has no account to spare, in order.
 pub fn Pooled.ways_out(self) -> List<Choice> {
   claim every way in result { @given.is_way_out(way) }
