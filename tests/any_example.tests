@@ -1,7 +1,7 @@
 // Asks for examples of made-up facts, and compares with a plain version that tries every relation
 // for each pair in turn. Each test also counts what it met, so that it can't pass on easy cases.
 
-import random { Rng }
+import random
 import relations { Scheme }
 import relations/compass
 import relations/network { Cited, Example, Fact, Tightened, tighten, weigh }

@@ -3,7 +3,7 @@
 
 import random { Rng }
 import relations { Relation }
-import relations/network { Account, Fact, Verdict, Weighed, weigh }
+import relations/network { Account, Fact, weigh }
 import relations/points
 import relations/spans { Basic, Span }
 import ./helpers/answers { set_aside, worked }

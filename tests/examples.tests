@@ -1,6 +1,6 @@
 import relations { Scheme, Table }
 import relations/compass
-import relations/network { Attempt, Example, Fact, UnknownThing, WayOut, tighten, weigh }
+import relations/network { Attempt, Example, Fact, UnknownThing, WayOut, weigh }
 import relations/points
 import relations/regions
 import relations/spans

@@ -1,8 +1,8 @@
-import relations { Relation, Scheme, UnknownBasic }
+import relations { UnknownBasic }
 import relations/compass
-import relations/network { Fact, Tightened, UnknownThing, tighten }
+import relations/network { Fact, UnknownThing, tighten }
 import relations/regions
-import relations/spans { Basic, Span }
+import relations/spans { Basic }
 import ./helpers/answers { tightened }
 import ./helpers/comparing { checked_tighten }
 import ./helpers/made_up { Sketch, Thing, Times }

@@ -2,7 +2,7 @@
 // end within its time limit.
 
 import random { Rng }
-import relations/network { Attempt, Fact, tighten }
+import relations/network { Fact }
 import relations/spans { Basic, Span }
 import ./helpers/answers { attempt }
 import ./helpers/puzzles { timetable }

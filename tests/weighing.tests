@@ -1,7 +1,6 @@
-import relations { Scheme, UnknownBasic }
+import relations { UnknownBasic }
 import relations/network {
-  Account, Explanation, Fact, Objection, UnknownSource, UnknownThing, Verdict, Weighed, tighten,
-  weigh,
+  Account, Fact, Objection, UnknownSource, UnknownThing, Verdict, tighten, weigh,
 }
 import relations/points
 import relations/regions
