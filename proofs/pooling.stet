@@ -161,6 +161,8 @@ proof fn way_out_carries_over(pooled: Evidence, given: Evidence, way: Choice, bl
   can_work_alike(pooled, given, way)
   prove every account in way { not given.can_work(way.filter(other => other != account)) } by {
     others = way.filter(other => other != account)
+
+    // Putting an account back fails for the given facts, since it fails for the pooled ones.
     can_work_alike(pooled, given, others)
     prove every tightened: Grid {
       if pooled.works(others, tightened) { false }

@@ -53,10 +53,13 @@ proof fn survives_step(algebra: Algebra, closed: Grid, facts: [Fact], before: [S
 
   if step.reason is :chain(route) {
     closed_is_tight(algebra, closed, step.from, route.via, step.to)
+
+    // The route's first half has all that the grid has left there.
     prove every basic in 0..algebra.size {
       if cells[step.from][route.via].has(basic) { route.first.has(basic) }
     }
 
+    // So does its second half, and so it leads to no less than the grid's own cells do.
     prove every basic in 0..algebra.size {
       if cells[route.via][step.to].has(basic) { route.second.has(basic) }
     }
@@ -84,7 +87,6 @@ pub proof fn survives_steps(algebra: Algebra, closed: Grid, facts: [Fact], steps
   before = steps[..steps.size - 1]
   survives_steps(algebra, closed, facts, before)
   survives_step(algebra, closed, facts, before, last)
-  prove identical(before + [last], steps)
 }
 
 // If a finished grid has one relation left for each pair, the table is right about those.
